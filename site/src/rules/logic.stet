@@ -1,13 +1,25 @@
 // The laws that everyone reasons by, on any world: what follows from facts, and which facts clash.
 import ./words { Fact }
 
-// Joins two facts end to end. If the cat is in the cup and the cup is in the bed, then the cat is
-// in the bed. Fear isn't passed on, and to be inside the room means to fill it, so neither joins.
-pub fn chain(first: Fact, second: Fact) -> Fact? {
-  if first.relation != second.relation or first.object != second.subject { return none }
-  if first.subject == second.object or first.relation == :fears { return none }
+// Returns what follows from two facts together, if anything does.
+pub fn combine(first: Fact, second: Fact) -> Fact? {
+  // To be inside the room means to fill it, which says nothing about anything else.
   if second.relation == :inside and second.object == :room { return none }
+  if first.relation == :fears { shelter(first, second) } else { chain(first, second) }
+}
+
+// If the cat is in the cup and the cup is in the bed, then the cat is in the bed.
+fn chain(first: Fact, second: Fact) -> Fact? {
+  if first.relation != second.relation or first.object != second.subject { return none }
+  if first.subject == second.object { return none }
   Fact { subject: first.subject, relation: first.relation, object: second.object }
+}
+
+// If you fear bees and you're in the bed, then the bed has to be kept from bees too.
+fn shelter(fear: Fact, place: Fact) -> Fact? {
+  if place.relation != :inside or place.subject != fear.subject { return none }
+  if place.object == fear.object { return none }
+  Fact { subject: place.object, relation: :fears, object: fear.object }
 }
 
 // A solid that holds another has to be the bigger of the two.

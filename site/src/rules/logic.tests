@@ -1,15 +1,15 @@
 import ./helpers { say }
 
 test "facts of one relation join end to end" {
-  expect chain(say("cat inside cup"), say("cup inside bed")) == say("cat inside bed")
-  expect chain(say("you needs cat"), say("cat needs soup")) == say("you needs soup")
-  expect chain(say("cup inside bed"), say("cat inside cup")) is none
-  expect chain(say("cat inside cup"), say("cup bigger bed")) is none
+  expect combine(say("cat inside cup"), say("cup inside bed")) == say("cat inside bed")
+  expect combine(say("you needs cat"), say("cat needs soup")) == say("you needs soup")
+  expect combine(say("cup inside bed"), say("cat inside cup")) is none
+  expect combine(say("cat inside cup"), say("cup bigger bed")) is none
 }
 
 test "fear isn't passed on, and what floats in the air doesn't fill the room" {
-  expect chain(say("you fears cat"), say("cat fears water")) is none
-  expect chain(say("bees inside air"), say("air inside room")) is none
+  expect combine(say("you fears cat"), say("cat fears water")) is none
+  expect combine(say("bees inside air"), say("air inside room")) is none
 }
 
 test "a holder is bigger than the solid that it holds" {
@@ -31,4 +31,9 @@ test "nothing can be kept from what it needs, holds, is held by or is surrounded
 
   expect not clash(say("bees needs you"), say("you fears bees"))
   expect not clash(say("bees inside lamp"), say("you fears bees"))
+}
+
+test "a holder takes on the fears of what it holds" {
+  expect combine(say("you fears bees"), say("you inside bed")) == say("bed fears bees")
+  expect combine(say("bed fears bees"), say("you inside bed")) is none
 }
