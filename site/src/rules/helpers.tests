@@ -1,3 +1,4 @@
+import random
 import ./words { Relation, Statement, Thing, statement }
 
 // Reads a statement that's written by its names, as in "soup inside bed".
@@ -8,3 +9,17 @@ pub fn say(text: Str) -> Statement {
 }
 
 fn thing(name: Str) -> Thing { Thing.from_name(name) else panic("{name} isn't a thing") }
+
+// Makes up ten statements. They're about only a few things, so that they often combine and clash.
+pub fn conversation(seed: u32) -> List<Statement> {
+  var rng = random.new(seed), statements: List<Statement> = []
+  cast = rng.sample(Thing.all, 3 + rng.below(7))
+  while statements.size < 10 {
+    // Containment has the most consequences, so it gets an extra share.
+    relation = Relation.all.get(rng.below(Relation.all.size + 2)) else :inside
+    pair = rng.sample(cast, 2)
+    if statement(pair[0], relation, pair[1]) is some(made) { statements.push(made) }
+  }
+
+  statements
+}
