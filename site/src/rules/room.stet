@@ -1,0 +1,175 @@
+// The room that the aliens build from their beliefs, and what it means for it to honor a fact.
+import ./beliefs { Beliefs, Step, knows }
+import ./words { Fact, Relation, Thing }
+
+// `size` and `warmth` are ranks, which only mean something beside another furnishing's. A thing is
+// put in each of its `holders`, has a hose from each of its `suppliers`, and is caged if it's
+// feared.
+pub data Furnishing {
+  key thing: Thing,
+  size: Int,
+  warmth: Int,
+  has_thermometer: Bool,
+  holders: List<Thing>,
+  contents: List<Thing>,
+  suppliers: List<Thing>,
+  feared_by: List<Thing>,
+}
+
+// The room has a furnishing for each thing that the aliens believe anything about.
+pub data Room { furnishings: Map<Thing, Furnishing> }
+
+pub fn Room.honors(self, fact: Fact) -> Bool {
+  subject = @furnishings.get(fact.subject) else return false
+  object = @furnishings.get(fact.object) else return false
+  match fact.relation {
+    :inside => subject.holders.has(fact.object) and object.contents.has(fact.subject)
+    :needs => subject.suppliers.has(fact.object)
+    :bigger => subject.size > object.size
+    :warmer => subject.warmth > object.warmth
+    :fears => object.feared_by.has(fact.subject)
+  }
+}
+
+pub fn build(beliefs: Beliefs) -> Room {
+  claim every step in beliefs.steps { not step.is_premise() or result.honors(step.fact) }
+  claim every thing, furnishing in result.furnishings {
+    furnishing == furnish(thing, beliefs.steps)
+  }
+
+  var furnishings = Map<Thing, Furnishing>()
+  for at, thing in Thing.all {
+    invariant every done, furnishing in furnishings { furnishing == furnish(done, beliefs.steps) }
+    invariant every done in Thing.all[..at] {
+      furnishings.has(done) or not is_mentioned(beliefs.steps, done)
+    }
+
+    if is_mentioned(beliefs.steps, thing) { furnishings[thing] = furnish(thing, beliefs.steps) }
+  }
+
+  room = Room { furnishings }
+  prove every step in beliefs.steps { not step.is_premise() or room.honors(step.fact) } by {
+    honors_premise(room, beliefs, step)
+  }
+
+  room
+}
+
+fn is_mentioned(steps: [Step], thing: Thing) -> Bool {
+  steps.any(step => step.fact.mentions(thing))
+}
+
+pub fn furnish(thing: Thing, steps: [Step]) -> Furnishing {
+  Furnishing {
+    thing,
+    size: rank(steps, thing, :bigger),
+    warmth: rank(steps, thing, :warmer),
+    has_thermometer: steps.any(step => step.fact.relation == :warmer and step.fact.mentions(thing)),
+    holders: objects(steps, thing, :inside),
+    contents: subjects(steps, :inside, thing),
+    suppliers: objects(steps, thing, :needs),
+    feared_by: subjects(steps, :fears, thing),
+  }
+}
+
+fn objects(steps: [Step], subject: Thing, relation: Relation) -> List<Thing> {
+  claim every object: Thing {
+    result.has(object) == is_premised(steps, subject, relation, object)
+  }
+
+  Thing.all.filter(object => is_premised(steps, subject, relation, object))
+}
+
+fn subjects(steps: [Step], relation: Relation, object: Thing) -> List<Thing> {
+  claim every subject: Thing {
+    result.has(subject) == is_premised(steps, subject, relation, object)
+  }
+
+  Thing.all.filter(subject => is_premised(steps, subject, relation, object))
+}
+
+// A thing gains a point for each thing that it exceeds, and loses one for each that exceeds it.
+fn rank(steps: [Step], thing: Thing, relation: Relation) -> Int {
+  below: Int = Thing.all.count(other => is_known(steps, thing, relation, other))
+  above: Int = Thing.all.count(other => is_known(steps, other, relation, thing))
+  below - above
+}
+
+fn is_known(steps: [Step], subject: Thing, relation: Relation, object: Thing) -> Bool {
+  subject != object and knows(steps, Fact { subject, relation, object })
+}
+
+// Deductions need no building. A cat in a cup that's in the bed is already in the bed.
+fn is_premised(steps: [Step], subject: Thing, relation: Relation, object: Thing) -> Bool {
+  subject != object
+    and steps.any(step => step.is_premise() and step.fact == Fact { subject, relation, object })
+}
+
+proof fn honors_premise(room: Room, beliefs: Beliefs, step: Step) {
+  require beliefs.steps.has(step)
+  require room.furnishings.get(step.fact.subject) == furnish(step.fact.subject, beliefs.steps)
+  require room.furnishings.get(step.fact.object) == furnish(step.fact.object, beliefs.steps)
+  claim not step.is_premise() or room.honors(step.fact)
+
+  (subject, relation, object) = (step.fact.subject, step.fact.relation, step.fact.object)
+  if not step.is_premise() { return }
+  prove is_premised(beliefs.steps, subject, relation, object)
+  ranks_agree(beliefs, step.fact)
+}
+
+spec fn is_ranked(steps: [Step], fact: Fact) -> Bool {
+  fact.relation is not :bigger | :warmer
+    or rank(steps, fact.subject, fact.relation) > rank(steps, fact.object, fact.relation)
+}
+
+// The greater of two things exceeds all that the lesser does, and the lesser too. Whatever exceeds
+// it exceeds the lesser as well. So it has more points and fewer losses.
+proof fn ranks_agree(beliefs: Beliefs, fact: Fact) {
+  require knows(beliefs.steps, fact)
+  claim is_ranked(beliefs.steps, fact)
+
+  if fact.relation is not :bigger | :warmer { return }
+  (steps, greater, relation, lesser) = (beliefs.steps, fact.subject, fact.relation, fact.object)
+  prove every other: Thing {
+    (if is_known(steps, lesser, relation, other) { is_known(steps, greater, relation, other) })
+      and (if is_known(steps, other, relation, greater) {
+        is_known(steps, other, relation, lesser)
+      })
+  } by {
+    is_transitive(beliefs, greater, relation, lesser, other)
+    is_transitive(beliefs, other, relation, greater, lesser)
+  }
+
+  counts_more(
+    Thing.all,
+    it => is_known(steps, lesser, relation, it),
+    it => is_known(steps, greater, relation, it),
+    lesser,
+  )
+  counts_more(
+    Thing.all,
+    it => is_known(steps, it, relation, greater),
+    it => is_known(steps, it, relation, lesser),
+    greater,
+  )
+}
+
+proof fn is_transitive(beliefs: Beliefs, a: Thing, relation: Relation, b: Thing, c: Thing) {
+  require relation is :bigger | :warmer
+  claim if is_known(beliefs.steps, a, relation, b) and is_known(beliefs.steps, b, relation, c) {
+    is_known(beliefs.steps, a, relation, c)
+  }
+}
+
+proof fn counts_more(
+  things: [Thing],
+  few: fn(Thing) -> Bool,
+  many: fn(Thing) -> Bool,
+  extra: Thing,
+) {
+  require every thing in things { not few(thing) or many(thing) }
+  require many(extra) and not few(extra)
+  claim things.count(few) + Int(things.has(extra)) <= things.count(many)
+
+  if things.size > 0 { counts_more(things[1..], few, many, extra) }
+}
