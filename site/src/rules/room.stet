@@ -77,6 +77,8 @@ fn objects(steps: [Step], subject: Thing, relation: Relation) -> List<Thing> {
     result.has(object) == is_premised(steps, subject, relation, object)
   }
 
+  claim result == Thing.all.filter(object => is_premised(steps, subject, relation, object))
+
   Thing.all.filter(object => is_premised(steps, subject, relation, object))
 }
 
@@ -84,6 +86,8 @@ fn subjects(steps: [Step], relation: Relation, object: Thing) -> List<Thing> {
   claim every subject: Thing {
     result.has(subject) == is_premised(steps, subject, relation, object)
   }
+
+  claim result == Thing.all.filter(subject => is_premised(steps, subject, relation, object))
 
   Thing.all.filter(subject => is_premised(steps, subject, relation, object))
 }
@@ -172,4 +176,56 @@ proof fn counts_more(
   claim things.count(few) + Int(things.has(extra)) <= things.count(many)
 
   if things.size > 0 { counts_more(things[1..], few, many, extra) }
+}
+
+// A furnishing is made from the beliefs that mention it, and from no others.
+pub proof fn depends_only_on_findings(thing: Thing, steps: [Step], others: [Step]) {
+  require agree_about(thing, steps, others)
+  claim furnish(thing, steps) == furnish(thing, others)
+
+  agree_on(:inside, thing, steps, others)
+  agree_on(:needs, thing, steps, others)
+  agree_on(:bigger, thing, steps, others)
+  agree_on(:warmer, thing, steps, others)
+  agree_on(:fears, thing, steps, others)
+}
+
+pub spec fn agree_about(thing: Thing, steps: [Step], others: [Step]) -> Bool {
+  (every step in steps { not step.fact.mentions(thing) or others.has(step) })
+    and (every step in others { not step.fact.mentions(thing) or steps.has(step) })
+}
+
+proof fn agree_on(relation: Relation, thing: Thing, steps: [Step], others: [Step]) {
+  require agree_about(thing, steps, others)
+  claim rank(steps, thing, relation) == rank(others, thing, relation)
+  claim objects(steps, thing, relation) == objects(others, thing, relation)
+  claim subjects(steps, relation, thing) == subjects(others, relation, thing)
+
+  sift_alike(
+    Thing.all,
+    it => is_known(steps, thing, relation, it),
+    it => is_known(others, thing, relation, it),
+  )
+  sift_alike(
+    Thing.all,
+    it => is_known(steps, it, relation, thing),
+    it => is_known(others, it, relation, thing),
+  )
+  sift_alike(
+    Thing.all,
+    it => is_premised(steps, thing, relation, it),
+    it => is_premised(others, thing, relation, it),
+  )
+  sift_alike(
+    Thing.all,
+    it => is_premised(steps, it, relation, thing),
+    it => is_premised(others, it, relation, thing),
+  )
+}
+
+proof fn sift_alike(things: [Thing], one: fn(Thing) -> Bool, other: fn(Thing) -> Bool) {
+  require every thing: Thing { one(thing) == other(thing) }
+  claim things.count(one) == things.count(other) and things.filter(one) == things.filter(other)
+
+  if things.size > 0 { sift_alike(things[1..], one, other) }
 }

@@ -1,0 +1,42 @@
+import ./beliefs { Beliefs }
+import ./helpers { conversation, say }
+import ./home { Home }
+import ./instincts { Instinct }
+import ./room { furnish }
+
+fn sources_of(thing: Thing, home: Home) -> List<Step> {
+  sources(home.beliefs.steps, findings(home.beliefs.steps, thing))
+}
+
+fn sleeping_in_soup() -> List<Instinct> {
+  [
+    Instinct { guess: say("soup inside bed"), cue: say("you needs soup"), nature: "" },
+    Instinct { guess: say("you inside bed"), nature: "" },
+    Instinct { guess: say("bees inside lamp"), nature: "" },
+  ]
+}
+
+test "a furnishing's sources include what cued an assumption, and nothing about other things" {
+  said = ["you needs cat", "fire inside cup", "cat needs soup", "bath bigger lamp"]
+  home = Home(said.map(text => say(text)), sleeping_in_soup())
+  expect sources_of(:bed, home).map(step => step.fact.clause()) == [
+    "you need the cat",
+    "the cat needs soup",
+    "soup is inside the bed",
+    "you are inside the bed",
+  ]
+  expect sources_of(:cup, home) == [Step { fact: say("fire inside cup"), reason: :told(1) }]
+  expect sources_of(:snow, home) == []
+}
+
+test "a furnishing's sources are enough to build it again" (seed: u32) {
+  home = Home(conversation(seed), sleeping_in_soup())
+  for thing, furnishing in home.room.furnishings {
+    var again = Beliefs()
+    for source in sources_of(thing, home) {
+      expect again.adopt(Step { fact: source.fact, reason: :told(0) }) is none
+    }
+
+    expect furnish(thing, again.steps) == furnishing
+  }
+}

@@ -1,0 +1,41 @@
+// The whole of the aliens' work: they hear you, fill the gaps, and build.
+import ./beliefs { Beliefs, Step }
+import ./hearing { Hearing, hear_all }
+import ./instincts { Instinct, answers, fill_gaps }
+import ./room { Room, build, furnish }
+import ./words { Statement }
+
+pub type Home {
+  pub readonly hearing: Hearing,
+  pub readonly instincts: List<Instinct>,
+  pub readonly beliefs: Beliefs,
+  pub readonly room: Room,
+}
+  // The room honors every statement, unless the aliens reported a contradiction.
+  claim every i, statement in @hearing.statements {
+    @hearing.reports[i] is not none or @room.honors(statement)
+  }
+  // Nothing is assumed about a question that your statements answer, directly or by deduction.
+  claim every step in @beliefs.steps {
+    step.reason is not :assumed(_, _)
+      or every known in @hearing.beliefs.steps { not answers(known.fact, step.fact) }
+  }
+  // A premise says just what the statement or the instinct that it cites says.
+  claim every step in @beliefs.steps {
+    match step.reason {
+      :told(i) => @hearing.statements.get(i) == step.fact and @hearing.reports[i] is none
+      :assumed(i, _) => i < @instincts.size and @instincts[i].guess == step.fact
+      else => true
+    }
+  }
+  claim every thing, furnishing in @room.furnishings {
+    furnishing == furnish(thing, @beliefs.steps)
+  }
+
+pub fn Home.new(statements: [Statement], instincts: [Instinct]) -> Home {
+  claim result.hearing.statements == statements and result.instincts == instincts
+
+  hearing = hear_all(statements)
+  beliefs = fill_gaps(hearing, instincts)
+  Home { room: build(beliefs), hearing, instincts, beliefs }
+}
