@@ -1,0 +1,81 @@
+// What the aliens send back: what they made of each statement, and questions that hint at mistakes.
+import ../rules/beliefs { Contradiction, knows }
+import ../rules/evidence { sources }
+import ../rules/home { Home }
+import ../rules/words { Fact, Statement }
+import ./comfort { is_welcome }
+import ./peoples { People }
+
+const questions_per_reply = 2
+
+pub data Question { text: Text, guess: Fact }
+
+// `against` has the positions of the earlier statements that a contradiction rests on.
+pub type Verdict =
+  | understood(deductions: List<Fact>)
+  | already_known
+  | contradiction(against: List<Size>, one: Fact, other: Fact)
+
+pub data Exchange { statement: Statement, verdict: Verdict, questions: List<Question> }
+
+pub data Conversation {
+  first_questions: List<Question>,
+  exchanges: List<Exchange>,
+  // These have been asked, and the aliens still believe the guess behind each.
+  open_questions: List<Question>,
+}
+
+// Each reply depends only on the statements up to its own, so a later one never rewrites it.
+pub fn converse(people: People, statements: [Statement]) -> Conversation {
+  var before = people.build_home([])
+  first_questions = next_questions(before, before, [])
+  var asked = copy first_questions, exchanges = List<Exchange>()
+  for index, statement in statements {
+    after = people.build_home(statements[..=index])
+    questions = next_questions(before, after, asked)
+    exchanges.push(Exchange { statement, verdict: verdict_on(index, before, after), questions })
+    asked.extend(questions)
+    before = after
+  }
+
+  guesses = mistakes(before).map(mistake => mistake.guess)
+  Conversation {
+    first_questions,
+    exchanges,
+    open_questions: asked.filter(it => guesses.has(it.guess)),
+  }
+}
+
+// Returns a question for each unwelcome thing that the aliens are assuming.
+pub fn mistakes(home: Home) -> List<Question> {
+  home.beliefs.steps.filter_map(step => {
+    :assumed(index, _) = step.reason else return none
+    if is_welcome(step.fact) { return none }
+    Question { text: home.instincts[index].question, guess: step.fact }
+  })
+}
+
+// A mistake that the latest statement brought on is asked about first.
+fn next_questions(before: Home, after: Home, asked: [Question]) -> List<Question> {
+  old_mistakes = mistakes(before)
+  var questions = mistakes(after).filter(question => not asked.has(question))
+  questions.sort_by(question => old_mistakes.has(question))
+  questions.truncate(questions_per_reply)
+  questions
+}
+
+fn verdict_on(index: Size, before: Home, after: Home) -> Verdict {
+  if after.hearing.reports[index] is some(found) { return explain(found, index) }
+  known = before.hearing.beliefs.steps
+  if knows(known, after.hearing.statements[index]) { return :already_known }
+  :understood(after.hearing.beliefs.steps[known.size + 1..].map(step => step.fact))
+}
+
+fn explain(found: Contradiction, index: Size) -> Verdict {
+  against = sources(found.steps, [found.first, found.second]).filter_map(step => {
+    :told(position) = step.reason else return none
+    if position == index { none } else { position }
+  })
+
+  :contradiction(against, found.steps[found.first].fact, found.steps[found.second].fact)
+}

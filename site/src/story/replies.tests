@@ -1,0 +1,56 @@
+import ../rules/hearing { hear_all }
+import ../rules/helpers { conversation, say }
+
+fn with_ollo(said: [Str]) -> Conversation { converse(:ollo, said.map(text => say(text))) }
+
+fn texts(questions: [Question]) -> List<Text> { questions.map(question => question.text) }
+
+test "a reply gives what's newly deduced, or says that the statement was already known" {
+  talk = with_ollo(["you bigger cat", "you inside bed", "bed bigger cat"])
+  expect talk.exchanges.map(exchange => exchange.verdict) == [
+    Verdict.understood([]),
+    Verdict.understood([say("bed bigger you"), say("bed bigger cat")]),
+    Verdict.already_known,
+  ]
+}
+
+test "a contradiction cites just the earlier statements that it rests on" {
+  talk = with_ollo(["cat inside cup", "air inside room", "bed bigger cup", "cat bigger bed"])
+  expect talk.exchanges[3].verdict is :contradiction([0, 2], _, _)
+}
+
+test "the statements that a contradiction cites are enough to cause it" (seed: u32) {
+  statements = conversation(seed)
+  for exchange in converse(:ollo, statements).exchanges {
+    :contradiction(against, _, _) = exchange.verdict else continue
+    again = hear_all(against.map(position => statements[position]) + [exchange.statement])
+    expect again.reports.last() is some(some(_))
+  }
+}
+
+test "a mistake that you've just caused is asked about first" {
+  expect with_ollo(["you bigger cat"]).exchanges[0].questions[0].guess == say("cat inside cup")
+}
+
+test "a question stays open until its guess is dropped" {
+  noodles = "Do you sleep better with noodles, or without?"
+  expect texts(with_ollo([]).first_questions)[0] == noodles
+  expect texts(with_ollo(["you needs soup"]).open_questions).has(noodles)
+  expect not texts(with_ollo(["feathers inside bed"]).open_questions).has(noodles)
+}
+
+test "no question is asked twice, or about a guess that they don't hold" (
+  people: People,
+  seed: u32,
+) {
+  statements = conversation(seed)
+  talk = converse(people, statements)
+  var asked = talk.first_questions
+  for index, exchange in talk.exchanges {
+    room = people.build_home(statements[..=index]).room
+    for question in exchange.questions {
+      expect not asked.has(question) and room.honors(question.guess)
+      asked.push(question)
+    }
+  }
+}
