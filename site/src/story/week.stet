@@ -1,0 +1,87 @@
+// The seven days of the visit. Each is spent with one furnishing, and tells only what's true of it.
+import ../rules/beliefs { knows }
+import ../rules/home { Home }
+import ../rules/words { Fact, Relation, Thing }
+import ./comfort { is_welcome }
+import ./lines
+
+pub table Day | label: Str  | thing: Thing | plan: Str {
+  monday      | "Monday"    | :room        | "Settle in"
+  tuesday     | "Tuesday"   | :bed         | "Sleep it off"
+  wednesday   | "Wednesday" | :cup         | "Have supper"
+  thursday    | "Thursday"  | :bath        | "Take a bath"
+  friday      | "Friday"    | :cat         | "Find the cat"
+  saturday    | "Saturday"  | :lamp        | "Read a book"
+  sunday      | "Sunday"    | :host        | "Say goodbye"
+}
+
+pub data Happening { text: Text, is_mishap: Bool }
+pub data Entry { day: Day, happenings: List<Happening> }
+
+pub fn Entry.went_well(self) -> Bool { not @happenings.any(happening => happening.is_mishap) }
+
+pub fn narrate_week(home: Home) -> List<Entry> { Day.all.map(day => narrate(day, home)) }
+
+pub fn narrate(day: Day, home: Home) -> Entry {
+  var happenings = noticed(day.thing, home).map(fact => {
+    Happening { text: lines.describe(fact), is_mishap: not is_welcome(fact) }
+  })
+
+  if fillings(day.thing, home).is_empty() and lines.when_empty(day.thing) is some(text) {
+    happenings.push(Happening { text, is_mishap: true })
+  }
+
+  Entry { day, happenings }
+}
+
+// Returns the facts that you'd notice in a day with `thing`, in the order that you'd notice them.
+pub fn noticed(thing: Thing, home: Home) -> List<Fact> {
+  var facts = beside_you(thing, :bigger, home) + built(home, fact => shows_on(thing, fact))
+  for stuff in fillings(thing, home) {
+    facts.extend(built(home, fact => fact.object == stuff and fact.relation != :needs))
+    if (stuff, thing) is (:water, :bath) | (:soup, :cup) {
+      facts.extend(beside_you(stuff, :warmer, home))
+    }
+  }
+
+  if thing == :room {
+    facts.extend(beside_you(:room, :warmer, home))
+    facts.extend(built(home, fact => is_personal(fact)))
+  }
+
+  Set.of(facts).keys()
+}
+
+// It's the feared thing that gets the cage, so a fear doesn't show on the one who has it.
+fn shows_on(thing: Thing, fact: Fact) -> Bool {
+  fact.object == thing or (fact.subject == thing and fact.relation != :fears)
+}
+
+// What's been done to you is Monday's news, unless it involves something that has its own day.
+fn is_personal(fact: Fact) -> Bool {
+  if fact.object == :you {
+    return fact.subject.kind == :stuff or fact.relation == :fears
+  }
+
+  fact.subject == :you and fact.object.kind == :stuff and fact.relation != :fears
+}
+
+// Returns the containers, hoses and cages that pass a test.
+fn built(home: Home, is_wanted: fn(Fact) -> Bool) -> List<Fact> {
+  facts = home.beliefs.steps.filter(step => step.is_premise()).map(step => step.fact)
+  facts.filter(fact => fact.relation is :inside | :needs | :fears and is_wanted(fact))
+}
+
+fn beside_you(thing: Thing, relation: Relation, home: Home) -> List<Fact> {
+  both_ways = [
+    Fact { subject: thing, relation, object: :you },
+    Fact { subject: :you, relation, object: thing },
+  ]
+
+  both_ways.filter(fact => knows(home.beliefs.steps, fact))
+}
+
+fn fillings(thing: Thing, home: Home) -> List<Thing> {
+  furnishing = home.room.furnishings.get(thing) else return []
+  furnishing.contents.filter(content => content.kind == :stuff)
+}

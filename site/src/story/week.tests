@@ -1,0 +1,93 @@
+import ../rules/helpers { conversation, say }
+import ./peoples { People }
+
+fn home_of(people: People, said: [Str]) -> Home { people.build_home(said.map(text => say(text))) }
+
+fn good_days(people: People, said: [Str]) -> List<Day> {
+  narrate_week(home_of(people, said)).filter(entry => entry.went_well()).map(entry => entry.day)
+}
+
+fn mishaps(day: Day, people: People, said: [Str]) -> List<Text> {
+  narrate(day, home_of(people, said)).happenings.filter(it => it.is_mishap).map(it => it.text)
+}
+
+test "a guest who says nothing has hardly a good day" {
+  expect good_days(:ollo, []) == []
+  expect good_days(:varrow, []) == []
+  expect good_days(:thrum, []) == []
+}
+
+const perfect_messages: List<(People, List<Text>)> = [
+  (
+    :ollo,
+    [
+      "air inside room",
+      "feathers inside bed",
+      "soup inside cup",
+      "you bigger cup",
+      "water inside bath",
+      "you bigger cat",
+      "cat inside bed",
+      "fire inside lamp",
+      "you needs host",
+    ],
+  ),
+  (
+    :varrow,
+    [
+      "air inside room",
+      "you warmer room",
+      "feathers inside bed",
+      "you inside bed",
+      "water inside cup",
+      "you needs water",
+      "cat bigger lamp",
+    ],
+  ),
+  (
+    :thrum,
+    [
+      "air inside room",
+      "you warmer room",
+      "feathers inside bed",
+      "host bigger bed",
+      "you needs soup",
+      "you inside bath",
+      "water inside bath",
+      "you needs water",
+      "you needs cat",
+      "fire inside lamp",
+    ],
+  ),
+]
+
+test "ten statements are enough for a perfect week with each people" {
+  expect perfect_messages.map(it => it.0) == People.all
+  for (people, said) in perfect_messages {
+    expect said.size <= 10 and good_days(people, said.map(it => it[..])) == Day.all
+  }
+}
+
+test "the right filling doesn't save a day if it's cold, caged or shared" {
+  expect mishaps(:thursday, :varrow, ["water inside bath", "you warmer water"])
+    == ["Water is behind bars, for the sake of your nerves.", "The water is so cold that it rings."]
+  expect mishaps(:wednesday, :ollo, ["you bigger cup", "soup inside cup", "bees inside soup"])
+    == ["Bees are kept inside soup. It was clearly a lot of work."]
+}
+
+test "a room that they dare not fill is left empty" {
+  expect mishaps(:monday, :ollo, ["you fears water", "you fears soup"])
+    == ["Nothing fills the room at all, not even air. You keep your helmet on."]
+}
+
+test "a cat's fears don't spoil its own day" {
+  expect mishaps(:friday, :ollo, ["cat inside bed", "you bigger cat", "cat fears bath"]) == []
+}
+
+test "the narrator tells only what's true of the room" (people: People, seed: u32) {
+  home = people.build_home(conversation(seed))
+  for day in Day.all {
+    expect not narrate(day, home).happenings.is_empty()
+    for fact in noticed(day.thing, home) { expect home.room.honors(fact) }
+  }
+}
