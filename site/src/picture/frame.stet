@@ -1,0 +1,36 @@
+// A rectangle in the picture, measured from its top left corner.
+
+pub data Frame { x: F64, y: F64, width: F64, height: F64 }
+
+// Returns a frame that stands on `bottom`, with its middle at `middle`.
+pub fn standing(middle: F64, bottom: F64, width: F64, height: F64) -> Frame {
+  Frame { x: middle - width / 2.0, y: bottom - height, width, height }
+}
+
+pub fn Frame.right(self) -> F64 { @x + @width }
+pub fn Frame.bottom(self) -> F64 { @y + @height }
+pub fn Frame.middle_x(self) -> F64 { @x + @width / 2.0 }
+pub fn Frame.middle_y(self) -> F64 { @y + @height / 2.0 }
+
+// Returns the part of this frame that `percents` marks on a grid of 100 by 100.
+pub fn Frame.part(self, percents: Frame) -> Frame {
+  Frame {
+    x: @x + @width * percents.x / 100.0,
+    y: @y + @height * percents.y / 100.0,
+    width: @width * percents.width / 100.0,
+    height: @height * percents.height / 100.0,
+  }
+}
+
+// Returns one of `count` equal columns.
+pub fn Frame.column(self, index: Int, count: Int) -> Frame {
+  width = @width / F64(count)
+  Frame { ..self, x: @x + width * F64(index), width }
+}
+
+// Moves this frame as little as it takes to be within `outer`, which has to be at least as large.
+pub fn Frame.within(self, outer: Frame) -> Frame {
+  x = max(outer.x, min(@x, outer.right() - @width))
+  y = max(outer.y, min(@y, outer.bottom() - @height))
+  Frame { ..self, x, y }
+}

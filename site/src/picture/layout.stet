@@ -1,0 +1,171 @@
+// Works out where each furnishing goes in the picture of the room.
+import ../rules/room { Furnishing, Room }
+import ../rules/words { Thing }
+import ./frame { Frame, standing }
+
+pub const whole = Frame { x: 0.0, y: 0.0, width: 1000.0, height: 660.0 }
+
+// Each row's things stand along the bottom of its frame.
+const ceiling_row = Frame { x: 60.0, y: 34.0, width: 880.0, height: 70.0 }
+const back_row = Frame { x: 70.0, y: 140.0, width: 860.0, height: 335.0 }
+const front_row = Frame { x: 30.0, y: 445.0, width: 940.0, height: 195.0 }
+
+// This share of a row is filled at most, and the rest is gaps.
+const most_filled = 0.92
+
+// A solid is drawn this much larger for each point of its size. The ranks of a bigger and a smaller
+// thing are at least two apart, so a holder is about half as large again as what it holds.
+const growth = 1.22
+
+// One drawing of a thing. `holder` is the position of the piece that it's in. A thing that has to
+// be in several places is built several times, and all but the first are spares.
+pub data Piece { thing: Thing, frame: Frame, holder: Size?, is_hanging: Bool, is_spare: Bool }
+
+pub fn lay_out(room: Room) -> List<Piece> {
+  free = room.furnishings.values().filter(is_free_standing).map(furnishing => furnishing.thing)
+  hanging = free.filter(thing => girth(room, thing) == 0.0)
+  (back, front, scale) = split_rows(room, free.filter(thing => not hanging.has(thing)))
+
+  var pieces = List<Piece>()
+  add_row(edit pieces, room, hanging.map(thing => (thing, ceiling_row.height)), ceiling_row)
+  add_row(
+    edit pieces,
+    room,
+    back.map(thing => (thing, girth(room, thing) * scale)),
+    back_row,
+    scale,
+  )
+  add_row(
+    edit pieces,
+    room,
+    front.map(thing => (thing, girth(room, thing) * scale)),
+    front_row,
+    scale,
+  )
+  pieces
+}
+
+// Stuff that fills the room also gets a globe of its own, to take its hoses, cage and contents.
+fn is_free_standing(furnishing: Furnishing) -> Bool {
+  furnishing.thing != :room and (furnishing.holders.is_empty() or furnishing.holders.has(:room))
+}
+
+fn contents(room: Room, thing: Thing) -> List<Thing> {
+  room.furnishings.get(thing)?.contents else []
+}
+
+// How wide and tall a thing has to be, before scaling. Stuff only needs to surround the solids in
+// it.
+fn girth(room: Room, thing: Thing) -> F64 {
+  if thing.kind == :solid {
+    return growth.pow(F64(room.furnishings.get(thing)?.size else 0))
+  }
+
+  var needed = 0.0
+  for held in contents(room, thing) {
+    needed = max(needed, girth(room, held) * if held.kind == :solid { 1.2 } else { 1.03 })
+  }
+
+  needed
+}
+
+// Puts the largest things at the back, and as many of them as lets everything be drawn largest.
+fn split_rows(room: Room, things: [Thing]) -> (List<Thing>, List<Thing>, F64) {
+  var largest_first = things.map(thing => thing)
+  largest_first.sort_with((a, b) => girth(room, a) > girth(room, b))
+  var best_count = 0, best_scale = 0.0
+  for count in 1..=things.size {
+    scale = min(
+      largest_scale(room, largest_first[..count], back_row),
+      largest_scale(room, largest_first[count..], front_row),
+    )
+    if scale > best_scale { (best_count, best_scale) = (count, scale) }
+  }
+
+  back = largest_first[..best_count]
+  (things.filter(it => back.has(it)), things.filter(it => not back.has(it)), best_scale)
+}
+
+fn largest_scale(room: Room, things: [Thing], row: Frame) -> F64 {
+  var scale = whole.width, total = 0.0
+  for thing in things {
+    total += girth(room, thing)
+    scale = min(scale, min(row.height / girth(room, thing), row.width * most_filled / total))
+  }
+
+  scale
+}
+
+fn add_row(
+  edit pieces: List<Piece>,
+  room: Room,
+  sides: [(Thing, F64)],
+  row: Frame,
+  scale: F64 = 0.0,
+) {
+  gap = (row.width - sides.sum(it => it.1)) / F64(sides.size + 1)
+  var left = row.x + gap
+  for (thing, side) in sides {
+    add(
+      edit pieces,
+      room,
+      thing,
+      standing(left + side / 2.0, row.bottom(), side, side),
+      none,
+      scale,
+    )
+    left += side + gap
+  }
+}
+
+// Adds a piece, and then all that's inside it.
+fn add(
+  edit pieces: List<Piece>,
+  room: Room,
+  thing: Thing,
+  frame: Frame,
+  holder: Size?,
+  scale: F64,
+) {
+  position = pieces.size
+  is_hanging = holder is none and girth(room, thing) == 0.0
+  pieces.push(Piece {
+    thing,
+    frame,
+    holder,
+    is_hanging,
+    is_spare: pieces.any(it => it.thing == thing),
+  })
+
+  space = frame.part(hollow(thing))
+  fillings = contents(room, thing).filter(it => it.kind == :stuff)
+  for index, stuff in fillings {
+    column = space.column(index, fillings.size)
+    side = girth(room, stuff) * scale
+    heap =
+      standing(column.middle_x(), space.bottom(), max(column.width, side), max(column.height, side))
+    add(edit pieces, room, stuff, heap.within(frame), position, scale)
+  }
+
+  // Smaller solids are added later, so that they're drawn in front.
+  var solids = contents(room, thing).filter(it => it.kind == :solid)
+  solids.sort_with((a, b) => girth(room, a) > girth(room, b))
+  for index, solid in solids {
+    side = girth(room, solid) * scale
+    place = standing(space.column(index, solids.size).middle_x(), space.bottom(), side, side)
+    add(edit pieces, room, solid, place.within(frame), position, scale)
+  }
+}
+
+// Where a thing's drawing has space for contents, in percents of its frame.
+pub fn hollow(thing: Thing) -> Frame {
+  match thing {
+    :bed => Frame { x: 10.0, y: 55.0, width: 80.0, height: 31.0 }
+    :bath => Frame { x: 9.0, y: 53.0, width: 82.0, height: 34.0 }
+    :cup => Frame { x: 13.0, y: 30.0, width: 60.0, height: 56.0 }
+    :lamp => Frame { x: 27.0, y: 36.0, width: 46.0, height: 48.0 }
+    :you => Frame { x: 39.0, y: 53.0, width: 22.0, height: 22.0 }
+    :cat | :host => Frame { x: 35.0, y: 60.0, width: 30.0, height: 28.0 }
+    else => Frame { x: 22.0, y: 40.0, width: 56.0, height: 50.0 }
+  }
+}

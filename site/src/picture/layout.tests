@@ -1,0 +1,63 @@
+import ../rules/helpers { conversation, say }
+import ../rules/words { Fact, Statement }
+import ../story/peoples { People }
+
+// Frames are worked out in floating point, so an edge may be off by a rounding error.
+fn surrounds(outer: Frame, inner: Frame) -> Bool {
+  slack = 0.001
+  inner.x >= outer.x - slack
+    and inner.right() <= outer.right() + slack
+    and inner.y >= outer.y - slack
+    and inner.bottom() <= outer.bottom() + slack
+}
+
+// This looks only at the rectangles, as someone with a ruler would.
+fn shows(pieces: [Piece], fact: Fact) -> Bool {
+  subjects = pieces.filter(piece => piece.thing == fact.subject)
+  objects = pieces.filter(piece => piece.thing == fact.object)
+  are_drawn =
+    (fact.subject == :room or subjects.size > 0) and (fact.object == :room or objects.size > 0)
+  are_drawn and match fact.relation {
+    :inside => objects.all(outer => subjects.any(inner => surrounds(outer.frame, inner.frame)))
+    :bigger => subjects.all(big => objects.all(small => big.frame.width > small.frame.width * 1.4))
+    else => true
+  }
+}
+
+fn check_picture(people: People, statements: [Statement]) {
+  home = people.build_home(statements)
+  pieces = lay_out(home.room)
+  for step in home.beliefs.steps { expect shows(pieces, step.fact) }
+  for piece in pieces {
+    expect surrounds(whole, piece.frame) and piece.frame.width > 0.0
+  }
+}
+
+test "the picture shows every size and container that's believed" (people: People, seed: u32) {
+  check_picture(people, conversation(seed))
+}
+
+test "the deepest nests still fit" (people: People) {
+  solids = ["cat", "cup", "you", "lamp", "host", "bed", "bath"]
+  stuff = ["cat", "air", "water", "soup", "fire", "snow", "feathers", "bees", "cup"]
+  for nest in [solids[..], stuff[..]] {
+    check_picture(people, List.filled_by(nest.size - 1, i => say("{nest[i]} inside {nest[i + 1]}")))
+  }
+}
+
+test "things in one row never overlap" (people: People, seed: u32) {
+  free = lay_out(people.build_home(conversation(seed)).room).filter(piece => piece.holder is none)
+  for index in 1..free.size {
+    (left, right) = (free[index - 1].frame, free[index].frame)
+    expect (left.bottom() - right.bottom()).abs() > 1.0 or left.right() < right.x
+  }
+}
+
+test "a guest who has to be in two places is built twice" {
+  home = People.ollo.build_home([say("you inside bed"), say("you inside bath")])
+  pieces = lay_out(home.room)
+  expect pieces
+      .filter(it => it.thing == :you)
+      .map(it => (pieces[it.holder else 0].thing, it.is_spare))
+    == [(Thing.bed, false), (Thing.bath, true)]
+}
