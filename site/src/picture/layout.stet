@@ -14,8 +14,8 @@ const front_row = Frame { x: 30.0, y: 445.0, width: 940.0, height: 195.0 }
 const most_filled = 0.92
 
 // A solid is drawn this much larger for each point of its size. The ranks of a bigger and a smaller
-// thing are at least two apart, so a holder is about half as large again as what it holds.
-const growth = 1.22
+// thing are at least two apart, so a holder is at least a third larger than what it holds.
+const growth = 1.16
 
 // One drawing of a thing. `holder` is the position of the piece that it's in. A thing that has to
 // be in several places is built several times, and all but the first are spares.
@@ -63,7 +63,7 @@ fn girth(room: Room, thing: Thing) -> F64 {
 
   var needed = 0.0
   for held in contents(room, thing) {
-    needed = max(needed, girth(room, held) * if held.kind == :solid { 1.2 } else { 1.03 })
+    needed = max(needed, girth(room, held) * if held.kind == :solid { 1.18 } else { 1.02 })
   }
 
   needed

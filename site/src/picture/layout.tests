@@ -19,7 +19,7 @@ fn shows(pieces: [Piece], fact: Fact) -> Bool {
     (fact.subject == :room or subjects.size > 0) and (fact.object == :room or objects.size > 0)
   are_drawn and match fact.relation {
     :inside => objects.all(outer => subjects.any(inner => surrounds(outer.frame, inner.frame)))
-    :bigger => subjects.all(big => objects.all(small => big.frame.width > small.frame.width * 1.4))
+    :bigger => subjects.all(big => objects.all(small => big.frame.width > small.frame.width * 1.33))
     else => true
   }
 }

@@ -88,7 +88,7 @@ fn manners() -> List<Instinct> {
     assume((:bed, :bigger, :you), "We spread out in our sleep."),
     assume((:bath, :bigger, :you), "We have a great many arms to wash."),
     assume((:you, :bigger, :lamp), "We wear our lamps, as a sort of brooch."),
-    assume((:you, :bigger, :host), "It is polite to be smaller than a guest, so we breathe out."),
+    assume((:host, :bigger, :you), "We swell with pride when we have company."),
     assume((:water, :warmer, :you), "We are cold-blooded, and the shallows are always warmer."),
   ]
 }

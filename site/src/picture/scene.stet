@@ -1,0 +1,179 @@
+// The picture of the whole room.
+import ../rules/room { Room }
+import ../rules/words { Thing }
+import ../story/peoples { People }
+import ./fittings { Cage, Hose, Thermometer }
+import ./frame { Frame }
+import ./layout { Piece, hollow, lay_out, whole }
+import ./solids { Body, Front }
+import ./stuff { Patterns, globe, paint, settled }
+import ./walls { Walls }
+
+data Stage { room: Room, pieces: List<Piece>, people: People, is_dismayed: Bool }
+
+// `spotlit` is the thing to point at, and `on.choose` hears which one was clicked.
+pub view Scene(
+  room: Room,
+  people: People,
+  spotlit: Thing? = none,
+  is_dismayed: Bool = false,
+  on.choose: Thing,
+) {
+  live stage = Stage { room, pieces: lay_out(room), people, is_dismayed }
+  live atmosphere = room.furnishings.get(:room)?.contents else []
+
+  <svg
+    class="scene drawing"
+    viewBox="0 0 {whole.width} {whole.height}"
+    role="img"
+    aria-label="The guest room"
+  >
+    <defs><Patterns/></defs>
+    <g data-thing="room" on.click={on.choose(:room)}><Walls people={people}/></g>
+    for index, stuff in @atmosphere key stuff {
+      <Atmosphere stuff={stuff} frame={whole.column(index, @atmosphere.size)}/>
+    }
+    for position, piece in @stage.pieces key (position, piece.thing) {
+      if piece.holder is none {
+        <Footing piece={piece}/>
+        <Furnishing stage={@stage} position={position} piece={piece} on.choose={on.choose(value)}/>
+      }
+    }
+    <Fittings stage={@stage}/>
+    for position, piece in @stage.pieces key position {
+      if piece.thing == spotlit { <Pointer thing={piece.thing} frame={piece.frame}/> }
+    }
+  </svg>
+}
+
+view Atmosphere(stuff: Thing, frame: Frame) {
+  <svg
+    class="atmosphere"
+    data-atmosphere={stuff.name}
+    x={frame.x}
+    width={frame.width}
+    height={frame.height}
+  >
+    <rect class="tint" width={frame.width} height={frame.height} fill={paint(stuff).color}/>
+    <rect
+      class="drift"
+      width={frame.width + 190.0}
+      height={frame.height + 150.0}
+      fill={paint(stuff).coarse}
+    />
+  </svg>
+}
+
+view Footing(piece: Piece) {
+  frame = piece.frame
+
+  if piece.is_hanging {
+    <path d="M{frame.middle_x()} 0 V{frame.y}"/>
+    <rect
+      x={frame.middle_x() - 9.0}
+      y={frame.y - 7.0}
+      width="18"
+      height="12"
+      rx="3"
+      fill="#d9a441"
+    />
+  } else {
+    <ellipse
+      class="shadow"
+      cx={frame.middle_x()}
+      cy={frame.bottom()}
+      rx={frame.width * 0.54}
+      ry={frame.width * 0.05}
+    />
+  }
+}
+
+view Furnishing(stage: Stage, position: Size, piece: Piece, on.choose: Thing) {
+  <g
+    data-thing={piece.thing.name}
+    class.spare={piece.is_spare and piece.thing == :you}
+    on.click={
+      event.stop_propagation()
+      on.choose(piece.thing)
+    }
+  >
+    if piece.thing.kind == :stuff {
+      <path
+        fill={paint(piece.thing).color}
+        class.filling={piece.holder is not none}
+        d={outline(piece)}
+      />
+      <path fill={paint(piece.thing).fine} stroke="none" d={outline(piece)}/>
+    } else {
+      <OnGrid frame={piece.frame} class="body">
+        <Body thing={piece.thing} people={stage.people} is_dismayed={stage.is_dismayed}/>
+      </OnGrid>
+    }
+    for index, held in stage.pieces key (index, held.thing) {
+      if held.holder == position {
+        if piece.thing is :you | :cat | :host {
+          <path class="porthole" d={globe(held.frame, false)}/>
+        }
+        <Furnishing stage={stage} position={index} piece={held} on.choose={on.choose(value)}/>
+      }
+    }
+    <g class="front">
+      // A film of each filling goes over the solids, so that they look sunk in it.
+      for index, held in stage.pieces key index {
+        if held.holder == position and held.thing.kind == :stuff {
+          <path class="film" fill={paint(held.thing).color} d={outline(held)}/>
+        }
+      }
+      <OnGrid frame={piece.frame}><Front thing={piece.thing}/></OnGrid>
+    </g>
+  </g>
+}
+
+fn outline(piece: Piece) -> Text {
+  if piece.holder is none { globe(piece.frame, piece.is_hanging) } else { settled(piece.frame) }
+}
+
+// Fits a drawing that's 100 by 100 to a frame. Its lines get only a little thicker as it grows.
+view OnGrid(frame: Frame, children: view(), ...g) {
+  scale = frame.width / 100.0
+  <g transform="translate({frame.x} {frame.y}) scale({scale})" stroke-width={1.2 / scale + 0.6} ...>
+    children()
+  </g>
+}
+
+view Fittings(stage: Stage) {
+  <g class="fittings">
+    for position, piece in stage.pieces key position {
+      furnishing = stage.room.furnishings.get(piece.thing) else continue
+      if not furnishing.feared_by.is_empty() { <Cage thing={piece.thing} frame={piece.frame}/> }
+      for supplier in furnishing.suppliers {
+        source = stage.pieces.first_where(it => it.thing == supplier) else continue
+        <Hose needy={piece.thing} to={piece.frame} supplier={supplier} from={source.frame}/>
+      }
+    }
+    for thing, furnishing in stage.room.furnishings {
+      if furnishing.has_thermometer {
+        (x, y) = tag_point(stage.pieces.first_where(it => it.thing == thing))
+        <Thermometer thing={thing} warmth={furnishing.warmth} x={x} y={y}/>
+      }
+    }
+  </g>
+}
+
+// The room has no piece, so its thermometer goes on the wall.
+fn tag_point(found: Piece?) -> (F64, F64) {
+  piece = found else return (926.0, 150.0)
+  frame = piece.frame
+  if piece.thing.kind == :stuff { return (frame.x + frame.width * 0.8, frame.bottom() - 6.0) }
+  (frame.x + frame.width * 0.12 - 8.0, frame.y + 4.0)
+}
+
+view Pointer(thing: Thing, frame: Frame) {
+  <g
+    class="pointer"
+    data-pointer={thing.name}
+    transform="translate({frame.middle_x()} {frame.y - 8.0})"
+  >
+    <path d="M0 0 L-13 -16 H-5 V-28 H5 V-16 H13 Z"/>
+  </g>
+}
