@@ -1,19 +1,14 @@
-import ./picture/pictograms { Pictogram, Sign }
 import ./picture/scene { Scene }
-import ./rules/words { Relation, Thing }
-import ./story/peoples { People }
+import ./screens/signal { Signal }
+import ./state
 
 view Page() {
-  <main class="flow">
-    <h1>"The Guest Room They Built"</h1>
-    for people in People.all {
-      <section class={people.name}>
-        <Scene room={people.build_home([]).room} people={people}/>
-        <div class="row">
-          for thing in Thing.all { <Pictogram thing={thing} people={people}/> }
-          for relation in Relation.all { <Sign relation={relation}/> }
-        </div>
-      </section>
+  <div class="night dark">
+    match state.game.stage {
+      :listening => <Signal/>
+      else => <main class={state.game.people.name}>
+        <Scene room={state.game.people.build_home([]).room} people={state.game.people}/>
+      </main>
     }
-  </main>
+  </div>
 }
