@@ -34,6 +34,21 @@ h1, h2, h3 { letter-spacing: 0 }
 
 .panel { padding: 1.1rem 1.25rem; border: 1px solid var(--border); border-radius: 1.1rem; background: var(--card) }
 
+.paper { background: var(--paper); color: var(--ink) }
+
+/* A statement is known everywhere by its number in a disc. */
+.disc {
+  display: inline-grid;
+  place-items: center;
+  flex: none;
+  width: 1.45rem;
+  height: 1.45rem;
+  border-radius: 50%;
+  background: var(--ink);
+  color: var(--paper);
+  font: 700 0.8rem var(--font-sans);
+}
+
 .eyebrow {
   margin: 0;
   font: 600 0.75rem var(--font-sans);

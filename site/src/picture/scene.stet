@@ -11,7 +11,8 @@ import ./walls { Walls }
 
 data Stage { room: Room, pieces: List<Piece>, people: People, is_dismayed: Bool }
 
-// `spotlit` is the thing to point at, and `on.choose` hears which one was clicked.
+// `spotlit` is the thing to point at, and `on.choose` hears which one was clicked. That
+// takes a pointer, so whoever draws a scene should offer buttons too.
 pub view Scene(
   room: Room,
   people: People,
@@ -29,7 +30,9 @@ pub view Scene(
     aria-label="The guest room"
   >
     <defs><Patterns/></defs>
-    <g data-thing="room" on.click={on.choose(:room)}><Walls people={people}/></g>
+    <g role="presentation" data-thing="room" on.click={on.choose(:room)}>
+      <Walls people={people}/>
+    </g>
     for index, stuff in @atmosphere key stuff {
       <Atmosphere stuff={stuff} frame={whole.column(index, @atmosphere.size)}/>
     }
@@ -90,6 +93,7 @@ view Footing(piece: Piece) {
 
 view Furnishing(stage: Stage, position: Size, piece: Piece, on.choose: Thing) {
   <g
+    role="presentation"
     data-thing={piece.thing.name}
     class.spare={piece.is_spare and piece.thing == :you}
     on.click={
