@@ -1,8 +1,8 @@
 import widgets/dialog
 import widgets/tooltips
-import ./picture/scene { Scene }
 import ./screens/radio { Radio }
 import ./screens/signal { Signal }
+import ./screens/visit { Visit }
 import ./state
 
 view Page() {
@@ -10,14 +10,20 @@ view Page() {
     match state.game.stage {
       :listening => <Signal/>
       :writing => <Radio game={state.game}/>
-      :visiting => <main class={state.game.people.name}>
-        <Scene
-          room={state.game.people.build_home(state.game.statements).room}
-          people={state.game.people}
-        />
-      </main>
+      :visiting => <Visit
+        people={state.game.people}
+        statements={state.game.statements}
+        on.leave={await leave()}
+      />
     }
     <dialog.ConfirmDialog/>
     <tooltips.Tooltips/>
   </div>
+}
+
+fn leave() {
+  detail = "You'll start again with ten new statements."
+  if await dialog.confirm("Leave this room?", detail: detail, accept: "Fly home", decline: "Stay") {
+    state.start_over()
+  }
 }

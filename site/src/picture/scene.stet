@@ -95,7 +95,7 @@ view Furnishing(stage: Stage, position: Size, piece: Piece, on.choose: Thing) {
   <g
     role="presentation"
     data-thing={piece.thing.name}
-    class.spare={piece.is_spare and piece.thing == :you}
+    class.spare={piece.is_spare}
     on.click={
       event.stop_propagation()
       on.choose(piece.thing)

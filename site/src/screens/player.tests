@@ -1,6 +1,10 @@
 // The steps that a player takes, for the page tests to share.
+import json
 import test_tabs { BrowserTab, open_tab }
 import ../rules/helpers { say }
+import ../rules/words { Statement }
+import ../story/game { Game }
+import ../story/peoples { People }
 
 pub fn contact_ollo() -> BrowserTab {
   tab = open_tab("/")
@@ -20,4 +24,16 @@ pub fn send_all(tab: BrowserTab, texts: [Str]) {
     compose(tab, text)
     tab.click("Send")
   }
+}
+
+// Opens the page on a saved game that has just arrived.
+pub fn arrive(people: People, statements: [Statement]) -> BrowserTab {
+  tab = open_tab("/")
+  game = Game { people, stage: :visiting, statements }
+  tab.store(:local, "guest-room", "\{\"game\":{json.encode(game)}}")
+  tab
+}
+
+pub fn arrive_having_said(people: People, texts: [Str]) -> BrowserTab {
+  arrive(people, texts.map(text => say(text)))
 }

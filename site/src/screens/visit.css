@@ -1,0 +1,36 @@
+.visit { display: grid; grid-template-columns: minmax(0, 1fr); gap: 0.7rem; max-width: 78rem; margin: auto; padding: 1rem }
+.stay { display: grid; grid-template-columns: minmax(0, 1fr); gap: 0.9rem }
+
+@media (width >= 60rem) {
+  .stay { grid-template-columns: minmax(0, 1fr) 24rem }
+}
+
+.room :global(.scene) { border-radius: 1.1rem }
+
+.diary { display: flex; flex-direction: column; gap: 0.8rem; margin: 0; padding: 1.3rem 1.4rem; border-radius: 1.1rem }
+footer { display: flex; flex-wrap: wrap; justify-content: end; gap: 0.5rem; margin-top: auto }
+
+article {
+  font: 1.1rem/1.4 var(--font-heading);
+
+  h2 { display: flex; align-items: baseline; justify-content: space-between; margin: 0; font-size: 1.8rem }
+  small { font: 600 0.75rem var(--font-sans); letter-spacing: 0.09em; text-transform: uppercase; color: #6b6185 }
+  p { margin: 0.7rem 0 }
+  ul { margin: 0; padding: 0; list-style: none }
+  li { display: flex; align-items: baseline; gap: 0.6rem; margin: 0.6rem 0; animation: arrive 0.4s backwards }
+  .closing { font-style: italic }
+}
+
+.outcome {
+  display: inline-grid;
+  place-items: center;
+  flex: none;
+  width: 1.25rem;
+  height: 1.25rem;
+  border-radius: 50%;
+  background: #22835c;
+  color: white;
+
+  &.poor { background: #cf4436 }
+  :global(svg) { width: 0.75rem; height: 0.75rem; fill: currentColor }
+}

@@ -1,0 +1,86 @@
+// The week in the room, a day at a time.
+import icons { Icon }
+import widgets/tabs
+import ../picture/scene { Scene }
+import ../rules/words { Statement }
+import ../story/lines
+import ../story/peoples { People }
+import ../story/week { Day, Entry, narrate_week }
+import ./masthead { Masthead }
+
+pub view Visit(people: People, statements: [Statement], on.leave) {
+  var day = Day.monday
+  var days_read: List<Day> = [:monday]
+  live home = people.build_home(statements)
+  live week = narrate_week(@home)
+  live entry = @week[Int(@day)]
+
+  fn turn_to(next: Day) {
+    @day = next
+    if not @days_read.has(next) { @days_read.push(next) }
+  }
+
+  <main class="visit {people.name}">
+    <Masthead subtitle="A week with the {people.label} of {people.star}">
+      <button class="ghost" on.click={on.leave()}>"Answer another star"</button>
+    </Masthead>
+    <tabs.Tabs
+      id="days"
+      class="days"
+      aria-label="Days"
+      items={Day.all}
+      selected={@day}
+      on.select={turn_to(value)}
+    >
+      view label(it) {
+        {it.label}
+        if @days_read.has(it) { <Outcome went_well={@week[Int(it)].went_well()}/> }
+      }
+    </tabs.Tabs>
+    <div class="stay">
+      <div class="room">
+        <Scene
+          room={@home.room}
+          people={people}
+          spotlit={@day.thing}
+          is_dismayed={not @entry.went_well()}
+        />
+      </div>
+      <tabs.Panel id="days" class="diary paper">
+        <Diary entry={@entry}/>
+        <footer>
+          if Day.all.get(Int(@day) + 1) is some(next) {
+            <button class="primary" on.click={turn_to(next)}>"On to {next.label}"</button>
+          }
+        </footer>
+      </tabs.Panel>
+    </div>
+  </main>
+}
+
+view Diary(entry: Entry) {
+  <article key={entry.day}>
+    <h2>{entry.day.label} <small>{entry.day.plan}</small></h2>
+    <p>{lines.opening(entry.day)}</p>
+    <ul>
+      for index, happening in entry.happenings key index {
+        <li class.mishap={happening.is_mishap} style.animation-delay="{200 + index * 200}ms">
+          <Outcome went_well={not happening.is_mishap}/>
+          {happening.text}
+        </li>
+      }
+    </ul>
+    <p class="closing">{lines.closing(entry.day, entry.went_well())}</p>
+  </article>
+}
+
+pub view Outcome(went_well: Bool) {
+  <span
+    class="outcome"
+    class.poor={not went_well}
+    role="img"
+    aria-label={if went_well { "good" } else { "not good" }}
+  >
+    <Icon name={if went_well { icons.heart } else { icons.zap }}/>
+  </span>
+}
