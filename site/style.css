@@ -12,7 +12,7 @@
 }
 
 /* It's always night here, whichever look the device prefers. */
-:root, :root .dark {
+:root .dark {
   --background: #14112e;
   --foreground: #f3efff;
   --card: #211c47;
@@ -22,8 +22,10 @@
   --secondary: #2c2659;
   --accent: #393272;
   --border: #3d3674;
-  --input: #8279bd;
+  --input: #8f86cc;
 }
+
+body { background: #14112e }
 
 .night {
   min-height: 100dvh;

@@ -10,6 +10,9 @@
 .diary { display: flex; flex-direction: column; gap: 0.8rem; margin: 0; padding: 1.3rem 1.4rem; border-radius: 1.1rem }
 footer { display: flex; flex-wrap: wrap; justify-content: end; gap: 0.5rem; margin-top: auto }
 
+footer button { padding-inline: 0.7rem; font-size: 0.92rem }
+.why { margin-right: auto; background: #ece1c8; color: var(--ink) }
+
 article {
   font: 1.1rem/1.4 var(--font-heading);
 

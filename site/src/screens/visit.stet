@@ -2,15 +2,17 @@
 import icons { Icon }
 import widgets/tabs
 import ../picture/scene { Scene }
-import ../rules/words { Statement }
+import ../rules/words { Statement, Thing }
 import ../story/lines
 import ../story/peoples { People }
 import ../story/week { Day, Entry, narrate_week }
+import ./inspector { Inspector, Inventory }
 import ./masthead { Masthead }
 
 pub view Visit(people: People, statements: [Statement], on.leave) {
   var day = Day.monday
   var days_read: List<Day> = [:monday]
+  var inspected: Thing? = none
   live home = people.build_home(statements)
   live week = narrate_week(@home)
   live entry = @week[Int(@day)]
@@ -42,19 +44,25 @@ pub view Visit(people: People, statements: [Statement], on.leave) {
         <Scene
           room={@home.room}
           people={people}
-          spotlit={@day.thing}
+          spotlit={@inspected else @day.thing}
           is_dismayed={not @entry.went_well()}
+          on.choose={@inspected = value}
         />
+        <Inventory home={@home} people={people} on.choose={@inspected = value}/>
       </div>
       <tabs.Panel id="days" class="diary paper">
         <Diary entry={@entry}/>
         <footer>
+          <button class="why" on.click={@inspected = @day.thing}>"Why is it like this?"</button>
           if Day.all.get(Int(@day) + 1) is some(next) {
             <button class="primary" on.click={turn_to(next)}>"On to {next.label}"</button>
           }
         </footer>
       </tabs.Panel>
     </div>
+    if @inspected is some(thing) {
+      <Inspector thing={thing} home={@home} people={people} on.close={@inspected = none}/>
+    }
   </main>
 }
 

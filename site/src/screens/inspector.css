@@ -1,0 +1,43 @@
+.inspector { width: min(27rem, 94vw); max-width: none; gap: 0 }
+.inspector::backdrop { background: #14112e1a; backdrop-filter: none }
+
+header { display: flex; align-items: center; gap: 0.8rem; margin: 0 }
+h2 { flex: 1; margin: 0; font: 700 1.7rem var(--font-heading) }
+h3.eyebrow { margin: 1.3rem 0 0.4rem }
+p { margin: 0; font-size: 0.9rem; color: var(--muted-foreground) }
+ul { display: grid; gap: 0.45rem; margin: 0; padding: 0; list-style: none }
+li { margin: 0 }
+
+.portrait { display: grid; padding: 0.4rem; border-radius: 0.9rem; background: var(--paper); --picture: 3rem }
+.words { flex: 1; line-height: 1.25 }
+.disc.lettered, .conclusions .disc.lettered { border-radius: 0.35rem; background: var(--accent-color); color: var(--ink) }
+
+.conclusions {
+  gap: 0.25rem;
+  font-size: 0.95rem;
+
+  li { display: flex; align-items: center; gap: 0.2rem }
+  .disc { background: var(--paper); color: var(--ink) }
+}
+
+.source { display: grid; gap: 0.15rem; padding: 0.5rem 0.7rem; border-radius: 0.7rem; --picture: 1.8rem }
+.claim { display: flex; align-items: center; gap: 0.5rem; font-weight: 600 }
+q { font: italic 1.05rem/1.25 var(--font-heading) }
+small { font-size: 0.8rem; color: #5d5478 }
+
+.inventory {
+  display: flex;
+  flex-wrap: wrap;
+  align-items: center;
+  gap: 0.3rem;
+  margin-top: 0.6rem;
+  --picture: 1.8rem;
+
+  p { margin-right: auto }
+  button { display: grid; width: auto; padding: 0.2rem; border-radius: 0.55rem }
+  button:hover { translate: 0 -2px }
+}
+
+@media (width < 40rem) {
+  .inventory p { width: 100% }
+}

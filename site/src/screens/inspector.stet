@@ -1,0 +1,89 @@
+// The sheet that shows why a furnishing is the way it is.
+import icons { Icon }
+import widgets/dialog
+import ../picture/pictograms { Pictogram, Pictured }
+import ../rules/home { Home }
+import ../rules/words { Thing, capitalized }
+import ../story/account { Source, account_for }
+import ../story/peoples { People }
+
+pub view Inspector(thing: Thing, home: Home, people: People, on.close) {
+  live account = account_for(thing, home)
+  live said = @account.sources.filter(source => source.assumption is none)
+  live assumed = @account.sources.filter(source => source.assumption is not none)
+
+  <dialog.Sheet
+    side={:right}
+    class="inspector"
+    aria-label="How they arrived at {thing.noun}"
+    on.close={on.close()}
+  >
+    <header>
+      <span class="portrait"><Pictogram thing={thing} people={people}/></span>
+      <h2>{capitalized(thing.noun)}</h2>
+      <button class="ghost icon" aria-label="Close" on.click={on.close()}>
+        <Icon name={icons.x}/>
+      </button>
+    </header>
+    <h3 class="eyebrow">"What they concluded"</h3>
+    <ul class="conclusions">
+      for conclusion in @account.conclusions {
+        <li>
+          <span class="words">{conclusion.fact.sentence()}</span>
+          <span class="sr-only">" From "</span>
+          for mark in conclusion.marks { <Mark mark={mark}/> }
+        </li>
+      }
+    </ul>
+    if @account.conclusions.is_empty() { <p>"Nothing at all, so they left it bare."</p> }
+    <h3 class="eyebrow">"From your statements"</h3>
+    <ul class="said">
+      for source in @said { <Card source={source} people={people}/> }
+    </ul>
+    if @said.is_empty() { <p>"None. Nothing that you said had any bearing on it."</p> }
+    <h3 class="eyebrow">"From their own nature"</h3>
+    <ul class="assumed">
+      for source in @assumed { <Card source={source} people={people}/> }
+    </ul>
+    if @assumed.is_empty() { <p>"Nothing. They assumed nothing about it."</p> }
+  </dialog.Sheet>
+}
+
+view Mark(mark: Str) {
+  <span class="disc" class.lettered={mark.to_int() is none}>{mark}</span>
+}
+
+view Card(source: Source, people: People) {
+  <li class="source paper">
+    <div class="claim">
+      <Mark mark={source.mark}/>
+      <span class="words">{source.fact.sentence()}</span>
+      <Pictured fact={source.fact} people={people}/>
+    </div>
+    if source.assumption is some(assumption) {
+      <q>{assumption.nature}</q>
+      <small>
+        "They didn't know {assumption.gap}"
+        if assumption.cue is some(cue) { ", but they believed that {cue.clause()}" }
+        "."
+      </small>
+    }
+  </li>
+}
+
+// These buttons do for the keyboard what clicking on the picture does for a pointer.
+pub view Inventory(home: Home, people: People, on.choose: Thing) {
+  <div class="inventory" role="group" aria-label="Furnishings">
+    <p>"Click anything to ask why."</p>
+    for thing in home.room.furnishings.keys() {
+      <button
+        class="plain paper"
+        aria-label="Why {thing.noun}?"
+        data-tip={thing.label}
+        on.click={on.choose(thing)}
+      >
+        <Pictogram thing={thing} people={people}/>
+      </button>
+    }
+  </div>
+}
