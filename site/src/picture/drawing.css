@@ -29,10 +29,10 @@
 .varrow { --accent-color: #ffb27d; --wall: #f6dcc0; --floor: #c99a7c; --trim: #96503f; --sky: #7a3562; --land: #3a2138 }
 .thrum { --accent-color: #f7d154; --wall: #fbeab4; --floor: #cfd8a0; --trim: #b07f33; --sky: #2d6470; --land: #d9a441 }
 
+.room-picture { display: block; width: 100%; height: auto }
+.close-up { --pointer: none }
+
 .scene {
-  display: block;
-  width: 100%;
-  height: auto;
   stroke-width: 2;
 
   .wall { fill: var(--wall); stroke: none }
@@ -86,7 +86,7 @@
     text { fill: var(--ink); stroke: none; font: 700 13px var(--font-sans); text-anchor: middle }
   }
 
-  .pointer path { fill: #ffd966; animation: bob 1.1s ease-in-out infinite alternate }
+  .pointer path { display: var(--pointer, inline); fill: #ffd966; animation: bob 1.1s ease-in-out infinite alternate }
 }
 
 @keyframes drift { to { transform: translate(-190px, -150px) } }

@@ -3,7 +3,7 @@ import ../rules/room { Room }
 import ../rules/words { Thing }
 import ../story/peoples { People }
 import ./fittings { Cage, Hose, Thermometer }
-import ./frame { Frame }
+import ./frame { Frame, standing }
 import ./layout { Piece, hollow, lay_out, whole }
 import ./solids { Body, Front }
 import ./stuff { Patterns, globe, paint, settled }
@@ -24,28 +24,52 @@ pub view Scene(
   live atmosphere = room.furnishings.get(:room)?.contents else []
 
   <svg
-    class="scene drawing"
+    class="room-picture"
     viewBox="0 0 {whole.width} {whole.height}"
     role="img"
     aria-label="The guest room"
   >
-    <defs><Patterns/></defs>
-    <g role="presentation" data-thing="room" on.click={on.choose(:room)}>
-      <Walls people={people}/>
-    </g>
-    for index, stuff in @atmosphere key stuff {
-      <Atmosphere stuff={stuff} frame={whole.column(index, @atmosphere.size)}/>
-    }
-    for position, piece in @stage.pieces key (position, piece.thing) {
-      if piece.holder is none {
-        <Footing piece={piece}/>
-        <Furnishing stage={@stage} position={position} piece={piece} on.choose={on.choose(value)}/>
+    <defs class="drawing"><Patterns/></defs>
+    <g id="scene" class="scene drawing">
+      <g role="presentation" data-thing="room" on.click={on.choose(:room)}>
+        <Walls people={people}/>
+      </g>
+      for index, stuff in @atmosphere key stuff {
+        <Atmosphere stuff={stuff} frame={whole.column(index, @atmosphere.size)}/>
       }
-    }
-    <Fittings stage={@stage}/>
-    for position, piece in @stage.pieces key position {
-      if piece.thing == spotlit { <Pointer thing={piece.thing} frame={piece.frame}/> }
-    }
+      for position, piece in @stage.pieces key (position, piece.thing) {
+        if piece.holder is none {
+          <Footing piece={piece}/>
+          <Furnishing
+            stage={@stage}
+            position={position}
+            piece={piece}
+            on.choose={on.choose(value)}
+          />
+        }
+      }
+      <Fittings stage={@stage}/>
+      for position, piece in @stage.pieces key position {
+        if piece.thing == spotlit { <Pointer thing={piece.thing} frame={piece.frame}/> }
+      }
+    </g>
+  </svg>
+}
+
+// Shows the part of the page's Scene that's around one thing. For the room, that's you.
+pub view CloseUp(room: Room, thing: Thing) {
+  live subject = if thing == :room { Thing.you } else { thing }
+  live frame = lay_out(room).first_where(piece => piece.thing == @subject)?.frame else whole
+  live side = @frame.width * 1.3
+  live crop =
+    standing(@frame.middle_x(), @frame.middle_y() + @side / 2.0, @side, @side).within(whole)
+
+  <svg
+    class="close-up"
+    viewBox="{@crop.x} {@crop.y} {@crop.width} {@crop.height}"
+    aria-hidden="true"
+  >
+    <use href="#scene"/>
   </svg>
 }
 

@@ -1,6 +1,7 @@
 // The sheet that shows why a furnishing is the way it is.
 import icons { Icon }
 import widgets/dialog
+import ../picture/layout { lay_out }
 import ../picture/pictograms { Pictogram, Pictured }
 import ../rules/home { Home }
 import ../rules/words { Thing, capitalized }
@@ -9,6 +10,7 @@ import ../story/peoples { People }
 
 pub view Inspector(thing: Thing, home: Home, people: People, on.close) {
   live account = account_for(thing, home)
+  live copies = lay_out(home.room).count(piece => piece.thing == thing)
   live said = @account.sources.filter(source => source.assumption is none)
   live assumed = @account.sources.filter(source => source.assumption is not none)
 
@@ -36,6 +38,12 @@ pub view Inspector(thing: Thing, home: Home, people: People, on.close) {
       }
     </ul>
     if @account.conclusions.is_empty() { <p>"Nothing at all, so they left it bare."</p> }
+    if thing.kind == :solid and @copies > 1 {
+      <p class="spares">
+        "That takes being in {@copies} places at once, so they made {(@copies - 1).with_noun("spare", "spares")}"
+        if thing == :you { ", out of wool." } else { "." }
+      </p>
+    }
     <h3 class="eyebrow">"From your statements"</h3>
     <ul class="said">
       for source in @said { <Card source={source} people={people}/> }

@@ -52,3 +52,10 @@ test "a room that nothing is believed about says so" {
   tab.click("Why is it like this?")
   expect tab.is_visible("Nothing at all, so they left it bare.")
 }
+
+test "a spare guest is drawn and explained" {
+  tab = arrive_having_said(:ollo, ["you inside bed", "you inside bath"])
+  tab.click(css("[data-thing=bath] > .spare[data-thing=you]"))
+  expect tab.texts(css(".spares"))
+    == ["That takes being in 2 places at once, so they made 1 spare, out of wool."]
+}

@@ -5,7 +5,10 @@
   .stay { grid-template-columns: minmax(0, 1fr) 24rem }
 }
 
-.room :global(.scene) { border-radius: 1.1rem }
+.room :global(.zoomable-frame) { border-radius: 1.1rem }
+
+/* The zoom buttons would hide the front row, so they go up by the ceiling. */
+.room :global(:has(> button[aria-label^="Zoom"])) { inset: 0.4rem 0.4rem auto auto }
 
 .diary { display: flex; flex-direction: column; gap: 0.8rem; margin: 0; padding: 1.3rem 1.4rem; border-radius: 1.1rem }
 footer { display: flex; flex-wrap: wrap; justify-content: end; gap: 0.5rem; margin-top: auto }
@@ -16,7 +19,9 @@ footer button { padding-inline: 0.7rem; font-size: 0.92rem }
 article {
   font: 1.1rem/1.4 var(--font-heading);
 
-  h2 { display: flex; align-items: baseline; justify-content: space-between; margin: 0; font-size: 1.8rem }
+  header { display: flex; align-items: center; justify-content: space-between; gap: 0.5rem }
+  :global(.close-up) { flex: none; width: 9.5rem; border: 2px solid var(--ink); border-radius: 1.4rem; rotate: 2deg }
+  h2 { display: grid; gap: 0.2rem; margin: 0; font-size: 1.8rem }
   small { font: 600 0.75rem var(--font-sans); letter-spacing: 0.09em; text-transform: uppercase; color: #6b6185 }
   p { margin: 0.7rem 0 }
   ul { margin: 0; padding: 0; list-style: none }

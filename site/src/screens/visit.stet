@@ -1,7 +1,9 @@
 // The week in the room, a day at a time.
 import icons { Icon }
+import extra/zoomable { Zoomable }
 import widgets/tabs
-import ../picture/scene { Scene }
+import ../picture/scene { CloseUp, Scene }
+import ../rules/room { Room }
 import ../rules/words { Statement, Thing }
 import ../story/lines
 import ../story/peoples { People }
@@ -41,17 +43,19 @@ pub view Visit(people: People, statements: [Statement], on.leave) {
     </tabs.Tabs>
     <div class="stay">
       <div class="room">
-        <Scene
-          room={@home.room}
-          people={people}
-          spotlit={@inspected else @day.thing}
-          is_dismayed={not @entry.went_well()}
-          on.choose={@inspected = value}
-        />
+        <Zoomable label="The guest room">
+          <Scene
+            room={@home.room}
+            people={people}
+            spotlit={@inspected else @day.thing}
+            is_dismayed={not @entry.went_well()}
+            on.choose={@inspected = value}
+          />
+        </Zoomable>
         <Inventory home={@home} people={people} on.choose={@inspected = value}/>
       </div>
       <tabs.Panel id="days" class="diary paper">
-        <Diary entry={@entry}/>
+        <Diary entry={@entry} room={@home.room}/>
         <footer>
           <button class="why" on.click={@inspected = @day.thing}>"Why is it like this?"</button>
           if Day.all.get(Int(@day) + 1) is some(next) {
@@ -66,9 +70,12 @@ pub view Visit(people: People, statements: [Statement], on.leave) {
   </main>
 }
 
-view Diary(entry: Entry) {
+view Diary(entry: Entry, room: Room) {
   <article key={entry.day}>
-    <h2>{entry.day.label} <small>{entry.day.plan}</small></h2>
+    <header>
+      <h2>{entry.day.label} <small>{entry.day.plan}</small></h2>
+      <CloseUp room={room} thing={entry.day.thing}/>
+    </header>
     <p>{lines.opening(entry.day)}</p>
     <ul>
       for index, happening in entry.happenings key index {

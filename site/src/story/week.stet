@@ -36,7 +36,8 @@ pub fn narrate(day: Day, home: Home) -> Entry {
 
 // Returns the facts that you'd notice in a day with `thing`, in the order that you'd notice them.
 pub fn noticed(thing: Thing, home: Home) -> List<Fact> {
-  var facts = beside_you(thing, :bigger, home) + built(home, fact => shows_on(thing, fact))
+  fittings = built(home, fact => shows_on(thing, fact))
+  var facts = beside_you(thing, :bigger, home) + fittings.sorted_by(it => it.subject.kind != :stuff)
   for stuff in fillings(thing, home) {
     facts.extend(built(home, fact => fact.object == stuff and fact.relation != :needs))
     if (stuff, thing) is (:water, :bath) | (:soup, :cup) {
