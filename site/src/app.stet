@@ -1,28 +1,54 @@
+import router
 import widgets/dialog
+import widgets/toasts
 import widgets/tooltips
 import ./screens/radio { Radio }
 import ./screens/signal { Signal }
 import ./screens/visit { Visit }
 import ./state
+import ./story/invitation
+
+// A friend's link shows their room, and leaves your own game as it was.
+live link_code = router.query("room")
+live friends_game = invitation.read(@link_code else "")
 
 view Page() {
   <div class="night dark">
-    match state.game.stage {
-      :listening => <Signal/>
-      :writing => <Radio game={state.game}/>
-      :visiting => <Visit
-        people={state.game.people}
-        statements={state.game.statements}
-        on.leave={await leave()}
+    if @friends_game is some(game) {
+      <Visit
+        key={@link_code}
+        game={game}
+        leave_label="Play for yourself"
+        on.leave={router.push("/")}
       />
+    } else {
+      if @link_code is not none {
+        <p class="alert warning" role="alert">
+          "That link to a room is damaged, so here's your own game."
+        </p>
+      }
+      <OwnGame/>
     }
     <dialog.ConfirmDialog/>
+    <toasts.ToastList/>
     <tooltips.Tooltips/>
   </div>
 }
 
+view OwnGame() {
+  match state.game.stage {
+    :listening => <Signal/>
+    :writing => <Radio game={state.game}/>
+    :visiting => <Visit
+      game={state.game}
+      leave_label="Answer another star"
+      on.leave={await leave()}
+    />
+  }
+}
+
 fn leave() {
-  detail = "You'll start again with ten new statements."
+  detail = "You'll start again with ten new statements. To come back here, copy its link from the guest book first."
   if await dialog.confirm("Leave this room?", detail: detail, accept: "Fly home", decline: "Stay") {
     state.start_over()
   }

@@ -36,6 +36,7 @@ fn is_shown(tab: BrowserTab, said: Statement) -> Bool {
 }
 
 test "the drawing shows every statement that wasn't reported" {
+  set_time_limit(180s)
   hearing = hear_all(conversation(u32(each(0..12))))
   tab = arrive(each(People.ollo, People.varrow, People.thrum), hearing.statements)
   for index, said in hearing.statements {

@@ -1,44 +1,47 @@
-// The week in the room, a day at a time.
-import icons { Icon }
+// The week in the room, a day at a time, and then the guest book.
 import extra/zoomable { Zoomable }
 import widgets/tabs
-import ../picture/scene { CloseUp, Scene }
-import ../rules/room { Room }
-import ../rules/words { Statement, Thing }
-import ../story/lines
-import ../story/peoples { People }
-import ../story/week { Day, Entry, narrate_week }
+import ../picture/scene { Scene }
+import ../rules/words { Thing }
+import ../story/game { Game }
+import ../story/week { Day, narrate_week }
+import ./diary { Diary, Outcome }
+import ./guest_book { GuestBook, ShareButton }
 import ./inspector { Inspector, Inventory }
 import ./masthead { Masthead }
 
-pub view Visit(people: People, statements: [Statement], on.leave) {
-  var day = Day.monday
-  var days_read: List<Day> = [:monday]
-  var inspected: Thing? = none
-  live home = people.build_home(statements)
-  live week = narrate_week(@home)
-  live entry = @week[Int(@day)]
+// Each day has a page, and the page with no day is the guest book.
+const pages: List<Day?> = Day.all.map(day => some(day)) + [none]
 
-  fn turn_to(next: Day) {
-    @day = next
-    if not @days_read.has(next) { @days_read.push(next) }
+pub view Visit(game: Game, leave_label: Str, on.leave) {
+  var day: Day? = :monday
+  var pages_read: List<Day?> = [:monday]
+  var inspected: Thing? = none
+  live home = game.people.build_home(game.statements)
+  live week = narrate_week(@home)
+  live entry = @week.first_where(entry => entry.day == @day)
+
+  fn turn_to(page: Day?) {
+    @day = page
+    if not @pages_read.has(page) { @pages_read.push(page) }
   }
 
-  <main class="visit {people.name}">
-    <Masthead subtitle="A week with the {people.label} of {people.star}">
-      <button class="ghost" on.click={on.leave()}>"Answer another star"</button>
+  // The button that was pressed may be about to go, and on a phone the new page starts further up.
+  fn read_on(page: Day?) {
+    turn_to(page)
+    Window.focus("page")
+  }
+
+  <main class="visit {game.people.name}">
+    <Masthead subtitle="A week with the {game.people.label} of {game.people.star}">
+      <button class="ghost" on.click={on.leave()}>{leave_label}</button>
     </Masthead>
-    <tabs.Tabs
-      id="days"
-      class="days"
-      aria-label="Days"
-      items={Day.all}
-      selected={@day}
-      on.select={turn_to(value)}
-    >
-      view label(it) {
-        {it.label}
-        if @days_read.has(it) { <Outcome went_well={@week[Int(it)].went_well()}/> }
+    <tabs.Tabs id="days" aria-label="Days" items={pages} selected={@day} on.select={turn_to(value)}>
+      view label(page) {
+        {page?.label else "Guest book"}
+        if page is some(it) and (@pages_read.has(page) or @pages_read.has(none)) {
+          <Outcome went_well={@week[Int(it)].went_well()}/>
+        }
       }
     </tabs.Tabs>
     <div class="stay">
@@ -46,56 +49,38 @@ pub view Visit(people: People, statements: [Statement], on.leave) {
         <Zoomable label="The guest room">
           <Scene
             room={@home.room}
-            people={people}
-            spotlit={@inspected else @day.thing}
-            is_dismayed={not @entry.went_well()}
+            people={game.people}
+            spotlit={if @inspected is none { @day?.thing } else { @inspected }}
+            is_dismayed={@entry?.went_well() == false}
             on.choose={@inspected = value}
           />
         </Zoomable>
-        <Inventory home={@home} people={people} on.choose={@inspected = value}/>
+        <Inventory home={@home} people={game.people} on.choose={@inspected = value}/>
       </div>
       <tabs.Panel id="days" class="diary paper">
-        <Diary entry={@entry} room={@home.room}/>
+        <div id="page" tabindex="-1">
+          if @entry is some(entry) {
+            <Diary entry={entry} room={@home.room}/>
+          } else {
+            <GuestBook game={game} home={@home}/>
+          }
+        </div>
         <footer>
-          <button class="why" on.click={@inspected = @day.thing}>"Why is it like this?"</button>
-          if Day.all.get(Int(@day) + 1) is some(next) {
-            <button class="primary" on.click={turn_to(next)}>"On to {next.label}"</button>
+          if @day is some(day) {
+            next = Day.all.get(Int(day) + 1)
+            <button class="aside" on.click={@inspected = day.thing}>"Why is it like this?"</button>
+            <button class="primary" on.click={read_on(next)}>
+              if next is some(it) { "On to {it.label}" } else { "Sign the guest book" }
+            </button>
+          } else {
+            <ShareButton class="aside" game={game}/>
+            <button class="primary" on.click={on.leave()}>"Back to Earth"</button>
           }
         </footer>
       </tabs.Panel>
     </div>
     if @inspected is some(thing) {
-      <Inspector thing={thing} home={@home} people={people} on.close={@inspected = none}/>
+      <Inspector thing={thing} home={@home} people={game.people} on.close={@inspected = none}/>
     }
   </main>
-}
-
-view Diary(entry: Entry, room: Room) {
-  <article key={entry.day}>
-    <header>
-      <h2>{entry.day.label} <small>{entry.day.plan}</small></h2>
-      <CloseUp room={room} thing={entry.day.thing}/>
-    </header>
-    <p>{lines.opening(entry.day)}</p>
-    <ul>
-      for index, happening in entry.happenings key index {
-        <li class.mishap={happening.is_mishap} style.animation-delay="{200 + index * 200}ms">
-          <Outcome went_well={not happening.is_mishap}/>
-          {happening.text}
-        </li>
-      }
-    </ul>
-    <p class="closing">{lines.closing(entry.day, entry.went_well())}</p>
-  </article>
-}
-
-pub view Outcome(went_well: Bool) {
-  <span
-    class="outcome"
-    class.poor={not went_well}
-    role="img"
-    aria-label={if went_well { "good" } else { "not good" }}
-  >
-    <Icon name={if went_well { icons.heart } else { icons.zap }}/>
-  </span>
 }

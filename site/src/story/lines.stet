@@ -155,7 +155,7 @@ table warmth(warmer: Thing, cooler: Thing) -> Str? {
 }
 
 pub table farewell(good_days: Int) -> Str {
-  7     => "A perfect week. Across all that dark, with ten small pictures, you were understood."
+  7     => "A perfect week. Across all that dark, with a handful of pictures, you were understood."
   5..=6 => "Very nearly home. You'll miss it more than you'll admit."
   3..=4 => "They got about half of you right, which is more than most relatives do."
   1..=2 => "You were not comfortable, but you have never been so carefully thought about."

@@ -22,6 +22,8 @@ pub fn Entry.went_well(self) -> Bool { not @happenings.any(happening => happenin
 
 pub fn narrate_week(home: Home) -> List<Entry> { Day.all.map(day => narrate(day, home)) }
 
+pub fn good_days(home: Home) -> Int { narrate_week(home).count(entry => entry.went_well()) }
+
 pub fn narrate(day: Day, home: Home) -> Entry {
   var happenings = noticed(day.thing, home).map(fact => {
     Happening { text: lines.describe(fact), is_mishap: not is_welcome(fact) }

@@ -3,7 +3,7 @@ import ./peoples { People }
 
 fn home_of(people: People, said: [Str]) -> Home { people.build_home(said.map(text => say(text))) }
 
-fn good_days(people: People, said: [Str]) -> List<Day> {
+fn days_enjoyed(people: People, said: [Str]) -> List<Day> {
   narrate_week(home_of(people, said)).filter(entry => entry.went_well()).map(entry => entry.day)
 }
 
@@ -12,9 +12,9 @@ fn mishaps(day: Day, people: People, said: [Str]) -> List<Text> {
 }
 
 test "a guest who says nothing has hardly a good day" {
-  expect good_days(:ollo, []) == []
-  expect good_days(:varrow, []) == []
-  expect good_days(:thrum, []) == []
+  expect days_enjoyed(:ollo, []) == []
+  expect days_enjoyed(:varrow, []) == []
+  expect days_enjoyed(:thrum, []) == []
 }
 
 const perfect_messages: List<(People, List<Text>)> = [
@@ -64,7 +64,7 @@ const perfect_messages: List<(People, List<Text>)> = [
 test "ten statements are enough for a perfect week with each people" {
   expect perfect_messages.map(it => it.0) == People.all
   for (people, said) in perfect_messages {
-    expect said.size <= 10 and good_days(people, said.map(it => it[..])) == Day.all
+    expect said.size <= 10 and days_enjoyed(people, said.map(it => it[..])) == Day.all
   }
 }
 

@@ -1,0 +1,41 @@
+import test_tabs { css, open_tab, role }
+import ./player { arrive_having_said, contact_ollo, send_all }
+
+with test_tabs
+
+test "the guest book adds up the week, and says what became of each statement" {
+  tab = arrive_having_said(:ollo, ["air inside room", "you fears air", "fire inside lamp"])
+  tab.click("Guest book")
+  expect tab.is_visible("2 good days out of 7")
+  expect tab.texts(css("[role=tab]:has(.outcome:not(.poor))")) == ["Monday", "Saturday"]
+  expect tab.texts(css(".guest-book .words"))
+    == ["Air is inside the room.", "You fear air.", "Fire is inside the lamp."]
+  expect tab.texts(css(".guest-book small")) == ["honored", "set aside", "honored"]
+
+  // They fill three vessels, put you to bed, cage the host, warm the water and size five things.
+  // The bed's size isn't assumed, since it follows from your being in it.
+  expect tab.is_visible("They filled in the rest with 11 assumptions.")
+}
+
+test "a link shows the room to a friend, without touching their own game" {
+  tab = arrive_having_said(:varrow, ["you needs soup", "cat inside cup"])
+  tab.click("Guest book")
+  tab.click("Copy a link to it")
+  address = "/?room=varrow.you-needs-soup.cat-inside-cup"
+  expect tab.copied() is some(link) and link.starts_with("http") and link.ends_with(address)
+
+  friend = open_tab("/", browser: "friend")
+  friend.click("Send 11 pulses")
+  send_all(friend, ["bees inside bed"])
+  friend.visit(address)
+  expect friend.is_visible("A week with the Varrow of Epsilon Eridani")
+  expect friend.count(css("[data-thing=cup] > [data-thing=cat]")) == 1
+  friend.click("Play for yourself")
+  expect friend.texts(css(".sent .words")) == ["Bees are inside the bed."]
+}
+
+test "a damaged link says so" {
+  tab = open_tab("/?room=ollo.you-needs")
+  expect tab.texts(role(:alert)) == ["That link to a room is damaged, so here's your own game."]
+  expect tab.is_visible("Pulses from Tau Ceti")
+}
