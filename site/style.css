@@ -29,10 +29,13 @@ body { background: #14112e }
 
 .night {
   min-height: 100dvh;
-  background: url(./stars.svg), radial-gradient(120% 80% at 50% 100%, #2a2160, var(--background)) no-repeat var(--background);
+  background:
+    linear-gradient(var(--background) 7rem, transparent 12rem),
+    url(./stars.svg),
+    radial-gradient(120% 80% at 50% 100%, #2a2160, var(--background));
 }
 
-h1, h2, h3 { letter-spacing: 0 }
+h1, h2 { font-family: var(--font-heading); letter-spacing: 0 }
 
 .panel { padding: 1.1rem 1.25rem; border: 1px solid var(--border); border-radius: 1.1rem; background: var(--card) }
 

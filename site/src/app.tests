@@ -1,10 +1,63 @@
 import test_tabs { css, open_tab }
+import ./screens/player { arrive_having_said, contact_ollo, send_all }
 
-test "left to themselves, the Ollo put you to bed in soup" with test_tabs {
-  tab = open_tab("/")
-  tab.click("Send 11 pulses")
+with test_tabs
+
+test "left to themselves, the Ollo put you to bed in soup" {
+  tab = contact_ollo()
   tab.click("Set out early")
   tab.click("Go anyway")
   expect tab.count(css("[data-thing=bed] > [data-thing=soup]")) == 1
   expect tab.count(css("[data-thing=bed] > [data-thing=you]")) == 1
+}
+
+test "a whole game on a phone, from the primes to a perfect week" {
+  set_time_limit(120s)
+  tab = open_tab("/")
+  tab.resize(360, 740)
+  expect not tab.overflows_horizontally(css("html"))
+  tab.click("Send 11 pulses")
+  send_all(tab, [
+    "air inside room",
+    "feathers inside bed",
+    "soup inside cup",
+    "you bigger cup",
+    "water inside bath",
+  ])
+  send_all(tab, [
+    "you bigger cat", "cat inside bed", "fire inside lamp", "you needs host", "cat needs you",
+  ])
+  expect tab.is_visible("You've cleared up everything that they've asked.")
+  expect not tab.overflows_horizontally(css("html"))
+
+  tab.click("Set out for Tau Ceti")
+  for day in ["Tuesday", "Wednesday", "Thursday", "Friday", "Saturday", "Sunday"] {
+    expect tab.count(css(".mishap")) == 0
+    tab.click("On to {day}")
+  }
+
+  tab.click("Sign the guest book")
+  expect tab.is_visible("7 good days out of 7")
+  expect not tab.overflows_horizontally(css("html"))
+}
+
+test "a saved game with eleven statements isn't loaded" {
+  tab = open_tab("/")
+  fact = `{"subject":"you","relation":"needs","object":"air"}`
+  for (count, shown) in [(10, 10), (11, 0)] {
+    statements = List.filled(count, fact).join(",")
+    tab.store(
+      :local,
+      "guest-room",
+      "\{\"game\":\{\"stage\":\"writing\",\"statements\":[{statements}]}}",
+    )
+    tab.reload()
+    expect tab.count(css(".sent")) == shown
+  }
+}
+
+test "clicking about at random breaks nothing" {
+  set_time_limit(240s)
+  contact_ollo().run_random_steps(60)
+  arrive_having_said(:thrum, ["you inside soup", "cat fears bees"]).run_random_steps(60)
 }

@@ -152,7 +152,10 @@ fn add(
   solids.sort_with((a, b) => girth(room, a) > girth(room, b))
   for index, solid in solids {
     side = girth(room, solid) * scale
-    place = standing(space.column(index, solids.size).middle_x(), space.bottom(), side, side)
+
+    // Something large in a belly sinks, so that it hides less of the face.
+    bottom = if thing.is_alive() { max(space.bottom(), space.y + side) } else { space.bottom() }
+    place = standing(space.column(index, solids.size).middle_x(), bottom, side, side)
     add(edit pieces, room, solid, place.within(frame), position, scale)
   }
 }

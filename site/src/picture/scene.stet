@@ -139,7 +139,7 @@ view Furnishing(stage: Stage, position: Size, piece: Piece, on.choose: Thing) {
     }
     for index, held in stage.pieces key (index, held.thing) {
       if held.holder == position {
-        if piece.thing is :you | :cat | :host {
+        if piece.thing.is_alive() {
           <path class="porthole" d={globe(held.frame, false)}/>
         }
         <Furnishing stage={stage} position={index} piece={held} on.choose={on.choose(value)}/>
@@ -192,8 +192,8 @@ view Fittings(stage: Stage) {
 fn tag_point(found: Piece?) -> (F64, F64) {
   piece = found else return (926.0, 150.0)
   frame = piece.frame
-  if piece.thing.kind == :stuff { return (frame.x + frame.width * 0.8, frame.bottom() - 6.0) }
-  (frame.x + frame.width * 0.12 - 8.0, frame.y + 4.0)
+  if piece.thing.kind == :stuff { return (frame.x + frame.width * 0.8, frame.bottom() + 7.0) }
+  (frame.x + frame.width * 0.3 - 24.0, frame.y - 2.0)
 }
 
 view Pointer(thing: Thing, frame: Frame) {

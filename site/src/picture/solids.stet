@@ -22,14 +22,13 @@ pub view Body(thing: Thing, people: People, is_dismayed: Bool = false) {
 pub view Front(thing: Thing) {
   match thing {
     :bed => {
-      <path class="glass" d="M8 54 H92 V87 H8 Z"/>
+      <path class="glass" d="M8 54 V87 H92 V54"/>
       <path class="shine" d="M15 62 V78 M20 62 V69"/>
       <rect x="6" y="85" width="88" height="7" rx="2" fill="#b9744a"/>
     }
     :bath => {
-      <path class="glass" d="M6 52 H94 V70 Q94 89 76 89 H24 Q6 89 6 70 Z"/>
+      <path class="glass" d="M94 54 V70 Q94 89 76 89 H24 Q6 89 6 70 V54"/>
       <path class="shine" d="M14 61 V70 Q14 77 19 80"/>
-      <rect x="1" y="47" width="98" height="7" rx="3.5" fill="#f4fbff"/>
     }
     :cup => {
       <path class="glass" d="M9 24 H77 V68 Q77 89 57 89 H29 Q9 89 9 68 Z"/>
@@ -107,6 +106,7 @@ view Bath() {
     fill="#d9a441"
   />
   <path d="M6 52 H94 V70 Q94 89 76 89 H24 Q6 89 6 70 Z" fill="#e3f1f5"/>
+  <rect x="1" y="47" width="98" height="7" rx="3.5" fill="#f4fbff"/>
 }
 
 view Cup() {

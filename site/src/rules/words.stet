@@ -54,6 +54,8 @@ pub fn statement(subject: Thing, relation: Relation, object: Thing) -> Statement
 
 pub fn Fact.mentions(self, thing: Thing) -> Bool { @subject == thing or @object == thing }
 
+pub fn Thing.is_alive(self) -> Bool { self is :you | :host | :cat }
+
 pub fn Thing.is_plural(self) -> Bool { self is :you | :feathers | :bees }
 
 // Returns the noun with the right form of "to be", as in "the cat is" or "bees are".

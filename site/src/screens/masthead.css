@@ -1,4 +1,4 @@
-header { display: flex; flex-wrap: wrap; align-items: center; gap: 0.4rem 0.8rem }
+header { display: flex; flex-wrap: wrap; align-items: center; gap: 0.4rem 0.8rem; outline: none; scroll-margin-top: 1rem }
 div { margin-right: auto }
 h1 { margin: 0; font-size: 1.45rem; line-height: 1.15 }
 em { color: var(--accent-color) }

@@ -16,3 +16,11 @@ footer { display: flex; flex-wrap: wrap; justify-content: end; gap: 0.5rem; marg
 footer :global(button) { padding-inline: 0.7rem; font-size: 0.92rem }
 .aside { margin-right: auto; background: #ece1c8; color: var(--ink) }
 #page { outline: none; scroll-margin-top: 2rem }
+
+/* On a phone, the days are shortened so that the whole week fits. */
+@media (width < 48rem) {
+  .visit :global([role="tablist"]) { justify-content: space-between; gap: 0 }
+  .visit :global([role="tab"]) { flex: 1; flex-direction: column; justify-content: start; gap: 0.2rem; min-height: 3.6rem }
+  .tab-name { font-size: 0 }
+  .tab-name::before { content: attr(data-short) / ""; font-size: 0.85rem }
+}

@@ -38,7 +38,9 @@ pub view Visit(game: Game, leave_label: Str, on.leave) {
     </Masthead>
     <tabs.Tabs id="days" aria-label="Days" items={pages} selected={@day} on.select={turn_to(value)}>
       view label(page) {
-        {page?.label else "Guest book"}
+        <span class="tab-name" data-short={page?.label.first_bytes(3) else "End"}>
+          {page?.label else "Guest book"}
+        </span>
         if page is some(it) and (@pages_read.has(page) or @pages_read.has(none)) {
           <Outcome went_well={@week[Int(it)].went_well()}/>
         }
