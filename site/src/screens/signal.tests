@@ -1,4 +1,5 @@
 import test_tabs { css, open_tab, role }
+import ./player { send_all }
 
 with test_tabs
 
@@ -18,4 +19,23 @@ test "a wrong reply comes back as a rectangle, and is forgotten at another star"
   expect tab.texts(css(".echo")) == [""]
   tab.click("Send 13 pulses")
   expect tab.count(css("main.varrow")) == 1 and tab.count(css(".pulses")) == 0
+}
+
+test "a star remembers your best week there, and not your latest" {
+  tab = open_tab("/")
+  for said in [["air inside room", "fire inside lamp"][..], ["air inside room"][..]] {
+    tab.click("Send 11 pulses")
+    send_all(tab, said)
+    tab.click("Set out early")
+    tab.click("Go anyway")
+    tab.click("Answer another star")
+    tab.click("Fly home")
+    expect tab.texts(css(".star.ollo .best")) == ["Best week: 2 of 7"]
+  }
+
+  // A conversation that's abandoned isn't a week.
+  tab.click("Wolf 1061")
+  tab.click("Send 17 pulses")
+  tab.click("Start over")
+  expect tab.count(css(".best")) == 1
 }

@@ -22,6 +22,7 @@ svg { display: block; width: 100%; stroke-linecap: round; stroke-linejoin: round
   b, small { padding: 0 0.3rem; border-radius: 0.4rem; background: #17133399 }
   b { font: 700 1.05rem var(--font-heading) }
   small { color: var(--muted-foreground) }
+  .best { color: #ffd966 }
   &:hover .glow { scale: 1 }
   &[aria-pressed="true"] { background: none; color: var(--accent-color) }
   &[aria-pressed="true"] .glow { scale: 1; animation: ping 1.8s ease-out infinite }

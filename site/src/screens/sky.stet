@@ -1,4 +1,5 @@
 // The night sky, with a radio dish that turns to whichever star you choose.
+import ../state
 import ../story/peoples { People }
 
 // The drawing is 900 by 300, and the dish pivots here.
@@ -44,6 +45,7 @@ pub view Sky(calling: People, on.choose: People) {
           <span class="glow"></span>
           <b>{people.star}</b>
           <small>{people.temper}</small>
+          if state.best_week(people) is some(days) { <small class="best">"Best week: {days} of 7"</small> }
         </button>
       }
     </div>
