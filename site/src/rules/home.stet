@@ -39,3 +39,17 @@ pub fn Home.new(statements: [Statement], instincts: [Instinct]) -> Home {
   beliefs = fill_gaps(hearing, instincts)
   Home { room: build(beliefs), hearing, instincts, beliefs }
 }
+
+// Whatever counts as a gap, it would be a poor welcome if they topped up your feather bed with
+// soup, or filled anything with stuff that you'd said you fear.
+pub proof fn never_overrules(home: Home, index: Size, guess: Step) {
+  require index < home.hearing.statements.size and home.hearing.reports[index] is none
+  require home.beliefs.steps.has(guess) and guess.reason is :assumed(_, _)
+  require guess.fact.relation == :inside and guess.fact.subject.kind == :stuff
+
+  spec said = home.hearing.statements[index]
+  claim not (said.relation == :inside
+    and said.subject.kind == :stuff
+    and said.object == guess.fact.object)
+  claim not (said.subject == :you and said.relation == :fears and said.object == guess.fact.subject)
+}

@@ -45,7 +45,9 @@ pub view Sky(calling: People, on.choose: People) {
           <span class="glow"></span>
           <b>{people.star}</b>
           <small>{people.temper}</small>
-          if state.best_week(people) is some(days) { <small class="best">"Best week: {days} of 7"</small> }
+          if state.best_week(people) is some(days) {
+            <small class="best">"Best week: {days} of 7"</small>
+          }
         </button>
       }
     </div>
