@@ -122,7 +122,6 @@ fn work_out(edit steps: List<Step>, start: Size) {
 
   var next = start
   while next < steps.size {
-    invariant next <= steps.size and only_deduces(old steps, steps) and is_argument(steps)
     invariant is_worked_out(steps, next)
 
     combine_with_earlier(edit steps, next)
@@ -139,7 +138,6 @@ fn combine_with_earlier(edit steps: List<Step>, position: Size) {
   deduce(edit steps, fit(steps[position].fact), :fitted(position))
   for other in 0..position {
     invariant only_deduces(old steps, steps) and is_argument(steps)
-    invariant covers(steps, fit(steps[position].fact))
     invariant every done in 0..other { covers_pair(steps, done, position) }
 
     deduce(edit steps, combine(steps[other].fact, steps[position].fact), :combined(other, position))

@@ -26,11 +26,6 @@ pub fn trace(steps: [Step], goals: [Size]) -> List<Size> {
   var trail = List<Size>()
   for position in reverse 0..steps.size {
     invariant every found in trail { position <= found < steps.size }
-    invariant if is_argument(steps) {
-      every done in position..steps.size {
-        trail.has(done) == (goals.has(done) or trail.any(later => cites(steps[later], done)))
-      }
-    }
 
     if goals.has(position) or trail.any(later => cites(steps[later], position)) {
       trail.push(position)

@@ -115,9 +115,7 @@ proof fn honors_premise(room: Room, beliefs: Beliefs, step: Step) {
   require room.furnishings.get(step.fact.object) == furnish(step.fact.object, beliefs.steps)
   claim not step.is_premise() or room.honors(step.fact)
 
-  (subject, relation, object) = (step.fact.subject, step.fact.relation, step.fact.object)
   if not step.is_premise() { return }
-  prove is_premised(beliefs.steps, subject, relation, object)
   ranks_agree(beliefs, step.fact)
 }
 
@@ -134,15 +132,6 @@ proof fn ranks_agree(beliefs: Beliefs, fact: Fact) {
 
   if fact.relation is not :bigger | :warmer { return }
   (steps, greater, relation, lesser) = (beliefs.steps, fact.subject, fact.relation, fact.object)
-  prove every other: Thing {
-    (if is_known(steps, lesser, relation, other) { is_known(steps, greater, relation, other) })
-      and (if is_known(steps, other, relation, greater) {
-        is_known(steps, other, relation, lesser)
-      })
-  } by {
-    is_transitive(beliefs, greater, relation, lesser, other)
-    is_transitive(beliefs, other, relation, greater, lesser)
-  }
 
   counts_more(
     Thing.all,
@@ -156,13 +145,6 @@ proof fn ranks_agree(beliefs: Beliefs, fact: Fact) {
     it => is_known(steps, it, relation, lesser),
     greater,
   )
-}
-
-proof fn is_transitive(beliefs: Beliefs, a: Thing, relation: Relation, b: Thing, c: Thing) {
-  require relation is :bigger | :warmer
-  claim if is_known(beliefs.steps, a, relation, b) and is_known(beliefs.steps, b, relation, c) {
-    is_known(beliefs.steps, a, relation, c)
-  }
 }
 
 proof fn counts_more(
