@@ -1,4 +1,4 @@
-// The bare room, in the manner of the people who built it. Its colors are in style.css.
+// The bare room, in the manner of the people who built it. Its colors are in drawing.css.
 import ../story/peoples { People }
 
 pub view Walls(people: People) {

@@ -68,7 +68,10 @@ pub view Radio(game: Game) {
             </button>
           </section>
         }
-        <OpenQuestions questions={@conversation.open_questions}/>
+        <OpenQuestions
+          questions={@conversation.open_questions}
+          can_answer={game.statements_left() > 0}
+        />
       </div>
     </div>
   </main>
@@ -81,13 +84,20 @@ view Allowance(left: Int) {
   </p>
 }
 
-view OpenQuestions(questions: [Question]) {
+view OpenQuestions(questions: [Question], can_answer: Bool) {
   <section class="worries panel" aria-label="Open questions" tabindex="0">
     <h2 class="eyebrow">"Still on their minds"</h2>
     if questions.is_empty() {
       <p>"You've cleared up everything that they've asked."</p>
     } else {
-      <p>"Each question gives away a wrong guess. Say what's true, and it goes."</p>
+      <p>
+        "Each question gives away a wrong guess. "
+        if can_answer {
+          "Say what's true, and it goes."
+        } else {
+          "It's too late to put these right."
+        }
+      </p>
       <ul>
         for question in questions key question.text { <li>{question.text}</li> }
       </ul>

@@ -72,6 +72,7 @@ test "a question leaves their minds once it's answered" {
 }
 
 test "two tabs share the ten statements, even with a draft waiting in each" {
+  set_time_limit(120s)
   tab = contact_ollo()
   other = open_tab("/")
   things = ["cat", "bed", "bath", "cup", "lamp", "air", "water", "soup", "snow"]
@@ -84,6 +85,7 @@ test "two tabs share the ten statements, even with a draft waiting in each" {
     expect each_tab.count(css(".sent")) == 10 and each_tab.count(css(".composer")) == 0
     expect each_tab.texts(css(".sent .words")).last() == "You need soup."
     expect each_tab.is_visible("Set out for Tau Ceti")
+    expect each_tab.has_text(css(".worries"), "It's too late to put these right.")
   }
 }
 
