@@ -6,7 +6,7 @@ A star is calling. Answer its primes, tell its people up to ten things about you
 2. **Send statements.** Pick a picture, a relation and another picture, as in *feathers · inside · bed*. They tell you what they deduce, and their questions give away what they've guessed wrong. Nothing can be unsent.
 3. **Visit.** Each day is spent with one furnishing. Click on anything in the room to see why it's that way. The guest book counts your good days, and has a link that shows the room to a friend.
 
-A perfect week is possible at every star. At the second and third, some statements have to do two jobs.
+A perfect week is possible at every star. The second and third reward statements that do two jobs at once.
 
 It's a web page of HTML and SVG, written in Stet, whose pages are experimental. It has only been tried in Chromium. The game is saved in the browser, and nothing is sent anywhere.
 
@@ -27,7 +27,7 @@ It's a web page of HTML and SVG, written in Stet, whose pages are experimental. 
 | A needs B | A hose runs from B to A. |
 | A is bigger than B | A is drawn at least a third larger, measured by the square that each drawing fits in. |
 | A is warmer than B | A's thermometer reads higher. The readings are ranks, and not degrees. |
-| A fears B | Every B is caged. A is never in B or hosed to it, B is never in A or in what holds A, and B never fills the room. |
+| A fears B | Every B is caged. A is never in B and never needs it, B is never in A or in what holds A, and B never fills the room. |
 
 Stuff, such as soup, has no size. All that can be said of the room is what stuff fills it and how warm it is. When statements can't all be true, the earlier ones stand and the new one is set aside.
 
@@ -42,7 +42,7 @@ These hold for any statements and any list of instincts. They're about the room 
 - A game never holds more than ten statements, and sending only ever adds one to the end (story/game.stet). For a saved game, the limit is checked as it's loaded.
 - The room honors each statement that wasn't reported (rules/home.stet).
 - A contradiction is only reported with a valid argument, from that statement and earlier ones that stood, to two facts that clash (rules/hearing.stet). "Valid" and "clash" mean what rules/logic.stet says.
-- No assumption is about a question that your standing statements answer, directly or by deduction. In particular, no assumption puts stuff straight into something that you filled, or uses stuff that you fear as a filling (rules/home.stet).
+- No assumption is about a question that your standing statements answer, directly or by deduction, where "answer" means what rules/instincts.stet says. Whatever that says, no assumption puts stuff straight into something that you filled, or uses stuff that you fear as a filling (rules/home.stet).
 - A furnishing depends only on the beliefs that mention it (rules/room.stet). Tracing those finds all the premises that their arguments cite and no others (rules/evidence.stet), and each premise is the statement or instinct that it names.
 
 ## What's only tested
