@@ -1,6 +1,6 @@
 // The steps that a player takes, for the page tests to share.
 import json
-import test_tabs { BrowserTab, open_tab }
+import test_tabs { BrowserTab, css, open_tab }
 import ../rules/helpers { say }
 import ../rules/words { Statement }
 import ../story/game { Game }
@@ -36,4 +36,10 @@ pub fn arrive(people: People, statements: [Statement]) -> BrowserTab {
 
 pub fn arrive_having_said(people: People, texts: [Str]) -> BrowserTab {
   arrive(people, texts.map(text => say(text)))
+}
+
+// Returns the numbers in one of an SVG element's attributes.
+pub fn numbers_in(tab: BrowserTab, selector: Str, attribute: Str) -> List<F64> {
+  text = tab.attribute(css(selector), attribute) else panic("{selector} has no {attribute}")
+  text.replace("(", " ").replace(")", " ").words().list().filter_map(word => word.to_float())
 }

@@ -103,3 +103,16 @@ test "leaving early and starting over both ask first" {
   tab.click("Send 11 pulses")
   expect tab.count(css(".sent")) == 0 and tab.is_visible("10 left")
 }
+
+test "each reply has its own questions, and counts the deductions that it doesn't name" {
+  tab = contact_ollo()
+  send_all(tab, ["you needs soup", "cat inside cup", "lamp inside bath", "cup inside lamp"])
+  expect tab.texts(css(".sent .disc")) == ["1", "2", "3", "4"]
+  expect tab.texts(css(".reply:nth-child(3) .question")) == [
+    "So you need soup! How deep do you like it at night?",
+    "Will it trouble you if your reading light hums?",
+  ]
+
+  // Joining the two nests gives three new facts about what's inside, and four about size.
+  expect tab.has_text(css(".reply:last-child .verdict"), "and 4 more things follow.")
+}

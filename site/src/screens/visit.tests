@@ -1,5 +1,5 @@
 import test_tabs { css, role }
-import ./player { arrive_having_said }
+import ./player { arrive_having_said, numbers_in }
 
 with test_tabs
 
@@ -39,14 +39,10 @@ test "leaving asks first, and goes back to the stars" {
 test "the diary's close-up is of the day's furnishing" {
   tab = arrive_having_said(:ollo, ["you bigger cup"])
   tab.click(css("[role=tab]", text: "Wednesday"))
-  crop = numbers_in(tab.attribute(css(".close-up"), "viewBox") else "")
-  [x, y, scale] = numbers_in(tab.attribute(css("[data-thing=cup] > .body"), "transform") else "")
+  crop = numbers_in(tab, ".close-up", "viewBox")
+  [x, y, scale] = numbers_in(tab, "[data-thing=cup] > .body", "transform")
     else panic("a transform has three numbers")
   side = scale * 100.0
   expect crop[0] <= x and x + side <= crop[0] + crop[2] and crop[2] < side * 1.5
   expect crop[1] <= y and y + side <= crop[1] + crop[3]
-}
-
-fn numbers_in(text: Str) -> List<F64> {
-  text.replace("(", " ").replace(")", " ").words().list().filter_map(word => word.to_float())
 }
