@@ -12,6 +12,17 @@ import ./story/invitation
 live link_code = router.query("room")
 live friends_game = invitation.read(@link_code else "")
 
+task drop_damaged_link {
+  run while @link_code is not none and @friends_game is none
+
+  toasts.show(
+    "That link to a room is damaged, so here's your own game.",
+    kind: :warning,
+    duration: 10s,
+  )
+  router.replace("/")
+}
+
 view Page() {
   <div class="night dark">
     if @friends_game is some(game) {
@@ -22,11 +33,6 @@ view Page() {
         on.leave={router.push("/")}
       />
     } else {
-      if @link_code is not none {
-        <p class="alert warning" role="alert">
-          "That link to a room is damaged, so here's your own game."
-        </p>
-      }
       <OwnGame/>
     }
     <dialog.ConfirmDialog/>

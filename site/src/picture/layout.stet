@@ -79,7 +79,7 @@ fn split_rows(room: Room, things: [Thing]) -> (List<Thing>, List<Thing>, F64) {
       largest_scale(room, largest_first[..count], back_row),
       largest_scale(room, largest_first[count..], front_row),
     )
-    if scale > best_scale { (best_count, best_scale) = (count, scale) }
+    if scale >= best_scale { (best_count, best_scale) = (count, scale) }
   }
 
   back = largest_first[..best_count]

@@ -36,6 +36,6 @@ test "a link shows the room to a friend, without touching their own game" {
 
 test "a damaged link says so" {
   tab = open_tab("/?room=ollo.you-needs")
-  expect tab.texts(role(:alert)) == ["That link to a room is damaged, so here's your own game."]
-  expect tab.is_visible("Pulses from Tau Ceti")
+  expect tab.has_text(css(".toast"), "That link to a room is damaged, so here's your own game.")
+  expect tab.is_visible("Pulses from Tau Ceti") and tab.address() == "/"
 }
