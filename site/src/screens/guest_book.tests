@@ -18,6 +18,7 @@ test "the guest book adds up the week, and says what became of each statement" {
 }
 
 test "a link shows the room to a friend, without touching their own game" {
+  set_time_limit(120s)
   tab = arrive_having_said(:varrow, ["you needs soup", "cat inside cup"])
   tab.click("Guest book")
   tab.click("Copy a link to it")

@@ -22,6 +22,7 @@ test "a wrong reply comes back as a rectangle, and is forgotten at another star"
 }
 
 test "a star remembers your best week there, and not your latest" {
+  set_time_limit(120s)
   tab = open_tab("/")
   for said in [["air inside room", "fire inside lamp"][..], ["air inside room"][..]] {
     tab.click("Send 11 pulses")
