@@ -59,3 +59,11 @@ test "a spare guest is drawn and explained" {
   expect tab.texts(css(".spares"))
     == ["That takes being in 2 places at once, so they made 1 spare, out of wool."]
 }
+
+test "a fear of fire is named as the reason for a snowy room, an empty cup and an empty lamp" {
+  tab = arrive_having_said(:varrow, ["you fears fire"])
+  tab.click("Why {each("the room", "the cup", "the lamp")}?")
+  expect not tab.is_visible("None. Nothing that you said had any bearing on it.")
+  expect tab.texts(css(".said .disc")) == ["1"]
+  expect tab.texts(css(".said .words")) == ["You fear fire."]
+}
