@@ -1,4 +1,6 @@
 import ../rules/helpers { conversation, say }
+import ../rules/room { furnish }
+import ../rules/words { Statement }
 import ./peoples { People }
 
 test "a fact that was deduced and then said is one conclusion, with both sources" {
@@ -18,5 +20,82 @@ test "every source is used by a conclusion, and every mark names a source" (
     expect not marks.is_empty() and Set.of(marks).size == marks.size
     expect Set.of(account.conclusions.flat_map(it => it.marks)) == Set.of(marks)
     expect marks.all(it => it[0] is '1'..='9' | 'A'..='Z')
+  }
+}
+
+// A short conversation leaves more furnishings that no statement mentions.
+type Length = Int where 0 <= it <= 10
+
+fn numbers_on(account: Account) -> List<Int> { account.sources.filter_map(it => it.mark.to_int()) }
+
+test "a furnishing that lists no statement is fitted out as for a silent guest" (
+  people: People,
+  seed: u32,
+  length: Length,
+) {
+  home = people.build_home(conversation(seed)[..length])
+  silent = people.build_home([])
+  for thing in Thing.all.filter(it => numbers_on(account_for(it, home)).is_empty()) {
+    (mine, theirs) = (furnish(thing, home.beliefs.steps), furnish(thing, silent.beliefs.steps))
+    expect mine.contents == theirs.contents and mine.holders == theirs.holders
+    expect mine.suppliers == theirs.suppliers and mine.feared_by == theirs.feared_by
+  }
+}
+
+test "a statement that was set aside is never listed" (people: People, seed: u32) {
+  home = people.build_home(conversation(seed))
+  for thing in Thing.all {
+    for number in numbers_on(account_for(thing, home)) {
+      expect home.hearing.reports[number - 1] is none
+    }
+  }
+}
+
+// This model sends the statements one at a time, and watches each guess come and go.
+data Turn { guess: Fact, number: Int, is_new: Bool }
+
+fn turns_in(people: People, said: [Statement]) -> List<Turn> {
+  silent = people.build_home([])
+  var before = silent, last_changed = Map<Fact, Int>()
+  for index in 0..said.size {
+    after = people.build_home(said[..=index])
+    for instinct in people.instincts() {
+      if believes(before, instinct.guess) != believes(after, instinct.guess) {
+        last_changed[instinct.guess] = index + 1
+      }
+    }
+
+    before = after
+  }
+
+  var turns = List<Turn>()
+  for guess, number in last_changed {
+    is_given_up = assumes(silent, guess) and not believes(before, guess)
+    is_new = assumes(before, guess) and not believes(silent, guess)
+    if is_given_up or is_new { turns.push(Turn { guess, number, is_new }) }
+  }
+
+  turns
+}
+
+fn believes(home: Home, fact: Fact) -> Bool { home.beliefs.steps.any(it => it.fact == fact) }
+
+fn assumes(home: Home, fact: Fact) -> Bool {
+  home.beliefs.steps.any(it => it.fact == fact and it.reason is :assumed(_, _))
+}
+
+test "the statements listed are those argued from and those responsible, once each and in order" (
+  people: People,
+  seed: u32,
+  length: Length,
+) {
+  said = conversation(seed)[..length]
+  home = people.build_home(said)
+  turns = turns_in(people, said)
+  for thing in Thing.all {
+    account = account_for(thing, home)
+    argued_from = account.conclusions.flat_map(it => it.marks).filter_map(it => it.to_int())
+    responsible = turns.filter(it => it.guess.mentions(thing)).map(it => it.number)
+    expect numbers_on(account) == Set.of(argued_from + responsible).keys().sorted()
   }
 }
