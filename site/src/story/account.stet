@@ -1,4 +1,5 @@
 // A furnishing's account of itself: what the aliens concluded about it, and from what.
+import ../rules/bearing { Bearing, bearing_on }
 import ../rules/beliefs { Step }
 import ../rules/evidence { findings, sources }
 import ../rules/home { Home }
@@ -6,12 +7,17 @@ import ../rules/words { Fact, Thing }
 
 // `mark` is a statement's number, or a letter for an assumption.
 pub data Source { key mark: Text, fact: Fact, assumption: Assumption? }
-pub data Assumption { gap: Text, nature: Text, cue: Fact? }
+
+// If the guess is a new one about this furnishing, `responsible` marks the statement behind it.
+pub data Assumption { gap: Text, nature: Text, cue: Fact?, responsible: Text? }
+
+// A guess that they'd have built for a silent guest, and the mark of the statement that stopped it.
+pub data GivenUp { key fact: Fact, responsible: Text }
 
 // `marks` names the sources that this one conclusion rests on.
 pub data Conclusion { key fact: Fact, marks: List<Text> }
 
-pub data Account { conclusions: List<Conclusion>, sources: List<Source> }
+pub data Account { conclusions: List<Conclusion>, given_up: List<GivenUp>, sources: List<Source> }
 
 pub fn account_for(thing: Thing, home: Home) -> Account {
   steps = home.beliefs.steps
@@ -25,29 +31,44 @@ pub fn account_for(thing: Thing, home: Home) -> Account {
     Conclusion { fact, marks: behind.map(premise => mark(premise, premises)) }
   })
 
+  bearing = bearing_on(thing, home)
+  said = bearing.statements.map(index => {
+    Step { fact: home.hearing.statements[index], reason: :told(index) }
+  })
+
+  assumed = premises.filter(premise => premise.reason is :assumed(_, _))
+
   Account {
     conclusions,
-    sources: premises.map(premise => {
+    given_up: bearing.given_up.map(it => GivenUp {
+      fact: it.guess,
+      responsible: number(it.statement),
+    }),
+    sources: (said + assumed).map(premise => {
       Source {
         mark: mark(premise, premises),
         fact: premise.fact,
-        assumption: assumption(premise, home),
+        assumption: assumption(premise, home, bearing),
       }
     }),
   }
 }
 
+fn number(statement: Size) -> Text { "{statement + 1}" }
+
 fn mark(premise: Step, premises: [Step]) -> Text {
-  if premise.reason is :told(index) { return "{index + 1}" }
+  if premise.reason is :told(index) { return number(index) }
   assumed = premises.filter(step => step.reason is :assumed(_, _))
   rank = assumed.find(premise) else panic("a conclusion's sources are among its furnishing's")
   "{Char('A' + u8(rank))}"
 }
 
-fn assumption(premise: Step, home: Home) -> Assumption? {
+fn assumption(premise: Step, home: Home, bearing: Bearing) -> Assumption? {
   :assumed(index, _) = premise.reason else return none
   instinct = home.instincts[index]
-  Assumption { gap: gap(premise.fact), nature: instinct.nature, cue: instinct.cue }
+  responsible =
+    bearing.new.first_where(it => it.guess == premise.fact).map(it => number(it.statement))
+  Assumption { gap: gap(premise.fact), nature: instinct.nature, cue: instinct.cue, responsible }
 }
 
 // Returns the question that a guess answers.

@@ -9,7 +9,7 @@ test "a fact that was deduced and then said is one conclusion, with both sources
   expect conclusions.map(it => it.marks.join(" ")) == ["1 2"]
 }
 
-test "every source is used by a conclusion, and every mark names a source" (
+test "every source is used by a conclusion or a changed guess, and every mark names a source" (
   people: People,
   seed: u32,
 ) {
@@ -18,7 +18,10 @@ test "every source is used by a conclusion, and every mark names a source" (
     account = account_for(thing, home)
     marks = account.sources.map(source => source.mark)
     expect not marks.is_empty() and Set.of(marks).size == marks.size
-    expect Set.of(account.conclusions.flat_map(it => it.marks)) == Set.of(marks)
+    used = account.conclusions.flat_map(it => it.marks)
+      + account.given_up.map(it => it.responsible)
+      + account.sources.filter_map(it => it.assumption?.responsible)
+    expect Set.of(used) == Set.of(marks)
     expect marks.all(it => it[0] is '1'..='9' | 'A'..='Z')
   }
 }
@@ -97,5 +100,46 @@ test "the statements listed are those argued from and those responsible, once ea
     argued_from = account.conclusions.flat_map(it => it.marks).filter_map(it => it.to_int())
     responsible = turns.filter(it => it.guess.mentions(thing)).map(it => it.number)
     expect numbers_on(account) == Set.of(argued_from + responsible).keys().sorted()
+    for source in account.sources {
+      if source.mark.to_int() is some(number) { expect source.fact == said[number - 1] }
+    }
   }
+}
+
+test "each given-up and new guess is on the sheets of the things it mentions, and no others" (
+  people: People,
+  seed: u32,
+  length: Length,
+) {
+  said = conversation(seed)[..length]
+  home = people.build_home(said)
+  turns = turns_in(people, said)
+  for thing in Thing.all {
+    account = account_for(thing, home)
+    given_up = account.given_up.map(it => (it.fact, it.responsible, false))
+    new = account.sources.filter_map(it => (it.fact, try it.assumption?.responsible, true))
+    expected =
+      turns.filter(it => it.guess.mentions(thing)).map(it => (it.guess, "{it.number}", it.is_new))
+    expect (given_up + new).size == expected.size and Set.of(given_up + new) == Set.of(expected)
+  }
+}
+
+fn given_up_on(thing: Thing, people: People, said: [Str]) -> List<Text> {
+  home = people.build_home(said.map(text => say(text)))
+  account_for(thing, home).given_up.map(it => "{it.fact.clause()} ({it.responsible})")
+}
+
+test "a guess that went, came back and went again is put down to the last change" {
+  // The second statement brings the snow back, since it's in the lamp, in you, in the cup.
+  said = ["air inside cup", "lamp inside you", "cup fears you", "bed warmer cat"]
+  expect given_up_on(:cup, :thrum, said[..1]) == ["snow is inside the cup (1)"]
+  expect given_up_on(:cup, :thrum, said[..2]) == []
+  expect given_up_on(:cup, :thrum, said)
+    == ["snow is inside the cup (3)", "you are inside the cup (3)"]
+}
+
+test "of two statements that would each have stopped a guess, the one that did is named" {
+  said = ["you fears water", "cat fears water"]
+  expect given_up_on(:room, :ollo, said) == ["water is inside the room (1)"]
+  expect given_up_on(:room, :ollo, said.reversed()) == ["water is inside the room (1)"]
 }
