@@ -35,6 +35,14 @@ Stuff, such as soup, has no size. All that can be said of the room is what stuff
 
 **Every furnishing can show the exact statements and assumptions that produced it.** Those are the sources of everything that they believe about it, including whatever prompted an assumption. Where a belief could be reached in two ways, they show the way that they found first.
 
+A statement can also change a furnishing by stopping a guess. So its sheet compares you with a silent guest, who sent the same people nothing.
+
+- A guess is **given up** if they assume it for the silent guest, and now don't believe it in any way. The sheet lists those that mention the furnishing, under "What they didn't build".
+- A guess is **new** if they assume it now, and don't believe it in any way for the silent guest. Those that mention the furnishing are marked as new.
+- Each shows the number of the statement that's **responsible**, which is the last one whose sending changed whether they believe it. Those statements join the others under "From your statements", each once, in the order sent. One that was set aside is never there.
+
+Where two statements would each have done it, only the responsible one is named for that guess. If a sheet says that nothing you said had any bearing, then the furnishing's contents, holders, hoses and cage are the silent guest's. Its size and warmth may still differ, since those are ranks among other things.
+
 ## What's proved
 
 These hold for any statements and any list of instincts. They're about the room as a model, which says what's in what, what's hosed and caged, and how things rank in size and warmth.

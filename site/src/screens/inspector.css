@@ -25,6 +25,14 @@ li { margin: 0 }
 .claim { display: flex; align-items: center; gap: 0.5rem; font-weight: 600 }
 q { font: italic 1.05rem/1.25 var(--font-heading) }
 small { font-size: 0.8rem; color: #5d5478 }
+.responsible { font-size: 0.8rem; font-weight: 600 }
+
+/* What wasn't built is only an outline, where everything else is on paper. */
+.given-up {
+  .source { border: 1px dashed var(--muted-foreground) }
+  .words { color: var(--muted-foreground) }
+  .disc { background: var(--paper); color: var(--ink) }
+}
 
 .inventory {
   display: flex;

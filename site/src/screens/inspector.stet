@@ -5,7 +5,7 @@ import ../picture/layout { lay_out }
 import ../picture/pictograms { Pictogram, Pictured }
 import ../rules/home { Home }
 import ../rules/words { Thing, capitalized }
-import ../story/account { Source, account_for }
+import ../story/account { GivenUp, Source, account_for }
 import ../story/peoples { People }
 
 pub view Inspector(thing: Thing, home: Home, people: People, on.close) {
@@ -44,6 +44,12 @@ pub view Inspector(thing: Thing, home: Home, people: People, on.close) {
         if thing == :you { ", out of wool." } else { "." }
       </p>
     }
+    if not @account.given_up.is_empty() {
+      <h3 class="eyebrow">"What they didn't build"</h3>
+      <ul class="given-up">
+        for guess in @account.given_up { <GivenUpCard guess={guess} people={people}/> }
+      </ul>
+    }
     <h3 class="eyebrow">"From your statements"</h3>
     <ul class="said">
       for source in @said { <Card source={source} people={people}/> }
@@ -75,7 +81,22 @@ view Card(source: Source, people: People) {
         if assumption.cue is some(cue) { ", but they believed that {cue.clause()}" }
         "."
       </small>
+      if assumption.responsible is some(mark) {
+        <div class="responsible">"A new guess, because of statement " <Mark mark={mark}/></div>
+      }
     }
+  </li>
+}
+
+view GivenUpCard(guess: GivenUp, people: People) {
+  <li class="source">
+    <div class="claim">
+      <s class="words">{guess.fact.sentence()}</s>
+      <Pictured fact={guess.fact} people={people}/>
+    </div>
+    <div class="responsible">
+      "A guess given up, because of statement " <Mark mark={guess.responsible}/>
+    </div>
   </li>
 }
 

@@ -1,7 +1,9 @@
-import test_tabs { css, role }
+import test_tabs { BrowserTab, css, open_blank_tab, role, wait }
 import ./player { arrive_having_said }
 
 with test_tabs
+
+const no_bearing = "None. Nothing that you said had any bearing on it."
 
 test "the cup shows just the statements and assumptions behind it" {
   said = [
@@ -18,13 +20,15 @@ test "the cup shows just the statements and assumptions behind it" {
     == ["2 A", "B", "5 B"]
   expect tab.texts(css(".said .disc")) == ["2", "5"]
   expect tab.texts(css(".said .words")) == ["Soup is inside you.", "You are bigger than the lamp."]
-  expect tab.texts(css(".assumed .disc")) == ["A", "B"]
+  expect tab.texts(css(".assumed .claim .disc")) == ["A", "B"]
   expect tab.texts(css(".assumed q"))
     == ["We only drink what we are already full of.", "We climb into our meals."]
   expect tab.texts(css(".assumed small")) == [
     "They didn't know what fills the cup, but they believed that soup is inside you.",
     "They didn't know which is bigger, the cup or you.",
   ]
+  expect bearing_shown(tab)
+    == ["2 5", "Feathers are inside the cup. given up (2)", "Soup is inside the cup. new (2)"]
 }
 
 test "a click on something inside the bed asks about it, and not about the bed" {
@@ -44,7 +48,7 @@ test "the diary asks about its own day's furnishing" {
   tab.click("On to Tuesday")
   tab.click("Why is it like this?")
   expect tab.texts(css("dialog h2")) == ["The bed"]
-  expect tab.is_visible("None. Nothing that you said had any bearing on it.")
+  expect tab.is_visible(no_bearing)
 }
 
 test "a room that nothing is believed about says so" {
@@ -63,7 +67,108 @@ test "a spare guest is drawn and explained" {
 test "a fear of fire is named as the reason for a snowy room, an empty cup and an empty lamp" {
   tab = arrive_having_said(:varrow, ["you fears fire"])
   tab.click("Why {each("the room", "the cup", "the lamp")}?")
-  expect not tab.is_visible("None. Nothing that you said had any bearing on it.")
+  expect not tab.is_visible(no_bearing)
   expect tab.texts(css(".said .disc")) == ["1"]
   expect tab.texts(css(".said .words")) == ["You fear fire."]
+}
+
+// Reads the open sheet's statement numbers, and then each guess that names a responsible statement.
+fn bearing_shown(tab: BrowserTab) -> List<Text> {
+  var lines: List<Text> = [tab.texts(css(".said .disc")).join(" ")]
+  for (cards, kind) in [(".given-up li", "given up"), (".assumed li:has(.responsible)", "new")] {
+    numbers = tab.texts(css("{cards} .responsible .disc"))
+    for index, words in tab.texts(css("{cards} .words")) {
+      lines.push("{words} {kind} ({numbers[index]})")
+    }
+  }
+
+  lines
+}
+
+// Goes by the diary, since a bare room has no button of its own.
+fn ask_why(tab: BrowserTab, day: Str) -> List<Text> {
+  if tab.count(css("dialog")) > 0 { tab.click("Close") }
+  tab.click(css("[role=tab]", text: day))
+  tab.click("Why is it like this?")
+  bearing_shown(tab)
+}
+
+test "each sheet shows the fire that was given up, and the room's shows the snow that's new" {
+  tab = arrive_having_said(:varrow, ["you fears fire"])
+  expect ask_why(tab, "Monday")
+    == ["1", "Fire is inside the room. given up (1)", "Snow is inside the room. new (1)"]
+  expect ask_why(tab, "Wednesday") == ["1", "Fire is inside the cup. given up (1)"]
+  expect ask_why(tab, "Saturday") == ["1", "Fire is inside the lamp. given up (1)"]
+}
+
+test "a given-up guess is pictured, and is set apart from what was built" {
+  tab = arrive_having_said(:varrow, ["you fears fire"])
+  tab.click("Why the room?")
+  expect tab.is_visible("What they didn't build")
+  expect tab.texts(css(".given-up s")) == ["Fire is inside the room."]
+  expect [1, 2, 3].map(
+    at => tab.attribute(css(".given-up .pictured > :nth-child({at})"), "data-picture") else ""
+  ) == ["fire", "inside", "room"]
+  expect tab.texts(css(".responsible"))
+    == ["A guess given up, because of statement 1", "A new guess, because of statement 1"]
+  expect tab.texts(css(".conclusions .words"))
+    == ["Snow is inside the room.", "The room is warmer than you.", "The room is warmer than soup."]
+}
+
+test "a bare room names the statement that emptied it, and not one that only stopped a second guess" {
+  tab = arrive_having_said(:ollo, ["you fears water", "bed bigger cat", "you fears soup"])
+  expect ask_why(tab, "Monday") == ["1", "Water is inside the room. given up (1)"]
+  expect tab.is_visible("Nothing at all, so they left it bare.") and not tab.is_visible(no_bearing)
+
+  // Since you're in the bed, it fears water too, which is argued from the first statement.
+  expect ask_why(tab, "Tuesday") == ["1 2 3", "Soup is inside the bed. given up (3)"]
+}
+
+test "a later statement that would have done the same isn't named" {
+  tab = arrive_having_said(:ollo, ["cat fears water", "you fears water"])
+  expect ask_why(tab, "Monday")
+    == ["1", "Water is inside the room. given up (1)", "Soup is inside the room. new (1)"]
+}
+
+test "a guess that came and went leaves no trace" {
+  tab = arrive_having_said(:ollo, ["you fears water", "air inside room"])
+  expect ask_why(tab, "Monday") == ["1 2", "Water is inside the room. given up (1)"]
+  expect not tab.texts(css("dialog"))[0].lower_ascii().contains("soup")
+}
+
+test "a statement that was set aside has no bearing, and one with two jobs is listed once" {
+  tab = arrive_having_said(:ollo, ["you needs water", "you fears water"])
+  expect ask_why(tab, "Monday") == [""] and tab.is_visible(no_bearing)
+  expect tab.texts(css(".conclusions .words")) == ["Water is inside the room."]
+  expect ask_why(tab, "Tuesday")
+    == ["1", "Soup is inside the bed. given up (1)", "Water is inside the bed. new (1)"]
+}
+
+test "a guess that you said yourself isn't given up" {
+  tab = arrive_having_said(:ollo, ["water inside room"])
+  expect ask_why(tab, "Monday") == ["1"] and not tab.is_visible("What they didn't build")
+}
+
+test "a friend's link shows the changed guesses too, and they fit a phone" {
+  set_time_limit(120s)
+  tab = open_blank_tab()
+  tab.resize(390, 800)
+  tab.visit("/?room=thrum.you-fears-bees")
+  tab.click("Why the room?")
+  expect bearing_shown(tab)
+    == ["1", "Bees are inside the room. given up (1)", "Feathers are inside the room. new (1)"]
+  wait(1s)
+  sheet = tab.bounding_box(css("dialog"))
+  expect sheet.x >= 0.0 and sheet.x + sheet.width <= 390.0
+  expect not tab.overflows_horizontally(css("dialog"))
+  for card in [".given-up li", ".assumed li:has(.responsible)"] {
+    [whole, words, pictures, note] = ["", ".words", ".pictured", ".responsible"].map(
+      part => tab.bounding_box(css("{card} {part}"))
+    ) else panic("there are four parts")
+    expect not tab.overflows_horizontally(css(card))
+    expect words.x + words.width <= pictures.x
+      and pictures.x + pictures.width <= whole.x + whole.width
+    expect max(words.y + words.height, pictures.y + pictures.height) <= note.y
+    expect note.y + note.height <= whole.y + whole.height
+  }
 }
