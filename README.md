@@ -45,19 +45,21 @@ Where two statements would each have done it, only the responsible one is named 
 
 ## What's proved
 
-These hold for any statements and any list of instincts. They're about the room as a model, which says what's in what, what's hosed and caged, and how things rank in size and warmth.
+These hold for any statements and, except for the last, any list of instincts. They're about the room as a model, which says what's in what, what's hosed and caged, and how things rank in size and warmth.
 
 - A game never holds more than ten statements, and sending only ever adds one to the end (story/game.stet). For a saved game, the limit is checked as it's loaded.
 - The room honors each statement that wasn't reported (rules/home.stet).
 - A contradiction is only reported with a valid argument, from that statement and earlier ones that stood, to two facts that clash (rules/hearing.stet). "Valid" and "clash" mean what rules/logic.stet says.
 - No assumption is about a question that your standing statements answer, directly or by deduction, where "answer" means what rules/instincts.stet says. Whatever that says, no assumption puts stuff straight into something that you filled, or uses stuff that you fear as a filling (rules/home.stet).
 - A furnishing depends only on the beliefs that mention it (rules/room.stet). Tracing those finds all the premises that their arguments cite and no others (rules/evidence.stet), and each premise is the statement or instinct that it names.
+- The given-up and new guesses found for a furnishing are all of those that mention it, each with the responsible statement. The statements found for it are just those and the traced ones, each once and in order, and never one that was set aside (rules/bearing.stet).
+- If no statement is found for a furnishing, then what's in it, what it's in, what it has hoses from and who it's caged from are the silent guest's (rules/no_bearing.stet). This one needs instincts that don't chain: no guess may go on from a holder or a supplier that another guess names. A test checks that of each people.
 
 ## What's only tested
 
 - That the laws in rules/logic.stet are the right ones. On generated conversations, they're compared with a separate model that looks for paths in a graph.
 - That the drawing shows the model. Generated rooms are measured as rectangles, and their containers, sizes, hoses, cages and thermometers are read back from the page.
-- That the sheet which explains a furnishing lists what was traced, and that those sources alone would build the furnishing again.
+- That the sheet which explains a furnishing shows the statements and guesses that were found, under the right numbers, and that the traced sources alone would build the furnishing again. On generated conversations, what it lists is compared with a separate model that watches each guess come and go.
 - That gaps do get filled, that each mistaken instinct has a question, that the narration tells only what's true of the room, and that each star has a perfect week.
 - The controls, saving, two tabs at once, links, and fitting a phone.
 

@@ -47,6 +47,7 @@ pub fn Hearing.new() -> Hearing { Hearing { statements: [], reports: [], beliefs
 pub fn Hearing.hear(edit self, statement: Statement) {
   claim @statements == old @statements + [statement]
   claim every i, report in old @reports { @reports[i] == report }
+  claim @reports[old @reports.size] is none or identical(@beliefs, old @beliefs)
 
   report = @beliefs.adopt(Step { fact: statement, reason: :told(@statements.size) })
   @statements.push(statement)
@@ -59,4 +60,37 @@ pub fn hear_all(statements: [Statement]) -> Hearing {
   var hearing = Hearing()
   for statement in statements { hearing.hear(statement) }
   hearing
+}
+
+// Hearing only the first few statements is the same as stopping partway through them all.
+proof fn stops_partway(statements: [Statement], count: Size) {
+  require count <= statements.size
+    and hear_all(statements) returns _
+    and hear_all(statements[..count]) returns _
+  claim identical(hear_all(statements[..count]), hear_all.given(statements).after(count).hearing)
+
+  prove every i in 0..count + 1 {
+    identical(
+      hear_all.given(statements[..count]).after(i).hearing,
+      hear_all.given(statements).after(i).hearing,
+    )
+  }
+}
+
+// A statement that was set aside left the beliefs just as it found them.
+pub proof fn set_aside_is_ignored(statements: [Statement], index: Size) {
+  require index < statements.size and hear_all(statements).reports[index] is not none
+  require hear_all(statements[..index]) returns _ and hear_all(statements[..index + 1]) returns _
+  claim identical(hear_all(statements[..index + 1]).beliefs, hear_all(statements[..index]).beliefs)
+
+  stops_partway(statements, index)
+  stops_partway(statements, index + 1)
+  prove every i in 0..statements.size + 1 {
+    hear_all.given(statements).after(i).hearing.reports.size == i
+  }
+
+  prove every i in index + 1..statements.size + 1 {
+    hear_all.given(statements).after(i).hearing.reports[index]
+      == hear_all.given(statements).after(index + 1).hearing.reports[index]
+  }
 }

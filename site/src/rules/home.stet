@@ -31,6 +31,8 @@ pub type Home {
   claim every thing, furnishing in @room.furnishings {
     furnishing == furnish(thing, @beliefs.steps)
   }
+  // The same statements and instincts always lead to the same beliefs, so they can be replayed.
+  claim @hearing == hear_all(@hearing.statements) and @beliefs == fill_gaps(@hearing, @instincts)
 
 pub fn Home.new(statements: [Statement], instincts: [Instinct]) -> Home {
   claim result.hearing.statements == statements and result.instincts == instincts

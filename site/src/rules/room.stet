@@ -205,6 +205,49 @@ proof fn agree_on(relation: Relation, thing: Thing, steps: [Step], others: [Step
   )
 }
 
+// A fitting is a fact that's built as contents, a hose or a cage, and not as a rank.
+pub fn is_fitting(fact: Fact) -> Bool { fact.relation is :inside | :needs | :fears }
+
+pub spec fn is_fitted_out_alike(one: Furnishing, other: Furnishing) -> Bool {
+  one.contents == other.contents
+    and one.holders == other.holders
+    and one.suppliers == other.suppliers
+    and one.feared_by == other.feared_by
+}
+
+// How a thing is fitted out depends only on the fittings that were told or assumed about it.
+pub proof fn fitted_out_alike(thing: Thing, steps: [Step], others: [Step]) {
+  require every fact: Fact {
+    if fact.mentions(thing) and is_fitting(fact) {
+      steps.any(it => it.is_premise() and it.fact == fact)
+        == others.any(it => it.is_premise() and it.fact == fact)
+    }
+  }
+
+  claim is_fitted_out_alike(furnish(thing, steps), furnish(thing, others))
+
+  sift_alike(
+    Thing.all,
+    it => is_premised(steps, it, :inside, thing),
+    it => is_premised(others, it, :inside, thing),
+  )
+  sift_alike(
+    Thing.all,
+    it => is_premised(steps, thing, :inside, it),
+    it => is_premised(others, thing, :inside, it),
+  )
+  sift_alike(
+    Thing.all,
+    it => is_premised(steps, thing, :needs, it),
+    it => is_premised(others, thing, :needs, it),
+  )
+  sift_alike(
+    Thing.all,
+    it => is_premised(steps, it, :fears, thing),
+    it => is_premised(others, it, :fears, thing),
+  )
+}
+
 proof fn sift_alike(things: [Thing], one: fn(Thing) -> Bool, other: fn(Thing) -> Bool) {
   require every thing: Thing { one(thing) == other(thing) }
   claim things.count(one) == things.count(other) and things.filter(one) == things.filter(other)

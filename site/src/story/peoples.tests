@@ -1,4 +1,5 @@
 import ../rules/helpers { conversation, say }
+import ../rules/no_bearing { guesses_chain }
 import ../rules/words { Thing }
 import ./comfort { is_welcome }
 
@@ -32,4 +33,8 @@ test "whatever you say, every solid is built and sized beside you" (people: Peop
       step.fact.relation == :bigger and step.fact.mentions(:you) and step.fact.mentions(thing)
     })
   }
+}
+
+test "no people's guesses chain, so a sheet that lists no statement can be trusted" {
+  expect People.all.filter(people => guesses_chain(people.instincts())) == []
 }
