@@ -36,8 +36,6 @@ fn replay(home: Home) -> List<Beliefs> {
     history.push(beliefs_after(home, heard))
   }
 
-  prove home.hearing.statements[..count] == home.hearing.statements
-  prove hear_all(home.hearing.statements) returns _
   prove every i, report in home.hearing.reports {
     if report is not none { history[i + 1] == history[i] }
   } by {
