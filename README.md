@@ -17,7 +17,7 @@ It's a web page of HTML and SVG, written in Stet, whose pages are experimental. 
 
 ## The rules
 
-**You can send only ten statements.** One that's reported as a contradiction still counts. The same one can't be sent twice.
+**You can send only ten statements.** One that's reported as a contradiction still counts. The same one can't be sent twice. A link or a saved game that has too many, or a repeat, is refused.
 
 **The room honors every statement, unless the aliens reported a contradiction.**
 
@@ -47,7 +47,7 @@ Where two statements would each have done it, only the responsible one is named 
 
 These hold for any statements and, except for the last, any list of instincts. They're about the room as a model, which says what's in what, what's hosed and caged, and how things rank in size and warmth.
 
-- A game never holds more than ten statements, and sending only ever adds one to the end (story/game.stet). For a saved game, the limit is checked as it's loaded.
+- A game never holds more than ten statements, or the same one twice, whether it was played or came from a link. Short of starting a new game, nothing removes or changes one, and a statement that's allowed is always added (story/game.stet). For a saved game, the limit and the repeats are checked as it's loaded.
 - The room honors each statement that wasn't reported (rules/home.stet).
 - A contradiction is only reported with a valid argument, from that statement and earlier ones that stood, to two facts that clash (rules/hearing.stet). "Valid" and "clash" mean what rules/logic.stet says.
 - No assumption is about a question that your standing statements answer, directly or by deduction, where "answer" means what rules/instincts.stet says. Whatever that says, no assumption puts stuff straight into something that you filled, or uses stuff that you fear as a filling (rules/home.stet).

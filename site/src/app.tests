@@ -1,4 +1,5 @@
 import test_tabs { css, open_tab }
+import ./rules/words { Thing }
 import ./screens/player { arrive_having_said, contact_ollo, send_all }
 
 with test_tabs
@@ -41,19 +42,27 @@ test "a whole game on a phone, from the primes to a perfect week" {
   expect not tab.overflows_horizontally(css("html"))
 }
 
-test "a saved game with eleven statements isn't loaded" {
+// Saves a game by hand, with a statement about each thing, and counts those that the page shows.
+fn sent_after_loading(things: [Thing]) -> Int {
+  statements = things.map(it => `{"subject":"you","relation":"warmer","object":"` + it.name + `"}`)
   tab = open_tab("/")
-  fact = `{"subject":"you","relation":"needs","object":"air"}`
-  for (count, shown) in [(10, 10), (11, 0)] {
-    statements = List.filled(count, fact).join(",")
-    tab.store(
-      :local,
-      "guest-room",
-      "\{\"game\":\{\"stage\":\"writing\",\"statements\":[{statements}]}}",
-    )
-    tab.reload()
-    expect tab.count(css(".sent")) == shown
-  }
+  tab.store(
+    :local,
+    "guest-room",
+    `{"game":{"stage":"writing","statements":[` + statements.join(",") + "]}}",
+  )
+  tab.reload()
+  tab.count(css(".sent"))
+}
+
+test "a saved game with eleven statements isn't loaded" {
+  expect sent_after_loading(Thing.all[1..=10]) == 10
+  expect sent_after_loading(Thing.all[1..=11]) == 0
+}
+
+test "a saved game that repeats a statement isn't loaded" {
+  expect sent_after_loading([:air, :cat, :bed]) == 3
+  expect sent_after_loading([:air, :cat, :air]) == 0
 }
 
 test "clicking about at random breaks nothing" {

@@ -8,7 +8,7 @@ import ./story/week { good_days }
 
 data BestWeek { people: People, good_days: Int }
 
-data Saved { game: Game = Game {}, best_weeks: List<BestWeek> = [] }
+data Saved { game: Game = Game(), best_weeks: List<BestWeek> = [] }
 Saved is Json
 
 live store = storage.slot("guest-room", Saved {})
@@ -24,7 +24,7 @@ pub fn set_out() { @store.change(saved => saved.game.set_out()) }
 pub fn start_over() {
   @store.change(saved => {
     if saved.game.stage == :visiting { saved.remember_week() }
-    saved.game = Game {}
+    saved.game = Game()
   })
 }
 

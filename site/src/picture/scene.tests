@@ -1,7 +1,7 @@
 // These read the finished drawing back, to check that it shows what was said.
 import test_tabs { BrowserTab, css }
 import ../rules/hearing { hear_all }
-import ../rules/helpers { conversation }
+import ../rules/helpers { conversation, without_repeats }
 import ../rules/words { Statement }
 import ../screens/player { arrive, arrive_having_said, numbers_in }
 
@@ -35,7 +35,7 @@ fn is_shown(tab: BrowserTab, said: Statement) -> Bool {
 
 test "the drawing shows every statement that wasn't reported" {
   set_time_limit(180s)
-  hearing = hear_all(conversation(u32(each(0..12))))
+  hearing = hear_all(without_repeats(conversation(u32(each(0..12)))))
   tab = arrive(each(People.ollo, People.varrow, People.thrum), hearing.statements)
   for index, said in hearing.statements {
     expect hearing.reports[index] is not none or is_shown(tab, said)

@@ -23,3 +23,6 @@ pub fn conversation(seed: u32) -> List<Statement> {
 
   statements
 }
+
+// A conversation may say a thing twice, which the rules can cope with but a game refuses.
+pub fn without_repeats(statements: [Statement]) -> List<Statement> { Set.of(statements).keys() }

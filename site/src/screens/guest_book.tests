@@ -35,8 +35,8 @@ test "a link shows the room to a friend, without touching their own game" {
   expect friend.texts(css(".sent .words")) == ["Bees are inside the bed."]
 }
 
-test "a damaged link says so" {
-  tab = open_tab("/?room=ollo.you-needs")
+test "a damaged link says so, as does one that repeats a statement" {
+  tab = open_tab("/?room={each("ollo.you-needs", "varrow.air-inside-room.air-inside-room")}")
   expect tab.has_text(css(".toast"), "That link to a room is damaged, so here's your own game.")
   expect tab.is_visible("Pulses from Tau Ceti") and tab.address() == "/"
 }

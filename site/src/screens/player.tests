@@ -3,7 +3,7 @@ import json
 import test_tabs { BrowserTab, css, open_tab }
 import ../rules/helpers { say }
 import ../rules/words { Statement }
-import ../story/game { Game }
+import ../story/game { arrived }
 import ../story/peoples { People }
 
 pub fn contact_ollo() -> BrowserTab {
@@ -29,7 +29,7 @@ pub fn send_all(tab: BrowserTab, texts: [Str]) {
 // Opens the page on a saved game that has just arrived.
 pub fn arrive(people: People, statements: [Statement]) -> BrowserTab {
   tab = open_tab("/")
-  game = Game { people, stage: :visiting, statements }
+  game = arrived(people, statements) else panic("those statements can't be sent")
   tab.store(:local, "guest-room", "\{\"game\":{json.encode(game)}}")
   tab
 }

@@ -7,13 +7,43 @@ pub const most_statements = 10
 
 pub type Stage = listening | writing | visiting
 
-pub data Game {
-  people: People = :ollo,
-  stage: Stage = :listening,
-  statements: List<Statement> = [],
+// These rules hold however a game is made. A saved one is tested against them as it's loaded.
+pub type Game {
+  pub readonly people: People = :ollo,
+  pub readonly stage: Stage = :listening,
+  pub readonly statements: List<Statement> = [],
 } where statements.size <= most_statements
+  // No statement is sent twice.
+  claim every later in 0..@statements.size {
+    every earlier in 0..later { @statements[earlier] != @statements[later] }
+  }
+  // Nothing can be unsent.
+  claim every method { (old @statements).is_prefix_of(@statements) }
 
-Game is Json
+pub Game is Json
+
+pub fn Game.new() -> Game { Game {} }
+
+// Returns the game of a guest who has sent these statements and set out, if they could be sent.
+pub fn arrived(people: People, statements: [Statement]) -> Game? {
+  spec has_repeat = any later in 0..statements.size {
+    any earlier in 0..later { statements[earlier] == statements[later] }
+  }
+
+  claim (result is none) == (statements.size > 10 or has_repeat)
+  claim if result is some(game) {
+    game.people == people and game.stage == :visiting and game.statements == statements
+  }
+
+  var game = Game { people, stage: :writing }
+  for statement in statements {
+    if not game.can_send(statement) { return none }
+    game.send(statement)
+  }
+
+  game.set_out()
+  game
+}
 
 pub fn Game.statements_left(self) -> Int { most_statements - @statements.size }
 

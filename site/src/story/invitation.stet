@@ -1,7 +1,7 @@
 // A room as a short code for a link, such as "ollo.you-needs-soup.air-inside-room". The same people
 // and statements always give the same room, so that's all that it has to hold.
 import ../rules/words { Relation, Statement, Thing, statement }
-import ./game { Game, most_statements }
+import ./game { Game, arrived }
 import ./peoples { People }
 
 pub fn write(game: Game) -> Text {
@@ -18,8 +18,7 @@ pub fn read(code: Str) -> Game? {
   people = try People.from_name(try parts.first())
   var statements = List<Statement>()
   for part in parts[1..] { statements.push(try read_statement(part)) }
-  if statements.size > most_statements { return none }
-  Game { people, stage: :visiting, statements }
+  arrived(people, statements)
 }
 
 fn read_statement(text: Str) -> Statement? {
