@@ -24,5 +24,8 @@ pub fn conversation(seed: u32) -> List<Statement> {
   statements
 }
 
+// A short conversation leaves more gaps, and more furnishings that no statement mentions.
+pub type Length = Int where 0 <= it <= 10
+
 // A conversation may say a thing twice, which the rules can cope with but a game refuses.
 pub fn without_repeats(statements: [Statement]) -> List<Statement> { Set.of(statements).keys() }

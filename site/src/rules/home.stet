@@ -1,7 +1,7 @@
 // The whole of the aliens' work: they hear you, fill the gaps, and build.
-import ./beliefs { Beliefs, Step }
+import ./beliefs { Beliefs, Step, covers }
 import ./hearing { Hearing, hear_all }
-import ./instincts { Instinct, answers, fill_gaps }
+import ./instincts { Instinct, answers, before_turn, fill_gaps, had_its_turn, is_refuted }
 import ./room { Room, build, furnish }
 import ./words { Statement }
 
@@ -20,6 +20,9 @@ pub type Home {
     step.reason is not :assumed(_, _)
       or every known in @hearing.beliefs.steps { not answers(known.fact, step.fact) }
   }
+  // Your statements are all heard first, and then each instinct has its turn to fill a gap.
+  claim @hearing.beliefs.steps.is_prefix_of(@beliefs.steps)
+  claim every index, instinct in @instincts { had_its_turn(@beliefs.steps, index, instinct) }
   // A premise says just what the statement or the instinct that it cites says.
   claim every step in @beliefs.steps {
     match step.reason {
@@ -54,4 +57,19 @@ pub proof fn never_overrules(home: Home, index: Size, guess: Step) {
     and said.subject.kind == :stuff
     and said.object == guess.fact.object)
   claim not (said.subject == :you and said.relation == :fears and said.object == guess.fact.subject)
+}
+
+// Nor would it do to leave a question open when they had a guess at it that could be true.
+pub proof fn leaves_no_gap(home: Home, instinct: Instinct) {
+  require home.instincts.has(instinct) and covers(home.hearing.beliefs.steps, instinct.cue)
+  claim home.beliefs.steps.any(step => answers(step.fact, instinct.guess))
+    or is_refuted(instinct.guess, home.beliefs.steps)
+
+  index = home.instincts.find(instinct) else return
+  known = before_turn(home.beliefs.steps, index)
+  prove had_its_turn(home.beliefs.steps, index, instinct)
+  prove known.size >= home.hearing.beliefs.steps.size
+  prove covers(known, instinct.cue)
+  prove every step in known { home.beliefs.steps.has(step) }
+  prove if is_refuted(instinct.guess, known) { is_refuted(instinct.guess, home.beliefs.steps) }
 }

@@ -1,4 +1,4 @@
-import ../rules/helpers { conversation, say }
+import ../rules/helpers { Length, conversation, say }
 import ../rules/room { furnish }
 import ../rules/words { Statement }
 import ./peoples { People }
@@ -25,9 +25,6 @@ test "every source is used by a conclusion or a changed guess, and every mark na
     expect marks.all(it => it[0] is '1'..='9' | 'A'..='Z')
   }
 }
-
-// A short conversation leaves more furnishings that no statement mentions.
-type Length = Int where 0 <= it <= 10
 
 fn numbers_on(account: Account) -> List<Int> { account.sources.filter_map(it => it.mark.to_int()) }
 

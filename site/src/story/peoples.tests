@@ -1,6 +1,7 @@
-import ../rules/helpers { conversation, say }
+import ../rules/helpers { Length, conversation, say }
 import ../rules/no_bearing { guesses_chain }
-import ../rules/words { Thing }
+import ../rules/paths { follows, is_possible }
+import ../rules/words { Fact, Relation, Thing }
 import ./comfort { is_welcome }
 
 fn bed_filling(people: People, said: [Str]) -> List<Thing> {
@@ -37,4 +38,55 @@ test "whatever you say, every solid is built and sized beside you" (people: Peop
 
 test "no people's guesses chain, so a sheet that lists no statement can be trusted" {
   expect People.all.filter(people => guesses_chain(people.instincts())) == []
+}
+
+// This model of a people's whole reasoning is written from README.md, and only follows paths.
+fn premises_by_paths(people: People, said: [Statement]) -> List<Statement> {
+  var premises: List<Statement> = []
+  for statement in said {
+    if is_possible(premises + [statement]) { premises.push(statement) }
+  }
+
+  for instinct in people.instincts() {
+    if instinct.cue is some(cue) and not follows(cue, premises) { continue }
+    if is_settled(instinct.guess, premises) { continue }
+    if is_possible(premises + [instinct.guess]) { premises.push(instinct.guess) }
+  }
+
+  premises
+}
+
+fn is_settled(guess: Fact, premises: [Statement]) -> Bool {
+  (a, b) = (guess.subject, guess.object)
+  rivals: List<(Thing, Relation, Thing)> = match guess.relation {
+    :inside if a.kind == :solid => Thing.all.map(holder => (a, Relation.inside, holder))
+    :inside => Thing.all.filter(it => it.kind == :stuff).map(stuff => (stuff, Relation.inside, b))
+      + [(Thing.you, Relation.fears, a)]
+    :bigger | :warmer => [(a, guess.relation, b), (b, guess.relation, a)]
+    :needs | :fears => [(a, :needs, b), (a, :fears, b)]
+  }
+
+  rivals.any(((subject, relation, object)) => {
+    subject != object and follows(Fact { subject, relation, object }, premises)
+  })
+}
+
+test "each people guesses and deduces just what a plain model does" (
+  people: People,
+  seed: u32,
+  length: Length,
+) {
+  said = conversation(seed)[..length]
+  steps = people.build_home(said).beliefs.steps
+  premises = premises_by_paths(people, said)
+  expect steps.filter(step => step.is_premise()).map(step => step.fact)
+    == premises.map(it => Fact { ..it })
+  for subject in Thing.all {
+    for object in Thing.all.filter(it => it != subject) {
+      for relation in Relation.all {
+        fact = Fact { subject, relation, object }
+        expect steps.any(step => step.fact == fact) == follows(fact, premises)
+      }
+    }
+  }
 }
