@@ -3,7 +3,7 @@ import ./beliefs { Beliefs, Step, covers }
 import ./hearing { Hearing, hear_all }
 import ./instincts { Instinct, answers, before_turn, fill_gaps, had_its_turn, is_refuted }
 import ./room { Room, build, furnish }
-import ./words { Statement }
+import ./words { Fact, Statement, Thing }
 
 pub type Home {
   pub readonly hearing: Hearing,
@@ -14,6 +14,11 @@ pub type Home {
   // The room honors every statement, unless the aliens reported a contradiction.
   claim every i, statement in @hearing.statements {
     @hearing.reports[i] is not none or @room.honors(statement)
+  }
+  // It has no contents, hose or cage but those that you asked for or they assumed.
+  claim every fact: Fact {
+    not @room.has_fitting(fact)
+      or @beliefs.steps.any(step => step.is_premise() and step.fact == fact)
   }
   // Nothing is assumed about a question that your statements answer, directly or by deduction.
   claim every step in @beliefs.steps {

@@ -19,20 +19,38 @@ pub data Furnishing {
 // The room has a furnishing for each thing that the aliens believe anything about.
 pub data Room { furnishings: Map<Thing, Furnishing> }
 
+// Ranks have to be two apart, since the picture relies on that to draw a difference that shows.
 pub fn Room.honors(self, fact: Fact) -> Bool {
   subject = @furnishings.get(fact.subject) else return false
   object = @furnishings.get(fact.object) else return false
   match fact.relation {
     :inside => subject.holders.has(fact.object) and object.contents.has(fact.subject)
     :needs => subject.suppliers.has(fact.object)
-    :bigger => subject.size > object.size
-    :warmer => subject.warmth > object.warmth
+    :bigger => subject.size > object.size and subject.size - 1 > object.size
+    :warmer => subject.warmth > object.warmth and subject.has_thermometer and object.has_thermometer
     :fears => object.feared_by.has(fact.subject)
+  }
+}
+
+// Whether either furnishing is fitted out as the fact says. `honors` asks for all of it.
+pub spec fn Room.has_fitting(self, fact: Fact) -> Bool {
+  (subject, object) = (@furnishings.get(fact.subject), @furnishings.get(fact.object))
+  match fact.relation {
+    :inside => (subject is some(held) and held.holders.has(fact.object))
+      or (object is some(holder) and holder.contents.has(fact.subject))
+    :needs => subject is some(needy) and needy.suppliers.has(fact.object)
+    :fears => object is some(feared) and feared.feared_by.has(fact.subject)
+    :bigger | :warmer => false
   }
 }
 
 pub fn build(beliefs: Beliefs) -> Room {
   claim every step in beliefs.steps { not step.is_premise() or result.honors(step.fact) }
+  claim every fact: Fact {
+    not result.has_fitting(fact)
+      or beliefs.steps.any(step => step.is_premise() and step.fact == fact)
+  }
+
   claim every thing, furnishing in result.furnishings {
     furnishing == furnish(thing, beliefs.steps)
   }
@@ -121,7 +139,7 @@ proof fn honors_premise(room: Room, beliefs: Beliefs, step: Step) {
 
 spec fn is_ranked(steps: [Step], fact: Fact) -> Bool {
   fact.relation is not :bigger | :warmer
-    or rank(steps, fact.subject, fact.relation) > rank(steps, fact.object, fact.relation)
+    or rank(steps, fact.subject, fact.relation) >= rank(steps, fact.object, fact.relation) + 2
 }
 
 // The greater of two things exceeds all that the lesser does, and the lesser too. Whatever exceeds
