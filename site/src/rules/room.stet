@@ -190,9 +190,16 @@ pub proof fn depends_only_on_findings(thing: Thing, steps: [Step], others: [Step
   agree_on(:fears, thing, steps, others)
 }
 
+// It makes no difference how a fact was deduced, or where in the argument it comes.
 pub spec fn agree_about(thing: Thing, steps: [Step], others: [Step]) -> Bool {
-  (every step in steps { not step.fact.mentions(thing) or others.has(step) })
-    and (every step in others { not step.fact.mentions(thing) or steps.has(step) })
+  is_shared(thing, steps, others) and is_shared(thing, others, steps)
+}
+
+spec fn is_shared(thing: Thing, steps: [Step], others: [Step]) -> Bool {
+  every step in steps {
+    not step.fact.mentions(thing)
+      or others.any(it => it.fact == step.fact and (it.is_premise() or not step.is_premise()))
+  }
 }
 
 proof fn agree_on(relation: Relation, thing: Thing, steps: [Step], others: [Step]) {

@@ -1,4 +1,6 @@
+import ../rules/beliefs { Beliefs }
 import ../rules/helpers { Length, conversation, say }
+import ../rules/paths { follows }
 import ../rules/room { furnish }
 import ../rules/words { Statement }
 import ./peoples { People }
@@ -23,6 +25,37 @@ test "every source is used by a conclusion or a changed guess, and every mark na
       + account.sources.filter_map(it => it.assumption?.responsible)
     expect Set.of(used) == Set.of(marks)
     expect marks.all(it => it[0] is '1'..='9' | 'A'..='Z')
+  }
+}
+
+// Returns what's believed by someone who's given only these facts.
+fn believing(facts: [Fact]) -> Beliefs {
+  var beliefs = Beliefs()
+  for fact in facts {
+    expect beliefs.adopt(Step { fact, reason: :told(0) }) is none
+  }
+
+  beliefs
+}
+
+test "with each people, the sources on a sheet are enough to build its furnishing again" (
+  people: People,
+  seed: u32,
+  length: Length,
+) {
+  home = people.build_home(conversation(seed)[..length])
+  for thing, furnishing in home.room.furnishings {
+    account = account_for(thing, home)
+    traced = account.conclusions.flat_map(it => it.marks)
+    for cards in [account.sources, account.sources.filter(it => traced.has(it.mark))] {
+      expect furnish(thing, believing(cards.map(it => it.fact)).steps) == furnishing
+    }
+
+    // Each conclusion also follows from just the sources that it's marked with.
+    for conclusion in account.conclusions {
+      cards = account.sources.filter(it => conclusion.marks.has(it.mark))
+      expect follows(conclusion.fact, cards.filter_map(it => Statement.of(it.fact)))
+    }
   }
 }
 
