@@ -55,13 +55,14 @@ These hold for any statements and, except for the last, any list of instincts. T
 - A gap does get filled. When an instinct's turn comes, they believe its cue and its question is still open, its guess is made, unless there's a valid argument from the guess and their beliefs to a clash (rules/instincts.stet, rules/home.stet).
 - A furnishing depends only on the beliefs that mention it (rules/room.stet). Tracing those finds all the premises that their arguments cite and no others (rules/evidence.stet), and each premise is the statement or instinct that it names. Beliefs that have just those premises, in any order, give the same furnishing again (rules/rebuilding.stet).
 - The given-up and new guesses found for a furnishing are all of those that mention it, each with the responsible statement. The statements found for it are just those and the traced ones, each once and in order, and never one that was set aside (rules/bearing.stet).
+- What's handed to a sheet has a card for each of those statements, with its own words and number, and one for each traced assumption, with its instinct's reason and cue. No two cards share a mark. Each given-up or new guess has the responsible statement's number. The conclusions are all the beliefs that mention the furnishing, once each, and each has the marks of just the cards that it rests on (story/account.stet).
 - If no statement is found for a furnishing, then what's in it, what it's in, what it has hoses from and who it's caged from are the silent guest's (rules/no_bearing.stet). This one needs instincts that don't chain: no guess may go on from a holder or a supplier that another guess names. A test checks that of each people.
 
 ## What's only tested
 
 - That the laws in rules/logic.stet are the right ones. On generated conversations, each people's contradictions, deductions and guesses are compared with a separate model that looks for paths in a graph.
 - That the drawing shows the model. Generated rooms are measured as rectangles, and their containers, sizes, hoses, cages and thermometers are read back from the page.
-- That the sheet which explains a furnishing shows the statements and guesses that were found, under the right numbers. On generated conversations, what it lists is compared with a separate model that watches each guess come and go.
+- That a sheet draws what it's handed, and words each gap rightly. On generated conversations, what it's handed is compared with a separate model that watches each guess come and go.
 - That each people has a guess at the size of every solid, that each mistaken instinct has a question, that the narration tells only what's true of the room, and that each star has a perfect week.
 - The controls, saving, two tabs at once, links, and fitting a phone.
 

@@ -79,6 +79,11 @@ pub fn bearing_on(thing: Thing, home: Home) -> Bearing {
         and is_responsible(replay(home), it.statement, it.guess))
   }
 
+  // Only one statement is responsible for a guess.
+  claim every one in result.new {
+    every other in result.new { one.guess != other.guess or one == other }
+  }
+
   // None is left out for want of a statement to put it down to.
   claim every guess: Fact {
     if guess.mentions(thing)

@@ -64,3 +64,24 @@ pub fn findings(steps: [Step], thing: Thing) -> List<Size> {
 
   positions
 }
+
+// Fewer goals rest on no more than all of them do.
+pub proof fn sources_within(steps: [Step], some_goals: [Size], goals: [Size]) {
+  require is_argument(steps) and every goal in some_goals { goals.has(goal) }
+  claim every step in sources(steps, some_goals) { sources(steps, goals).has(step) }
+
+  prove every position in trace(steps, some_goals) { trace(steps, goals).has(position) } by {
+    traces_within(steps, some_goals, goals, position)
+  }
+}
+
+proof fn traces_within(steps: [Step], some_goals: [Size], goals: [Size], position: Size) {
+  require is_argument(steps) and every goal in some_goals { goals.has(goal) }
+  require trace(steps, some_goals).has(position)
+  decreases steps.size - position
+  claim trace(steps, goals).has(position)
+
+  if trace(steps, some_goals).first_where(later => cites(steps[later], position)) is some(later) {
+    traces_within(steps, some_goals, goals, later)
+  }
+}

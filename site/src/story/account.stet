@@ -1,9 +1,11 @@
 // A furnishing's account of itself: what the aliens concluded about it, and from what.
 import ../rules/bearing { Bearing, bearing_on }
-import ../rules/beliefs { Step }
-import ../rules/evidence { findings, sources }
+import ../rules/beliefs { Step, knows }
+import ../rules/evidence { findings, sources, sources_within }
 import ../rules/home { Home }
 import ../rules/words { Fact, Thing }
+
+part account_proofs
 
 // `mark` is a statement's number, or a letter for an assumption.
 pub data Source { key mark: Text, fact: Fact, assumption: Assumption? }
@@ -19,48 +21,170 @@ pub data Conclusion { key fact: Fact, marks: List<Text> }
 
 pub data Account { conclusions: List<Conclusion>, given_up: List<GivenUp>, sources: List<Source> }
 
+// Whether a card shows a premise. A statement has its number, counting from one. An assumption has
+// its instinct's reason and cue, and names the responsible statement just if it's a new guess.
+spec fn shows(card: Source, premise: Step, home: Home, bearing: Bearing) -> Bool {
+  card.fact == premise.fact and match (premise.reason, card.assumption) {
+    (:told(index), none) => card.mark == "{index + 1}"
+    (:assumed(index, _), some(shown)) => index < home.instincts.size
+      and shown.nature == home.instincts[index].nature
+      and shown.cue == home.instincts[index].cue
+      and (shown.responsible is none) == not bearing.new.any(it => it.guess == card.fact)
+      and every it in bearing.new {
+        it.guess != card.fact or shown.responsible == "{it.statement + 1}"
+      }
+    else => false
+  }
+}
+
+spec fn has_distinct_marks(cards: [Source]) -> Bool {
+  every later in 0..cards.size {
+    every earlier in 0..later { cards[earlier].mark != cards[later].mark }
+  }
+}
+
+// Whether a conclusion has the mark of a card for each premise that it rests on, and no other mark.
+spec fn is_marked(
+  conclusion: Conclusion,
+  thing: Thing,
+  cards: [Source],
+  home: Home,
+  bearing: Bearing,
+) -> Bool {
+  steps = home.beliefs.steps
+  grounds = sources(steps, findings(steps, thing).filter(at => steps[at].fact == conclusion.fact))
+  conclusion.marks.size == grounds.size and every i, premise in grounds {
+    cards.any(card => card.mark == conclusion.marks[i] and shows(card, premise, home, bearing))
+  }
+}
+
 pub fn account_for(thing: Thing, home: Home) -> Account {
+  spec believed = home.beliefs.steps
+  spec found = bearing_on(thing, home)
+  spec guesses =
+    sources(believed, findings(believed, thing)).filter(it => it.reason is :assumed(_, _))
+
+  // The cards are the statements that had a bearing, in order, and then the traced assumptions.
+  claim result.sources.size == found.statements.size + guesses.size
+  claim every i, index in found.statements {
+    result.sources[i]
+      == Source { mark: "{index + 1}", fact: home.hearing.statements[index], assumption: none }
+  }
+
+  claim every i, guess in guesses {
+    shows(result.sources[found.statements.size + i], guess, home, found)
+  }
+
+  claim has_distinct_marks(result.sources)
+
+  // Each given-up guess has the number of the responsible statement.
+  claim result.given_up.size == found.given_up.size
+  claim every i, it in found.given_up {
+    result.given_up[i] == GivenUp { fact: it.guess, responsible: "{it.statement + 1}" }
+  }
+
+  // The conclusions are all that's believed about the thing, once each, marked with their sources.
+  claim every fact: Fact {
+    result.conclusions.any(it => it.fact == fact)
+      == (fact.mentions(thing) and knows(believed, fact))
+  }
+
+  claim every later in 0..result.conclusions.size {
+    every earlier in 0..later {
+      result.conclusions[earlier].fact != result.conclusions[later].fact
+    }
+  }
+
+  claim every it in result.conclusions { is_marked(it, thing, result.sources, home, found) }
+
   steps = home.beliefs.steps
   about = findings(steps, thing)
-  premises = sources(steps, about)
-
-  // What was built outright comes before what only follows from it.
-  in_order = about.sorted_by(position => not steps[position].is_premise())
-  conclusions = Set.of(in_order.map(position => steps[position].fact)).keys().map(fact => {
-    behind = sources(steps, about.filter(position => steps[position].fact == fact))
-    Conclusion { fact, marks: behind.map(premise => mark(premise, premises)) }
-  })
-
+  assumed = sources(steps, about).filter(premise => premise.reason is :assumed(_, _))
   bearing = bearing_on(thing, home)
-  said = bearing.statements.map(index => {
-    Step { fact: home.hearing.statements[index], reason: :told(index) }
-  })
+  cards = cards_for(bearing, assumed, home)
+  proof marks_differ(cards, bearing, assumed, home)
+  prove every premise in sources(steps, about) {
+    cards.any(
+      card => is_mark_of(premise, card.mark, assumed) and shows(card, premise, home, bearing)
+    )
+  } by {
+    has_card(premise, cards, bearing, assumed, home)
+  }
 
-  assumed = premises.filter(premise => premise.reason is :assumed(_, _))
+  prove every fact: Fact {
+    every premise in sources(steps, about.filter(at => steps[at].fact == fact)) {
+      sources(steps, about).has(premise)
+    }
+  } by {
+    sources_within(steps, about.filter(at => steps[at].fact == fact), about)
+  }
 
   Account {
-    conclusions,
+    conclusions: conclusions_about(thing, steps, assumed),
     given_up: bearing.given_up.map(it => GivenUp {
       fact: it.guess,
       responsible: number(it.statement),
     }),
-    sources: (said + assumed).map(premise => {
-      Source {
-        mark: mark(premise, premises),
-        fact: premise.fact,
-        assumption: assumption(premise, home, bearing),
-      }
-    }),
+    sources: cards,
   }
+}
+
+fn cards_for(bearing: Bearing, assumed: [Step], home: Home) -> List<Source> {
+  proved require every step in assumed { step.reason is :assumed(_, _) }
+  proved require every one in bearing.new {
+    every other in bearing.new { one.guess != other.guess or one == other }
+  }
+
+  claim are_cards_for(result, bearing, assumed, home)
+
+  var cards = bearing.statements.map(index => {
+    Source { mark: number(index), fact: home.hearing.statements[index], assumption: none }
+  })
+
+  for rank, guess in assumed {
+    invariant are_cards_for(cards, bearing, assumed[..rank], home)
+
+    cards.push(Source {
+      mark: letter(rank),
+      fact: guess.fact,
+      assumption: assumption(guess, home, bearing),
+    })
+  }
+
+  cards
+}
+
+fn conclusions_about(thing: Thing, steps: [Step], assumed: [Step]) -> List<Conclusion> {
+  claim every fact: Fact {
+    result.any(it => it.fact == fact) == (fact.mentions(thing) and knows(steps, fact))
+  }
+
+  claim every later in 0..result.size {
+    every earlier in 0..later { result[earlier].fact != result[later].fact }
+  }
+
+  claim every it in result {
+    grounds = sources(steps, findings(steps, thing).filter(at => steps[at].fact == it.fact))
+    it.marks.size == grounds.size
+      and every i, premise in grounds { is_mark_of(premise, it.marks[i], assumed) }
+  }
+
+  // What was built outright comes before what only follows from it.
+  about = findings(steps, thing)
+  in_order = about.sorted_by(position => not steps[position].is_premise())
+  Set.of(in_order.map(position => steps[position].fact)).keys().map(fact => {
+    behind = sources(steps, about.filter(position => steps[position].fact == fact))
+    Conclusion { fact, marks: behind.map(premise => mark(premise, assumed)) }
+  })
 }
 
 fn number(statement: Size) -> Text { "{statement + 1}" }
 
-fn mark(premise: Step, premises: [Step]) -> Text {
+fn letter(rank: Size) -> Text { "{Char('A' + u8(rank))}" }
+
+fn mark(premise: Step, assumed: [Step]) -> Text {
   if premise.reason is :told(index) { return number(index) }
-  assumed = premises.filter(step => step.reason is :assumed(_, _))
-  rank = assumed.find(premise) else panic("a conclusion's sources are among its furnishing's")
-  "{Char('A' + u8(rank))}"
+  letter(assumed.find(premise) else panic("a conclusion's sources are among its furnishing's"))
 }
 
 fn assumption(premise: Step, home: Home, bearing: Bearing) -> Assumption? {

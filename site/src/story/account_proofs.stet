@@ -1,0 +1,73 @@
+// Proves that a sheet's marks tell its cards apart, and that every source has a card.
+part of account
+
+spec fn is_letter(text: Str, rank: Size) -> Bool {
+  rank <= 255 - 65 and text == "{Char(u8(65 + rank))}"
+}
+
+spec fn is_mark_of(premise: Step, text: Str, assumed: [Step]) -> Bool {
+  if premise.reason is :told(index) { return text == "{index + 1}" }
+  assumed.find(premise) is some(rank) and is_letter(text, rank)
+}
+
+spec fn are_cards_for(cards: [Source], bearing: Bearing, assumed: [Step], home: Home) -> Bool {
+  said = bearing.statements
+  cards.size == said.size + assumed.size
+    and (every i, index in said {
+      index < home.hearing.statements.size
+        and cards[i]
+          == Source { mark: "{index + 1}", fact: home.hearing.statements[index], assumption: none }
+    })
+    and (every i, guess in assumed {
+      is_letter(cards[said.size + i].mark, i) and shows(cards[said.size + i], guess, home, bearing)
+    })
+}
+
+proof fn has_card(premise: Step, cards: [Source], bearing: Bearing, assumed: [Step], home: Home) {
+  require are_cards_for(cards, bearing, assumed, home) and home.beliefs.steps.has(premise)
+  require if premise.reason is :told(index) {
+    bearing.statements.has(index)
+  } else {
+    assumed.has(premise)
+  }
+
+  claim cards.any(
+    card => is_mark_of(premise, card.mark, assumed) and shows(card, premise, home, bearing)
+  )
+
+  if premise.reason is :told(index) {
+    at = bearing.statements.find(index) else return
+    prove shows(cards[at], premise, home, bearing) and is_mark_of(premise, cards[at].mark, assumed)
+  } else {
+    rank = assumed.find(premise) else return
+    card = cards[bearing.statements.size + rank]
+    prove shows(card, premise, home, bearing) and is_mark_of(premise, card.mark, assumed)
+  }
+}
+
+proof fn marks_differ(cards: [Source], bearing: Bearing, assumed: [Step], home: Home) {
+  spec said = bearing.statements
+
+  require are_cards_for(cards, bearing, assumed, home)
+  require every i in 1..said.size { said[i - 1] < said[i] }
+
+  claim has_distinct_marks(cards)
+
+  prove every later in 0..said.size {
+    every earlier in 0..later { said[earlier] < said[later] }
+  }
+
+  prove every later in 0..cards.size {
+    every earlier in 0..later { cards[earlier].mark != cards[later].mark }
+  } by {
+    if later < said.size {
+      prove said[earlier] < said[later]
+    } else if earlier < said.size {
+      prove is_letter(cards[later].mark, later - said.size)
+      prove cards[later].mark[0] >= 'A' and cards[earlier].mark[0] < 'A'
+    } else {
+      prove is_letter(cards[later].mark, later - said.size)
+        and is_letter(cards[earlier].mark, earlier - said.size)
+    }
+  }
+}
