@@ -50,6 +50,7 @@ These hold for any statements and, except for the last, any list of instincts. T
 - A game never holds more than ten statements, or the same one twice, whether it was played or came from a link. Short of starting a new game, nothing removes or changes one, and a statement that's allowed is always added (story/game.stet). For a saved game, the limit and the repeats are checked as it's loaded.
 - The room honors each statement that wasn't reported. A bigger thing is at least two ranks up, and things that are compared in warmth both have thermometers. The room has no contents, hose or cage that wasn't said or assumed (rules/home.stet).
 - If A fears B, then neither is in the other and nothing holds both, however deeply. No run of hoses brings B to A, and B doesn't fill the room (rules/fears.stet).
+- The picture's layout has a piece for every furnishing. If A is inside B, then every piece for B, spare or not, holds a piece for A, and no piece is given a holder that it doesn't belong in (picture/layout.stet). Where the pieces go, and how large they are, is only tested.
 - A contradiction is only reported with a valid argument, from that statement and earlier ones that stood, to two facts that clash (rules/hearing.stet). "Valid" and "clash" mean what rules/logic.stet says.
 - No assumption is about a question that your standing statements answer, directly or by deduction. A belief answers a question only if it's about that same one of the five, or is your fear of the filling (rules/instincts.stet). In particular, no assumption puts stuff straight into something that you filled, or uses stuff that you fear as a filling (rules/home.stet).
 - A gap does get filled. When an instinct's turn comes, they believe its cue and its question is still open, its guess is made, unless there's a valid argument from the guess and their beliefs to a clash (rules/instincts.stet, rules/home.stet).

@@ -1,6 +1,7 @@
 // Works out where each furnishing goes in the picture of the room.
-import ../rules/room { Furnishing, Room }
-import ../rules/words { Thing }
+import ../rules/home { Home }
+import ../rules/room { Furnishing, Room, depth, holder_is_shallower }
+import ../rules/words { Fact, Thing }
 import ./frame { Frame, standing }
 
 pub const whole = Frame { x: 0.0, y: 0.0, width: 1000.0, height: 660.0 }
@@ -21,7 +22,42 @@ const growth = 1.16
 // be in several places is built several times, and all but the first are spares.
 pub data Piece { thing: Thing, frame: Frame, holder: Size?, is_hanging: Bool, is_spare: Bool }
 
+spec fn holds(room: Room, holder: Thing, held: Thing) -> Bool {
+  held != :room and room.furnishings.get(holder) is some(it) and it.contents.has(held)
+}
+
+spec fn has_piece(pieces: [Piece], thing: Thing, holder: Size?) -> Bool {
+  pieces.any(piece => piece.thing == thing and piece.holder == holder)
+}
+
+// Whether each piece from `start` on has a piece of its own for everything that its thing holds.
+spec fn are_filled(pieces: [Piece], start: Size, room: Room) -> Bool {
+  every position in start..pieces.size {
+    every held: Thing {
+      not holds(room, pieces[position].thing, held) or has_piece(pieces, held, position)
+    }
+  }
+}
+
+// Whether every piece that has a holder comes after it, and belongs in it.
+spec fn are_in_place(pieces: [Piece], room: Room) -> Bool {
+  every position, piece in pieces {
+    belongs_in(pieces[..position], piece.thing, piece.holder, room)
+  }
+}
+
+spec fn belongs_in(pieces: [Piece], thing: Thing, holder: Size?, room: Room) -> Bool {
+  position = holder else return true
+  position < pieces.size and holds(room, pieces[position].thing, thing)
+}
+
 pub fn lay_out(room: Room) -> List<Piece> {
+  // If A is inside B, then every piece for B has one for A, and no piece is in any other holder.
+  claim are_filled(result, 0, room) and are_in_place(result, room)
+  claim every _, it in room.furnishings {
+    not is_free_standing(it) or has_piece(result, it.thing, none)
+  }
+
   free = room.furnishings.values().filter(is_free_standing).map(furnishing => furnishing.thing)
   hanging = free.filter(thing => girth(room, thing) == 0.0)
   (back, front, scale) = split_rows(room, free.filter(thing => not hanging.has(thing)))
@@ -103,6 +139,10 @@ fn add_row(
   row: Frame,
   scale: F64 = 0.0,
 ) {
+  proved require are_filled(pieces, 0, room) and are_in_place(pieces, room)
+  claim are_filled(pieces, 0, room) and are_in_place(pieces, room)
+  claim (old pieces).is_prefix_of(pieces) and every it in sides { has_piece(pieces, it.0, none) }
+
   gap = (row.width - sides.sum(it => it.1)) / F64(sides.size + 1)
   var left = row.x + gap
   for (thing, side) in sides {
@@ -127,6 +167,10 @@ fn add(
   holder: Size?,
   scale: F64,
 ) {
+  proved require are_in_place(pieces, room) and belongs_in(pieces, thing, holder, room)
+  claim (old pieces).is_prefix_of(pieces) and has_piece(pieces, thing, holder)
+  claim are_filled(pieces, old pieces.size, room) and are_in_place(pieces, room)
+
   position = pieces.size
   is_hanging = holder is none and girth(room, thing) == 0.0
   pieces.push(Piece {
@@ -140,6 +184,13 @@ fn add(
   space = frame.part(hollow(thing))
   fillings = contents(room, thing).filter(it => it.kind == :stuff)
   for index, stuff in fillings {
+    invariant (old pieces).is_prefix_of(pieces)
+      and pieces.size > position
+      and pieces[position].thing == thing
+      and pieces[position].holder == holder
+    invariant are_filled(pieces, position + 1, room) and are_in_place(pieces, room)
+    invariant every done in fillings[..index] { has_piece(pieces, done, position) }
+
     column = space.column(index, fillings.size)
     side = girth(room, stuff) * scale
     heap =
@@ -151,6 +202,14 @@ fn add(
   var solids = contents(room, thing).filter(it => it.kind == :solid)
   solids.sort_with((a, b) => girth(room, a) > girth(room, b))
   for index, solid in solids {
+    invariant (old pieces).is_prefix_of(pieces)
+      and pieces.size > position
+      and pieces[position].thing == thing
+      and pieces[position].holder == holder
+    invariant are_filled(pieces, position + 1, room) and are_in_place(pieces, room)
+    invariant every done in fillings { has_piece(pieces, done, position) }
+    invariant every done in solids[..index] { has_piece(pieces, done, position) }
+
     side = girth(room, solid) * scale
 
     // Something large in a belly sinks, so that it hides less of the face.
@@ -171,4 +230,20 @@ pub fn hollow(thing: Thing) -> Frame {
     :cat | :host => Frame { x: 35.0, y: 60.0, width: 30.0, height: 28.0 }
     else => Frame { x: 22.0, y: 40.0, width: 56.0, height: 50.0 }
   }
+}
+
+// Every furnishing is drawn somewhere, since holders never go round in a circle.
+pub proof fn is_drawn(thing: Thing, home: Home) {
+  require thing != :room and home.room.furnishings.has(thing) and lay_out(home.room) returns _
+  decreases depth(home.beliefs.steps, thing)
+  claim lay_out(home.room).any(piece => piece.thing == thing)
+
+  furnishing = home.room.furnishings.get(thing) else return
+  if is_free_standing(furnishing) { return }
+  holder = furnishing.holders[0]
+  fact = Fact { subject: thing, relation: :inside, object: holder }
+  prove home.room.has_fitting(fact) and home.room.honors(fact)
+  holder_is_shallower(home.beliefs, fact)
+  is_drawn(holder, home)
+  prove holds(home.room, holder, thing)
 }

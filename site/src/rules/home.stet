@@ -15,6 +15,8 @@ pub type Home {
   claim every i, statement in @hearing.statements {
     @hearing.reports[i] is not none or @room.honors(statement)
   }
+  // It honors their guesses too.
+  claim every step in @beliefs.steps { not step.is_premise() or @room.honors(step.fact) }
   // It has no contents, hose or cage but those that you asked for or they assumed.
   claim every fact: Fact {
     not @room.has_fitting(fact)

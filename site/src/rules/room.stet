@@ -165,6 +165,23 @@ proof fn ranks_agree(beliefs: Beliefs, fact: Fact) {
   )
 }
 
+// How many things a thing is inside, directly or not. To fill the room doesn't count.
+pub spec fn depth(steps: [Step], thing: Thing) -> Int {
+  Thing.all.count(it => it != :room and is_known(steps, thing, :inside, it))
+}
+
+pub proof fn holder_is_shallower(beliefs: Beliefs, fact: Fact) {
+  require knows(beliefs.steps, fact) and fact.relation == :inside and fact.object != :room
+  claim depth(beliefs.steps, fact.object) < depth(beliefs.steps, fact.subject)
+
+  counts_more(
+    Thing.all,
+    it => it != :room and is_known(beliefs.steps, fact.object, :inside, it),
+    it => it != :room and is_known(beliefs.steps, fact.subject, :inside, it),
+    fact.object,
+  )
+}
+
 proof fn counts_more(
   things: [Thing],
   few: fn(Thing) -> Bool,
