@@ -1,15 +1,7 @@
 import ../rules/helpers { conversation, say }
 import ../rules/words { Fact, Statement }
 import ../story/peoples { People }
-
-// Frames are worked out in floating point, so an edge may be off by a rounding error.
-fn surrounds(outer: Frame, inner: Frame) -> Bool {
-  slack = 0.001
-  inner.x >= outer.x - slack
-    and inner.right() <= outer.right() + slack
-    and inner.y >= outer.y - slack
-    and inner.bottom() <= outer.bottom() + slack
-}
+import ./ruler { surrounds }
 
 // This looks only at the rectangles, as someone with a ruler would.
 fn shows(pieces: [Piece], fact: Fact) -> Bool {

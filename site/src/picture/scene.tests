@@ -1,9 +1,9 @@
 // These read the finished drawing back, to check that it shows what was said.
 import test_tabs { BrowserTab, css }
-import ../rules/hearing { hear_all }
-import ../rules/helpers { conversation, without_repeats }
-import ../rules/words { Statement }
+import ../rules/helpers { Length, conversation, without_repeats }
+import ../rules/words { Fact, Statement }
 import ../screens/player { arrive, arrive_having_said, numbers_in }
+import ./ruler { surrounds }
 
 with test_tabs
 
@@ -11,35 +11,169 @@ fn drawn(thing: Thing) -> Text { "[data-thing={thing.name}]" }
 
 fn exists(tab: BrowserTab, selector: Str) -> Bool { tab.count(css(selector)) > 0 }
 
-fn frame_of(tab: BrowserTab, thing: Thing) -> Frame {
-  placing = numbers_in(tab, "{drawn(thing)}:not(.spare) > .body", "transform")
+fn frame_at(tab: BrowserTab, selector: Str) -> Frame {
+  placing = numbers_in(tab, "{selector} > .body", "transform")
   Frame { x: placing[0], y: placing[1], width: placing[2] * 100.0, height: placing[2] * 100.0 }
 }
+
+fn frame_of(tab: BrowserTab, thing: Thing) -> Frame { frame_at(tab, "{drawn(thing)}:not(.spare)") }
 
 fn reading_of(tab: BrowserTab, thing: Thing) -> Int {
   tab.texts(css("[data-thermometer={thing.name}]"))[0].replace("−", "-").to_int()
     else panic("not a number")
 }
 
-fn is_shown(tab: BrowserTab, said: Statement) -> Bool {
-  (subject, object) = (said.subject, said.object)
-  match said.relation {
-    :inside if object == :room => exists(tab, "[data-atmosphere={subject.name}]")
-    :inside => exists(tab, "{drawn(object)} > {drawn(subject)}")
-    :needs => exists(tab, "[data-hose='{object.name} to {subject.name}']")
-    :bigger => frame_of(tab, subject).width > frame_of(tab, object).width * 1.33
-    :warmer => reading_of(tab, subject) > reading_of(tab, object)
-    :fears => tab.count(css("[data-cage={object.name}]")) == max(1, tab.count(css(drawn(object))))
+// Returns a selector for each place where a thing should be drawn: once in each of its holders'
+// places, and once by itself if it has no holder or fills the room.
+fn places_of(thing: Thing, premises: [Fact]) -> List<Text> {
+  holders =
+    premises.filter(it => it.relation == :inside and it.subject == thing).map(it => it.object)
+  var outer = holders.filter(it => it != :room).flat_map(holder => places_of(holder, premises))
+  if holders.is_empty() or holders.has(:room) { outer.push("#scene") }
+  outer.map(place => "{place} > {drawn(thing)}")
+}
+
+// Every container, hose and cage has to be there for every copy, with none left over.
+fn check_fittings(tab: BrowserTab, premises: [Fact]) {
+  things = Set.of(premises.flat_map(it => [it.subject, it.object]) + [Thing.room]).keys()
+  places = things.flat_map(thing => places_of(thing, premises))
+  for place in places { expect tab.count(css(place)) == 1 }
+  expect tab.count(css("[data-thing]")) == places.size
+
+  var hoses = 0, cages = Map<Thing, Int>(), atmospheres = 0
+  for fact in premises {
+    (subject, object) = (fact.subject, fact.object)
+    match fact.relation {
+      :inside if object == :room => {
+        expect tab.count(css("[data-atmosphere={subject.name}]")) == 1
+        atmospheres += 1
+      }
+      :inside => {
+        holders = tab.count(css(drawn(object)))
+        expect holders > 0 and tab.count(css("{drawn(object)} > {drawn(subject)}")) == holders
+      }
+      :needs => {
+        copies = places_of(subject, premises).size
+        expect tab.count(css("[data-hose='{object.name} to {subject.name}']")) == copies
+        hoses += copies
+      }
+      :fears => {
+        cages[object] = places_of(object, premises).size
+        expect tab.count(css("[data-cage={object.name}]")) == cages[object]
+      }
+      :bigger | :warmer => {}
+    }
+  }
+
+  expect tab.count(css(".hose")) == hoses and tab.count(css(".cage")) == cages.values().sum()
+  expect tab.count(css(".atmosphere")) == atmospheres
+}
+
+// Every copy of a solid is measured, and each has to be within the solids that hold it.
+fn check_sizes(tab: BrowserTab, premises: [Fact], believed: [Fact]) {
+  var copies: List<(Thing, Text, Frame)> = []
+  for thing in Thing.all.filter(it => it.kind == :solid) {
+    for place in places_of(thing, premises) { copies.push((thing, place, frame_at(tab, place))) }
+  }
+
+  for (subject, outer_place, outer) in copies {
+    for (object, inner_place, inner) in copies.filter(it => it.0 != subject) {
+      if believed.has(Fact { subject, relation: :bigger, object }) {
+        expect outer.width > inner.width * 4.0 / 3.0
+      }
+
+      if inner_place.starts_with(outer_place) { expect surrounds(outer, inner) }
+    }
   }
 }
 
-test "the drawing shows every statement that wasn't reported" {
-  set_time_limit(180s)
-  hearing = hear_all(without_repeats(conversation(u32(each(0..12)))))
-  tab = arrive(each(People.ollo, People.varrow, People.thrum), hearing.statements)
-  for index, said in hearing.statements {
-    expect hearing.reports[index] is not none or is_shown(tab, said)
+fn nozzle(tab: BrowserTab, hose: Str, end: Str) -> Frame {
+  circle = "{hose} > circle:{end}-of-type"
+  Frame {
+    x: numbers_in(tab, circle, "cx")[0],
+    y: numbers_in(tab, circle, "cy")[0],
+    width: 0.0,
+    height: 0.0,
   }
+}
+
+fn cage_at(tab: BrowserTab, cage: Str) -> Frame {
+  [x, y, width] = ["x", "y", "width"].map(
+    name => numbers_in(tab, "{cage} > rect:first-of-type", name)[0]
+  ) else panic("there are three numbers")
+  Frame { x, y, width, height: numbers_in(tab, "{cage} > rect:last-of-type", "y")[0] + 7.0 - y }
+}
+
+// It isn't enough to count hoses and cages, since they might all be on one copy.
+fn check_attachments(tab: BrowserTab, premises: [Fact], pieces: [Piece]) {
+  var hoses: List<(Text, Frame, Frame)> = [], cages: List<(Text, Frame)> = []
+  for nth in 1..=tab.count(css(".fittings > *")) {
+    fitting = ".fittings > :nth-child({nth})"
+    if tab.attribute(css(fitting), "data-hose") is some(name) {
+      hoses.push((name, nozzle(tab, fitting, "first"), nozzle(tab, fitting, "last")))
+    } else if tab.attribute(css(fitting), "data-cage") is some(name) {
+      cages.push((name, cage_at(tab, fitting)))
+    }
+  }
+
+  for fact in premises {
+    objects = pieces.filter(it => it.thing == fact.object).map(it => it.frame)
+    if fact.relation == :fears {
+      for frame in objects {
+        expect cages.any(
+          ((name, cage)) => name == fact.object.name
+            and surrounds(cage, frame)
+            and cage.width < frame.width + 20.0
+        )
+      }
+    } else if fact.relation == :needs {
+      for needy in pieces.filter(it => it.thing == fact.subject) {
+        expect hoses.any(((name, start, end)) => {
+          name == "{fact.object.name} to {fact.subject.name}"
+            and objects.any(frame => surrounds(frame, start))
+            and surrounds(needy.frame, end)
+        })
+      }
+    }
+  }
+}
+
+fn check_warmth(tab: BrowserTab, believed: [Fact]) {
+  compared = believed.filter(it => it.relation == :warmer)
+  things = Set.of(compared.flat_map(it => [it.subject, it.object])).keys()
+  readings = Map.of(things, thing => (thing, reading_of(tab, thing)))
+  for fact in compared { expect readings[fact.subject] > readings[fact.object] }
+  expect tab.count(css(".thermometer")) == things.size
+}
+
+fn check_drawing(people: People, statements: [Statement]) {
+  tab = arrive(people, statements)
+  home = people.build_home(statements)
+  steps = home.beliefs.steps
+  premises = steps.filter(step => step.is_premise()).map(step => step.fact)
+  check_fittings(tab, premises)
+  check_attachments(tab, premises, lay_out(home.room))
+  check_sizes(tab, premises, steps.map(step => step.fact))
+  check_warmth(tab, steps.map(step => step.fact))
+}
+
+test "the drawing shows all that was said or assumed, on every copy, and nothing else" (
+  people: People,
+  seed: u32,
+  length: Length,
+) {
+  set_time_limit(180s)
+  check_drawing(people, without_repeats(conversation(seed)[..length]))
+}
+
+test "a spare has its own contents, hose and cage" {
+  said = [
+    "cup inside bed", "cup inside bath", "cat inside cup", "soup inside cat", "cat needs fire",
+    "lamp fears cat",
+  ]
+  tab = arrive_having_said(:ollo, said)
+  expect tab.count(css("[data-thing=cup] > [data-thing=cat] > [data-thing=soup]")) == 2
+  expect tab.count(css("[data-hose='fire to cat']")) == 2 and tab.count(css("[data-cage=cat]")) == 2
 }
 
 test "the drawing has no hose, cage or filling that nobody thought of" {
