@@ -52,6 +52,7 @@ These hold for any statements and, except for the last, any list of instincts. T
 - If A fears B, then neither is in the other and nothing holds both, however deeply. No run of hoses brings B to A, and B doesn't fill the room (rules/fears.stet).
 - The picture's layout has a piece for every furnishing. If A is inside B, then every piece for B, spare or not, holds a piece for A, and no piece is given a holder that it doesn't belong in (picture/layout.stet). Where the pieces go, and how large they are, is only tested.
 - A contradiction is only reported with a valid argument, from that statement and earlier ones that stood, to two facts that clash (rules/hearing.stet). "Valid" and "clash" mean what rules/logic.stet says.
+- A reply tells you of a contradiction just when the room will be built without that statement, whatever you go on to send (story/replies.stet).
 - No assumption is about a question that your standing statements answer, directly or by deduction. A belief answers a question only if it's about that same one of the five, or is your fear of the filling (rules/instincts.stet). In particular, no assumption puts stuff straight into something that you filled, or uses stuff that you fear as a filling (rules/home.stet).
 - A gap does get filled. When an instinct's turn comes, they believe its cue and its question is still open, its guess is made, unless there's a valid argument from the guess and their beliefs to a clash (rules/instincts.stet, rules/home.stet).
 - A furnishing depends only on the beliefs that mention it (rules/room.stet). Tracing those finds all the premises that their arguments cite and no others (rules/evidence.stet), and each premise is the statement or instinct that it names. Beliefs that have just those premises, in any order, give the same furnishing again (rules/rebuilding.stet).

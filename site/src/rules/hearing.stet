@@ -77,13 +77,12 @@ proof fn stops_partway(statements: [Statement], count: Size) {
   }
 }
 
-// A statement that was set aside left the beliefs just as it found them.
-pub proof fn set_aside_is_ignored(statements: [Statement], index: Size) {
-  require index < statements.size and hear_all(statements).reports[index] is not none
-  require hear_all(statements[..index]) returns _ and hear_all(statements[..index + 1]) returns _
-  claim identical(hear_all(statements[..index + 1]).beliefs, hear_all(statements[..index]).beliefs)
+// No later statement changes whether an earlier one was reported.
+pub proof fn report_is_final(statements: [Statement], index: Size) {
+  require index < statements.size
+  require hear_all(statements) returns _ and hear_all(statements[..index + 1]) returns _
+  claim hear_all(statements[..index + 1]).reports[index] == hear_all(statements).reports[index]
 
-  stops_partway(statements, index)
   stops_partway(statements, index + 1)
   prove every i in 0..statements.size + 1 {
     hear_all.given(statements).after(i).hearing.reports.size == i
@@ -93,4 +92,15 @@ pub proof fn set_aside_is_ignored(statements: [Statement], index: Size) {
     hear_all.given(statements).after(i).hearing.reports[index]
       == hear_all.given(statements).after(index + 1).hearing.reports[index]
   }
+}
+
+// A statement that was set aside left the beliefs just as it found them.
+pub proof fn set_aside_is_ignored(statements: [Statement], index: Size) {
+  require index < statements.size and hear_all(statements).reports[index] is not none
+  require hear_all(statements[..index]) returns _ and hear_all(statements[..index + 1]) returns _
+  claim identical(hear_all(statements[..index + 1]).beliefs, hear_all(statements[..index]).beliefs)
+
+  stops_partway(statements, index)
+  stops_partway(statements, index + 1)
+  report_is_final(statements, index)
 }

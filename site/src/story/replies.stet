@@ -1,6 +1,7 @@
 // What the aliens send back: what they made of each statement, and questions that hint at mistakes.
 import ../rules/beliefs { Contradiction, knows }
 import ../rules/evidence { sources }
+import ../rules/hearing { hear_all, report_is_final }
 import ../rules/home { Home }
 import ../rules/words { Fact, Statement }
 import ./comfort { is_welcome }
@@ -27,15 +28,39 @@ pub data Conversation {
 
 // Each reply depends only on the statements up to its own, so a later one never rewrites it.
 pub fn converse(people: People, statements: [Statement]) -> Conversation {
+  // You're told of a contradiction just when the room will be built without that statement.
+  claim result.exchanges.size == statements.size
+  claim every i, exchange in result.exchanges {
+    exchange.statement == statements[i]
+      and (exchange.verdict is :contradiction(_, _, _))
+        == (hear_all(statements).reports[i] is not none)
+  }
+
   var before = people.build_home([])
   first_questions = next_questions(before, before, [])
   var asked = copy first_questions, exchanges = List<Exchange>()
   for index, statement in statements {
+    invariant exchanges.size == index
+    invariant every i, exchange in exchanges {
+      exchange.statement == statements[i]
+        and hear_all(statements[..i + 1]) returns _
+        and (exchange.verdict is :contradiction(_, _, _))
+          == (hear_all(statements[..i + 1]).reports[i] is not none)
+    }
+
     after = people.build_home(statements[..=index])
     questions = next_questions(before, after, asked)
     exchanges.push(Exchange { statement, verdict: verdict_on(index, before, after), questions })
     asked.extend(questions)
     before = after
+  }
+
+  prove every i in 0..statements.size {
+    if hear_all(statements) returns _ {
+      hear_all(statements[..i + 1]).reports[i] == hear_all(statements).reports[i]
+    }
+  } by {
+    report_is_final(statements, i)
   }
 
   guesses = mistakes(before).map(mistake => mistake.guess)
