@@ -64,7 +64,7 @@ These hold for any statements and, except for the last, any list of instincts. T
 
 - That the laws in rules/logic.stet are the right ones. On generated conversations, each people's contradictions, deductions and guesses are compared with a separate model that looks for paths in a graph.
 - That the drawing shows the model. Generated rooms are measured as rectangles. For some 200 of them, every copy of every thing is read back from the page, with its contents, hoses and cage, and so are the solids' sizes and the thermometers. The outlines of stuff aren't measured there.
-- That a sheet draws what it's handed, and words each gap rightly. On generated conversations, what it's handed is compared with a separate model that watches each guess come and go.
+- That a sheet draws what it's handed, and words each gap rightly. Some 200 generated sheets are read back from the page. What a sheet is handed is also compared with a separate model that watches each guess come and go.
 - That each people has a guess at the size of every solid, that each mistaken instinct has a question, that the narration tells only what's true of the room, and that each star has a perfect week.
 - The controls, saving, two tabs at once, links, and fitting a phone.
 

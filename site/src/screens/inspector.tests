@@ -1,5 +1,6 @@
 import test_tabs { BrowserTab, css, open_blank_tab, role, wait }
-import ./player { arrive_having_said }
+import ../rules/helpers { Length, conversation, without_repeats }
+import ./player { arrive, arrive_having_said }
 
 with test_tabs
 
@@ -171,4 +172,37 @@ test "a friend's link shows the changed guesses too, and they fit a phone" {
     expect max(words.y + words.height, pictures.y + pictures.height) <= note.y
     expect note.y + note.height <= whole.y + whole.height
   }
+}
+
+// Expects the cards or rows of one list to have these words and, each in its own place, these
+// marks.
+fn check_rows(tab: BrowserTab, list: Str, rows: [(Text, List<Text>)]) {
+  expect tab.texts(css("{list} > li .words")) == rows.map(row => row.0)
+  for index, row in rows {
+    expect tab.texts(css("{list} > li:nth-child({index + 1}) .disc")) == row.1
+  }
+}
+
+test "a sheet draws the whole of its account" (people: People, seed: u32, length: Length) {
+  set_time_limit(180s)
+  said = without_repeats(conversation(seed)[..length])
+  home = people.build_home(said)
+  things = home.room.furnishings.keys()
+  thing = things[Int(seed) % things.size]
+  tab = arrive(people, said)
+  tab.click("Why {thing.noun}?")
+
+  account = account_for(thing, home)
+  numbered = account.sources.filter(it => it.mark.to_int() is not none)
+  lettered = account.sources.filter(it => it.mark.to_int() is none)
+  check_rows(tab, ".conclusions", account.conclusions.map(it => (it.fact.sentence(), it.marks)))
+  check_rows(tab, ".given-up", account.given_up.map(it => (it.fact.sentence(), [it.responsible])))
+  check_rows(tab, ".said", numbered.map(it => (it.fact.sentence(), [it.mark])))
+  check_rows(tab, ".assumed", lettered.map(it => {
+    (it.fact.sentence(), [some(it.mark), it.assumption?.responsible].filter_map(mark => mark))
+  }))
+
+  expect tab.texts(css(".assumed q")) == lettered.filter_map(it => it.assumption?.nature)
+  expect tab.is_visible(no_bearing) == numbered.is_empty()
+  expect tab.is_visible("Nothing. They assumed nothing about it.") == lettered.is_empty()
 }

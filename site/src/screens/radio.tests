@@ -89,6 +89,18 @@ test "two tabs share the ten statements, even with a draft waiting in each" {
   }
 }
 
+test "two tabs with the same draft send it only once" {
+  tab = contact_ollo()
+  other = open_tab("/")
+  for each_tab in [tab, other] { compose(each_tab, "you needs air") }
+  expect other.is_enabled("Send")
+  tab.click("Send")
+  expect other.is_disabled("Send") and other.is_visible("You've already sent that.")
+  for each_tab in [tab, other] {
+    expect each_tab.texts(css(".sent .words")) == ["You need air."]
+  }
+}
+
 test "leaving early and starting over both ask first" {
   tab = contact_ollo()
   send_all(tab, ["you needs soup"])
