@@ -188,6 +188,8 @@ fn add(
       and pieces.size > position
       and pieces[position].thing == thing
       and pieces[position].holder == holder
+
+    // The later pieces are filled by the calls that add them, and this one by these two loops.
     invariant are_filled(pieces, position + 1, room) and are_in_place(pieces, room)
     invariant every done in fillings[..index] { has_piece(pieces, done, position) }
 
@@ -202,10 +204,6 @@ fn add(
   var solids = contents(room, thing).filter(it => it.kind == :solid)
   solids.sort_with((a, b) => girth(room, a) > girth(room, b))
   for index, solid in solids {
-    invariant (old pieces).is_prefix_of(pieces)
-      and pieces.size > position
-      and pieces[position].thing == thing
-      and pieces[position].holder == holder
     invariant are_filled(pieces, position + 1, room) and are_in_place(pieces, room)
     invariant every done in fillings { has_piece(pieces, done, position) }
     invariant every done in solids[..index] { has_piece(pieces, done, position) }

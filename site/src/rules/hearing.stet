@@ -101,6 +101,5 @@ pub proof fn set_aside_is_ignored(statements: [Statement], index: Size) {
   claim identical(hear_all(statements[..index + 1]).beliefs, hear_all(statements[..index]).beliefs)
 
   stops_partway(statements, index)
-  stops_partway(statements, index + 1)
   report_is_final(statements, index)
 }

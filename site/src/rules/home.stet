@@ -75,8 +75,5 @@ pub proof fn leaves_no_gap(home: Home, instinct: Instinct) {
   index = home.instincts.find(instinct) else return
   known = before_turn(home.beliefs.steps, index)
   prove had_its_turn(home.beliefs.steps, index, instinct)
-  prove known.size >= home.hearing.beliefs.steps.size
-  prove covers(known, instinct.cue)
-  prove every step in known { home.beliefs.steps.has(step) }
   prove if is_refuted(instinct.guess, known) { is_refuted(instinct.guess, home.beliefs.steps) }
 }

@@ -34,15 +34,6 @@ proof fn has_card(premise: Step, cards: [Source], bearing: Bearing, assumed: [St
   claim cards.any(
     card => is_mark_of(premise, card.mark, assumed) and shows(card, premise, home, bearing)
   )
-
-  if premise.reason is :told(index) {
-    at = bearing.statements.find(index) else return
-    prove shows(cards[at], premise, home, bearing) and is_mark_of(premise, cards[at].mark, assumed)
-  } else {
-    rank = assumed.find(premise) else return
-    card = cards[bearing.statements.size + rank]
-    prove shows(card, premise, home, bearing) and is_mark_of(premise, card.mark, assumed)
-  }
 }
 
 proof fn marks_differ(cards: [Source], bearing: Bearing, assumed: [Step], home: Home) {
@@ -52,22 +43,4 @@ proof fn marks_differ(cards: [Source], bearing: Bearing, assumed: [Step], home: 
   require every i in 1..said.size { said[i - 1] < said[i] }
 
   claim has_distinct_marks(cards)
-
-  prove every later in 0..said.size {
-    every earlier in 0..later { said[earlier] < said[later] }
-  }
-
-  prove every later in 0..cards.size {
-    every earlier in 0..later { cards[earlier].mark != cards[later].mark }
-  } by {
-    if later < said.size {
-      prove said[earlier] < said[later]
-    } else if earlier < said.size {
-      prove is_letter(cards[later].mark, later - said.size)
-      prove cards[later].mark[0] >= 'A' and cards[earlier].mark[0] < 'A'
-    } else {
-      prove is_letter(cards[later].mark, later - said.size)
-        and is_letter(cards[earlier].mark, earlier - said.size)
-    }
-  }
 }
