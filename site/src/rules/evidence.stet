@@ -23,6 +23,13 @@ pub fn trace(steps: [Step], goals: [Size]) -> List<Size> {
     }
   }
 
+  // Whatever counts as citing, the trail of an assumption goes on to what prompted it.
+  claim if is_argument(steps) {
+    every position in result {
+      if steps[position].reason is :assumed(_, some(cue)) { result.has(cue) }
+    }
+  }
+
   var trail = List<Size>()
   for position in reverse 0..steps.size {
     invariant every found in trail { position <= found < steps.size }
