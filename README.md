@@ -45,28 +45,32 @@ Where two statements would each have done it, only the responsible one is named 
 
 ## What's proved
 
-These hold for any statements and, except for the last, any list of instincts. They're about the room as a model, which says what's in what, what's hosed and caged, and how things rank in size and warmth.
+These hold for any statements and, except for the last, any list of instincts. They're about the room as a model, which says what's in what, what's hosed and caged, and how things rank in size and warmth. They stop short of the views, and say nothing of a call that panics or never ends.
 
-- A game never holds more than ten statements, or the same one twice, whether it was played or came from a link. Short of starting a new game, nothing removes or changes one, and a statement that's allowed is always added (story/game.stet). For a saved game, the limit and the repeats are checked as it's loaded.
+- A game never holds more than ten statements, or the same one twice, whether it was played or came from a link. No move in a game removes or changes one, and a statement that's allowed is always added (story/game.stet).
 - The room honors each statement that wasn't reported. A bigger thing is at least two ranks up, and things that are compared in warmth both have thermometers. The room has no contents, hose or cage that wasn't said or assumed (rules/home.stet).
 - If A fears B, then neither is in the other and nothing holds both, however deeply. No run of hoses brings B to A, and B doesn't fill the room (rules/fears.stet).
-- The picture's layout has a piece for every furnishing. If A is inside B, then every piece for B, spare or not, holds a piece for A, and no piece is given a holder that it doesn't belong in (picture/layout.stet). Where the pieces go, and how large they are, is only tested.
+- The picture's layout has a piece for every furnishing but the room itself. If A is inside B, then every piece for B, spare or not, holds a piece for A, and no piece is given a holder that it doesn't belong in (picture/layout.stet). Where the pieces go, and how large they are, is only tested.
 - A contradiction is only reported with a valid argument, from that statement and earlier ones that stood, to two facts that clash (rules/hearing.stet). "Valid" and "clash" mean what rules/logic.stet says.
-- A reply tells you of a contradiction just when the room will be built without that statement, whatever you go on to send (story/replies.stet).
+- A reply tells you of a contradiction just when the room will be built without that statement, whatever you go on to send (story/replies.stet). Which earlier statements it blames is only tested.
 - No assumption is about a question that your standing statements answer, directly or by deduction. A belief answers a question only if it's about that same one of the five, or is your fear of the filling (rules/instincts.stet). In particular, no assumption puts stuff straight into something that you filled, or uses stuff that you fear as a filling (rules/home.stet).
-- A gap does get filled. When an instinct's turn comes, they believe its cue and its question is still open, its guess is made, unless there's a valid argument from the guess and their beliefs to a clash (rules/instincts.stet, rules/home.stet).
-- A furnishing depends only on the beliefs that mention it (rules/room.stet). Tracing those finds all the premises that their arguments cite and no others (rules/evidence.stet), and each premise is the statement or instinct that it names. Beliefs that have just those premises, in any order, give the same furnishing again (rules/rebuilding.stet).
+- A gap does get filled. If they believe an instinct's cue when its turn comes, and its question is still open, then they make its guess, unless there's a valid argument from the guess and their beliefs to a clash (rules/instincts.stet, rules/home.stet).
+- A furnishing depends only on the beliefs that mention it (rules/room.stet). Tracing those finds all the premises that their arguments cite, including those behind an assumption's cue, and no others (rules/evidence.stet), and each premise is the statement or instinct that it names. Beliefs that have just those premises, in any order, give the same furnishing again (rules/rebuilding.stet).
 - The given-up and new guesses found for a furnishing are all of those that mention it, each with the responsible statement. The statements found for it are just those and the traced ones, each once and in order, and never one that was set aside (rules/bearing.stet).
 - What's handed to a sheet has a card for each of those statements, with its own words and number, and one for each traced assumption, with its instinct's reason and cue. No two cards share a mark. Each given-up or new guess has the responsible statement's number. The conclusions are all the beliefs that mention the furnishing, once each, and each has the marks of just the cards that it rests on (story/account.stet).
 - If no statement is found for a furnishing, then what's in it, what it's in, what it has hoses from and who it's caged from are the silent guest's (rules/no_bearing.stet). This one needs instincts that don't chain: no guess may go on from a holder or a supplier that another guess names. A test checks that of each people.
+
+## What's checked as it runs
+
+- A saved game is checked as it's loaded, for the limit of ten, for repeats, and that each statement can be said. One that fails is replaced by a new game, and the best weeks saved with it go too.
 
 ## What's only tested
 
 - That the laws in rules/logic.stet are the right ones. On generated conversations, each people's contradictions, deductions and guesses are compared with a separate model that looks for paths in a graph.
 - That the drawing shows the model. Generated rooms are measured as rectangles. For some 200 of them, every copy of every thing is read back from the page, with its contents, hoses and cage, and so are the solids' sizes and the thermometers. The outlines of stuff aren't measured there.
 - That a sheet draws what it's handed, and words each gap rightly. Some 200 generated sheets are read back from the page. What a sheet is handed is also compared with a separate model that watches each guess come and go.
-- That each people has a guess at the size of every solid, that each mistaken instinct has a question, that the narration tells only what's true of the room, and that each star has a perfect week.
-- The controls, saving, two tabs at once, links, and fitting a phone.
+- That every solid ends up sized beside you, that each mistaken instinct has a question, that the narration tells only what's true of the room, and that each star has a perfect week.
+- The controls, saving, two tabs at once, reading and writing a link's text, and fitting a phone.
 
 ## The code
 
