@@ -78,6 +78,13 @@ pub fn lay_out(room: Room) -> List<Piece> {
     front_row,
     scale,
   )
+
+  // Each free-standing thing is in one of the three rows.
+  prove every thing in hanging { has_piece(pieces, thing, none) }
+  prove every thing in back { has_piece(pieces, thing, none) }
+  prove every thing in front { has_piece(pieces, thing, none) }
+  prove every thing in free { hanging.has(thing) or back.has(thing) or front.has(thing) }
+  prove every _, it in room.furnishings { not is_free_standing(it) or free.has(it.thing) }
   pieces
 }
 
@@ -107,6 +114,8 @@ fn girth(room: Room, thing: Thing) -> F64 {
 
 // Puts the largest things at the back, and as many of them as lets everything be drawn largest.
 fn split_rows(room: Room, things: [Thing]) -> (List<Thing>, List<Thing>, F64) {
+  claim every thing in things { result.0.has(thing) or result.1.has(thing) }
+
   var largest_first = things.map(thing => thing)
   largest_first.sort_with((a, b) => girth(room, a) > girth(room, b))
   var best_count = 0, best_scale = 0.0

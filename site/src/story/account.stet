@@ -52,7 +52,7 @@ spec fn is_marked(
   bearing: Bearing,
 ) -> Bool {
   steps = home.beliefs.steps
-  grounds = sources(steps, findings(steps, thing).filter(at => steps[at].fact == conclusion.fact))
+  grounds = sources(steps, positions_of(conclusion.fact, thing, steps))
   conclusion.marks.size == grounds.size and every i, premise in grounds {
     cards.any(card => card.mark == conclusion.marks[i] and shows(card, premise, home, bearing))
   }
@@ -98,29 +98,18 @@ pub fn account_for(thing: Thing, home: Home) -> Account {
   claim every it in result.conclusions { is_marked(it, thing, result.sources, home, found) }
 
   steps = home.beliefs.steps
-  about = findings(steps, thing)
-  assumed = sources(steps, about).filter(premise => premise.reason is :assumed(_, _))
+  assumed =
+    sources(steps, findings(steps, thing)).filter(premise => premise.reason is :assumed(_, _))
   bearing = bearing_on(thing, home)
   cards = cards_for(bearing, assumed, home)
+  conclusions = conclusions_about(thing, steps, assumed)
   proof marks_differ(cards, bearing, assumed, home)
-  prove every premise in sources(steps, about) {
-    cards.any(
-      card => is_mark_of(premise, card.mark, assumed) and shows(card, premise, home, bearing)
-    )
-  } by {
-    has_card(premise, cards, bearing, assumed, home)
-  }
-
-  prove every fact: Fact {
-    every premise in sources(steps, about.filter(at => steps[at].fact == fact)) {
-      sources(steps, about).has(premise)
-    }
-  } by {
-    sources_within(steps, about.filter(at => steps[at].fact == fact), about)
+  prove every it in conclusions { is_marked(it, thing, cards, home, bearing) } by {
+    marks_name_cards(it, thing, cards, bearing, assumed, home)
   }
 
   Account {
-    conclusions: conclusions_about(thing, steps, assumed),
+    conclusions,
     given_up: bearing.given_up.map(it => GivenUp {
       fact: it.guess,
       responsible: number(it.statement),
@@ -154,28 +143,52 @@ fn cards_for(bearing: Bearing, assumed: [Step], home: Home) -> List<Source> {
   cards
 }
 
+// Returns each fact once. What was built outright comes before what only follows from it.
+fn facts_about(thing: Thing, steps: [Step]) -> List<Fact> {
+  claim every fact: Fact {
+    result.has(fact) == (fact.mentions(thing) and knows(steps, fact))
+  }
+
+  claim every later in 0..result.size {
+    every earlier in 0..later { result[earlier] != result[later] }
+  }
+
+  in_order = findings(steps, thing).sorted_by(position => not steps[position].is_premise())
+  Set.of(in_order.map(position => steps[position].fact)).keys()
+}
+
+// A fact can be there twice, if it was deduced and then said.
+fn positions_of(fact: Fact, thing: Thing, steps: [Step]) -> List<Size> {
+  claim every at: Size {
+    result.has(at) == (at < steps.size and steps[at].fact == fact and fact.mentions(thing))
+  }
+
+  findings(steps, thing).filter(at => steps[at].fact == fact)
+}
+
 fn conclusions_about(thing: Thing, steps: [Step], assumed: [Step]) -> List<Conclusion> {
+  claim result.map(it => it.fact) == facts_about(thing, steps)
   claim every fact: Fact {
     result.any(it => it.fact == fact) == (fact.mentions(thing) and knows(steps, fact))
   }
 
-  claim every later in 0..result.size {
-    every earlier in 0..later { result[earlier].fact != result[later].fact }
-  }
-
   claim every it in result {
-    grounds = sources(steps, findings(steps, thing).filter(at => steps[at].fact == it.fact))
-    it.marks.size == grounds.size
-      and every i, premise in grounds { is_mark_of(premise, it.marks[i], assumed) }
+    are_marks_of(sources(steps, positions_of(it.fact, thing, steps)), it.marks, assumed)
   }
 
-  // What was built outright comes before what only follows from it.
-  about = findings(steps, thing)
-  in_order = about.sorted_by(position => not steps[position].is_premise())
-  Set.of(in_order.map(position => steps[position].fact)).keys().map(fact => {
-    behind = sources(steps, about.filter(position => steps[position].fact == fact))
-    Conclusion { fact, marks: behind.map(premise => mark(premise, assumed)) }
-  })
+  var conclusions = List<Conclusion>()
+  for fact in facts_about(thing, steps) {
+    behind = sources(steps, positions_of(fact, thing, steps))
+    conclusions.push(Conclusion { fact, marks: marks_of(behind, assumed) })
+  }
+
+  conclusions
+}
+
+fn marks_of(premises: [Step], assumed: [Step]) -> List<Text> {
+  claim are_marks_of(premises, result, assumed)
+
+  premises.map(premise => mark(premise, assumed))
 }
 
 fn number(statement: Size) -> Text { "{statement + 1}" }

@@ -10,6 +10,11 @@ spec fn is_mark_of(premise: Step, text: Str, assumed: [Step]) -> Bool {
   assumed.find(premise) is some(rank) and is_letter(text, rank)
 }
 
+spec fn are_marks_of(premises: [Step], marks: [Text], assumed: [Step]) -> Bool {
+  marks.size == premises.size
+    and every i, premise in premises { is_mark_of(premise, marks[i], assumed) }
+}
+
 spec fn are_cards_for(cards: [Source], bearing: Bearing, assumed: [Step], home: Home) -> Bool {
   said = bearing.statements
   cards.size == said.size + assumed.size
@@ -23,7 +28,45 @@ spec fn are_cards_for(cards: [Source], bearing: Bearing, assumed: [Step], home: 
     })
 }
 
-proof fn has_card(premise: Step, cards: [Source], bearing: Bearing, assumed: [Step], home: Home) {
+proof fn marks_name_cards(
+  conclusion: Conclusion,
+  thing: Thing,
+  cards: [Source],
+  bearing: Bearing,
+  assumed: [Step],
+  home: Home,
+) {
+  spec steps = home.beliefs.steps
+  spec goals = positions_of(conclusion.fact, thing, steps)
+
+  require are_cards_for(cards, bearing, assumed, home)
+  require are_marks_of(sources(steps, goals), conclusion.marks, assumed)
+  require every premise in sources(steps, findings(steps, thing)) {
+    if premise.reason is :told(index) {
+      bearing.statements.has(index)
+    } else {
+      assumed.has(premise)
+    }
+  }
+
+  claim is_marked(conclusion, thing, cards, home, bearing)
+
+  sources_within(steps, goals, findings(steps, thing))
+  prove every i, premise in sources(steps, goals) {
+    cards.any(card => card.mark == conclusion.marks[i] and shows(card, premise, home, bearing))
+  } by {
+    has_card(premise, conclusion.marks[i], cards, bearing, assumed, home)
+  }
+}
+
+proof fn has_card(
+  premise: Step,
+  text: Str,
+  cards: [Source],
+  bearing: Bearing,
+  assumed: [Step],
+  home: Home,
+) {
   require are_cards_for(cards, bearing, assumed, home) and home.beliefs.steps.has(premise)
   require if premise.reason is :told(index) {
     bearing.statements.has(index)
@@ -31,9 +74,8 @@ proof fn has_card(premise: Step, cards: [Source], bearing: Bearing, assumed: [St
     assumed.has(premise)
   }
 
-  claim cards.any(
-    card => is_mark_of(premise, card.mark, assumed) and shows(card, premise, home, bearing)
-  )
+  require is_mark_of(premise, text, assumed)
+  claim cards.any(card => card.mark == text and shows(card, premise, home, bearing))
 }
 
 proof fn marks_differ(cards: [Source], bearing: Bearing, assumed: [Step], home: Home) {
