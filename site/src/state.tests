@@ -1,5 +1,7 @@
-import test_tabs { css, open_tab }
+import test_tabs { BrowserTab, css, open_tab }
+import ./rules/helpers { say }
 import ./screens/player { arrive_having_said, send_all }
+import ./story/game { Stage }
 
 with test_tabs
 
@@ -15,4 +17,55 @@ test "flying home from a room that you've already left doesn't erase your next g
 
   tab.click("Fly home")
   expect other.texts(css(".sent .words")) == ["You need soup.", "You need air."]
+}
+
+// The moves that can't be taken back, each with the stage that offers it and the one it leads to.
+table Move   | opener: Str           | yes: Str        | from: Stage | to: Stage {
+  set_out    | "Set out early"       | "Go anyway"     | :writing    | :visiting
+  start_over | "Start over"          | "Forget it all" | :writing    | :listening
+  fly_home   | "Answer another star" | "Fly home"      | :visiting   | :listening
+}
+
+fn game_at(stage: Stage, people: People, said: [Str]) -> Game {
+  var made = Game()
+  if stage != :listening { made.make_contact(people) }
+  for text in said { made.send(say(text)) }
+  if stage == :visiting { made.set_out() }
+  made
+}
+
+fn saved_in(tab: BrowserTab) -> Saved {
+  json.try_decode<Saved>(tab.stored(:local, "guest-room") else "") else panic("nothing is saved")
+}
+
+test "a yes acts on the game that was asked about, and never on any other" {
+  set_time_limit(120s)
+  move = each(Move.all)
+  asked = game_at(move.from, :ollo, ["you needs soup"])
+  tab = open_tab("/")
+  tab.store(:local, "guest-room", json.encode(Saved { game: asked }))
+  tab.click(move.opener)
+
+  // Another tab saves one of these meanwhile, and the news may not have arrived yet.
+  meanwhile = Saved {
+    game: each(
+      game_at(move.from, :thrum, ["you needs soup"]),
+      game_at(move.from, :ollo, ["you needs air"]),
+      game_at(move.from, :ollo, ["you needs soup", "you needs air"]),
+      game_at(:writing, :ollo, ["you needs soup"]),
+      game_at(:visiting, :ollo, ["you needs soup"]),
+      Game(),
+    ),
+  }
+
+  tab.store(:local, "guest-room", json.encode(meanwhile), is_heard: each(true, false))
+  tab.click(move.yes)
+
+  if meanwhile.game == asked {
+    expect saved_in(tab).game == game_at(move.to, :ollo, ["you needs soup"])
+  } else {
+    expect saved_in(tab) == meanwhile
+  }
+
+  expect tab.count(css(".toast")) == Int(meanwhile.game != asked)
 }
