@@ -54,8 +54,9 @@ view OwnGame() {
 }
 
 fn leave() {
+  seen = state.game
   detail = "You'll start again with ten new statements. To come back here, copy its link from the guest book first."
   if await dialog.confirm("Leave this room?", detail: detail, accept: "Fly home", decline: "Stay") {
-    state.start_over()
+    state.start_over(seen)
   }
 }

@@ -1,6 +1,7 @@
 // The game in progress, which is saved in the browser and is the same in every tab.
 import json { Json }
 import storage
+import widgets/toasts
 import ./rules/words { Statement }
 import ./story/game { Game }
 import ./story/peoples { People }
@@ -19,13 +20,18 @@ pub fn make_contact(people: People) { @store.change(saved => saved.game.make_con
 
 pub fn send(statement: Statement) { @store.change(saved => saved.game.send(statement)) }
 
-pub fn set_out() { @store.change(saved => saved.game.set_out()) }
+// Another tab can play on while a question is open. So these two take the game that the person saw
+// when they were asked, and do nothing to any other.
+pub fn set_out(seen: Game) {
+  if not @store.change(saved => saved.set_out(seen)) { say_game_moved_on() }
+}
 
-pub fn start_over() {
-  @store.change(saved => {
-    if saved.game.stage == :visiting { saved.remember_week() }
-    saved.game = Game()
-  })
+pub fn start_over(seen: Game) {
+  if not @store.change(saved => saved.start_over(seen)) { say_game_moved_on() }
+}
+
+fn say_game_moved_on() {
+  toasts.show("Your game has moved on in another tab, so it was left as it is.", kind: :warning)
 }
 
 // Returns the most good days that you've had in a week with a people, if you've been to them.
@@ -33,6 +39,25 @@ pub fn best_week(people: People) -> Int? { @store.value.best_week(people) }
 
 fn Saved.best_week(self, people: People) -> Int? {
   @best_weeks.first_where(week => week.people == people)?.good_days
+}
+
+fn Saved.set_out(edit self, seen: Game) -> Bool {
+  claim result == (old @game == seen)
+  claim result or identical(self, old self)
+
+  if @game != seen { return false }
+  @game.set_out()
+  true
+}
+
+fn Saved.start_over(edit self, seen: Game) -> Bool {
+  claim result == (old @game == seen)
+  claim if result { @game == Game() } else { identical(self, old self) }
+
+  if @game != seen { return false }
+  if @game.stage == :visiting { @remember_week() }
+  @game = Game()
+  true
 }
 
 fn Saved.remember_week(edit self) {

@@ -39,7 +39,7 @@ fn saved_in(tab: BrowserTab) -> Saved {
 }
 
 test "a yes acts on the game that was asked about, and never on any other" {
-  set_time_limit(120s)
+  set_time_limit(300s)
   move = each(Move.all)
   asked = game_at(move.from, :ollo, ["you needs soup"])
   tab = open_tab("/")

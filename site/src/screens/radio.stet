@@ -19,6 +19,7 @@ pub view Radio(game: Game) {
   }
 
   fn leave_early() {
+    seen = game
     unsent = game.statements_left().with_noun("statement", "statements")
     detail = "You can still send {unsent}. Once you leave, they'll guess the rest."
     if await dialog.confirm(
@@ -27,11 +28,12 @@ pub view Radio(game: Game) {
       accept: "Go anyway",
       decline: "Keep talking",
     ) {
-      state.set_out()
+      state.set_out(seen)
     }
   }
 
   fn start_over() {
+    seen = game
     detail = "They'll forget everything that you've told them."
     if game.statements.is_empty()
         or await dialog.confirm(
@@ -40,7 +42,7 @@ pub view Radio(game: Game) {
           accept: "Forget it all",
           is_destructive: true,
         ) {
-      state.start_over()
+      state.start_over(seen)
     }
   }
 
@@ -63,7 +65,7 @@ pub view Radio(game: Game) {
             <p>
               "It's {game.people.light_years} light-years to {game.people.star}, so they have plenty of time to build."
             </p>
-            <button class="primary" on.click={state.set_out()}>
+            <button class="primary" on.click={state.set_out(game)}>
               "Set out for {game.people.star}"
             </button>
           </section>
