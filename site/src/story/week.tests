@@ -91,3 +91,17 @@ test "the narrator tells only what's true of the room" (people: People, seed: u3
     for fact in noticed(day.thing, home) { expect home.room.honors(fact) }
   }
 }
+
+fn told(day: Day, people: People, said: [Str]) -> Text {
+  narrate(day, home_of(people, said)).happenings.map(it => it.text).join(" ")
+}
+
+test "a cup with the cat in it isn't called empty" {
+  supper = told(:wednesday, :ollo, ["you fears feathers", "you bigger cat"])
+  expect supper.contains("The cat has been arranged in the cup") and not supper.contains("empty")
+}
+
+test "air that's shared with the cat isn't said to be all yours" {
+  arrival = told(:monday, :ollo, ["you inside air", "cat inside air"])
+  expect arrival.contains("bubble of air") and not arrival.contains("all to yourself")
+}
