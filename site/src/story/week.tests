@@ -1,4 +1,4 @@
-import ../rules/helpers { conversation, say }
+import ../rules/helpers { Length, conversation, say }
 import ./peoples { People }
 
 fn home_of(people: People, said: [Str]) -> Home { people.build_home(said.map(text => say(text))) }
@@ -104,4 +104,19 @@ test "a cup with the cat in it isn't called empty" {
 test "air that's shared with the cat isn't said to be all yours" {
   arrival = told(:monday, :ollo, ["you inside air", "cat inside air"])
   expect arrival.contains("bubble of air") and not arrival.contains("all to yourself")
+}
+
+test "a vessel is called empty just when nothing is in it, and is a mishap if no stuff is" (
+  people: People,
+  seed: u32,
+  length: Length,
+) {
+  home = people.build_home(conversation(seed)[..length])
+  for day in Day.all {
+    empty_line = lines.when_empty(day.thing) else continue
+    entry = narrate(day, home)
+    contents = home.room.furnishings.get(day.thing)?.contents else []
+    expect entry.happenings.any(it => it.text == empty_line) == contents.is_empty()
+    expect contents.any(it => it.kind == :stuff) or not entry.went_well()
+  }
 }
