@@ -39,6 +39,15 @@ pub table when_empty(thing: Thing) -> Str? {
   _     => none
 }
 
+// These are for a vessel that has a solid in it, but no stuff of its own.
+pub table when_unfilled(thing: Thing) -> Str? {
+  :bed  => "It has not been stuffed with anything. The slats are beautifully polished."
+  :cup  => "Nothing has been poured into the cup. Everyone leans in to see how you'll like it."
+  :bath => "Nobody has run the bath. You mime a wash, so as not to disappoint them."
+  :lamp => "The lamp has no fuel of its own, and what's in it is no good to read by."
+  _     => none
+}
+
 pub fn describe(fact: Fact) -> Text {
   (subject, object) = (fact.subject, fact.object)
   match fact.relation {
@@ -120,7 +129,7 @@ table placement(thing: Thing, holder: Thing) -> Str? {
   :you  | :bath => "You have a standing reservation in it."
   :you  | :cup  => "You are shown to your place, which is in the cup."
   :you  | :host => "You have spent much of the week inside your host, so goodbye takes some climbing."
-  :you  | :air  => "You have a bubble of air all to yourself."
+  :you  | :air  => "You live in a bubble of air, which they polish every morning."
   :host | :bed  => "Your host is in the bed, and means to stay there all week."
   :cat  | :bed  => "The cat is in the bed, exactly where your feet should go."
   :cat  | :cup  => "The cat has been arranged in the cup, as a garnish."

@@ -29,11 +29,15 @@ pub fn narrate(day: Day, home: Home) -> Entry {
     Happening { text: lines.describe(fact), is_mishap: not is_welcome(fact) }
   })
 
-  if fillings(day.thing, home).is_empty() and lines.when_empty(day.thing) is some(text) {
-    happenings.push(Happening { text, is_mishap: true })
-  }
+  if lack(day.thing, home) is some(text) { happenings.push(Happening { text, is_mishap: true }) }
 
   Entry { day, happenings }
+}
+
+// Returns the line for a thing that should have a filling, if it has none.
+fn lack(thing: Thing, home: Home) -> Str? {
+  if contents(thing, home).is_empty() { return lines.when_empty(thing) }
+  if fillings(thing, home).is_empty() { lines.when_unfilled(thing) } else { none }
 }
 
 // Returns the facts that you'd notice in a day with `thing`, in the order that you'd notice them.
@@ -84,7 +88,10 @@ fn beside_you(thing: Thing, relation: Relation, home: Home) -> List<Fact> {
   both_ways.filter(fact => knows(home.beliefs.steps, fact))
 }
 
+fn contents(thing: Thing, home: Home) -> List<Thing> {
+  home.room.furnishings.get(thing)?.contents else []
+}
+
 fn fillings(thing: Thing, home: Home) -> List<Thing> {
-  furnishing = home.room.furnishings.get(thing) else return []
-  furnishing.contents.filter(content => content.kind == :stuff)
+  contents(thing, home).filter(content => content.kind == :stuff)
 }
