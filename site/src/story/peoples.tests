@@ -90,3 +90,12 @@ test "each people guesses and deduces just what a plain model does" (
     }
   }
 }
+
+test "a question about bees or feathers doesn't treat them as one thing" (people: People) {
+  stuff = each("bees", "feathers")
+  for instinct in people.instincts() {
+    for wrong in ["Does the {stuff}", "Is the {stuff}", "{stuff} is", "{stuff} has"] {
+      expect not instinct.question.contains(wrong)
+    }
+  }
+}
