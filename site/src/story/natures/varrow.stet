@@ -14,7 +14,7 @@ pub fn instincts() -> List<Instinct> {
       (stuff, :inside, :you),
       (stuff, :inside, :lamp),
       "We light our lamps from whatever is inside us.",
-      "Does the {stuff.noun} inside you give enough light to read by?",
+      "Do you get enough light to read by from the {stuff.noun} inside you?",
     ),
   ])
     + fillings()
