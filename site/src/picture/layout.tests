@@ -53,3 +53,10 @@ test "a guest who has to be in two places is built twice" {
       .map(it => (pieces[it.holder else 0].thing, it.is_spare))
     == [(Thing.bed, false), (Thing.bath, true)]
 }
+
+test "a cat in the soup isn't hidden behind the guest who shares the bed" {
+  pieces = lay_out(People.ollo.build_home([say("you bigger cat"), say("cat inside soup")]).room)
+  [you, cat] = pieces.filter(it => it.thing is :you | :cat).sorted_by(it => Int(it.thing))
+    else panic("each is drawn once")
+  expect cat.frame.right() <= you.frame.x or you.frame.right() <= cat.frame.x
+}
