@@ -1,7 +1,7 @@
 import ../rules/helpers { conversation, say }
 import ../rules/words { Fact, Statement }
 import ../story/peoples { People }
-import ./ruler { surrounds }
+import ./ruler { share_under, surrounds }
 
 // This looks only at the rectangles, as someone with a ruler would.
 fn shows(pieces: [Piece], fact: Fact) -> Bool {
@@ -16,10 +16,32 @@ fn shows(pieces: [Piece], fact: Fact) -> Bool {
   }
 }
 
+// A piece is drawn over all the earlier ones. Only its own contents may hide it, except that the
+// front row may reach a little over the back, and that solids may stand in a filling that holds
+// nothing, since a film of it goes over them.
+fn check_nothing_is_hidden(pieces: [Piece]) {
+  for position, piece in pieces {
+    is_plain_filling = piece.thing.kind == :stuff and not pieces.any(it => it.holder == position)
+    var behind_front_row = 0.0
+    for later in position + 1..pieces.size {
+      other = pieces[later]
+      covered = share_under(piece.frame, other.frame)
+      if other.holder is none {
+        behind_front_row += covered
+      } else if other.holder == piece.holder {
+        expect covered < 0.001 or (is_plain_filling and other.thing.kind == :solid)
+      }
+    }
+
+    expect behind_front_row < 0.5
+  }
+}
+
 fn check_picture(people: People, statements: [Statement]) {
   home = people.build_home(statements)
   pieces = lay_out(home.room)
   for step in home.beliefs.steps { expect shows(pieces, step.fact) }
+  check_nothing_is_hidden(pieces)
   for piece in pieces {
     expect surrounds(whole, piece.frame) and piece.frame.width > 0.0
   }

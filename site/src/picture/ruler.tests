@@ -8,3 +8,10 @@ pub fn surrounds(outer: Frame, inner: Frame) -> Bool {
     and inner.y >= outer.y - slack
     and inner.bottom() <= outer.bottom() + slack
 }
+
+// Returns the share of `frame` that `other` lies over.
+pub fn share_under(frame: Frame, other: Frame) -> F64 {
+  width = min(frame.right(), other.right()) - max(frame.x, other.x)
+  height = min(frame.bottom(), other.bottom()) - max(frame.y, other.y)
+  max(width, 0.0) * max(height, 0.0) / (frame.width * frame.height)
+}
