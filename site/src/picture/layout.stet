@@ -9,14 +9,20 @@ pub const whole = Frame { x: 0.0, y: 0.0, width: 1000.0, height: 660.0 }
 // Each row's things stand along the bottom of its frame.
 const ceiling_row = Frame { x: 60.0, y: 34.0, width: 880.0, height: 70.0 }
 const back_row = Frame { x: 70.0, y: 140.0, width: 860.0, height: 335.0 }
-const front_row = Frame { x: 30.0, y: 445.0, width: 940.0, height: 195.0 }
+const front_row = Frame { x: 30.0, y: 475.0, width: 940.0, height: 165.0 }
 
 // This share of a row is filled at most, and the rest is gaps.
 const most_filled = 0.92
 
-// A solid is drawn this much larger for each point of its size. The ranks of a bigger and a smaller
-// thing are at least two apart, so a holder is at least a third larger than what it holds.
+// A solid is drawn this much larger for each point of its size, unless it needs more space. The
+// ranks of a bigger and a smaller thing are at least two apart, which makes a third.
 const growth = 1.16
+
+// How wide and tall each thing has to be, before scaling.
+type Girths = Map<Thing, F64>
+
+// A stretch of a holder's width that one of its contents has to itself.
+data Lane { thing: Thing, width: F64 }
 
 // One drawing of a thing. `holder` is the position of the piece that it's in. A thing that has to
 // be in several places is built several times, and all but the first are spares.
@@ -58,26 +64,16 @@ pub fn lay_out(room: Room) -> List<Piece> {
     not is_free_standing(it) or has_piece(result, it.thing, none)
   }
 
+  var girths = Girths()
+  for thing in Thing.all { measure(edit girths, room, thing) }
   free = room.furnishings.values().filter(is_free_standing).map(furnishing => furnishing.thing)
-  hanging = free.filter(thing => girth(room, thing) == 0.0)
-  (back, front, scale) = split_rows(room, free.filter(thing => not hanging.has(thing)))
+  hanging = free.filter(thing => girths[thing] == 0.0)
+  (back, front, scale) = split_rows(girths, free.filter(thing => not hanging.has(thing)))
 
   var pieces = List<Piece>()
-  add_row(edit pieces, room, hanging.map(thing => (thing, ceiling_row.height)), ceiling_row)
-  add_row(
-    edit pieces,
-    room,
-    back.map(thing => (thing, girth(room, thing) * scale)),
-    back_row,
-    scale,
-  )
-  add_row(
-    edit pieces,
-    room,
-    front.map(thing => (thing, girth(room, thing) * scale)),
-    front_row,
-    scale,
-  )
+  add_row(edit pieces, room, girths, hanging, ceiling_row, scale)
+  add_row(edit pieces, room, girths, back, back_row, scale)
+  add_row(edit pieces, room, girths, front, front_row, scale)
 
   // Each free-standing thing is in one of the three rows.
   prove every thing in hanging { has_piece(pieces, thing, none) }
@@ -97,32 +93,67 @@ fn contents(room: Room, thing: Thing) -> List<Thing> {
   room.furnishings.get(thing)?.contents else []
 }
 
-// How wide and tall a thing has to be, before scaling. Stuff only needs to surround the solids in
-// it.
-fn girth(room: Room, thing: Thing) -> F64 {
+fn size(room: Room, thing: Thing) -> Int { room.furnishings.get(thing)?.size else 0 }
+
+// Adds the girth of a thing, and of all that it has to be larger than. Stuff only needs to surround
+// the solids in it.
+fn measure(edit girths: Girths, room: Room, thing: Thing) {
+  if girths.has(thing) { return }
+  for held in contents(room, thing) { measure(edit girths, room, held) }
+  var girth = lanes_in(thing, room, girths).sum(lane => lane.width)
   if thing.kind == :solid {
-    return growth.pow(F64(room.furnishings.get(thing)?.size else 0))
+    // Its own walls take up a tenth as much again.
+    girth = max(girth * 1.1, growth.pow(F64(size(room, thing))))
+
+    // A smaller solid may have grown to fit its contents, and this one has to stay ahead of it.
+    for other in Thing.all.filter(it => it.kind == :solid) {
+      if size(room, other) + 2 > size(room, thing) { continue }
+      measure(edit girths, room, other)
+      girth = max(girth, girths[other] * growth * growth)
+    }
   }
 
-  var needed = 0.0
-  for held in contents(room, thing) {
-    needed = max(needed, girth(room, held) * if held.kind == :solid { 1.18 } else { 1.02 })
+  girths[thing] = girth
+}
+
+// A holder's contents stand side by side, so that none hides another. But if no filling has
+// contents of its own, the solids stand in the fillings, and only they need lanes.
+fn lanes_in(holder: Thing, room: Room, girths: Girths) -> List<Lane> {
+  held = contents(room, holder)
+  are_plain = held.all(it => it.kind == :solid or contents(room, it).is_empty())
+  narrowest = 0.4 * (held.map(it => girths[it]).max() else 0.0)
+  held.filter(it => it.kind == :solid or not are_plain).map(thing => {
+    if thing.kind == :solid { return Lane { thing, width: girths[thing] * 1.18 } }
+    Lane { thing, width: max(girths[thing] * 1.02, narrowest) }
+  })
+}
+
+// Spreads a holder's lanes over its hollow, or over more of its frame if they need it.
+fn place_lanes(lanes: [Lane], frame: Frame, space: Frame, scale: F64) -> Map<Thing, Frame> {
+  needed = lanes.sum(lane => lane.width) * scale
+  span = max(space.width, needed)
+  var left = standing(space.middle_x(), space.bottom(), span, space.height).within(frame).x
+  var places = Map<Thing, Frame>()
+  for lane in lanes {
+    width = lane.width * scale + (span - needed) / F64(lanes.size)
+    places[lane.thing] = Frame { ..space, x: left, width }
+    left += width
   }
 
-  needed
+  places
 }
 
 // Puts the largest things at the back, and as many of them as lets everything be drawn largest.
-fn split_rows(room: Room, things: [Thing]) -> (List<Thing>, List<Thing>, F64) {
+fn split_rows(girths: Girths, things: [Thing]) -> (List<Thing>, List<Thing>, F64) {
   claim every thing in things { result.0.has(thing) or result.1.has(thing) }
 
   var largest_first = things.map(thing => thing)
-  largest_first.sort_with((a, b) => girth(room, a) > girth(room, b))
+  largest_first.sort_with((a, b) => girths[a] > girths[b])
   var best_count = 0, best_scale = 0.0
   for count in 1..=things.size {
     scale = min(
-      largest_scale(room, largest_first[..count], back_row),
-      largest_scale(room, largest_first[count..], front_row),
+      largest_scale(girths, largest_first[..count], back_row),
+      largest_scale(girths, largest_first[count..], front_row),
     )
     if scale >= best_scale { (best_count, best_scale) = (count, scale) }
   }
@@ -131,11 +162,11 @@ fn split_rows(room: Room, things: [Thing]) -> (List<Thing>, List<Thing>, F64) {
   (things.filter(it => back.has(it)), things.filter(it => not back.has(it)), best_scale)
 }
 
-fn largest_scale(room: Room, things: [Thing], row: Frame) -> F64 {
+fn largest_scale(girths: Girths, things: [Thing], row: Frame) -> F64 {
   var scale = whole.width, total = 0.0
   for thing in things {
-    total += girth(room, thing)
-    scale = min(scale, min(row.height / girth(room, thing), row.width * most_filled / total))
+    total += girths[thing]
+    scale = min(scale, min(row.height / girths[thing], row.width * most_filled / total))
   }
 
   scale
@@ -144,25 +175,23 @@ fn largest_scale(room: Room, things: [Thing], row: Frame) -> F64 {
 fn add_row(
   edit pieces: List<Piece>,
   room: Room,
-  sides: [(Thing, F64)],
+  girths: Girths,
+  things: [Thing],
   row: Frame,
-  scale: F64 = 0.0,
+  scale: F64,
 ) {
   proved require are_filled(pieces, 0, room) and are_in_place(pieces, room)
   claim are_filled(pieces, 0, room) and are_in_place(pieces, room)
-  claim (old pieces).is_prefix_of(pieces) and every it in sides { has_piece(pieces, it.0, none) }
+  claim (old pieces).is_prefix_of(pieces) and every it in things { has_piece(pieces, it, none) }
 
-  gap = (row.width - sides.sum(it => it.1)) / F64(sides.size + 1)
+  // Stuff with no solid in it hangs from the ceiling, in a globe as tall as its row.
+  sides = things.map(it => if girths[it] == 0.0 { row.height } else { girths[it] * scale })
+  gap = (row.width - sides.sum()) / F64(sides.size + 1)
   var left = row.x + gap
-  for (thing, side) in sides {
-    add(
-      edit pieces,
-      room,
-      thing,
-      standing(left + side / 2.0, row.bottom(), side, side),
-      none,
-      scale,
-    )
+  for index, thing in things {
+    side = sides[index]
+    frame = standing(left + side / 2.0, row.bottom(), side, side)
+    add(edit pieces, room, girths, thing, frame, none, scale)
     left += side + gap
   }
 }
@@ -171,6 +200,7 @@ fn add_row(
 fn add(
   edit pieces: List<Piece>,
   room: Room,
+  girths: Girths,
   thing: Thing,
   frame: Frame,
   holder: Size?,
@@ -181,7 +211,7 @@ fn add(
   claim are_filled(pieces, old pieces.size, room) and are_in_place(pieces, room)
 
   position = pieces.size
-  is_hanging = holder is none and girth(room, thing) == 0.0
+  is_hanging = holder is none and girths[thing] == 0.0
   pieces.push(Piece {
     thing,
     frame,
@@ -191,6 +221,7 @@ fn add(
   })
 
   space = frame.part(hollow(thing))
+  places = place_lanes(lanes_in(thing, room, girths), frame, space, scale)
   fillings = contents(room, thing).filter(it => it.kind == :stuff)
   for index, stuff in fillings {
     invariant (old pieces).is_prefix_of(pieces)
@@ -202,27 +233,24 @@ fn add(
     invariant are_filled(pieces, position + 1, room) and are_in_place(pieces, room)
     invariant every done in fillings[..index] { has_piece(pieces, done, position) }
 
-    column = space.column(index, fillings.size)
-    side = girth(room, stuff) * scale
-    heap =
-      standing(column.middle_x(), space.bottom(), max(column.width, side), max(column.height, side))
-    add(edit pieces, room, stuff, heap.within(frame), position, scale)
+    column = places.get(stuff) else space.column(index, fillings.size)
+    height = max(column.height, girths[stuff] * scale)
+    heap = standing(column.middle_x(), space.bottom(), column.width, height)
+    add(edit pieces, room, girths, stuff, heap.within(frame), position, scale)
   }
 
-  // Smaller solids are added later, so that they're drawn in front.
-  var solids = contents(room, thing).filter(it => it.kind == :solid)
-  solids.sort_with((a, b) => girth(room, a) > girth(room, b))
+  solids = contents(room, thing).filter(it => it.kind == :solid)
   for index, solid in solids {
     invariant are_filled(pieces, position + 1, room) and are_in_place(pieces, room)
     invariant every done in fillings { has_piece(pieces, done, position) }
     invariant every done in solids[..index] { has_piece(pieces, done, position) }
 
-    side = girth(room, solid) * scale
+    side = girths[solid] * scale
 
     // Something large in a belly sinks, so that it hides less of the face.
     bottom = if thing.is_alive() { max(space.bottom(), space.y + side) } else { space.bottom() }
-    place = standing(space.column(index, solids.size).middle_x(), bottom, side, side)
-    add(edit pieces, room, solid, place.within(frame), position, scale)
+    place = standing(places[solid].middle_x(), bottom, side, side)
+    add(edit pieces, room, girths, solid, place.within(frame), position, scale)
   }
 }
 

@@ -16,24 +16,17 @@ fn shows(pieces: [Piece], fact: Fact) -> Bool {
   }
 }
 
-// A piece is drawn over all the earlier ones. Only its own contents may hide it, except that the
-// front row may reach a little over the back, and that solids may stand in a filling that holds
-// nothing, since a film of it goes over them.
+// Each piece is within its holder, so only one with the same holder could hide it. Solids may stand
+// in a filling that holds nothing, since a film of it goes over them.
 fn check_nothing_is_hidden(pieces: [Piece]) {
   for position, piece in pieces {
-    is_plain_filling = piece.thing.kind == :stuff and not pieces.any(it => it.holder == position)
-    var behind_front_row = 0.0
-    for later in position + 1..pieces.size {
-      other = pieces[later]
-      covered = share_under(piece.frame, other.frame)
-      if other.holder is none {
-        behind_front_row += covered
-      } else if other.holder == piece.holder {
-        expect covered < 0.001 or (is_plain_filling and other.thing.kind == :solid)
-      }
+    is_plain_filling = piece.thing.kind == :stuff
+      and piece.holder is not none
+      and not pieces.any(it => it.holder == position)
+    for later in pieces[position + 1..].filter(it => it.holder == piece.holder) {
+      expect share_under(piece.frame, later.frame) < 0.001
+        or (is_plain_filling and later.thing.kind == :solid)
     }
-
-    expect behind_front_row < 0.5
   }
 }
 
