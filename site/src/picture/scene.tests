@@ -199,3 +199,16 @@ test "a hose ends on the two things that it joins, and a cage stands round what'
   expect bath.x - 10.0 < lid[0] < bath.x and bath.y - 10.0 < lid[1] < bath.y
   expect bath.width < lid[2] < bath.width + 20.0
 }
+
+test "two fillings of one small cup both have thermometers that can be read" {
+  said = [
+    "air inside room", "you bigger cup", "cup inside bed", "soup inside cup", "water inside cup",
+    "soup warmer water",
+  ]
+  tab = arrive_having_said(:ollo, said)
+  soup = numbers_in(tab, ".thermometer:has([data-thermometer=soup])", "transform")
+  water = numbers_in(tab, ".thermometer:has([data-thermometer=water])", "transform")
+
+  // A thermometer is 48 by 22.
+  expect (soup[0] - water[0]).abs() >= 48.0 or (soup[1] - water[1]).abs() >= 22.0
+}
