@@ -3,7 +3,7 @@ import test_tabs { BrowserTab, css }
 import ../rules/helpers { Length, conversation, without_repeats }
 import ../rules/words { Fact, Statement }
 import ../screens/player { arrive, arrive_having_said, numbers_in }
-import ./ruler { surrounds }
+import ./ruler { share_under, surrounds }
 
 with test_tabs
 
@@ -138,12 +138,28 @@ fn check_attachments(tab: BrowserTab, premises: [Fact], pieces: [Piece]) {
   }
 }
 
+fn thermometer_of(tab: BrowserTab, thing: Thing) -> Frame {
+  tag = ".thermometer:has([data-thermometer={thing.name}])"
+  middle = numbers_in(tab, tag, "transform")
+  [x, y, width, height] = ["x", "y", "width", "height"].map(
+    name => numbers_in(tab, "{tag} > rect", name)[0]
+  ) else panic("there are four numbers")
+  Frame { x: middle[0] + x, y: middle[1] + y, width, height }
+}
+
 fn check_warmth(tab: BrowserTab, believed: [Fact]) {
   compared = believed.filter(it => it.relation == :warmer)
   things = Set.of(compared.flat_map(it => [it.subject, it.object])).keys()
   readings = Map.of(things, thing => (thing, reading_of(tab, thing)))
   for fact in compared { expect readings[fact.subject] > readings[fact.object] }
   expect tab.count(css(".thermometer")) == things.size
+
+  // Every reading is in the picture, and clear of the others.
+  tags = things.map(thing => thermometer_of(tab, thing))
+  for index, tag in tags {
+    expect surrounds(whole, tag)
+    for earlier in tags[..index] { expect share_under(earlier, tag) == 0.0 }
+  }
 }
 
 fn check_drawing(people: People, statements: [Statement]) {
@@ -206,9 +222,5 @@ test "two fillings of one small cup both have thermometers that can be read" {
     "soup warmer water",
   ]
   tab = arrive_having_said(:ollo, said)
-  soup = numbers_in(tab, ".thermometer:has([data-thermometer=soup])", "transform")
-  water = numbers_in(tab, ".thermometer:has([data-thermometer=water])", "transform")
-
-  // A thermometer is 48 by 22.
-  expect (soup[0] - water[0]).abs() >= 48.0 or (soup[1] - water[1]).abs() >= 22.0
+  expect share_under(thermometer_of(tab, :water), thermometer_of(tab, :soup)) == 0.0
 }
