@@ -74,6 +74,8 @@
     .padlock rect { fill: #ffd966 }
   }
 
+  .string { stroke-width: 1.5 }
+
   .thermometer {
     --mercury: #7a7392;
     stroke-width: 1.5;

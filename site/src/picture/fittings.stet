@@ -1,6 +1,7 @@
 // What's added to the furnishings to honor needs, fears and warmth.
 import ../rules/words { Thing }
 import ./frame { Frame }
+import ./tags { tag_height, tag_width }
 
 pub view Hose(needy: Thing, to: Frame, supplier: Thing, from: Frame) {
   (start_x, start_y) = (from.middle_x(), from.y + from.height * 0.75)
@@ -41,7 +42,7 @@ pub view Thermometer(thing: Thing, warmth: Int, x: F64, y: F64) {
     class.cold={warmth < 0}
     transform="translate({x} {y})"
   >
-    <rect x="-24" y="-11" width="48" height="22" rx="11"/>
+    <rect x={-tag_width / 2.0} y={-tag_height / 2.0} width={tag_width} height={tag_height} rx="11"/>
     <path d="M-14 3 v{-5.0 - F64(warmth.clamp(-3, 3))}"/>
     <circle cx="-14" cy="4" r="3.6"/>
     <text x="6" y="4.5" data-thermometer={thing.name}>

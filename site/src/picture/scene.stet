@@ -7,6 +7,7 @@ import ./frame { Frame, standing }
 import ./layout { Piece, hollow, lay_out, whole }
 import ./solids { Body, Front }
 import ./stuff { Patterns, globe, paint, settled }
+import ./tags { place_tags }
 import ./walls { Walls }
 
 data Stage { room: Room, pieces: List<Piece>, people: People, is_dismayed: Bool }
@@ -170,6 +171,8 @@ view OnGrid(frame: Frame, children: view(), ...g) {
 }
 
 view Fittings(stage: Stage) {
+  live tags = place_tags(stage.room, stage.pieces)
+
   <g class="fittings">
     for position, piece in stage.pieces key position {
       furnishing = stage.room.furnishings.get(piece.thing) else continue
@@ -179,21 +182,13 @@ view Fittings(stage: Stage) {
         <Hose needy={piece.thing} to={piece.frame} supplier={supplier} from={source.frame}/>
       }
     }
-    for thing, furnishing in stage.room.furnishings {
-      if furnishing.has_thermometer {
-        (x, y) = tag_point(stage.pieces.first_where(it => it.thing == thing))
-        <Thermometer thing={thing} warmth={furnishing.warmth} x={x} y={y}/>
-      }
+    for tag in @tags {
+      if tag.tied_to is some((x, y)) { <path class="string" d="M{tag.x} {tag.y} L{x} {y}"/> }
+    }
+    for tag in @tags {
+      <Thermometer thing={tag.thing} warmth={tag.warmth} x={tag.x} y={tag.y}/>
     }
   </g>
-}
-
-// The room has no piece, so its thermometer goes on the wall.
-fn tag_point(found: Piece?) -> (F64, F64) {
-  piece = found else return (926.0, 150.0)
-  frame = piece.frame
-  if piece.thing.kind == :stuff { return (frame.x + frame.width * 0.8, frame.bottom() + 7.0) }
-  (frame.x + frame.width * 0.3 - 24.0, frame.y - 2.0)
 }
 
 view Pointer(thing: Thing, frame: Frame) {

@@ -1,6 +1,6 @@
 // These read the finished drawing back, to check that it shows what was said.
 import test_tabs { BrowserTab, css }
-import ../rules/helpers { Length, conversation, without_repeats }
+import ../rules/helpers { Length, conversation, say, without_repeats }
 import ../rules/words { Fact, Statement }
 import ../screens/player { arrive, arrive_having_said, numbers_in }
 import ./ruler { share_under, surrounds }
@@ -223,4 +223,18 @@ test "two fillings of one small cup both have thermometers that can be read" {
   ]
   tab = arrive_having_said(:ollo, said)
   expect share_under(thermometer_of(tab, :water), thermometer_of(tab, :soup)) == 0.0
+  expect tab.count(css(".string")) == 1
+}
+
+test "a whole nest of stuff can have thermometers" {
+  nest = ["cat", "air", "water", "soup", "fire", "snow"]
+  said = List.filled_by(5, i => [
+    say("{nest[i]} inside {nest[i + 1]}"),
+    say("{nest[i]} warmer {nest[i + 1]}"),
+  ])
+  check_drawing(each(People.all), said.flat_map(pair => pair))
+}
+
+test "a generated room whose thermometers would collide can be read" {
+  check_drawing(:thrum, without_repeats(conversation(256)[..4]))
 }
