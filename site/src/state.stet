@@ -44,6 +44,7 @@ fn Saved.best_week(self, people: People) -> Int? {
 fn Saved.set_out(edit self, seen: Game) -> Bool {
   claim result == (old @game == seen)
   claim result or identical(self, old self)
+  claim if result and seen.stage == :writing { @game.stage == :visiting }
 
   if @game != seen { return false }
   @game.set_out()

@@ -53,6 +53,7 @@ pub fn Game.can_send(self, statement: Statement) -> Bool {
 
 pub fn Game.make_contact(edit self, people: People) {
   claim @statements == old @statements
+  claim if old @stage == :listening { @people == people and @stage == :writing }
   claim if old @stage != :listening { identical(self, old self) }
 
   if @stage == :listening { (@people, @stage) = (people, :writing) }
@@ -70,6 +71,7 @@ pub fn Game.send(edit self, statement: Statement) {
 
 pub fn Game.set_out(edit self) {
   claim @statements == old @statements and @people == old @people
+  claim @stage == if old @stage == :writing { Stage.visiting } else { old @stage }
 
   if @stage == :writing { @stage = :visiting }
 }
