@@ -54,3 +54,35 @@ test "no question is asked twice, or about a guess that they don't hold" (
     }
   }
 }
+
+// Returns the questions that give away the unwelcome guesses which a room is built on.
+fn hints(people: People, statements: [Statement]) -> List<Question> {
+  steps = people.build_home(statements).beliefs.steps
+  var found = List<Question>()
+  for index, instinct in people.instincts() {
+    is_assumed = steps.any(step => step.reason is :assumed(by, _) and by == index)
+    if is_assumed and not is_welcome(instinct.guess) {
+      found.push(Question { text: instinct.question, guess: instinct.guess })
+    }
+  }
+
+  found
+}
+
+test "each reply asks about two more mistakes, or all that are left, and those stay open" (
+  people: People,
+  seed: u32,
+) {
+  statements = conversation(seed)
+  talk = converse(people, statements)
+  var asked = List<Question>()
+  for heard, questions in [talk.first_questions] + talk.exchanges.map(it => it.questions) {
+    unasked = hints(people, statements[..heard]).filter(it => not asked.has(it))
+    expect questions.size == min(2, unasked.size) and questions.all(it => unasked.has(it))
+    asked.extend(questions)
+  }
+
+  // A question stays open while its guess is assumed, even if that's now by another instinct.
+  still_wrong = hints(people, statements).map(it => it.guess)
+  expect talk.open_questions == asked.filter(it => still_wrong.has(it.guess))
+}
