@@ -15,19 +15,30 @@ It's a web page of HTML and SVG, written in Stet, whose pages are experimental. 
     stet test           # runs the tests, some of them in Chromium
     stet release        # writes the site to site/dist, to be served at the top of a site
 
+## Open questions
+
+SPEC.md doesn't settle these. Each says what the game does today. A new answer to any of the first four would change the rooms or scores of links that are already shared.
+
+1. **May something that's afraid fill the room?** Tell the Ollo only that water fears the cat, and they flood the room and cage the cat in it. Likewise, bees that you fear may be inside air that fills the room. They could call these contradictions, but then *you are inside air*, *you fear bees* and *air is inside the room* would be one too.
+2. **Should what's inside you count as the bed's filling?** Say that you're in the bed and that soup is in you. They deduce that soup is in the bed, so they see no gap and you sleep on bare slats. They could count only stuff that's straight inside.
+3. **Should an instinct get a second turn?** Tell the Ollo that the bed is inside you and that you fear feathers. They come to believe that soup is inside you, but too late to pour it into the cup, which stays empty. That happens in about one generated room in 2,500.
+4. **Is anything welcome in air?** Fire inside the air that fills the room "seems to be all right", and Monday goes well. Only solids could be welcome there.
+5. **Should a damaged save be salvaged?** It's replaced by a new game without a word, and the best weeks go with it, though its text is kept under "guest-room.unread". Nothing in the page can cause that. It could keep the best weeks, and say what happened.
+6. **Should a save outlast a crash?** A browser that's killed can lose the last minute of moves. Stet has a storage area that wouldn't, but today's saves would have to be moved there.
+
 ## The rules
 
-**You can send only ten statements.** One that's reported as a contradiction still counts. The same one can't be sent twice. A link or a saved game that has too many, or a repeat, is refused.
+**You can send only ten statements.** One that's reported as a contradiction still counts. The same one can't be sent twice. A link or a saved game that has too many, or a repeat, is refused. If the game moves on in another tab while you're being asked whether to set out, start over or fly home, your yes is ignored, and you're told so.
 
 **The room honors every statement, unless the aliens reported a contradiction.**
 
 | You said | So in the room |
 |-|-|
-| A is inside B | A is drawn in every B. Something that has to be in two places is built twice. |
+| A is inside B | A is drawn in every B, beside whatever else is there. Something that has to be in two places is built twice. Stuff that fills the room also has a globe, and its contents go in that. |
 | A needs B | A hose runs from B to A. |
 | A is bigger than B | A is drawn at least a third larger, measured by the square that each drawing fits in. |
-| A is warmer than B | A's thermometer reads higher. The readings are ranks, and not degrees. |
-| A fears B | Every B is caged. A is never in B and never needs it, B is never in A or in what holds A, and B never fills the room. |
+| A is warmer than B | A's thermometer reads higher. The readings are ranks, and not degrees. One that has to move aside for another hangs by a string. |
+| A fears B | Every B is caged. A is never in B and never needs it, B is never in A, and B never fills the room. The same goes for whatever holds A. To fill the room isn't to hold what's in it, so A may do that. |
 
 Stuff, such as soup, has no size. All that can be said of the room is what stuff fills it and how warm it is. When statements can't all be true, the earlier ones stand and the new one is set aside.
 
@@ -48,11 +59,12 @@ Where two statements would each have done it, only the responsible one is named 
 These hold for any statements and, except for the last, any list of instincts. They're about the room as a model, which says what's in what, what's hosed and caged, and how things rank in size and warmth. They stop short of the views, and say nothing of a call that panics or never ends.
 
 - A game never holds more than ten statements, or the same one twice, whether it was played or came from a link. No move in a game removes or changes one, and a statement that's allowed is always added (story/game.stet).
+- Setting out and starting over change what's saved only if its game is the one that they're given (state.stet). That they're given the game that you were asked about is only tested.
 - The room honors each statement that wasn't reported. A bigger thing is at least two ranks up, and things that are compared in warmth both have thermometers. The room has no contents, hose or cage that wasn't said or assumed (rules/home.stet).
-- If A fears B, then neither is in the other and nothing holds both, however deeply. No run of hoses brings B to A, and B doesn't fill the room (rules/fears.stet).
+- If A fears B, then neither is in the other and nothing holds both, however deeply. The room doesn't count as a holder. No run of hoses brings B to A, and B doesn't fill the room (rules/fears.stet).
 - The picture's layout has a piece for every furnishing but the room itself. If A is inside B, then every piece for B, spare or not, holds a piece for A, and no piece is given a holder that it doesn't belong in (picture/layout.stet). Where the pieces go, and how large they are, is only tested.
 - A contradiction is only reported with a valid argument, from that statement and earlier ones that stood, to two facts that clash (rules/hearing.stet). "Valid" and "clash" mean what rules/logic.stet says.
-- A reply tells you of a contradiction just when the room will be built without that statement, whatever you go on to send (story/replies.stet). Which earlier statements it blames is only tested.
+- A reply tells you of a contradiction just when the room will be built without that statement, whatever you go on to send (story/replies.stet). Which earlier statements it blames, and which questions it asks, are only tested.
 - No assumption is about a question that your standing statements answer, directly or by deduction. A belief answers a question only if it's about that same one of the five, or is your fear of the filling (rules/instincts.stet). In particular, no assumption puts stuff straight into something that you filled, or uses stuff that you fear as a filling (rules/home.stet).
 - A gap does get filled. If they believe an instinct's cue when its turn comes, and its question is still open, then they make its guess, unless there's a valid argument from the guess and their beliefs to a clash (rules/instincts.stet, rules/home.stet).
 - A furnishing depends only on the beliefs that mention it (rules/room.stet). Tracing those finds all the premises that their arguments cite, including those behind an assumption's cue, and no others (rules/evidence.stet), and each premise is the statement or instinct that it names. Beliefs that have just those premises, in any order, give the same furnishing again (rules/rebuilding.stet).
@@ -67,9 +79,9 @@ These hold for any statements and, except for the last, any list of instincts. T
 ## What's only tested
 
 - That the laws in rules/logic.stet are the right ones. On generated conversations, each people's contradictions, deductions and guesses are compared with a separate model that looks for paths in a graph.
-- That the drawing shows the model. Generated rooms are measured as rectangles. For some 200 of them, every copy of every thing is read back from the page, with its contents, hoses and cage, and so are the solids' sizes and the thermometers. The outlines of stuff aren't measured there.
+- That the drawing shows the model. Generated rooms are measured as rectangles, and nothing may lie over its neighbor, except a solid that stands in a plain filling. For some 200 of them, every copy of every thing is read back from the page, with its contents, hoses and cage, and so are the solids' sizes and the thermometers, which have to be clear of each other. The outlines of stuff aren't measured there, and a thermometer or a hose may still lie over something small.
 - That a sheet draws what it's handed, and words each gap rightly. Some 200 generated sheets are read back from the page. What a sheet is handed is also compared with a separate model that watches each guess come and go.
-- That every solid ends up sized beside you, that each mistaken instinct has a question, that the narration tells only what's true of the room, and that each star has a perfect week.
+- That every solid ends up sized beside you, that each mistaken instinct has a question, that the narration notices only what's true of the room and calls a vessel empty only if it is, and that each star has a perfect week.
 - The controls, saving, two tabs at once, reading and writing a link's text, and fitting a phone.
 
 ## The code
