@@ -1,5 +1,5 @@
 // These read the finished drawing back, to check that it shows what was said.
-import test_tabs { BrowserTab, css }
+import test_tabs { BrowserTab, css, open_tab }
 import ../rules/helpers { Length, conversation, say, without_repeats }
 import ../rules/words { Fact, Statement }
 import ../screens/player { arrive, arrive_having_said, numbers_in }
@@ -237,4 +237,26 @@ test "a whole nest of stuff can have thermometers" {
 
 test "a generated room whose thermometers would collide can be read" {
   check_drawing(:thrum, without_repeats(conversation(256)[..4]))
+}
+
+fn stand_side_by_side(one: Frame, other: Frame, left: F64, right: F64) -> Bool {
+  [one, other].all(it => left <= it.x and it.right() <= right)
+    and (one.right() <= other.x or other.right() <= one.x)
+}
+
+test "you and the cat stand side by side in the snow, within the cup's bowl" {
+  tab = open_tab("/?room=thrum.cat-inside-cup")
+  (cup, you, cat) = (frame_of(tab, :cup), frame_of(tab, :you), frame_of(tab, :cat))
+  expect tab.count(css("[data-thing=cup] > [data-thing]")) == 3
+  expect exists(tab, "[data-thing=cup] > [data-thing=snow]")
+  expect stand_side_by_side(you, cat, cup.x + cup.width * 0.09, cup.x + cup.width * 0.77)
+  expect cup.width >= you.width * 4.0 / 3.0 and you.width >= cat.width * 4.0 / 3.0
+}
+
+test "the host, with you inside, and the cat stand side by side within the lamp's glass" {
+  tab = open_tab("/?room=varrow.host-inside-lamp")
+  (lamp, host, cat) = (frame_of(tab, :lamp), frame_of(tab, :host), frame_of(tab, :cat))
+  expect stand_side_by_side(host, cat, lamp.x + lamp.width * 0.24, lamp.x + lamp.width * 0.76)
+  expect surrounds(host, frame_of(tab, :you))
+  expect exists(tab, "[data-thing=host] > .porthole + [data-thing=you]")
 }
