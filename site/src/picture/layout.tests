@@ -1,7 +1,7 @@
 import ../rules/helpers { conversation, say }
 import ../rules/words { Fact, Statement }
 import ../story/peoples { People }
-import ./ruler { share_under, surrounds }
+import ./ruler { share_under, surrounds, walls_of }
 
 // This looks only at the rectangles, as someone with a ruler would.
 fn shows(pieces: [Piece], fact: Fact) -> Bool {
@@ -30,11 +30,24 @@ fn check_nothing_is_hidden(pieces: [Piece]) {
   }
 }
 
+// Each piece, solid or stuff, is measured against every vessel that it's in, however deeply.
+fn check_walls(pieces: [Piece]) {
+  for piece in pieces {
+    var holder = piece.holder
+    while holder is some(position) {
+      outer = pieces[position]
+      if walls_of(outer.thing) is some(walls) { expect walls.enclose(outer.frame, piece.frame) }
+      holder = outer.holder
+    }
+  }
+}
+
 fn check_picture(people: People, statements: [Statement]) {
   home = people.build_home(statements)
   pieces = lay_out(home.room)
   for step in home.beliefs.steps { expect shows(pieces, step.fact) }
   check_nothing_is_hidden(pieces)
+  check_walls(pieces)
   for piece in pieces {
     expect surrounds(whole, piece.frame) and piece.frame.width > 0.0
   }
@@ -50,6 +63,17 @@ test "the deepest nests still fit" (people: People) {
   for nest in [solids[..], stuff[..]] {
     check_picture(people, List.filled_by(nest.size - 1, i => say("{nest[i]} inside {nest[i + 1]}")))
   }
+}
+
+test "a crowded vessel keeps everything between its walls" (people: People) {
+  vessel = each("bed", "bath", "cup", "lamp")
+  crowd = each(
+    "you host cat bed bath cup lamp",
+    "air water soup fire snow feathers bees",
+    "you host cat air water soup fire snow feathers bees",
+  )
+  held = crowd.words().list().filter(it => it != vessel)
+  check_picture(people, held.map(it => say("{it} inside {vessel}")))
 }
 
 test "things in one row never overlap" (people: People, seed: u32) {

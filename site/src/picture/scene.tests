@@ -3,7 +3,7 @@ import test_tabs { BrowserTab, css, open_tab }
 import ../rules/helpers { Length, conversation, say, without_repeats }
 import ../rules/words { Fact, Statement }
 import ../screens/player { arrive, arrive_having_said, numbers_in }
-import ./ruler { share_under, surrounds }
+import ./ruler { share_under, surrounds, walls_of }
 
 with test_tabs
 
@@ -69,7 +69,8 @@ fn check_fittings(tab: BrowserTab, premises: [Fact]) {
   expect tab.count(css(".atmosphere")) == atmospheres
 }
 
-// Every copy of a solid is measured, and each has to be within the solids that hold it.
+// Every copy of a solid is measured. Each has to be within the solids that hold it, and between the
+// walls of those that are vessels.
 fn check_sizes(tab: BrowserTab, premises: [Fact], believed: [Fact]) {
   var copies: List<(Thing, Text, Frame)> = []
   for thing in Thing.all.filter(it => it.kind == :solid) {
@@ -82,7 +83,9 @@ fn check_sizes(tab: BrowserTab, premises: [Fact], believed: [Fact]) {
         expect outer.width > inner.width * 4.0 / 3.0
       }
 
-      if inner_place.starts_with(outer_place) { expect surrounds(outer, inner) }
+      if not inner_place.starts_with(outer_place) { continue }
+      expect surrounds(outer, inner)
+      if walls_of(subject) is some(walls) { expect walls.enclose(outer, inner) }
     }
   }
 }
@@ -237,6 +240,24 @@ test "a whole nest of stuff can have thermometers" {
 
 test "a generated room whose thermometers would collide can be read" {
   check_drawing(:thrum, without_repeats(conversation(256)[..4]))
+}
+
+test "the walls that contents are measured against are where the browser draws the glass" {
+  set_time_limit(120s)
+  tab = open_tab("/?room=ollo")
+  picture = tab.bounding_box(css(".room-picture"))
+  zoom = picture.width / whole.width
+  for vessel in [Thing.bed, :bath, :cup, :lamp] {
+    walls = walls_of(vessel) else panic("a vessel has walls")
+    frame = frame_of(tab, vessel)
+    glass = tab.bounding_box(css("{drawn(vessel)} > .front .glass"))
+    unit = frame.width * zoom / 100.0
+    left = (glass.x - picture.x - frame.x * zoom) / unit
+    top = (glass.y - picture.y - frame.y * zoom) / unit
+    expect (left - walls.left).abs() < 0.1
+    expect (left + glass.width / unit - walls.right).abs() < 0.1
+    expect (top + glass.height / unit - walls.floor).abs() < 0.1
+  }
 }
 
 fn stand_side_by_side(one: Frame, other: Frame, left: F64, right: F64) -> Bool {
