@@ -40,6 +40,8 @@ SPEC.md doesn't settle these. Each says what the game does today. A new answer t
 | A is warmer than B | A's thermometer reads higher. The readings are ranks, and not degrees. One that has to move aside for another hangs by a string. |
 | A fears B | Every B is caged. A is never in B and never needs it, B is never in A, and B never fills the room. The same goes for whatever holds A. To fill the room isn't to hold what's in it, so A may do that. |
 
+Whatever is in a vessel, however deeply, stands between its side walls: the bed's posts, the bath's tub, the cup's bowl and the lamp's glass. A handle, a saucer or a wire guard doesn't count. A solid is measured by its square, and may stick out at the top. The vessel grows to make space, and the whole room is scaled to fit the picture, so the smallest things in a deep nest need the zoom. What's inside you, the cat or the host has a dashed window.
+
 Stuff, such as soup, has no size. All that can be said of the room is what stuff fills it and how warm it is. When statements can't all be true, the earlier ones stand and the new one is set aside.
 
 **They use their own nature only where your messages leave a gap.** A gap is one of five questions that nothing they believe has answered: what stuff fills a thing, where a solid is kept, which of two things is bigger, which is warmer, and whether one needs or fears another. So a cat in the bed leaves its filling open. Each instinct has one turn, in a fixed order, so a cue that only follows from a later guess comes too late. They never volunteer a filling that you fear.
@@ -79,7 +81,7 @@ These hold for any statements and, except for the last, any list of instincts. T
 ## What's only tested
 
 - That the laws in rules/logic.stet are the right ones. On generated conversations, each people's contradictions, deductions and guesses are compared with a separate model that looks for paths in a graph.
-- That the drawing shows the model. Generated rooms are measured as rectangles, and nothing may lie over its neighbor, except a solid that stands in a plain filling. For some 200 of them, every copy of every thing is read back from the page, with its contents, hoses and cage, and so are the solids' sizes and the thermometers, which have to be clear of each other. The outlines of stuff aren't measured there, and a thermometer or a hose may still lie over something small.
+- That the drawing shows the model. Generated rooms are measured as rectangles, and nothing may lie over its neighbor, except a solid that stands in a plain filling. Each thing has to be between the walls of every vessel that it's in, even where they curve. For some 200 of them, every copy of every thing is read back from the page, with its contents, hoses and cage, and so are the solids' sizes and places between the walls, and the thermometers, which have to be clear of each other. The outlines of stuff aren't measured there, and a thermometer or a hose may still lie over something small.
 - That a sheet draws what it's handed, and words each gap rightly. Some 200 generated sheets are read back from the page. What a sheet is handed is also compared with a separate model that watches each guess come and go.
 - That every solid ends up sized beside you, that each mistaken instinct has a question, that the narration notices only what's true of the room and calls a vessel empty only if it is, and that each star has a perfect week.
 - The controls, saving, two tabs at once, reading and writing a link's text, and fitting a phone.

@@ -102,8 +102,10 @@ fn measure(edit girths: Girths, room: Room, thing: Thing) {
   for held in contents(room, thing) { measure(edit girths, room, held) }
   var girth = lanes_in(thing, room, girths).sum(lane => lane.width)
   if thing.kind == :solid {
-    // Its own walls take up a tenth as much again.
-    girth = max(girth * 1.1, growth.pow(F64(size(room, thing))))
+    // A vessel's contents all have to fit in its hollow. Those of a living thing have windows of
+    // their own, and may spread over nearly all of it.
+    girth *= if thing.is_alive() { 1.1 } else { 100.0 / hollow(thing).width }
+    girth = max(girth, growth.pow(F64(size(room, thing))))
 
     // A smaller solid may have grown to fit its contents, and this one has to stay ahead of it.
     for other in Thing.all.filter(it => it.kind == :solid) {
@@ -128,7 +130,8 @@ fn lanes_in(holder: Thing, room: Room, girths: Girths) -> List<Lane> {
   })
 }
 
-// Spreads a holder's lanes over its hollow, or over more of its frame if they need it.
+// Spreads a holder's lanes over its hollow, or over more of its frame if they need it. A vessel's
+// never do, since it's measured to fit them.
 fn place_lanes(lanes: [Lane], frame: Frame, space: Frame, scale: F64) -> Map<Thing, Frame> {
   needed = lanes.sum(lane => lane.width) * scale
   span = max(space.width, needed)
@@ -254,12 +257,13 @@ fn add(
   }
 }
 
-// Where a thing's drawing has space for contents, in percents of its frame.
+// Where a thing's drawing has space for contents, in percents of its frame. A vessel's is wholly
+// between its walls, even where they curve in at the bottom.
 pub fn hollow(thing: Thing) -> Frame {
   match thing {
     :bed => Frame { x: 10.0, y: 55.0, width: 80.0, height: 31.0 }
-    :bath => Frame { x: 9.0, y: 53.0, width: 82.0, height: 34.0 }
-    :cup => Frame { x: 13.0, y: 30.0, width: 60.0, height: 56.0 }
+    :bath => Frame { x: 11.5, y: 53.0, width: 77.0, height: 32.0 }
+    :cup => Frame { x: 15.0, y: 30.0, width: 56.0, height: 54.5 }
     :lamp => Frame { x: 27.0, y: 36.0, width: 46.0, height: 48.0 }
     :you => Frame { x: 39.0, y: 53.0, width: 22.0, height: 22.0 }
     :cat | :host => Frame { x: 35.0, y: 60.0, width: 30.0, height: 28.0 }
