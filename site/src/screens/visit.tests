@@ -1,4 +1,5 @@
-import test_tabs { css, role }
+import test_tabs { BrowserTab, css, open_tab, role }
+import ../rules/words { Thing }
 import ./player { arrive_having_said, numbers_in }
 
 with test_tabs
@@ -45,4 +46,55 @@ test "the diary's close-up is of the day's furnishing" {
   side = scale * 100.0
   expect crop[0] <= x and x + side <= crop[0] + crop[2] and crop[2] < side * 1.5
   expect crop[1] <= y and y + side <= crop[1] + crop[3]
+}
+
+fn mishaps_on(tab: BrowserTab, day: Str) -> List<Text> {
+  tab.click(css("[role=tab]", text: day))
+  tab.texts(css(".diary .mishap"))
+}
+
+fn days_enjoyed(tab: BrowserTab) -> List<Text> {
+  tab.click("Guest book")
+  tab.texts(css("[role=tab]:has(.outcome:not(.poor))"))
+}
+
+// Returns the names of what's drawn straight inside a thing.
+fn drawn_in(tab: BrowserTab, holder: Str) -> List<Text> {
+  names = Thing.all.map(thing => "{thing.name}")
+  names.filter(name => tab.count(css("[data-thing={holder}] > [data-thing={name}]")) > 0)
+}
+
+test "the water inside you doesn't stop the Ollo from running your bath with air" {
+  tab = open_tab("/?room=ollo.you-inside-bath.water-inside-you")
+  expect mishaps_on(tab, "Thursday") == ["It has been run with the finest dry air."]
+  expect drawn_in(tab, "bath") == ["you", "air"] and drawn_in(tab, "you") == ["water"]
+
+  tab.click("Why the bath?")
+  expect tab.texts(css(".assumed .words")).has("Air is inside the bath.")
+  expect tab.texts(css(".conclusions .words")).has("Water is inside the bath.")
+  expect tab.count(css(".given-up")) == 0
+}
+
+test "the soup that's inside you can fill your bed too" {
+  tab = open_tab("/?room=ollo.you-inside-bed.soup-inside-you")
+  expect mishaps_on(tab, "Tuesday")
+    == ["It's filled with soup. Someone has turned down the skin at one corner."]
+  expect drawn_in(tab, "bed") == ["you", "soup"] and drawn_in(tab, "you") == ["soup"]
+
+  tab.click("Why the bed?")
+  expect tab.texts(css(".assumed li:not(:has(.responsible)) q"))
+    .has("We feed through our skins while we sleep.")
+  expect tab.texts(css(".conclusions .words")).count(it => it == "Soup is inside the bed.") == 1
+}
+
+test "a bed that you filled gets no soup, though there's soup inside you" {
+  tab = open_tab("/?room=ollo.you-inside-bed.soup-inside-you.feathers-inside-bed")
+  expect drawn_in(tab, "bed") == ["you", "feathers"]
+  expect days_enjoyed(tab).has("Tuesday")
+}
+
+test "the Varrow run your bath with the water that you need, though it's inside you too" {
+  tab = open_tab("/?room=varrow.you-inside-bath.water-inside-you.you-needs-water")
+  expect drawn_in(tab, "bath") == ["you", "water"]
+  expect days_enjoyed(tab) == ["Thursday", "Sunday"] and tab.is_visible("2 good days out of 7")
 }

@@ -86,3 +86,9 @@ test "each reply asks about two more mistakes, or all that are left, and those s
   still_wrong = hints(people, statements).map(it => it.guess)
   expect talk.open_questions == asked.filter(it => still_wrong.has(it.guess))
 }
+
+test "they ask how to run your bath, though they've deduced that there's water in it" {
+  talk = with_ollo(["you inside bath", "water inside you"])
+  expect talk.exchanges[1].verdict == Verdict.understood([say("water inside bath")])
+  expect talk.open_questions.any(question => question.guess == say("air inside bath"))
+}
