@@ -1,5 +1,5 @@
 // The whole of the aliens' work: they hear you, fill the gaps, and build.
-import ./beliefs { Beliefs, Step, covers }
+import ./beliefs { Beliefs, Step, covers, knows }
 import ./hearing { Hearing, hear_all }
 import ./instincts { Instinct, answers, before_turn, fill_gaps, had_its_turn, is_refuted }
 import ./room { Room, build, furnish }
@@ -76,4 +76,21 @@ pub proof fn leaves_no_gap(home: Home, instinct: Instinct) {
   known = before_turn(home.beliefs.steps, index)
   prove had_its_turn(home.beliefs.steps, index, instinct)
   prove if is_refuted(instinct.guess, known) { is_refuted(instinct.guess, home.beliefs.steps) }
+}
+
+// Whatever they believe, it's the room that you have to live in. If they have a guess at what fills
+// a thing, then some stuff is really built in it, unless you fear their guess or it can't be true.
+pub proof fn leaves_nothing_bare(home: Home, instinct: Instinct) {
+  spec guess = instinct.guess
+
+  require home.instincts.has(instinct) and covers(home.hearing.beliefs.steps, instinct.cue)
+  require guess.relation == :inside and guess.subject.kind == :stuff
+
+  spec is_filled = home.room.furnishings.get(guess.object) is some(holder)
+    and holder.contents.any(held => held.kind == :stuff)
+  claim is_filled
+    or knows(home.beliefs.steps, Fact { subject: :you, relation: :fears, object: guess.subject })
+    or is_refuted(guess, home.beliefs.steps)
+
+  leaves_no_gap(home, instinct)
 }

@@ -58,10 +58,16 @@ fn premises_by_paths(people: People, said: [Statement]) -> List<Statement> {
 
 fn is_settled(guess: Fact, premises: [Statement]) -> Bool {
   (a, b) = (guess.subject, guess.object)
+
+  // Only stuff that was said or assumed to be straight inside a thing answers what fills it.
+  if guess.relation == :inside and a.kind == :stuff {
+    held = premises.filter(it => it.relation == :inside and it.object == b)
+    if held.any(it => it.subject.kind == :stuff) { return true }
+  }
+
   rivals: List<(Thing, Relation, Thing)> = match guess.relation {
     :inside if a.kind == :solid => Thing.all.map(holder => (a, Relation.inside, holder))
-    :inside => Thing.all.filter(it => it.kind == :stuff).map(stuff => (stuff, Relation.inside, b))
-      + [(Thing.you, Relation.fears, a)]
+    :inside => [(Thing.you, Relation.fears, a)]
     :bigger | :warmer => [(a, guess.relation, b), (b, guess.relation, a)]
     :needs | :fears => [(a, :needs, b), (a, :fears, b)]
   }
