@@ -20,7 +20,6 @@ It's a web page of HTML and SVG, written in Stet, whose pages are experimental. 
 SPEC.md doesn't settle these. Each says what the game does today. A new answer to any of the first four would change the rooms or scores of links that are already shared.
 
 1. **May something that's afraid fill the room?** Tell the Ollo only that water fears the cat, and they flood the room and cage the cat in it. Likewise, bees that you fear may be inside air that fills the room. They could call these contradictions, but then *you are inside air*, *you fear bees* and *air is inside the room* would be one too.
-2. **Should what's inside you count as the bed's filling?** Say that you're in the bed and that soup is in you. They deduce that soup is in the bed, so they see no gap and you sleep on bare slats. They could count only stuff that's straight inside.
 3. **Should an instinct get a second turn?** Tell the Ollo that the bed is inside you and that you fear feathers. They come to believe that soup is inside you, but too late to pour it into the cup, which stays empty. That happens in about one generated room in 2,500.
 4. **Is anything welcome in air?** Fire inside the air that fills the room "seems to be all right", and Monday goes well. Only solids could be welcome there.
 5. **Should a damaged save be salvaged?** It's replaced by a new game without a word, and the best weeks go with it, though its text is kept under "guest-room.unread". Nothing in the page can cause that. It could keep the best weeks, and say what happened.
@@ -44,7 +43,7 @@ Whatever is in a vessel, however deeply, stands between its side walls: the bed'
 
 Stuff, such as soup, has no size. All that can be said of the room is what stuff fills it and how warm it is. When statements can't all be true, the earlier ones stand and the new one is set aside.
 
-**They use their own nature only where your messages leave a gap.** A gap is one of five questions that nothing they believe has answered: what stuff fills a thing, where a solid is kept, which of two things is bigger, which is warmer, and whether one needs or fears another. So a cat in the bed leaves its filling open. Each instinct has one turn, in a fixed order, so a cue that only follows from a later guess comes too late. They never volunteer a filling that you fear.
+**They use their own nature only where your messages leave a gap.** A gap is one of five questions that's still unanswered: what stuff fills a thing, where a solid is kept, which of two things is bigger, which is warmer, and whether one needs or fears another. Anything that they believe can answer the last four, even a deduction. What fills a thing is answered only by stuff that was said or assumed to be straight inside it. So a cat in the bed leaves its filling open, and so does the soup inside you when you're in the bed, though they do deduce that soup is there. If they go on to guess soup, it's built in both places. They never pour their own stuff into something that you filled. Each instinct has one turn, in a fixed order, so a cue that only follows from a later guess comes too late. They never volunteer a filling that you fear.
 
 **Every furnishing can show the exact statements and assumptions that produced it.** Those are the sources of everything that they believe about it, including whatever prompted an assumption. Where a belief could be reached in two ways, they show the way that they found first.
 
@@ -67,8 +66,9 @@ These hold for any statements and, except for the last, any list of instincts. T
 - The picture's layout has a piece for every furnishing but the room itself. If A is inside B, then every piece for B, spare or not, holds a piece for A, and no piece is given a holder that it doesn't belong in (picture/layout.stet). Where the pieces go, and how large they are, is only tested.
 - A contradiction is only reported with a valid argument, from that statement and earlier ones that stood, to two facts that clash (rules/hearing.stet). "Valid" and "clash" mean what rules/logic.stet says.
 - A reply tells you of a contradiction just when the room will be built without that statement, whatever you go on to send (story/replies.stet). Which earlier statements it blames, and which questions it asks, are only tested.
-- No assumption is about a question that your standing statements answer, directly or by deduction. A belief answers a question only if it's about that same one of the five, or is your fear of the filling (rules/instincts.stet). In particular, no assumption puts stuff straight into something that you filled, or uses stuff that you fear as a filling (rules/home.stet).
+- No assumption is about a question that your standing statements answer. A belief answers a question just if it's about that same one of the five, or is your fear of the filling, except that stuff which is only deduced to be in a thing doesn't answer what fills it (rules/instincts.stet). In particular, no assumption puts stuff straight into something that you filled, or uses stuff that you fear as a filling (rules/home.stet).
 - A gap does get filled. If they believe an instinct's cue when its turn comes, and its question is still open, then they make its guess, unless there's a valid argument from the guess and their beliefs to a clash (rules/instincts.stet, rules/home.stet).
+- If they have a guess at what fills a thing, and it needs no cue or your statements give it one, then some stuff is built straight inside that thing, unless they believe that you fear the guessed stuff or there's such an argument against the guess (rules/home.stet).
 - A furnishing depends only on the beliefs that mention it (rules/room.stet). Tracing those finds all the premises that their arguments cite, including those behind an assumption's cue, and no others (rules/evidence.stet), and each premise is the statement or instinct that it names. Beliefs that have just those premises, in any order, give the same furnishing again (rules/rebuilding.stet).
 - The given-up and new guesses found for a furnishing are all of those that mention it, each with the responsible statement. The statements found for it are just those and the traced ones, each once and in order, and never one that was set aside (rules/bearing.stet).
 - What's handed to a sheet has a card for each of those statements, with its own words and number, and one for each traced assumption, with its instinct's reason and cue. No two cards share a mark. Each given-up or new guess has the responsible statement's number. The conclusions are all the beliefs that mention the furnishing, once each, and each has the marks of just the cards that it rests on (story/account.stet).

@@ -22,10 +22,11 @@ pub type Home {
     not @room.has_fitting(fact)
       or @beliefs.steps.any(step => step.is_premise() and step.fact == fact)
   }
-  // Nothing is assumed about a question that your statements answer, directly or by deduction.
+  // Nothing is assumed about a question that your statements answer. They may do that by deduction,
+  // unless it's what fills a thing.
   claim every step in @beliefs.steps {
     step.reason is not :assumed(_, _)
-      or every known in @hearing.beliefs.steps { not answers(known.fact, step.fact) }
+      or every known in @hearing.beliefs.steps { not answers(known, step.fact) }
   }
   // Your statements are all heard first, and then each instinct has its turn to fill a gap.
   claim @hearing.beliefs.steps.is_prefix_of(@beliefs.steps)
@@ -69,7 +70,7 @@ pub proof fn never_overrules(home: Home, index: Size, guess: Step) {
 // Nor would it do to leave a question open when they had a guess at it that could be true.
 pub proof fn leaves_no_gap(home: Home, instinct: Instinct) {
   require home.instincts.has(instinct) and covers(home.hearing.beliefs.steps, instinct.cue)
-  claim home.beliefs.steps.any(step => answers(step.fact, instinct.guess))
+  claim home.beliefs.steps.any(step => answers(step, instinct.guess))
     or is_refuted(instinct.guess, home.beliefs.steps)
 
   index = home.instincts.find(instinct) else return

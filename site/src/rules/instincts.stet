@@ -27,23 +27,29 @@ spec fn question_of(fact: Fact) -> Question {
   }
 }
 
-// Whether a known fact already answers the question that `guess` is a guess at.
-pub fn answers(known: Fact, guess: Fact) -> Bool {
+// Whether a belief already answers the question that `guess` is a guess at.
+pub fn answers(belief: Step, guess: Fact) -> Bool {
+  // What fills a thing has to be said or assumed. The other four questions can be deduced too.
+  spec is_filling = question_of(guess) is :what_fills(_)
+  spec counts = belief.is_premise() or not is_filling
+
   // Saying either the guess or its opposite always closes the gap.
-  claim if known == guess { result }
-  claim if guess.relation is :bigger | :warmer and is_opposite(known, guess) { result }
+  claim if counts and belief.fact == guess { result }
+  claim if guess.relation is :bigger | :warmer and is_opposite(belief.fact, guess) { result }
 
-  // A gap is closed by a fact about the same question, or by your fear of a filling, and by no
-  // other.
-  spec is_feared_filling = question_of(guess) is :what_fills(_)
-    and (known.subject, known.relation, known.object) == (:you, :fears, guess.subject)
-  claim result == (question_of(known) == question_of(guess) or is_feared_filling)
+  // A gap is closed by such a belief about the same question, or by your fear of a filling, even
+  // if that's deduced, and by no other.
+  spec is_feared_filling = is_filling
+    and (belief.fact.subject, belief.fact.relation, belief.fact.object)
+      == (:you, :fears, guess.subject)
+  claim result == ((counts and question_of(belief.fact) == question_of(guess)) or is_feared_filling)
 
+  known = belief.fact
   is_same_pair = known.subject == guess.subject and known.object == guess.object
   match guess.relation {
     :bigger | :warmer => known == guess or is_opposite(known, guess)
     :needs | :fears => is_same_pair and known.relation is :needs | :fears
-    :inside if guess.subject.kind == :stuff => fills(known, guess) or is_dreaded(known, guess)
+    :inside if guess.subject.kind == :stuff => fills(belief, guess) or is_dreaded(known, guess)
     :inside => known.relation == :inside and known.subject == guess.subject
   }
 }
@@ -52,8 +58,13 @@ fn is_opposite(a: Fact, b: Fact) -> Bool {
   a.relation == b.relation and a.subject == b.object and a.object == b.subject
 }
 
-fn fills(known: Fact, guess: Fact) -> Bool {
-  known.relation == :inside and known.subject.kind == :stuff and known.object == guess.object
+// Stuff that's only deduced to be in the bed is inside something else there, so it isn't a filling.
+fn fills(belief: Step, guess: Fact) -> Bool {
+  known = belief.fact
+  belief.is_premise()
+    and known.relation == :inside
+    and known.subject.kind == :stuff
+    and known.object == guess.object
 }
 
 // They're good hosts, and would never volunteer to fill anything with stuff that you fear.
@@ -76,7 +87,7 @@ pub spec fn fills_a_gap(steps: [Step], position: Size, instincts: [Instinct]) ->
 
   step.fact == instinct.guess
     and is_cued
-    and every earlier in 0..position { not answers(steps[earlier].fact, step.fact) }
+    and every earlier in 0..position { not answers(steps[earlier], step.fact) }
 }
 
 spec fn is_guessed_from(step: Step, index: Size) -> Bool {
@@ -100,7 +111,7 @@ pub spec fn is_refuted(guess: Fact, known: [Step]) -> Bool {
 // Whether an instinct that finds these beliefs has no cue, has no gap to fill, or can't be true.
 pub spec fn has_excuse(instinct: Instinct, known: [Step]) -> Bool {
   not covers(known, instinct.cue)
-    or known.any(step => answers(step.fact, instinct.guess))
+    or known.any(step => answers(step, instinct.guess))
     or is_refuted(instinct.guess, known)
 }
 
@@ -129,7 +140,7 @@ pub fn fill_gaps(hearing: Hearing, instincts: [Instinct]) -> Beliefs {
     invariant every step in beliefs.steps { not is_guessed_from(step, index) }
     invariant every done in 0..index { had_its_turn(beliefs.steps, done, instincts[done]) }
 
-    if beliefs.steps.any(step => answers(step.fact, instinct.guess)) { continue }
+    if beliefs.steps.any(step => answers(step, instinct.guess)) { continue }
     var cue: Size? = none
     if instinct.cue is some(fact) {
       cue = some(beliefs.steps.find_last_where(step => step.fact == fact) else continue)

@@ -22,6 +22,19 @@ test "what follows from your statements closes a gap too" {
   expect assumed(["you bigger cat", "cup inside cat"], [always("cup bigger you")]) == []
 }
 
+test "stuff that's only deduced to be in the bed leaves the gap open, until you say so yourself" {
+  said = ["you inside bed", "soup inside you"]
+  instincts = [always("soup inside bed"), always("water inside bed")]
+  expect assumed(said, instincts) == ["soup is inside the bed"]
+  expect assumed(said, instincts[1..]) == ["water is inside the bed"]
+  expect assumed(said + ["soup inside bed"], instincts) == []
+}
+
+test "a guess at one vessel's filling doesn't fill the vessel that it's in" {
+  expect assumed(["cup inside bed"], [always("snow inside cup"), always("bees inside bed")])
+    == ["snow is inside the cup", "bees are inside the bed"]
+}
+
 test "a statement that was set aside closes no gap" {
   said = ["bed inside soup", "soup inside bed"]
   expect assumed(said, [always("snow inside bed")]) == ["snow is inside the bed"]
@@ -34,6 +47,7 @@ test "a guess that would contradict you is dropped" {
 test "nothing is filled with what you fear" {
   instincts = [always("soup inside bed"), always("water inside bed")]
   expect assumed(["you fears soup"], instincts) == ["water is inside the bed"]
+  expect assumed(["cat fears soup", "cat inside you"], instincts) == ["water is inside the bed"]
 }
 
 test "an instinct waits for its cue" {
