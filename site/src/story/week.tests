@@ -120,3 +120,21 @@ test "a vessel is called empty just when nothing is in it, and is a mishap if no
     expect contents.any(it => it.kind == :stuff) or not entry.went_well()
   }
 }
+
+test "fire in the air spoils Monday" {
+  said = ["air inside room", "fire inside air", "you warmer room"]
+  expect mishaps(:monday, :thrum, said)
+    == ["Fire is kept inside air. It was clearly a lot of work."]
+  expect days_enjoyed(:thrum, said) == []
+}
+
+test "bees in the air spoil an air bed" {
+  expect mishaps(:tuesday, :ollo, ["air inside bed"]) == []
+  expect mishaps(:tuesday, :ollo, ["air inside bed", "bees inside air"])
+    == ["Bees are kept inside air. It was clearly a lot of work."]
+}
+
+test "the flame of a lamp isn't in the air that the lamp is in" {
+  said = ["air inside room", "you warmer room", "lamp inside air", "fire inside lamp"]
+  expect days_enjoyed(:thrum, said) == [Day.monday, Day.saturday]
+}
