@@ -3,6 +3,11 @@
 import ../rules/words { Fact, Thing }
 
 pub fn is_welcome(fact: Fact) -> Bool {
+  // Only solids are welcome straight inside air, and nothing is welcome inside any other stuff.
+  claim if fact.relation == :inside and fact.object.kind == :stuff {
+    result == (fact.object == :air and fact.subject.kind == :solid)
+  }
+
   match fact.relation {
     :inside => belongs_in(fact.subject, fact.object)
     :bigger => may_be_bigger(fact.subject, fact.object)

@@ -138,3 +138,13 @@ test "the flame of a lamp isn't in the air that the lamp is in" {
   said = ["air inside room", "you warmer room", "lamp inside air", "fire inside lamp"]
   expect days_enjoyed(:thrum, said) == [Day.monday, Day.saturday]
 }
+
+test "wherever the air is, stuff in it is a mishap on each day that mentions it" (people: People) {
+  day = each(Day.all)
+  stuff = each(Thing.all.filter(it => it.kind == :stuff and it != :air))
+  said = ["air inside {day.thing.name}", "{stuff.name} inside air"].map(text => say(text))
+  mentions = narrate_week(people.build_home(said))
+    .flat_map(entry => entry.happenings)
+    .filter(it => it.text == lines.describe(said[1]))
+  expect not mentions.is_empty() and mentions.all(it => it.is_mishap)
+}
