@@ -21,7 +21,6 @@ SPEC.md doesn't settle these. Each says what the game does today. A new answer t
 
 1. **May something that's afraid fill the room?** Tell the Ollo only that water fears the cat, and they flood the room and cage the cat in it. Likewise, bees that you fear may be inside air that fills the room. They could call these contradictions, but then *you are inside air*, *you fear bees* and *air is inside the room* would be one too.
 3. **Should an instinct get a second turn?** Tell the Ollo that the bed is inside you and that you fear feathers. They come to believe that soup is inside you, but too late to pour it into the cup, which stays empty. That happens in about one generated room in 2,500.
-4. **Is anything welcome in air?** Fire inside the air that fills the room "seems to be all right", and Monday goes well. Only solids could be welcome there.
 5. **Should a damaged save be salvaged?** It's replaced by a new game without a word, and the best weeks go with it, though its text is kept under "guest-room.unread". Nothing in the page can cause that. It could keep the best weeks, and say what happened.
 6. **Should a save outlast a crash?** A browser that's killed can lose the last minute of moves. Stet has a storage area that wouldn't, but today's saves would have to be moved there.
 
@@ -55,9 +54,11 @@ A statement can also change a furnishing by stopping a guess. So its sheet compa
 
 Where two statements would each have done it, only the responsible one is named for that guess. If a sheet says that nothing you said had any bearing, then the furnishing's contents, holders, hoses and cage are the silent guest's. Its size and warmth may still differ, since those are ranks among other things.
 
+**Only solids are welcome straight inside air.** Any stuff there is a mishap, on each day that mentions it. Stuff inside a solid that's in air, such as the flame of a lamp, isn't in the air.
+
 ## What's proved
 
-These hold for any statements and, except for the last, any list of instincts. They're about the room as a model, which says what's in what, what's hosed and caged, and how things rank in size and warmth. They stop short of the views, and say nothing of a call that panics or never ends.
+These hold for any statements and, except for the one about the silent guest's fittings, any list of instincts. They're about the room as a model, which says what's in what, what's hosed and caged, and how things rank in size and warmth. They stop short of the views, and say nothing of a call that panics or never ends.
 
 - A game never holds more than ten statements, or the same one twice, whether it was played or came from a link. No move in a game removes or changes one, and a statement that's allowed is always added (story/game.stet).
 - Setting out and starting over change what's saved only if its game is the one that they're given (state.stet). That they're given the game that you were asked about is only tested.
@@ -73,6 +74,7 @@ These hold for any statements and, except for the last, any list of instincts. T
 - The given-up and new guesses found for a furnishing are all of those that mention it, each with the responsible statement. The statements found for it are just those and the traced ones, each once and in order, and never one that was set aside (rules/bearing.stet).
 - What's handed to a sheet has a card for each of those statements, with its own words and number, and one for each traced assumption, with its instinct's reason and cue. No two cards share a mark. Each given-up or new guess has the responsible statement's number. The conclusions are all the beliefs that mention the furnishing, once each, and each has the marks of just the cards that it rests on (story/account.stet).
 - If no statement is found for a furnishing, then what's in it, what it's in, what it has hoses from and who it's caged from are the silent guest's (rules/no_bearing.stet). This one needs instincts that don't chain: no guess may go on from a holder or a supplier that another guess names. A test checks that of each people.
+- A thing is welcome straight inside air just if it's a solid, and nothing is welcome inside other stuff (story/comfort.stet). That a day notices it, and counts it as a mishap if it's unwelcome, is only tested.
 
 ## What's checked as it runs
 

@@ -24,7 +24,7 @@ pub table belongs_in(thing: Thing, holder: Thing) -> Bool {
   :water or :you                    | :bath                 => true
   :fire                             | :lamp                 => true
   :air or :water or :soup           | :you or :cat or :host => true
-  _                                 | :air                  => true
+  _                                 | :air                  => thing.kind == :solid
   _                                 | _                     => false
 }
 
