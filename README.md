@@ -15,15 +15,6 @@ It's a web page of HTML and SVG, written in Stet, whose pages are experimental. 
     stet test           # runs the tests, some of them in Chromium
     stet release        # writes the site to site/dist, to be served at the top of a site
 
-## Open questions
-
-SPEC.md doesn't settle these. Each says what the game does today. A new answer to any of the first four would change the rooms or scores of links that are already shared.
-
-1. **May something that's afraid fill the room?** Tell the Ollo only that water fears the cat, and they flood the room and cage the cat in it. Likewise, bees that you fear may be inside air that fills the room. They could call these contradictions, but then *you are inside air*, *you fear bees* and *air is inside the room* would be one too.
-3. **Should an instinct get a second turn?** Tell the Ollo that the bed is inside you and that you fear feathers. They come to believe that soup is inside you, but too late to pour it into the cup, which stays empty. That happens in about one generated room in 2,500.
-5. **Should a damaged save be salvaged?** It's replaced by a new game without a word, and the best weeks go with it, though its text is kept under "guest-room.unread". Nothing in the page can cause that. It could keep the best weeks, and say what happened.
-6. **Should a save outlast a crash?** A browser that's killed can lose the last minute of moves. Stet has a storage area that wouldn't, but today's saves would have to be moved there.
-
 ## The rules
 
 **You can send only ten statements.** One that's reported as a contradiction still counts. The same one can't be sent twice. A link or a saved game that has too many, or a repeat, is refused. If the game moves on in another tab while you're being asked whether to set out, start over or fly home, your yes is ignored, and you're told so.
@@ -36,25 +27,33 @@ SPEC.md doesn't settle these. Each says what the game does today. A new answer t
 | A needs B | A hose runs from B to A. |
 | A is bigger than B | A is drawn at least a third larger, measured by the square that each drawing fits in. |
 | A is warmer than B | A's thermometer reads higher. The readings are ranks, and not degrees. One that has to move aside for another hangs by a string. |
-| A fears B | Every B is caged. A is never in B and never needs it, B is never in A, and B never fills the room. The same goes for whatever holds A. To fill the room isn't to hold what's in it, so A may do that. |
+| A fears B | Every B is caged. A is never in B and never needs it, B is never in A, and B never fills the room. The same goes for whatever holds A. To fill the room isn't to hold what's in it. So A may fill the room, and B may be inside stuff that does, since the cage is what honors the fear. |
 
-Whatever is in a vessel, however deeply, stands between its side walls: the bed's posts, the bath's tub, the cup's bowl and the lamp's glass. A handle, a saucer or a wire guard doesn't count. A solid is measured by its square, and may stick out at the top. The vessel grows to make space, and the whole room is scaled to fit the picture, so the smallest things in a deep nest need the zoom. What's inside you, the cat or the host has a dashed window.
+Whatever is in a vessel, however deeply, stands between its side walls: the bed's posts, the bath's tub, the cup's bowl and the lamp's glass. A handle, a saucer or a wire guard doesn't count. A solid is measured by its square, and may stick out at the top. The vessel grows to make space. What's inside you, the cat or the host has a dashed window.
 
 Stuff, such as soup, has no size. All that can be said of the room is what stuff fills it and how warm it is. When statements can't all be true, the earlier ones stand and the new one is set aside.
 
-**They use their own nature only where your messages leave a gap.** A gap is one of five questions that's still unanswered: what stuff fills a thing, where a solid is kept, which of two things is bigger, which is warmer, and whether one needs or fears another. Anything that they believe can answer the last four, even a deduction. What fills a thing is answered only by stuff that was said or assumed to be straight inside it. So a cat in the bed leaves its filling open, and so does the soup inside you when you're in the bed, though they do deduce that soup is there. If they go on to guess soup, it's built in both places. They never pour their own stuff into something that you filled. Each instinct has one turn, in a fixed order, so a cue that only follows from a later guess comes too late. They never volunteer a filling that you fear.
+**They use their own nature only where your messages leave a gap.** A gap is one of five questions that's still unanswered: what stuff fills a thing, where a solid is kept, which of two things is bigger, which is warmer, and whether one needs or fears another. Anything that they believe can answer the last four, even a deduction. What fills a thing is answered only by stuff that was said or assumed to be straight inside it. So a cat in the bed leaves its filling open, and so does the soup inside you when you're in the bed, though they do deduce that soup is there. If they go on to guess soup, it's built in both places. They never pour their own stuff into something that you filled. Each instinct has one turn, in a fixed order, so a cue that only follows from a later guess comes too late, even if that leaves the cup empty. They never volunteer a filling that you fear.
 
 **Every furnishing can show the exact statements and assumptions that produced it.** Those are the sources of everything that they believe about it, including whatever prompted an assumption. Where a belief could be reached in two ways, they show the way that they found first.
 
 A statement can also change a furnishing by stopping a guess. So its sheet compares you with a silent guest, who sent the same people nothing.
 
-- A guess is **given up** if they assume it for the silent guest, and now don't believe it in any way. The sheet lists those that mention the furnishing, under "What they didn't build".
+- A guess is **given up** if they assume it for the silent guest, and now don't believe it in any way, even by deduction. The sheet lists those that mention the furnishing, under "What they didn't build".
 - A guess is **new** if they assume it now, and don't believe it in any way for the silent guest. Those that mention the furnishing are marked as new.
 - Each shows the number of the statement that's **responsible**, which is the last one whose sending changed whether they believe it. Those statements join the others under "From your statements", each once, in the order sent. One that was set aside is never there.
 
 Where two statements would each have done it, only the responsible one is named for that guess. If a sheet says that nothing you said had any bearing, then the furnishing's contents, holders, hoses and cage are the silent guest's. Its size and warmth may still differ, since those are ranks among other things.
 
 **Only solids are welcome straight inside air.** Any stuff there is a mishap, on each day that mentions it. Stuff inside a solid that's in air, such as the flame of a lamp, isn't in the air.
+
+**A link or a saved game holds your statements, and not the room,** so it always follows today's rules. A best week is saved as a number, and only a better week replaces it.
+
+## Limits
+
+- A damaged save is replaced by a new game without a word, and the best weeks go with it, though its text is kept under "guest-room.unread". Nothing in the page can cause that.
+- Saves are in the browser's local storage, so a browser that's killed can lose the last minute of moves.
+- The whole room is scaled to fit the picture. So where vessels are nested deeply, the smallest things need the zoom.
 
 ## What's proved
 

@@ -69,3 +69,24 @@ test "a yes acts on the game that was asked about, and never on any other" {
 
   expect tab.count(css(".toast")) == Int(meanwhile.game != asked)
 }
+
+test "a saved game is scored by today's rules, and a better week that's saved with it is kept" {
+  statements = [
+    `{"subject":"air","relation":"inside","object":"room"}`,
+    `{"subject":"fire","relation":"inside","object":"air"}`,
+    `{"subject":"you","relation":"warmer","object":"room"}`,
+  ]
+  visit = `{"stage":"visiting","people":"thrum","statements":[` + statements.join(",") + "]}"
+  tab = open_tab("/")
+  tab.store(
+    :local,
+    "guest-room",
+    `{"game":` + visit + `,"best_weeks":[{"people":"thrum","good_days":1}]}`,
+  )
+  tab.reload()
+  tab.click("Guest book")
+  expect tab.is_visible("0 good days out of 7")
+  tab.click("Answer another star")
+  tab.click("Fly home")
+  expect tab.texts(css(".star.thrum .best")) == ["Best week: 1 of 7"]
+}

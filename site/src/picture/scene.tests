@@ -185,6 +185,8 @@ test "the drawing shows all that was said or assumed, on every copy, and nothing
   check_drawing(people, without_repeats(conversation(seed)[..length]))
 }
 
+test "a silent guest's room is drawn as it was assumed" { check_drawing(each(People.all), []) }
+
 test "a spare has its own contents, hose and cage" {
   said = [
     "cup inside bed", "cup inside bath", "cat inside cup", "soup inside cat", "cat needs fire",

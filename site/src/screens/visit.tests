@@ -98,3 +98,10 @@ test "the Varrow run your bath with the water that you need, though it's inside 
   expect drawn_in(tab, "bath") == ["you", "water"]
   expect days_enjoyed(tab) == ["Thursday", "Sunday"] and tab.is_visible("2 good days out of 7")
 }
+
+test "water that fears the cat may fill the room, since the cat is caged" {
+  tab = open_tab("/?room=ollo.water-fears-cat")
+  expect tab.count(css("[data-atmosphere=water]")) == 1 and tab.count(css("[data-cage=cat]")) == 1
+  tab.click("Guest book")
+  expect tab.texts(css(".guest-book small")) == ["honored"]
+}

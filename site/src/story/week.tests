@@ -148,3 +148,9 @@ test "wherever the air is, stuff in it is a mishap on each day that mentions it"
     .filter(it => it.text == lines.describe(said[1]))
   expect not mentions.is_empty() and mentions.all(it => it.is_mishap)
 }
+
+test "an instinct has one turn, so a cue that comes from a later guess leaves the cup empty" {
+  said = ["bed inside you", "you fears feathers"]
+  expect knows(home_of(:ollo, said).beliefs.steps, say("soup inside you"))
+  expect told(:wednesday, :ollo, said).contains("The cup is empty.")
+}
