@@ -35,7 +35,7 @@ Stuff, such as soup, has no size. All that can be said of the room is what stuff
 
 **They use their own nature only where your messages leave a gap.** A gap is one of five questions that's still unanswered: what stuff fills a thing, where a solid is kept, which of two things is bigger, which is warmer, and whether one needs or fears another. Anything that they believe can answer the last four, even a deduction. What fills a thing is answered only by stuff that was said or assumed to be straight inside it. So a cat in the bed leaves its filling open, and so does the soup inside you when you're in the bed, though they do deduce that soup is there. If they go on to guess soup, it's built in both places. They never pour their own stuff into something that you filled. Each instinct has one turn, in a fixed order, so a cue that only follows from a later guess comes too late, even if that leaves the cup empty. They never volunteer a filling that you fear.
 
-**Every furnishing can show the exact statements and assumptions that produced it.** Those are the sources of everything that they believe about it, including whatever prompted an assumption. Where a belief could be reached in two ways, they show the way that they found first.
+**Every furnishing can show the exact statements and assumptions that produced it.** Those are the sources of everything that they believe about it, including whatever prompted an assumption. Where a belief could be reached in two ways, they show the way that they found first. One that was deduced, and then said or assumed as well, is listed once with both.
 
 A statement can also change a furnishing by stopping a guess. So its sheet compares you with a silent guest, who sent the same people nothing.
 
@@ -53,7 +53,7 @@ Where two statements would each have done it, only the responsible one is named 
 
 - A damaged save is replaced by a new game without a word, and the best weeks go with it, though its text is kept under "guest-room.unread". Nothing in the page can cause that.
 - Saves are in the browser's local storage, so a browser that's killed can lose the last minute of moves.
-- The whole room is scaled to fit the picture. So where vessels are nested deeply, the smallest things need the zoom.
+- The whole room is scaled to fit the picture. So where vessels are crowded or nested deeply, the smallest things need the zoom, and at worst are only specks. Each still has its button under the picture.
 
 ## What's proved
 

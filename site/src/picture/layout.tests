@@ -76,6 +76,15 @@ test "a crowded vessel keeps everything between its walls" (people: People) {
   check_picture(people, held.map(it => say("{it} inside {vessel}")))
 }
 
+test "spares within spares are all between their walls" (people: People) {
+  said = [
+    "cat inside cup", "cat inside lamp", "cup inside you", "lamp inside you", "you inside bed",
+    "you inside bath", "bed inside host", "bath inside host", "host inside air",
+    "host inside water",
+  ]
+  check_picture(people, said.map(text => say(text)))
+}
+
 test "things in one row never overlap" (people: People, seed: u32) {
   free = lay_out(people.build_home(conversation(seed)).room).filter(piece => piece.holder is none)
   for index in 1..free.size {
