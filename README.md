@@ -3,8 +3,8 @@
 A star is calling. Answer its primes, tell its people up to ten things about yourself in pictures, and then spend a week in the room that they build from their conclusions. The bed may be filled with soup.
 
 1. **Choose a star** and send back the next prime. Each of the three peoples has a nature of its own.
-2. **Send statements.** Pick a picture, a relation and another picture, as in *feathers · inside · bed*. They tell you what they deduce, and their questions give away what they've guessed wrong. Nothing can be unsent.
-3. **Visit.** Each day is spent with one furnishing. Click on anything in the room to see why it's that way. The guest book counts your good days, and has a link that shows the room to a friend.
+2. **Send statements.** Pick a picture, a relation and another picture, as in *feathers · inside · bed*. They tell you what they deduce, and their questions give away what they've guessed wrong. Nothing can be unsent, but you can keep some back.
+3. **Visit.** Each day is spent with one furnishing. Click on anything in the room to see why it's that way. In the evening you can have a word with your host, and they rebuild overnight. The guest book counts your good days, and has a link that shows the week to a friend.
 
 A perfect week is possible at every star. The second and third reward statements that do two jobs at once.
 
@@ -17,9 +17,17 @@ It's a web page of HTML and SVG, written in Stet, whose pages are experimental. 
 
 ## The rules
 
-**You can send only ten statements.** One that's reported as a contradiction still counts. The same one can't be sent twice. A link or a saved game that has too many, or a repeat, is refused. If the game moves on in another tab while you're being asked whether to set out, start over or fly home, your yes is ignored, and you're told so.
+**You get only ten statements,** by radio and in person together. One that's reported as a contradiction still counts. The same one can't be made twice. If the game moves on in another tab while you're being asked whether to set out, start over or fly home, your yes is ignored, and you're told so. So is a word with your host, or the end of a day, in a tab that hasn't caught up.
 
-**The room honors every statement, unless the aliens reported a contradiction.**
+**The week is lived in order.** Going on from today's page ends the day for good, and signing the guest book ends Sunday. The second click of a double click doesn't end another. You can reread earlier days, but can't open later ones. A reload returns you to today, or to the guest book once the week is over.
+
+**You may make one statement each evening,** on today's page, from Monday to Saturday. It takes the next number, and gets the verdict and questions that the radio would give. The exchange stays on that day's page.
+
+**Nothing that you say changes today or an earlier day.** A day's room is the one that the radio statements and those of earlier evenings give, in that order. Its picture, diary, outcome and sheets all belong to that room. The guest book shows Sunday's, and counts the days as you lived them. If you fly home early, your best week counts only the days up to and including today. Sheets and the guest book name the evening of a statement that was made in person.
+
+**The morning after a statement opens with "Overnight".** A guess is **dropped** if it was assumed yesterday and isn't believed in any way today, and **taken up** if it's assumed today and wasn't believed in any way yesterday. If there are none, or the statement was set aside, it says so.
+
+**Each day's room honors every statement made before that morning, unless the aliens reported a contradiction.**
 
 | You said | So in the room |
 |-|-|
@@ -33,7 +41,7 @@ Whatever is in a vessel, however deeply, stands between its side walls: the bed'
 
 Stuff, such as soup, has no size. All that can be said of the room is what stuff fills it and how warm it is. When statements can't all be true, the earlier ones stand and the new one is set aside.
 
-**They use their own nature only where your messages leave a gap.** A gap is one of five questions that's still unanswered: what stuff fills a thing, where a solid is kept, which of two things is bigger, which is warmer, and whether one needs or fears another. Anything that they believe can answer the last four, even a deduction. What fills a thing is answered only by stuff that was said or assumed to be straight inside it. So a cat in the bed leaves its filling open, and so does the soup inside you when you're in the bed, though they do deduce that soup is there. If they go on to guess soup, it's built in both places. They never pour their own stuff into something that you filled. Each instinct has one turn, in a fixed order, so a cue that only follows from a later guess comes too late, even if that leaves the cup empty. They never volunteer a filling that you fear.
+**They use their own nature only where your messages leave a gap.** A gap is one of five questions that's still unanswered: what stuff fills a thing, where a solid is kept, which of two things is bigger, which is warmer, and whether one needs or fears another. Anything that they believe can answer the last four, even a deduction. What fills a thing is answered only by stuff that was said or assumed to be straight inside it. So a cat in the bed leaves its filling open, and so does the soup inside you when you're in the bed, though they do deduce that soup is there. If they go on to guess soup, it's built in both places. They never pour their own stuff into something that you filled. If you say a filling that they had only deduced, they thank you as for any new statement. Each instinct has one turn, in a fixed order, so a cue that only follows from a later guess comes too late, even if that leaves the cup empty. They never volunteer a filling that you fear.
 
 **Every furnishing can show the exact statements and assumptions that produced it.** Those are the sources of everything that they believe about it, including whatever prompted an assumption. Where a belief could be reached in two ways, they show the way that they found first. One that was deduced, and then said or assumed as well, is listed once with both.
 
@@ -47,7 +55,13 @@ Where two statements would each have done it, only the responsible one is named 
 
 **Only solids are welcome straight inside air.** Any stuff there is a mishap, on each day that mentions it. Stuff inside a solid that's in air, such as the flame of a lamp, isn't in the air.
 
+**A day's hoses to one thing share a sentence** in the diary, except that the host's hose to you has its own.
+
 **A link or a saved game holds your statements, and not the room,** so it always follows today's rules. A best week is saved as a number, and only a better week replaces it.
+
+- A link has the evenings after the radio statements, as in `ollo.air-inside-room.monday-feathers-inside-bed`. It opens on Monday. A friend can read the week in any order, and can't say anything.
+- A link or a save is damaged if it has evenings out of order, two statements on one evening, one on Sunday, a radio statement after an evening's, a repeat, or more than ten in all. So is a save with an evening that hasn't come yet.
+- A save that was already visiting before there were evenings opens as a finished week.
 
 ## Limits
 
