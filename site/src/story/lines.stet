@@ -1,5 +1,5 @@
 // The narrator's words for the week.
-import ../rules/words { Fact, Thing, capitalized }
+import ../rules/words { Fact, Thing, capitalized, listed }
 import ./comfort { is_welcome }
 import ./week { Day }
 
@@ -73,6 +73,11 @@ fn hose(needy: Thing, supplier: Thing) -> Text {
   }
 
   "A hose runs from {supplier.noun} to {needy.noun}, so that there's never a shortage."
+}
+
+pub fn hoses(needy: Thing, suppliers: [Thing]) -> Text {
+  sources = listed(suppliers.map(supplier => "{supplier.noun}"))
+  "Hoses run from {sources} to {needy.noun}, so that there's never a shortage."
 }
 
 fn stowed(fact: Fact) -> Text {

@@ -25,13 +25,36 @@ pub fn narrate_week(home: Home) -> List<Entry> { Day.all.map(day => narrate(day,
 pub fn good_days(home: Home) -> Int { narrate_week(home).count(entry => entry.went_well()) }
 
 pub fn narrate(day: Day, home: Home) -> Entry {
-  var happenings = noticed(day.thing, home).map(fact => {
-    Happening { text: lines.describe(fact), is_mishap: not is_welcome(fact) }
+  var happenings = in_sentences(noticed(day.thing, home)).map(facts => {
+    Happening { text: describe(facts), is_mishap: not facts.all(fact => is_welcome(fact)) }
   })
 
   if lack(day.thing, home) is some(text) { happenings.push(Happening { text, is_mishap: true }) }
 
   Entry { day, happenings }
+}
+
+// Each fact has a sentence of its own, except that the hoses to one thing share the first one's.
+fn in_sentences(facts: [Fact]) -> List<List<Fact>> {
+  var sentences = List<List<Fact>>()
+  for fact in facts {
+    shared = sentences.find_where(it => {
+      is_plain_hose(it[0]) and is_plain_hose(fact) and it[0].subject == fact.subject
+    })
+
+    if shared is some(index) { sentences[index].push(fact) } else { sentences.push([fact]) }
+  }
+
+  sentences
+}
+
+fn is_plain_hose(fact: Fact) -> Bool {
+  fact.relation == :needs and (fact.subject, fact.object) != (Thing.you, Thing.host)
+}
+
+fn describe(facts: [Fact]) -> Text {
+  if facts is [only] { return lines.describe(only) }
+  lines.hoses(facts[0].subject, facts.map(fact => fact.object))
 }
 
 // Returns the line for a thing that should have a filling, if it has none.

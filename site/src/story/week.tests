@@ -154,3 +154,25 @@ test "an instinct has one turn, so a cue that comes from a later guess leaves th
   expect knows(home_of(:ollo, said).beliefs.steps, say("soup inside you"))
   expect told(:wednesday, :ollo, said).contains("The cup is empty.")
 }
+
+fn hose_lines(day: Day, said: [Str]) -> List<Text> {
+  lines_told = narrate(day, home_of(:ollo, said)).happenings.map(it => it.text)
+  lines_told.filter(it => it.contains("hose") or it.contains("Hoses"))
+}
+
+test "several hoses to one thing are one sentence" {
+  said = ["air inside room", "you needs air", "you needs water", "you needs soup"]
+  expect hose_lines(:monday, said)
+    == ["Hoses run from air, water and soup to you, so that there's never a shortage."]
+  expect days_enjoyed(:ollo, said).has(:monday)
+}
+
+test "hoses to different things stay apart, and the host's hose to you has its own line" {
+  said = ["host needs cat", "you needs host", "lamp needs host", "host needs bed", "cup needs host"]
+  expect hose_lines(:sunday, said) == [
+    "Hoses run from the cat and the bed to the host, so that there's never a shortage.",
+    "You said that you need them, so they have been joined to you by a hose all week. They have never been so happy.",
+    "A hose runs from the host to the lamp, so that there's never a shortage.",
+    "A hose runs from the host to the cup, so that there's never a shortage.",
+  ]
+}
