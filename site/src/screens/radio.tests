@@ -128,3 +128,12 @@ test "each reply has its own questions, and counts the deductions that it doesn'
   // Joining the two nests gives three new facts about what's inside, and four about size.
   expect tab.has_text(css(".reply:last-child .verdict"), "and 4 more things follow.")
 }
+
+test "they thank you for a filling that they had only deduced" {
+  tab = contact_ollo()
+  send_all(tab, ["you inside bath", "water inside you", "water inside bath", "bath bigger you"])
+  expect tab.texts(css(".verdict"))[2..] == [
+    "We would never have guessed.",
+    "We had already worked that out, but it is lovely to hear you say it.",
+  ]
+}

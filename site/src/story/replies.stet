@@ -1,5 +1,5 @@
 // What the aliens send back: what they made of each statement, and questions that hint at mistakes.
-import ../rules/beliefs { Contradiction, knows }
+import ../rules/beliefs { Contradiction, Step }
 import ../rules/evidence { sources }
 import ../rules/hearing { hear_all, report_is_final }
 import ../rules/home { Home }
@@ -92,8 +92,14 @@ fn next_questions(before: Home, after: Home, asked: [Question]) -> List<Question
 fn verdict_on(index: Size, before: Home, after: Home) -> Verdict {
   if after.hearing.reports[index] is some(found) { return explain(found, index) }
   known = before.hearing.beliefs.steps
-  if knows(known, after.hearing.statements[index]) { return :already_known }
+  if is_old_news(after.hearing.statements[index], known) { return :already_known }
   :understood(after.hearing.beliefs.steps[known.size + 1..].map(step => step.fact))
+}
+
+// A filling that they had only deduced is still news, since it's saying it that gets it built.
+fn is_old_news(said: Fact, known: [Step]) -> Bool {
+  is_filling = said.relation == :inside and said.subject.kind == :stuff
+  known.any(step => step.fact == said and (step.is_premise() or not is_filling))
 }
 
 fn explain(found: Contradiction, index: Size) -> Verdict {

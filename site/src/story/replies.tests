@@ -92,3 +92,12 @@ test "they ask how to run your bath, though they've deduced that there's water i
   expect talk.exchanges[1].verdict == Verdict.understood([say("water inside bath")])
   expect talk.open_questions.any(question => question.guess == say("air inside bath"))
 }
+
+test "a filling that they had only deduced is news, but no other deduction is" {
+  talk = with_ollo([
+    "you inside bath", "water inside you", "water inside bath", "bath bigger you", "cat inside you",
+    "cat inside bath",
+  ])
+  expect [2, 3, 5].map(index => talk.exchanges[index].verdict)
+    == [Verdict.understood([]), Verdict.already_known, Verdict.already_known]
+}
