@@ -104,7 +104,7 @@ view GivenUpCard(guess: GivenUp, people: People) {
 pub view Inventory(home: Home, people: People, on.choose: Thing) {
   <div class="inventory" role="group" aria-label="Furnishings">
     <p>"Click anything to ask why."</p>
-    for thing in home.room.furnishings.keys() {
+    for thing in Thing.all.filter(it => it == :room or home.room.furnishings.has(it)) {
       <button
         class="plain paper"
         aria-label="Why {thing.noun}?"

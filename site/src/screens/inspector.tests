@@ -58,6 +58,12 @@ test "a room that nothing is believed about says so" {
   expect tab.is_visible("Nothing at all, so they left it bare.")
 }
 
+test "the room has one button, even if it's bare" {
+  tab = arrive_having_said(:ollo, ["you fears water", each("you fears soup", "you needs soup")])
+  tab.click("Why the room?")
+  expect tab.texts(css("dialog h2")) == ["The room"]
+}
+
 test "a spare guest is drawn and explained" {
   tab = arrive_having_said(:ollo, ["you inside bed", "you inside bath"])
   tab.click(css("[data-thing=bath] > .spare[data-thing=you]"))
@@ -86,7 +92,6 @@ fn bearing_shown(tab: BrowserTab) -> List<Text> {
   lines
 }
 
-// Goes by the diary, since a bare room has no button of its own.
 fn ask_why(tab: BrowserTab, day: Str) -> List<Text> {
   if tab.count(css("dialog")) > 0 { tab.click("Close") }
   tab.click(css("[role=tab]", text: day))
