@@ -39,14 +39,10 @@ small { font-size: 0.8rem; color: #5d5478 }
   flex-wrap: wrap;
   align-items: center;
   gap: 0.3rem;
-  margin-top: 0.6rem;
   --picture: 1.8rem;
 
-  p { margin-right: auto }
+  /* This shares its line with the zoom buttons. */
+  p { display: flex; align-items: center; width: 100%; min-height: var(--caption-height); padding-right: 9rem }
   button { display: grid; width: auto; padding: 0.2rem; border-radius: 0.55rem }
   button:hover { translate: 0 -2px }
-}
-
-@media (width < 40rem) {
-  .inventory p { width: 100% }
 }

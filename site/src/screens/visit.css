@@ -7,8 +7,9 @@
 
 .room :global(.zoomable-frame) { border-radius: 1.1rem }
 
-/* The zoom buttons would hide the front row, so they go up by the ceiling. */
-.room :global(:has(> button[aria-label^="Zoom"])) { inset: 0.4rem 0.4rem auto auto }
+/* Any corner of the room may have something in it, so the zoom buttons go under the picture. */
+.room :global(.zoomable-buttons) { inset: 100% 0 auto auto; align-items: center; height: var(--caption-height) }
+.room { --caption-height: 3.2rem }
 
 .diary { display: flex; flex-direction: column; gap: 0.8rem; margin: 0; padding: 1.3rem 1.4rem; border-radius: 1.1rem }
 footer { display: flex; flex-wrap: wrap; justify-content: end; gap: 0.5rem; margin-top: auto }

@@ -1,4 +1,4 @@
-import test_tabs { BrowserTab, css, open_tab, role }
+import test_tabs { BrowserTab, css, open_blank_tab, open_tab, role }
 import ../rules/words { Thing }
 import ./player { arrive_having_said, numbers_in }
 
@@ -104,4 +104,23 @@ test "water that fears the cat may fill the room, since the cat is caged" {
   expect tab.count(css("[data-atmosphere=water]")) == 1 and tab.count(css("[data-cage=cat]")) == 1
   tab.click("Guest book")
   expect tab.texts(css(".guest-book small")) == ["honored"]
+}
+
+test "the zoom buttons are clear of the room and of the row of furnishings" {
+  set_time_limit(120s)
+  tab = open_blank_tab()
+  tab.add_touch_screen()
+  tab.visit("/?room=ollo.you-needs-air.you-needs-water.you-needs-snow")
+  for width in [320, 390, 1280] {
+    tab.resize(width, 800)
+    picture = tab.bounding_box(css(".room-picture"))
+    row = tab.bounding_box("Why you?")
+    for label in ["Zoom in", "Zoom out", "Show all"] {
+      button = tab.bounding_box(label)
+      expect picture.y + picture.height <= button.y and button.y + button.height <= row.y
+    }
+  }
+
+  tab.click("Zoom in")
+  expect tab.is_enabled("Zoom out")
 }
