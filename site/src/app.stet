@@ -26,12 +26,7 @@ task drop_damaged_link {
 view Page() {
   <div class="night dark">
     if @friends_game is some(game) {
-      <Visit
-        key={@link_code}
-        game={game}
-        leave_label="Play for yourself"
-        on.leave={router.push("/")}
-      />
+      <Visit key={@link_code} game={game} is_yours={false} on.leave={router.push("/")}/>
     } else {
       <OwnGame/>
     }
@@ -45,17 +40,19 @@ view OwnGame() {
   match state.game.stage {
     :listening => <Signal/>
     :writing => <Radio game={state.game}/>
-    :visiting => <Visit
-      game={state.game}
-      leave_label="Answer another star"
-      on.leave={await leave()}
-    />
+    :visiting => <Visit game={state.game} is_yours={true} on.leave={await leave()}/>
   }
 }
 
 fn leave() {
   seen = state.game
-  detail = "You'll start again with ten new statements. To come back here, copy its link from the guest book first."
+  warning = if seen.today is some(day) {
+    "Only your good days up to and including {day.label} will count."
+  } else {
+    "To come back here, copy its link from the guest book first."
+  }
+
+  detail = "You'll start again with ten new statements. {warning}"
   if await dialog.confirm("Leave this room?", detail: detail, accept: "Fly home", decline: "Stay") {
     state.start_over(seen)
   }

@@ -5,7 +5,7 @@ import widgets/toasts
 import ./rules/words { Statement }
 import ./story/game { Game }
 import ./story/peoples { People }
-import ./story/week { good_days }
+import ./story/stay { good_days }
 
 data BestWeek { people: People, good_days: Int }
 
@@ -20,10 +20,14 @@ pub fn make_contact(people: People) { @store.change(saved => saved.game.make_con
 
 pub fn send(statement: Statement) { @store.change(saved => saved.game.send(statement)) }
 
-// Another tab can play on while a question is open. So these two take the game that the person saw
-// when they were asked, and do nothing to any other.
+// Another tab can play on while a question is open, or before this one hears of it. So these take
+// the game that the person saw, and do nothing to any other.
 pub fn set_out(seen: Game) {
   if not @store.change(saved => saved.set_out(seen)) { say_game_moved_on() }
+}
+
+pub fn end_day(seen: Game) {
+  if not @store.change(saved => saved.end_day(seen)) { say_game_moved_on() }
 }
 
 pub fn start_over(seen: Game) {
@@ -51,6 +55,16 @@ fn Saved.set_out(edit self, seen: Game) -> Bool {
   true
 }
 
+fn Saved.end_day(edit self, seen: Game) -> Bool {
+  claim result == (old @game == seen)
+  claim result or identical(self, old self)
+  claim if result and seen.today is some(day) { @game.today == day.next() }
+
+  if @game != seen { return false }
+  @game.end_day()
+  true
+}
+
 fn Saved.start_over(edit self, seen: Game) -> Bool {
   claim result == (old @game == seen)
   claim if result { @game == Game() } else { identical(self, old self) }
@@ -63,7 +77,7 @@ fn Saved.start_over(edit self, seen: Game) -> Bool {
 
 fn Saved.remember_week(edit self) {
   people = @game.people
-  best = max(good_days(people.build_home(@game.statements)), @best_week(people) else 0)
+  best = max(good_days(@game), @best_week(people) else 0)
   @best_weeks.retain(week => week.people != people)
   @best_weeks.push(BestWeek { people, good_days: best })
 }

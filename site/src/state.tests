@@ -1,6 +1,6 @@
 import test_tabs { BrowserTab, css, open_tab }
 import ./rules/helpers { say }
-import ./screens/player { arrive_having_said, send_all }
+import ./screens/player { arrive_having_said, go_on_to, open_page, send_all, turn_to }
 import ./story/game { Stage }
 
 with test_tabs
@@ -89,4 +89,38 @@ test "a saved game is scored by today's rules, and a better week that's saved wi
   tab.click("Answer another star")
   tab.click("Fly home")
   expect tab.texts(css(".star.thrum .best")) == ["Best week: 1 of 7"]
+}
+
+test "a visit that was saved before there were evenings opens as a finished week" {
+  visit = `{"people":"ollo","stage":"visiting","statements":[{"subject":"air","relation":"inside","object":"room"}]}`
+  best = `[{"people":"ollo","good_days":4},{"people":"thrum","good_days":2}]`
+  tab = open_tab("/")
+  tab.store(:local, "guest-room", `{"game":` + visit + `,"best_weeks":` + best + "}")
+  tab.reload()
+  expect tab.is_visible("1 good day out of 7")
+  for day in ["Sunday", "Monday", "Thursday"] {
+    turn_to(tab, day)
+    expect open_page(tab) == day
+  }
+
+  tab.click("Answer another star")
+  tab.click("Fly home")
+  expect tab.texts(css(".star .best")) == ["Best week: 4 of 7", "Best week: 2 of 7"]
+}
+
+test "a tab that hasn't caught up can't end a day that it hasn't shown" {
+  tab = arrive_having_said(:ollo, [])
+  var meanwhile = saved_in(tab)
+  meanwhile.game.end_day()
+  tab.store(:local, "guest-room", json.encode(meanwhile), is_heard: false)
+  tab.click("On to Tuesday")
+  expect saved_in(tab) == meanwhile and open_page(tab) == "Tuesday"
+  expect tab.count(css(".toast")) == 1
+}
+
+test "a page that was open in the last week isn't shown early in the next" {
+  tab = arrive_having_said(:ollo, [])
+  go_on_to(tab, "Thursday")
+  tab.store(:local, "guest-room", json.encode(Saved { game: game_at(:visiting, :thrum, []) }))
+  expect open_page(tab) == "Monday"
 }

@@ -5,10 +5,10 @@ import ../rules/home { Home }
 import ../story/game { Game }
 import ../story/invitation
 import ../story/lines
-import ../story/week { good_days }
+import ../story/stay { good_days }
 
 pub view GuestBook(game: Game, home: Home) {
-  live score = good_days(home)
+  live score = good_days(game)
   live assumptions = home.beliefs.steps.count(step => step.reason is :assumed(_, _))
 
   <article class="guest-book">

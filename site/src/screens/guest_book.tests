@@ -1,11 +1,11 @@
 import test_tabs { css, open_tab, role }
-import ./player { arrive_having_said, contact_ollo, send_all }
+import ./player { arrive_having_said, contact_ollo, go_on_to, send_all }
 
 with test_tabs
 
 test "the guest book adds up the week, and says what became of each statement" {
   tab = arrive_having_said(:ollo, ["air inside room", "you fears air", "fire inside lamp"])
-  tab.click("Guest book")
+  go_on_to(tab, "Guest book")
   expect tab.is_visible("2 good days out of 7")
   expect tab.texts(css("[role=tab]:has(.outcome:not(.poor))")) == ["Monday", "Saturday"]
   expect tab.texts(css(".guest-book .words"))
@@ -20,7 +20,7 @@ test "the guest book adds up the week, and says what became of each statement" {
 test "a link shows the room to a friend, without touching their own game" {
   set_time_limit(120s)
   tab = arrive_having_said(:varrow, ["you needs soup", "cat inside cup"])
-  tab.click("Guest book")
+  go_on_to(tab, "Guest book")
   tab.click("Copy a link to it")
   address = "/?room=varrow.you-needs-soup.cat-inside-cup"
   expect tab.copied() is some(link) and link.starts_with("http") and link.ends_with(address)

@@ -1,6 +1,6 @@
 import test_tabs { BrowserTab, css, open_blank_tab, role, wait }
 import ../rules/helpers { Length, conversation, without_repeats }
-import ./player { arrive, arrive_having_said }
+import ./player { arrive, arrive_having_said, go_on_to }
 
 with test_tabs
 
@@ -94,7 +94,7 @@ fn bearing_shown(tab: BrowserTab) -> List<Text> {
 
 fn ask_why(tab: BrowserTab, day: Str) -> List<Text> {
   if tab.count(css("dialog")) > 0 { tab.click("Close") }
-  tab.click(css("[role=tab]", text: day))
+  go_on_to(tab, day)
   tab.click("Why is it like this?")
   bearing_shown(tab)
 }

@@ -5,6 +5,7 @@ import ../rules/helpers { say }
 import ../rules/words { Statement }
 import ../story/game { arrived }
 import ../story/peoples { People }
+import ../story/week { Day }
 
 pub fn contact_ollo() -> BrowserTab {
   tab = open_tab("/")
@@ -36,6 +37,20 @@ pub fn arrive(people: People, statements: [Statement]) -> BrowserTab {
 
 pub fn arrive_having_said(people: People, texts: [Str]) -> BrowserTab {
   arrive(people, texts.map(text => say(text)))
+}
+
+pub fn open_page(tab: BrowserTab) -> Text { tab.texts(css("[role=tab][aria-selected=true]"))[0] }
+
+pub fn turn_to(tab: BrowserTab, page: Str) { tab.click(css("[role=tab]", text: page)) }
+
+// Goes on a day at a time, until a day's page or the guest book is open.
+pub fn go_on_to(tab: BrowserTab, page: Str) {
+  for _ in Day.all {
+    if open_page(tab) == page { return }
+    tab.click(css(".diary footer .primary"))
+  }
+
+  expect open_page(tab) == page
 }
 
 // Returns the numbers in one of an SVG element's attributes.

@@ -1,5 +1,5 @@
 import test_tabs { css, open_tab, role }
-import ./player { send_all }
+import ./player { go_on_to, send_all }
 
 with test_tabs
 
@@ -29,6 +29,7 @@ test "a star remembers your best week there, and not your latest" {
     send_all(tab, said)
     tab.click("Set out early")
     tab.click("Go anyway")
+    go_on_to(tab, "Guest book")
     tab.click("Answer another star")
     tab.click("Fly home")
     expect tab.texts(css(".star.ollo .best")) == ["Best week: 2 of 7"]

@@ -3,8 +3,10 @@ import extra/zoomable { Zoomable }
 import widgets/tabs
 import ../picture/scene { Scene }
 import ../rules/words { Thing }
+import ../state
 import ../story/game { Game }
-import ../story/week { Day, narrate_week }
+import ../story/stay { days_lived }
+import ../story/week { Day }
 import ./diary { Diary, Outcome }
 import ./guest_book { GuestBook, ShareButton }
 import ./inspector { Inspector, Inventory }
@@ -13,16 +15,28 @@ import ./masthead { Masthead }
 // Each day has a page, and the page with no day is the guest book.
 const pages: List<Day?> = Day.all.map(day => some(day)) + [none]
 
-pub view Visit(game: Game, leave_label: Str, on.leave) {
-  var day: Day? = :monday
+fn can_open(page: Day?, game: Game) -> Bool {
+  if page is some(day) { game.has_reached(day) } else { game.today is none }
+}
+
+fn closed_tabs(game: Game) -> List<Int> {
+  List.filled_by(pages.size, index => Int(index)).filter(index => not can_open(pages[index], game))
+}
+
+// A week that isn't yours came from a link. It's over, and is read from the start.
+pub view Visit(game: Game, is_yours: Bool, on.leave) {
+  var chosen: Day? = if is_yours { game.today } else { :monday }
   var pages_read: List<Day?> = [:monday]
   var inspected: Thing? = none
+
+  // The chosen page may not have come yet, if another tab has begun a new week since.
+  live day = if can_open(@chosen, game) { @chosen } else { game.today }
   live home = game.people.build_home(game.statements)
-  live week = narrate_week(@home)
+  live week = days_lived(game)
   live entry = @week.first_where(entry => entry.day == @day)
 
   fn turn_to(page: Day?) {
-    @day = page
+    @chosen = page
     if not @pages_read.has(page) { @pages_read.push(page) }
   }
 
@@ -32,17 +46,37 @@ pub view Visit(game: Game, leave_label: Str, on.leave) {
     Window.focus("page")
   }
 
+  fn go_on_from(day: Day, clicks: Int) {
+    if game.today == day {
+      // The second click of a double click would end a day that hasn't been read.
+      if clicks > 1 { return }
+      state.end_day(game)
+    }
+
+    read_on(day.next())
+  }
+
   <main class="visit {game.people.name}">
     <Masthead subtitle="A week with the {game.people.label} of {game.people.star}">
-      <button class="ghost" on.click={on.leave()}>{leave_label}</button>
+      <button class="ghost" on.click={on.leave()}>
+        if is_yours { "Answer another star" } else { "Play for yourself" }
+      </button>
     </Masthead>
-    <tabs.Tabs id="days" aria-label="Days" items={pages} selected={@day} on.select={turn_to(value)}>
+    <tabs.Tabs
+      id="days"
+      aria-label="Days"
+      items={pages}
+      selected={@day}
+      disabled={closed_tabs(game)}
+      on.select={turn_to(value)}
+    >
       view label(page) {
         <span class="tab-name" data-short={page?.label.first_bytes(3) else "End"}>
           {page?.label else "Guest book"}
         </span>
-        if page is some(it) and (@pages_read.has(page) or @pages_read.has(none)) {
-          <Outcome went_well={@week[Int(it)].went_well()}/>
+        is_told = is_yours or @pages_read.has(page) or @pages_read.has(none)
+        if is_told and @week.first_where(entry => entry.day == page) is some(entry) {
+          <Outcome went_well={entry.went_well()}/>
         }
       }
     </tabs.Tabs>
@@ -69,10 +103,9 @@ pub view Visit(game: Game, leave_label: Str, on.leave) {
         </div>
         <footer>
           if @day is some(day) {
-            next = Day.all.get(Int(day) + 1)
             <button class="aside" on.click={@inspected = day.thing}>"Why is it like this?"</button>
-            <button class="primary" on.click={read_on(next)}>
-              if next is some(it) { "On to {it.label}" } else { "Sign the guest book" }
+            <button class="primary" on.click={go_on_from(day, event.click_count)}>
+              if day.next() is some(it) { "On to {it.label}" } else { "Sign the guest book" }
             </button>
           } else {
             <ShareButton class="aside" game={game}/>

@@ -1,6 +1,6 @@
 import test_tabs { BrowserTab, css, open_blank_tab, open_tab, role }
 import ../rules/words { Thing }
-import ./player { arrive_having_said, numbers_in }
+import ./player { arrive_having_said, go_on_to, numbers_in, open_page, turn_to }
 
 with test_tabs
 
@@ -20,8 +20,8 @@ test "each day tells what's in the room, and points at it" {
   expect tab.attribute(css("[data-thing=you] .mouth"), "d") != "M43 33 Q50 41 57 33"
 }
 
-test "a day's tab shows how it went only once it has been read" {
-  tab = arrive_having_said(:ollo, ["air inside room"])
+test "in a friend's week, a day's tab shows how it went only once it has been read" {
+  tab = open_tab("/?room=ollo.air-inside-room")
   tab.click(css("[role=tab]", text: "Friday"))
   expect tab.texts(css("[role=tab]:has(.outcome)")) == ["Monday", "Friday"]
   expect tab.texts(css("[role=tab]:has(.poor)")) == ["Friday"]
@@ -39,7 +39,7 @@ test "leaving asks first, and goes back to the stars" {
 
 test "the diary's close-up is of the day's furnishing" {
   tab = arrive_having_said(:ollo, ["you bigger cup"])
-  tab.click(css("[role=tab]", text: "Wednesday"))
+  go_on_to(tab, "Wednesday")
   crop = numbers_in(tab, ".close-up", "viewBox")
   [x, y, scale] = numbers_in(tab, "[data-thing=cup] > .body", "transform")
     else panic("a transform has three numbers")
@@ -123,4 +123,52 @@ test "the zoom buttons are clear of the room and of the row of furnishings" {
 
   tab.click("Zoom in")
   expect tab.is_enabled("Zoom out")
+}
+
+fn closed_pages(tab: BrowserTab) -> List<Text> {
+  names = pages.map(page => "{page?.label else "Guest book"}")
+  names.filter(name => tab.is_disabled(css("[role=tab]", text: name)))
+}
+
+test "the week is lived in order, and a reload returns to today" {
+  tab = arrive_having_said(:ollo, ["air inside room"])
+  go_on_to(tab, "Wednesday")
+  tab.reload()
+  later: List<Text> = ["Thursday", "Friday", "Saturday", "Sunday", "Guest book"]
+  expect open_page(tab) == "Wednesday" and closed_pages(tab) == later
+  expect tab.texts(css("[role=tab]:has(.outcome)")) == ["Monday", "Tuesday", "Wednesday"]
+  tab.press_in(css("[role=tab]", text: "Wednesday"), "end")
+  expect open_page(tab) == "Wednesday"
+
+  turn_to(tab, "Monday")
+  tab.click("On to Tuesday")
+  expect open_page(tab) == "Tuesday" and closed_pages(tab) == later
+  tab.reload()
+  expect open_page(tab) == "Wednesday"
+}
+
+test "signing the guest book ends Sunday" {
+  tab = arrive_having_said(:ollo, [])
+  go_on_to(tab, "Sunday")
+  expect closed_pages(tab) == ["Guest book"]
+  tab.click("Sign the guest book")
+  tab.reload()
+  expect open_page(tab) == "Guest book" and closed_pages(tab) == []
+}
+
+test "a double click ends only one day" {
+  tab = arrive_having_said(:ollo, [])
+  tab.double_click("On to Tuesday")
+  tab.reload()
+  expect open_page(tab) == "Tuesday"
+}
+
+test "flying home early counts the good days up to and including today" {
+  tab = arrive_having_said(:ollo, ["air inside room", "feathers inside bed", "fire inside lamp"])
+  go_on_to(tab, "Tuesday")
+  turn_to(tab, "Monday")
+  tab.click("Answer another star")
+  expect tab.has_text(css("dialog"), "up to and including Tuesday")
+  tab.click("Fly home")
+  expect tab.texts(css(".star.ollo .best")) == ["Best week: 2 of 7"]
 }

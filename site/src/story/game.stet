@@ -2,6 +2,7 @@
 import json { Json }
 import ../rules/words { Statement }
 import ./peoples { People }
+import ./week { Day }
 
 pub const most_statements = 10
 
@@ -12,13 +13,22 @@ pub type Game {
   pub readonly people: People = :ollo,
   pub readonly stage: Stage = :listening,
   pub readonly statements: List<Statement> = [],
+  // A visit has no today once its week is over, as in a save from before there were evenings.
+  pub readonly today: Day? = none,
 } where statements.size <= most_statements
   // No statement is sent twice.
   claim every later in 0..@statements.size {
     every earlier in 0..later { @statements[earlier] != @statements[later] }
   }
+  claim @stage == :visiting or @today is none
   // Nothing can be unsent.
   claim every method { (old @statements).is_prefix_of(@statements) }
+  // A day that has ended never comes back.
+  claim every method {
+    every day: Day {
+      if (old self).has_reached(day) { @has_reached(day) and (@today != day or old @today == day) }
+    }
+  }
 
 pub Game is Json
 
@@ -32,7 +42,7 @@ pub fn arrived(people: People, statements: [Statement]) -> Game? {
 
   claim (result is none) == (statements.size > 10 or has_repeat)
   claim if result is some(game) {
-    game.people == people and game.stage == :visiting and game.statements == statements
+    game == Game { people, stage: :visiting, statements, today: :monday }
   }
 
   var game = Game { people, stage: :writing }
@@ -43,6 +53,15 @@ pub fn arrived(people: People, statements: [Statement]) -> Game? {
 
   game.set_out()
   game
+}
+
+// Returns the same game once its week is over.
+pub fn finished(people: People, statements: [Statement]) -> Game? {
+  Game { ..try arrived(people, statements), today: none }
+}
+
+pub fn Game.has_reached(self, day: Day) -> Bool {
+  @stage == :visiting and Int(day) <= Int(@today else Day.sunday)
 }
 
 pub fn Game.statements_left(self) -> Int { most_statements - @statements.size }
@@ -72,6 +91,18 @@ pub fn Game.send(edit self, statement: Statement) {
 pub fn Game.set_out(edit self) {
   claim @statements == old @statements and @people == old @people
   claim @stage == if old @stage == :writing { Stage.visiting } else { old @stage }
+  claim @today == if old @stage == :writing { some(Day.monday) } else { old @today }
 
-  if @stage == :writing { @stage = :visiting }
+  if @stage == :writing { (@stage, @today) = (:visiting, :monday) }
+}
+
+pub fn Game.end_day(edit self) {
+  claim identical(self, Game { ..old self, today: @today })
+  claim if old @today is some(day) and day != :sunday {
+    @today is some(next) and Int(next) == Int(day) + 1
+  } else {
+    @today is none
+  }
+
+  if @today is some(day) { @today = day.next() }
 }

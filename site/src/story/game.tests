@@ -16,5 +16,10 @@ test "a statement is sent only once, and only between contact and setting out" {
   game.send(say("you needs soup"))
   game.set_out()
   game.send(say("you needs water"))
-  expect game == Game { people: :varrow, stage: :visiting, statements: [say("you needs soup")] }
+  expect game == Game {
+    people: :varrow,
+    stage: :visiting,
+    statements: [say("you needs soup")],
+    today: :monday,
+  }
 }

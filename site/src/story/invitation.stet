@@ -1,7 +1,7 @@
 // A room as a short code for a link, such as "ollo.you-needs-soup.air-inside-room". The same people
 // and statements always give the same room, so that's all that it has to hold.
 import ../rules/words { Relation, Statement, Thing, statement }
-import ./game { Game, arrived }
+import ./game { Game, finished }
 import ./peoples { People }
 
 pub fn write(game: Game) -> Text {
@@ -18,7 +18,7 @@ pub fn read(code: Str) -> Game? {
   people = try People.from_name(try parts.first())
   var statements = List<Statement>()
   for part in parts[1..] { statements.push(try read_statement(part)) }
-  arrived(people, statements)
+  finished(people, statements)
 }
 
 fn read_statement(text: Str) -> Statement? {

@@ -5,7 +5,7 @@ test "a code reads back as the game that it was written from" (
   seed: u32,
   count: u8,
 ) {
-  game = arrived(people, without_repeats(conversation(seed)[..count % 11]))
+  game = finished(people, without_repeats(conversation(seed)[..count % 11]))
     else panic("ten different statements can be sent")
   expect read(write(game)) == game
 }

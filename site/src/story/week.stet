@@ -1,4 +1,5 @@
 // The seven days of the visit. Each is spent with one furnishing, and tells only what's true of it.
+import json { Json }
 import ../rules/beliefs { knows }
 import ../rules/home { Home }
 import ../rules/words { Fact, Relation, Thing }
@@ -15,14 +16,14 @@ pub table Day | label: Str  | thing: Thing | plan: Str {
   sunday      | "Sunday"    | :host        | "Say goodbye"
 }
 
+Day is Json
+
+pub fn Day.next(self) -> Day? { Day.all.get(Int(self) + 1) }
+
 pub data Happening { text: Text, is_mishap: Bool }
 pub data Entry { day: Day, happenings: List<Happening> }
 
 pub fn Entry.went_well(self) -> Bool { not @happenings.any(happening => happening.is_mishap) }
-
-pub fn narrate_week(home: Home) -> List<Entry> { Day.all.map(day => narrate(day, home)) }
-
-pub fn good_days(home: Home) -> Int { narrate_week(home).count(entry => entry.went_well()) }
 
 pub fn narrate(day: Day, home: Home) -> Entry {
   var happenings = in_sentences(noticed(day.thing, home)).map(facts => {

@@ -3,6 +3,8 @@ import ./peoples { People }
 
 fn home_of(people: People, said: [Str]) -> Home { people.build_home(said.map(text => say(text))) }
 
+fn narrate_week(home: Home) -> List<Entry> { Day.all.map(day => narrate(day, home)) }
+
 fn days_enjoyed(people: People, said: [Str]) -> List<Day> {
   narrate_week(home_of(people, said)).filter(entry => entry.went_well()).map(entry => entry.day)
 }
