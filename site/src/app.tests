@@ -70,3 +70,31 @@ test "clicking about at random breaks nothing" {
   contact_ollo().run_random_steps(60)
   arrive_having_said(:thrum, ["you inside soup", "cat fears bees"]).run_random_steps(60)
 }
+
+// Saves a visit by hand, with two statements, and says whether the page opens it.
+fn loads_visit(rest: Str) -> Bool {
+  statements =
+    ["air", "snow"].map(it => `{"subject":"you","relation":"needs","object":"` + it + `"}`)
+  tab = open_tab("/")
+  tab.store(
+    :local,
+    "guest-room",
+    `{"game":{"statements":[` + statements.join(",") + "]," + rest + "}}",
+  )
+  tab.reload()
+  not tab.is_visible("Pulses from Tau Ceti")
+}
+
+test "a saved game whose evenings couldn't have happened isn't loaded" {
+  expect loads_visit(`"stage":"visiting","evenings":["monday","friday"],"today":"friday"`)
+  expect not loads_visit(
+    each(
+      `"stage":"visiting","evenings":["friday","monday"]`,
+      `"stage":"visiting","evenings":["monday","monday"]`,
+      `"stage":"visiting","evenings":["sunday"]`,
+      `"stage":"visiting","evenings":["monday","tuesday","friday"]`,
+      `"stage":"visiting","evenings":["friday"],"today":"thursday"`,
+      `"stage":"writing","evenings":["monday"]`,
+    )
+  )
+}

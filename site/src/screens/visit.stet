@@ -5,7 +5,7 @@ import ../picture/scene { Scene }
 import ../rules/words { Thing }
 import ../state
 import ../story/game { Game }
-import ../story/stay { days_lived }
+import ../story/stay { days_lived, home_on }
 import ../story/week { Day }
 import ./diary { Diary, Outcome }
 import ./guest_book { GuestBook, ShareButton }
@@ -31,7 +31,7 @@ pub view Visit(game: Game, is_yours: Bool, on.leave) {
 
   // The chosen page may not have come yet, if another tab has begun a new week since.
   live day = if can_open(@chosen, game) { @chosen } else { game.today }
-  live home = game.people.build_home(game.statements)
+  live home = home_on(@day else :sunday, game)
   live week = days_lived(game)
   live entry = @week.first_where(entry => entry.day == @day)
 

@@ -172,3 +172,14 @@ test "flying home early counts the good days up to and including today" {
   tab.click("Fly home")
   expect tab.texts(css(".star.ollo .best")) == ["Best week: 2 of 7"]
 }
+
+test "each page of a link has its own day's room, in any order, and the guest book has Sunday's" {
+  tab = open_tab("/?room=ollo.air-inside-room.tuesday-feathers-inside-bed.saturday-cat-inside-bed")
+  expect days_enjoyed(tab) == ["Monday"] and tab.is_visible("1 good day out of 7")
+  expect drawn_in(tab, "bed") == ["you", "cat", "feathers"]
+  turn_to(tab, "Wednesday")
+  expect drawn_in(tab, "bed") == ["you", "feathers"]
+  expect mishaps_on(tab, "Tuesday")
+    == ["It's filled with soup. Someone has turned down the skin at one corner."]
+  expect drawn_in(tab, "bed") == ["you", "soup"]
+}

@@ -12,15 +12,23 @@ pub type Stage = listening | writing | visiting
 pub type Game {
   pub readonly people: People = :ollo,
   pub readonly stage: Stage = :listening,
+  // Those that were sent by radio come first, and then one for each of the `evenings`.
   pub readonly statements: List<Statement> = [],
+  pub readonly evenings: List<Day> = [],
   // A visit has no today once its week is over, as in a save from before there were evenings.
   pub readonly today: Day? = none,
-} where statements.size <= most_statements
+} where evenings.size <= statements.size <= most_statements
   // No statement is sent twice.
   claim every later in 0..@statements.size {
     every earlier in 0..later { @statements[earlier] != @statements[later] }
   }
-  claim @stage == :visiting or @today is none
+  claim @stage == :visiting or (@today is none and @evenings.is_empty())
+  // The evenings are in order, with one statement each. None is Sunday's, or is still to come.
+  // allow(slow-guard): the `where` allows ten at most.
+  claim every later in 0..@evenings.size {
+    every earlier in 0..later { Int(@evenings[earlier]) < Int(@evenings[later]) }
+  }
+  claim every day in @evenings { day != :sunday and Int(day) <= Int(@today else Day.sunday) }
   // Nothing can be unsent.
   claim every method { (old @statements).is_prefix_of(@statements) }
   // A day that has ended never comes back.
@@ -55,9 +63,51 @@ pub fn arrived(people: People, statements: [Statement]) -> Game? {
   game
 }
 
-// Returns the same game once its week is over.
-pub fn finished(people: People, statements: [Statement]) -> Game? {
-  Game { ..try arrived(people, statements), today: none }
+// Returns a game whose week is over, if it could have been played. The last of its statements were
+// made on these evenings.
+pub fn finished(people: People, statements: [Statement], evenings: [Day]) -> Game? {
+  spec is_in_order = every later in 0..evenings.size {
+    every earlier in 0..later { Int(evenings[earlier]) < Int(evenings[later]) }
+  }
+
+  claim (result is not none)
+    == (arrived(people, statements) is not none
+      and evenings.size <= statements.size
+      and is_in_order
+      and not evenings.has(:sunday))
+  claim if result is some(game) {
+    game == Game { people, stage: :visiting, statements, evenings }
+  }
+
+  game = try arrived(people, statements)
+  if evenings.size > statements.size or evenings.has(:sunday) { return none }
+  for later in 1..evenings.size {
+    if Int(evenings[later - 1]) >= Int(evenings[later]) { return none }
+  }
+
+  Game { ..game, evenings, today: none }
+}
+
+fn Game.sent_by_radio(self) -> Size { @statements.size - @evenings.size }
+
+// Returns the evening on which the statement at a position was made, or none if it went by radio.
+pub fn Game.evening_of(self, index: Size) -> Day? {
+  require index < @statements.size
+
+  if index < @sent_by_radio() { none } else { @evenings[index - @sent_by_radio()] }
+}
+
+// Returns the statements that a day's room is built from.
+pub fn Game.said_before(self, morning: Day) -> [Statement] {
+  // They're the ones that went by radio, and those of earlier evenings, in order.
+  claim result.is_prefix_of(@statements)
+  claim every index in 0..@statements.size {
+    (index < result.size)
+      == if @evening_of(index) is some(day) { Int(day) < Int(morning) } else { true }
+  }
+
+  earlier = @evenings.find_where(day => Int(day) >= Int(morning)) else @evenings.size
+  @statements[..@sent_by_radio() + earlier]
 }
 
 pub fn Game.has_reached(self, day: Day) -> Bool {
