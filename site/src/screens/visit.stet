@@ -8,6 +8,7 @@ import ../story/game { Game }
 import ../story/stay { days_lived, home_on }
 import ../story/week { Day }
 import ./diary { Diary, Outcome }
+import ./evening { Evening }
 import ./guest_book { GuestBook, ShareButton }
 import ./inspector { Inspector, Inventory }
 import ./masthead { Masthead }
@@ -97,6 +98,7 @@ pub view Visit(game: Game, is_yours: Bool, on.leave) {
         <div id="page" tabindex="-1">
           if @entry is some(entry) {
             <Diary entry={entry} room={@home.room}/>
+            <Evening key={entry.day} game={game} day={entry.day}/>
           } else {
             <GuestBook game={game} home={@home}/>
           }

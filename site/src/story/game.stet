@@ -97,6 +97,14 @@ pub fn Game.evening_of(self, index: Size) -> Day? {
   if index < @sent_by_radio() { none } else { @evenings[index - @sent_by_radio()] }
 }
 
+// Returns the position of the statement that was made on a day's evening, if one was.
+pub fn Game.said_on(self, day: Day) -> Size? {
+  claim every index in 0..@statements.size { (result == index) == (@evening_of(index) == day) }
+  claim if result is some(index) { index < @statements.size }
+
+  @sent_by_radio() + try @evenings.find(day)
+}
+
 // Returns the statements that a day's room is built from.
 pub fn Game.said_before(self, morning: Day) -> [Statement] {
   // They're the ones that went by radio, and those of earlier evenings, in order.
