@@ -26,6 +26,10 @@ pub fn set_out(seen: Game) {
   if not @store.change(saved => saved.set_out(seen)) { say_game_moved_on() }
 }
 
+pub fn say_in_person(seen: Game, statement: Statement) {
+  if not @store.change(saved => saved.say(seen, statement)) { say_game_moved_on() }
+}
+
 pub fn end_day(seen: Game) {
   if not @store.change(saved => saved.end_day(seen)) { say_game_moved_on() }
 }
@@ -52,6 +56,16 @@ fn Saved.set_out(edit self, seen: Game) -> Bool {
 
   if @game != seen { return false }
   @game.set_out()
+  true
+}
+
+fn Saved.say(edit self, seen: Game, statement: Statement) -> Bool {
+  claim result == (old @game == seen)
+  claim result or identical(self, old self)
+  claim if result and seen.can_say(statement) { @game.statements == seen.statements + [statement] }
+
+  if @game != seen { return false }
+  @game.say(statement)
   true
 }
 

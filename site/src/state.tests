@@ -1,6 +1,6 @@
 import test_tabs { BrowserTab, css, open_tab }
 import ./rules/helpers { say }
-import ./screens/player { arrive_having_said, go_on_to, open_page, send_all, turn_to }
+import ./screens/player { arrive_having_said, compose, go_on_to, open_page, send_all, turn_to }
 import ./story/game { Stage }
 
 with test_tabs
@@ -100,7 +100,7 @@ test "a visit that was saved before there were evenings opens as a finished week
   expect tab.is_visible("1 good day out of 7")
   for day in ["Sunday", "Monday", "Thursday"] {
     turn_to(tab, day)
-    expect open_page(tab) == day
+    expect open_page(tab) == day and tab.count(css(".evening")) == 0
   }
 
   tab.click("Answer another star")
@@ -123,4 +123,20 @@ test "a page that was open in the last week isn't shown early in the next" {
   go_on_to(tab, "Thursday")
   tab.store(:local, "guest-room", json.encode(Saved { game: game_at(:visiting, :thrum, []) }))
   expect open_page(tab) == "Monday"
+}
+
+test "a word from a tab that hasn't caught up isn't a second that evening, or said on another" {
+  tab = arrive_having_said(:ollo, [])
+  tab.click("Have a word with your host")
+  compose(tab, "you needs air")
+  var meanwhile = saved_in(tab)
+  if each(true, false) {
+    meanwhile.game.say(say("you needs soup"))
+  } else {
+    meanwhile.game.end_day()
+  }
+
+  tab.store(:local, "guest-room", json.encode(meanwhile), is_heard: false)
+  tab.click("Say it")
+  expect saved_in(tab) == meanwhile and tab.count(css(".toast")) == 1
 }

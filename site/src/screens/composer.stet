@@ -33,7 +33,8 @@ fn Draft.caption(self, game: Game) -> Text {
   relation = @relation else return "Pick a relation."
   object = @object else return "Pick a second picture. {meaning(relation)}"
   if @finished() is some(made) {
-    return if game.statements.has(made) { "You've already sent that." } else { made.sentence() }
+    if not game.statements.has(made) { return made.sentence() }
+    return if game.stage == :visiting { "You've already told them that." } else { "You've already sent that." }
   }
 
   if subject == object { return "The two pictures have to be different." }
@@ -54,7 +55,7 @@ table meaning(relation: Relation) -> Str {
 
 pub view Composer(game: Game, on.send: Statement) {
   var draft = Draft {}
-  live can_send = @draft.finished() is some(made) and game.can_send(made)
+  live can_send = @draft.finished() is some(made) and (game.can_send(made) or game.can_say(made))
 
   fn send() {
     made = @draft.finished() else return
@@ -89,7 +90,9 @@ pub view Composer(game: Game, on.send: Statement) {
         <Icon name={icons.arrow_left_right}/>
       </button>
       <p class="caption" class.ready={@can_send} role="status">{@draft.caption(game)}</p>
-      <button class="primary" disabled={not @can_send} on.click={send()}>"Send"</button>
+      <button class="primary" disabled={not @can_send} on.click={send()}>
+        if game.stage == :visiting { "Say it" } else { "Send" }
+      </button>
     </div>
     <Palette label="Things" of_stuff={false} people={game.people} on.pick={@draft.pick(value)}/>
     <Palette label="Stuff" of_stuff={true} people={game.people} on.pick={@draft.pick(value)}/>

@@ -27,6 +27,12 @@ pub fn send_all(tab: BrowserTab, texts: [Str]) {
   }
 }
 
+pub fn have_a_word(tab: BrowserTab, text: Str) {
+  tab.click("Have a word with your host")
+  compose(tab, text)
+  tab.click("Say it")
+}
+
 // Opens the page on a saved game that has just arrived.
 pub fn arrive(people: People, statements: [Statement]) -> BrowserTab {
   tab = open_tab("/")

@@ -79,14 +79,14 @@ pub view Radio(game: Game) {
   </main>
 }
 
-view Allowance(left: Int) {
+pub view Allowance(left: Int) {
   <p class="allowance">
     for lamp in 0..most_statements { <i class.lit={lamp < left}></i> }
     <span>"{left} left"</span>
   </p>
 }
 
-view OpenQuestions(questions: [Question], can_answer: Bool) {
+pub view OpenQuestions(questions: [Question], can_answer: Bool) {
   <section class="worries panel" aria-label="Open questions" tabindex="0">
     <h2 class="eyebrow">"Still on their minds"</h2>
     if questions.is_empty() {

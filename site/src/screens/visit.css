@@ -3,6 +3,9 @@
 
 @media (width >= 60rem) {
   .stay { grid-template-columns: minmax(0, 1fr) 24rem }
+
+  /* A page with an evening can be longer than the window. */
+  .room { position: sticky; top: 1rem; align-self: start }
 }
 
 .room :global(.zoomable-frame) { border-radius: 1.1rem }

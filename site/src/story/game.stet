@@ -128,6 +128,15 @@ pub fn Game.can_send(self, statement: Statement) -> Bool {
   @stage == :writing and @statements.size < most_statements and not @statements.has(statement)
 }
 
+// Whether you can still have a word with your host on this day's evening.
+pub fn Game.can_speak_on(self, day: Day) -> Bool {
+  @today == day and day != :sunday and not @evenings.has(day) and @statements.size < most_statements
+}
+
+pub fn Game.can_say(self, statement: Statement) -> Bool {
+  @today is some(day) and @can_speak_on(day) and not @statements.has(statement)
+}
+
 pub fn Game.make_contact(edit self, people: People) {
   claim @statements == old @statements
   claim if old @stage == :listening { @people == people and @stage == :writing }
@@ -152,6 +161,27 @@ pub fn Game.set_out(edit self) {
   claim @today == if old @stage == :writing { some(Day.monday) } else { old @today }
 
   if @stage == :writing { (@stage, @today) = (:visiting, :monday) }
+}
+
+// Makes a statement in person, this evening.
+pub fn Game.say(edit self, statement: Statement) {
+  spec is_allowed = old @today is some(day)
+    and day != :sunday
+    and not old @evenings.has(day)
+    and old @statements.size < 10
+    and not old @statements.has(statement)
+  claim if is_allowed {
+    @statements == old @statements + [statement] and @evening_of(old @statements.size) == @today
+  } else {
+    identical(self, old self)
+  }
+
+  claim @people == old @people and @stage == old @stage and @today == old @today
+
+  if @today is some(day) and @can_say(statement) {
+    @statements.push(statement)
+    @evenings.push(day)
+  }
 }
 
 pub fn Game.end_day(edit self) {
