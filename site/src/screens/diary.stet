@@ -5,12 +5,14 @@ import ../rules/room { Room }
 import ../story/lines
 import ../story/week { Entry }
 
-pub view Diary(entry: Entry, room: Room) {
+// `children` is what the day opens with.
+pub view Diary(entry: Entry, room: Room, children: view()) {
   <article key={entry.day}>
     <header>
       <h2>{entry.day.label} <small>{entry.day.plan}</small></h2>
       <CloseUp room={room} thing={entry.day.thing}/>
     </header>
+    children()
     <p>{lines.opening(entry.day)}</p>
     <ul>
       for index, happening in entry.happenings key index {

@@ -12,6 +12,7 @@ import ./evening { Evening }
 import ./guest_book { GuestBook, ShareButton }
 import ./inspector { Inspector, Inventory }
 import ./masthead { Masthead }
+import ./overnight { Overnight }
 
 // Each day has a page, and the page with no day is the guest book.
 const pages: List<Day?> = Day.all.map(day => some(day)) + [none]
@@ -97,7 +98,7 @@ pub view Visit(game: Game, is_yours: Bool, on.leave) {
       <tabs.Panel id="days" class="diary paper">
         <div id="page" tabindex="-1">
           if @entry is some(entry) {
-            <Diary entry={entry} room={@home.room}/>
+            <Diary entry={entry} room={@home.room}><Overnight game={game} morning={entry.day}/></Diary>
             <Evening key={entry.day} game={game} day={entry.day}/>
           } else {
             <GuestBook game={game} home={@home}/>

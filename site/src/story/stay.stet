@@ -1,5 +1,8 @@
 // The week as it's lived, a day at a time. They rebuild overnight, so each day has its own room.
+import ../rules/bearing { is_only_in }
+import ../rules/beliefs { Beliefs, knows }
 import ../rules/home { Home }
+import ../rules/words { Fact }
 import ./game { Game }
 import ./week { Day, Entry, narrate }
 
@@ -11,3 +14,38 @@ pub fn days_lived(game: Game) -> List<Entry> {
 }
 
 pub fn good_days(game: Game) -> Int { days_lived(game).count(entry => entry.went_well()) }
+
+// What came of an evening's statement, whose position is `index`.
+pub data Rebuilding { index: Size, is_set_aside: Bool, dropped: List<Fact>, taken_up: List<Fact> }
+
+// Returns the morning's news, unless nothing was said the evening before.
+pub fn overnight(morning: Day, game: Game) -> Rebuilding? {
+  claim (result is none) == not game.evenings.any(day => Int(day) + 1 == Int(morning))
+  claim if result is some(news) {
+    game.evening_of(news.index) is some(yesterday)
+      and Int(yesterday) + 1 == Int(morning)
+      and news.is_set_aside == (home_on(morning, game).hearing.reports[news.index] is not none)
+      and every guess: Fact {
+        (was, now) = (home_on(yesterday, game).beliefs, home_on(morning, game).beliefs)
+        news.dropped.has(guess) == is_only_in(was, now, guess)
+          and news.taken_up.has(guess) == is_only_in(now, was, guess)
+      }
+  }
+
+  evening = try morning.previous()
+  index = try game.said_on(evening)
+  (before, after) = (home_on(evening, game), home_on(morning, game))
+  Rebuilding {
+    index,
+    is_set_aside: after.hearing.reports[index] is not none,
+    dropped: guesses_only_in(before.beliefs, after.beliefs),
+    taken_up: guesses_only_in(after.beliefs, before.beliefs),
+  }
+}
+
+fn guesses_only_in(beliefs: Beliefs, others: Beliefs) -> List<Fact> {
+  claim every guess: Fact { result.has(guess) == is_only_in(beliefs, others, guess) }
+
+  guesses = beliefs.steps.filter(step => step.reason is :assumed(_, _)).map(step => step.fact)
+  guesses.filter(guess => not knows(others.steps, guess))
+}

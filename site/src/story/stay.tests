@@ -39,4 +39,14 @@ const just_in_time = "ollo.air-inside-room.you-bigger-cup.cat-inside-bed.monday-
 
 test "a perfect week can be had by mending each thing the night before" {
   expect days_enjoyed(just_in_time) == Day.all
+  for morning in Day.all[1..] {
+    news = overnight(morning, week_of(just_in_time)) else panic("every evening has a statement")
+    expect news.dropped.size == 1 and news.taken_up.is_empty()
+  }
+}
+
+test "a statement that's set aside leaves the next day's room as it was" {
+  game = week_of("ollo.air-inside-room.monday-you-fears-air")
+  expect home_on(:tuesday, game).room == home_on(:monday, game).room
+  expect game.statements_left() == 8
 }

@@ -18,6 +18,8 @@ pub table Day | label: Str  | thing: Thing | plan: Str {
 
 Day is Json
 
+pub fn Day.previous(self) -> Day? { Day.all.get(Int(self) - 1) }
+
 pub fn Day.next(self) -> Day? { Day.all.get(Int(self) + 1) }
 
 pub data Happening { text: Text, is_mishap: Bool }
