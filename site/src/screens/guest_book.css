@@ -4,7 +4,8 @@ h2 { margin: 0; font-size: 1.8rem }
 
 ol { display: grid; gap: 0.35rem; margin: 0; padding: 0; list-style: none }
 li { display: flex; align-items: center; gap: 0.5rem; margin: 0; font-size: 0.92rem; line-height: 1.2 }
-.words { flex: 1 }
+li div { display: grid; flex: 1 }
+.when { font: italic 0.85rem/1.2 var(--font-heading); color: #5d5478 }
 small { flex: none; font-weight: 600; color: #1c6e4d }
 
 .set-aside {

@@ -7,6 +7,7 @@ import ../story/invitation
 import ../story/lines
 import ../story/stay { good_days }
 
+// `home` is Sunday's, which has heard every statement.
 pub view GuestBook(game: Game, home: Home) {
   live score = good_days(game)
   live assumptions = home.beliefs.steps.count(step => step.reason is :assumed(_, _))
@@ -19,7 +20,10 @@ pub view GuestBook(game: Game, home: Home) {
         is_reported = home.hearing.reports[index] is not none
         <li class.set-aside={is_reported}>
           <span class="disc">{index + 1}</span>
-          <span class="words">{said.sentence()}</span>
+          <div>
+            <span class="words">{said.sentence()}</span>
+            if game.evening_of(index) is some(day) { <i class="when">"{day.label} evening"</i> }
+          </div>
           <small>
             if is_reported { "set aside" } else { "honored" }
           </small>

@@ -1,5 +1,5 @@
 import test_tabs { css, open_tab, role }
-import ./player { arrive_having_said, contact_ollo, go_on_to, send_all }
+import ./player { arrive_having_said, contact_ollo, go_on_to, have_a_word, send_all }
 
 with test_tabs
 
@@ -39,4 +39,32 @@ test "a damaged link says so, as does one that repeats a statement" {
   tab = open_tab("/?room={each("ollo.you-needs", "varrow.air-inside-room.air-inside-room")}")
   expect tab.has_text(css(".toast"), "That link to a room is damaged, so here's your own game.")
   expect tab.is_visible("Pulses from Tau Ceti") and tab.address() == "/"
+}
+
+test "the guest book names each evening, and counts the days as they were lived" {
+  tab = arrive_having_said(:ollo, ["air inside room"])
+  go_on_to(tab, "Tuesday")
+  have_a_word(tab, "feathers inside bed")
+  go_on_to(tab, "Saturday")
+  have_a_word(tab, "you fears air")
+  go_on_to(tab, "Guest book")
+  expect tab.is_visible("1 good day out of 7")
+  expect tab.texts(css(".guest-book :is(.disc, .when, small)"))
+    == ["1", "honored", "2", "Tuesday evening", "honored", "3", "Saturday evening", "set aside"]
+
+  tab.click("Back to Earth")
+  tab.click("Fly home")
+  expect tab.texts(css(".star.ollo .best")) == ["Best week: 1 of 7"]
+}
+
+test "flying home on Thursday doesn't count the Friday that was just mended" {
+  tab = arrive_having_said(:ollo, ["soup inside cup", "you bigger cup"])
+  go_on_to(tab, "Wednesday")
+  have_a_word(tab, "you bigger cat")
+  go_on_to(tab, "Thursday")
+  have_a_word(tab, "cat inside bed")
+  expect tab.count(css("[data-thing=cup] > [data-thing=cat]")) == 1
+  tab.click("Answer another star")
+  tab.click("Fly home")
+  expect tab.texts(css(".star.ollo .best")) == ["Best week: 1 of 7"]
 }

@@ -6,9 +6,12 @@ import ../picture/pictograms { Pictogram, Pictured }
 import ../rules/home { Home }
 import ../rules/words { Thing, capitalized }
 import ../story/account { GivenUp, Source, account_for }
+import ../story/game { Game }
 import ../story/peoples { People }
+import ../story/week { Day }
 
-pub view Inspector(thing: Thing, home: Home, people: People, on.close) {
+// `home` is one of the game's days' rooms.
+pub view Inspector(thing: Thing, home: Home, game: Game, on.close) {
   live account = account_for(thing, home)
   live copies = lay_out(home.room).count(piece => piece.thing == thing)
   live said = @account.sources.filter(source => source.assumption is none)
@@ -21,7 +24,7 @@ pub view Inspector(thing: Thing, home: Home, people: People, on.close) {
     on.close={on.close()}
   >
     <header>
-      <span class="portrait"><Pictogram thing={thing} people={people}/></span>
+      <span class="portrait"><Pictogram thing={thing} people={game.people}/></span>
       <h2>{capitalized(thing.noun)}</h2>
       <button class="ghost icon" aria-label="Close" on.click={on.close()}>
         <Icon name={icons.x}/>
@@ -47,33 +50,41 @@ pub view Inspector(thing: Thing, home: Home, people: People, on.close) {
     if not @account.given_up.is_empty() {
       <h3 class="eyebrow">"What they didn't build"</h3>
       <ul class="given-up">
-        for guess in @account.given_up { <GivenUpCard guess={guess} people={people}/> }
+        for guess in @account.given_up { <GivenUpCard guess={guess} people={game.people}/> }
       </ul>
     }
     <h3 class="eyebrow">"From your statements"</h3>
     <ul class="said">
-      for source in @said { <Card source={source} people={people}/> }
+      for source in @said {
+        <Card source={source} people={game.people} evening={evening_of(source, game)}/>
+      }
     </ul>
     if @said.is_empty() { <p>"None. Nothing that you said had any bearing on it."</p> }
     <h3 class="eyebrow">"From their own nature"</h3>
     <ul class="assumed">
-      for source in @assumed { <Card source={source} people={people}/> }
+      for source in @assumed { <Card source={source} people={game.people}/> }
     </ul>
     if @assumed.is_empty() { <p>"Nothing. They assumed nothing about it."</p> }
   </dialog.Sheet>
+}
+
+// A game never repeats a statement, so a card's words say which one it is.
+fn evening_of(source: Source, game: Game) -> Day? {
+  game.evening_of(try game.statements.find_where(said => said == source.fact))
 }
 
 view Mark(mark: Str) {
   <span class="disc" class.lettered={mark.to_int() is none}>{mark}</span>
 }
 
-view Card(source: Source, people: People) {
+view Card(source: Source, people: People, evening: Day? = none) {
   <li class="source paper">
     <div class="claim">
       <Mark mark={source.mark}/>
       <span class="words">{source.fact.sentence()}</span>
       <Pictured fact={source.fact} people={people}/>
     </div>
+    if evening is some(day) { <small>"Said on {day.label} evening."</small> }
     if source.assumption is some(assumption) {
       <q>{assumption.nature}</q>
       <small>

@@ -1,4 +1,4 @@
-import test_tabs { BrowserTab, css, open_blank_tab, role, wait }
+import test_tabs { BrowserTab, css, open_blank_tab, open_tab, role, wait }
 import ../rules/helpers { Length, conversation, without_repeats }
 import ./player { arrive, arrive_having_said, go_on_to }
 
@@ -210,4 +210,25 @@ test "a sheet draws the whole of its account" (people: People, seed: u32, length
   expect tab.texts(css(".assumed q")) == lettered.filter_map(it => it.assumption?.nature)
   expect tab.is_visible(no_bearing) == numbered.is_empty()
   expect tab.is_visible("Nothing. They assumed nothing about it.") == lettered.is_empty()
+}
+
+test "a sheet has a statement made in person from the next day on, and names its evening" {
+  tab = open_tab("/?room=ollo.air-inside-room.you-bigger-cat.monday-feathers-inside-bed")
+  tab.click("Why the bed?")
+  expect tab.texts(css(".said .disc")) == ["2"] and tab.texts(css(".said small")) == []
+  expect ask_why(tab, "Tuesday") == ["2 3", "Soup is inside the bed. given up (3)"]
+  expect tab.texts(css(".said li:last-child small")) == ["Said on Monday evening."]
+  expect tab.count(css(".said small")) == 1
+}
+
+test "a guess that you say in person is an assumption that day, and a statement the next" {
+  tab = open_tab("/?room=ollo.air-inside-room.monday-you-fears-air.tuesday-soup-inside-bed")
+  soup = "Soup is inside the bed."
+  expect ask_why(tab, "Tuesday") == [""] and tab.texts(css(".assumed .words")).has(soup)
+  tab.click("Close")
+  tab.click("On to Wednesday")
+  tab.click("Why the bed?")
+  expect tab.texts(css(".said :is(.disc, .words, small)"))
+    == ["3", soup, "Said on Tuesday evening."]
+  expect not tab.texts(css(".assumed .words")).has(soup)
 }

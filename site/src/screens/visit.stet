@@ -118,7 +118,7 @@ pub view Visit(game: Game, is_yours: Bool, on.leave) {
       </tabs.Panel>
     </div>
     if @inspected is some(thing) {
-      <Inspector thing={thing} home={@home} people={game.people} on.close={@inspected = none}/>
+      <Inspector thing={thing} home={@home} game={game} on.close={@inspected = none}/>
     }
   </main>
 }
