@@ -10,6 +10,17 @@
   .worries { overflow-y: auto }
 }
 
+.keep-back {
+  display: flex;
+  align-items: center;
+  gap: 0.5rem;
+  margin: -0.3rem 0;
+  font-size: 0.9rem;
+  line-height: 1.3;
+
+  :global(svg) { flex: none; color: var(--accent-color) }
+}
+
 .allowance {
   display: flex;
   align-items: center;

@@ -1,4 +1,5 @@
 // The screen where you send your statements and read the replies.
+import icons { Icon }
 import widgets/dialog
 import ../rules/words { Statement }
 import ../state
@@ -21,7 +22,7 @@ pub view Radio(game: Game) {
   fn leave_early() {
     seen = game
     unsent = game.statements_left().with_noun("statement", "statements")
-    detail = "You can still send {unsent}. Once you leave, they'll guess the rest."
+    detail = "You'll keep {unsent} back, and can say one each evening from Monday to Saturday. They'll guess the rest."
     if await dialog.confirm(
       "Set out now?",
       detail: detail,
@@ -54,6 +55,12 @@ pub view Radio(game: Game) {
         <button on.click={await leave_early()}>"Set out early"</button>
       }
     </Masthead>
+    if game.statements_left() > 0 {
+      <p class="keep-back">
+        <Icon name={icons.moon}/>
+        "You can keep statements back and say them in person, one each evening from Monday to Saturday."
+      </p>
+    }
     <div class="desk">
       <Transcript conversation={@conversation} people={game.people}/>
       <div class="controls">

@@ -84,7 +84,7 @@ test "two tabs share the ten statements, even with a draft waiting in each" {
   for each_tab in [tab, other] {
     expect each_tab.count(css(".sent")) == 10 and each_tab.count(css(".composer")) == 0
     expect each_tab.texts(css(".sent .words")).last() == "You need soup."
-    expect each_tab.is_visible("Set out for Tau Ceti")
+    expect each_tab.is_visible("Set out for Tau Ceti") and each_tab.count(css(".keep-back")) == 0
     expect each_tab.has_text(css(".worries"), "It's too late to put these right.")
   }
 }
@@ -105,7 +105,9 @@ test "leaving early and starting over both ask first" {
   tab = contact_ollo()
   send_all(tab, ["you needs soup"])
   tab.click("Set out early")
-  expect tab.is_visible("You can still send 9 statements. Once you leave, they'll guess the rest.")
+  expect tab.is_visible(
+    "You'll keep 9 statements back, and can say one each evening from Monday to Saturday. They'll guess the rest."
+  )
   tab.click("Keep talking")
   tab.click("Start over")
   tab.press("escape")
@@ -136,4 +138,8 @@ test "they thank you for a filling that they had only deduced" {
     "We would never have guessed.",
     "We had already worked that out, but it is lovely to hear you say it.",
   ]
+}
+
+test "the radio says that statements can be kept back" {
+  expect contact_ollo().has_text(css(".keep-back"), "You can keep statements back")
 }
