@@ -1,4 +1,4 @@
-import test_tabs { BrowserTab, css, open_tab }
+import test_tabs { BrowserTab, css, open_tab, wait }
 import ./player { turn_to }
 
 with test_tabs
@@ -43,4 +43,19 @@ test "the morning says if the statement was set aside, or changed no guess" {
   expect news_on(tab, "Tuesday")
     == ["2", "You fear air.", "It was set aside as a contradiction, so the room is as it was."]
   expect news_on(tab, "Wednesday") == ["3", "Soup is inside the bed.", "No guess changed."]
+}
+
+test "going on from a long page to another starts at the top of the morning" {
+  set_time_limit(120s)
+  tab = open_tab(
+    "/?room=ollo.air-inside-room.you-bigger-cup.cat-inside-bed.monday-feathers-inside-bed.tuesday-soup-inside-cup.wednesday-water-inside-bath.thursday-you-bigger-cat.friday-fire-inside-lamp.saturday-you-needs-host"
+  )
+  tab.resize(each(360, 1280), 640)
+  for day in Day.all[1..] {
+    tab.click("On to {day.label}")
+    wait(1s)
+    news = tab.bounding_box(css(".overnight"))
+    expect tab.bounding_box(css(".diary h2")).y >= 0.0 and news.y + news.height <= 640.0
+    expect not tab.overflows_horizontally(css("html"))
+  }
 }

@@ -21,6 +21,11 @@ footer :global(button) { padding-inline: 0.7rem; font-size: 0.92rem }
 .aside { margin-right: auto; background: #ece1c8; color: var(--ink) }
 #page { outline: none; scroll-margin-top: 2rem }
 
+/* Beside the room, a new page brings the days back into view too. */
+@media (width >= 60rem) {
+  #page { scroll-margin-top: 10rem }
+}
+
 /* On a phone, the days are shortened so that the whole week fits. */
 @media (width < 48rem) {
   .visit :global([role="tablist"]) { justify-content: space-between; gap: 0 }

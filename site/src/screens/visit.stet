@@ -46,6 +46,7 @@ pub view Visit(game: Game, is_yours: Bool, on.leave) {
   fn read_on(page: Day?) {
     turn_to(page)
     Window.focus("page")
+    Window.scroll_to("page")
   }
 
   fn go_on_from(day: Day, clicks: Int) {
@@ -98,7 +99,9 @@ pub view Visit(game: Game, is_yours: Bool, on.leave) {
       <tabs.Panel id="days" class="diary paper">
         <div id="page" tabindex="-1">
           if @entry is some(entry) {
-            <Diary entry={entry} room={@home.room}><Overnight game={game} morning={entry.day}/></Diary>
+            <Diary entry={entry} room={@home.room}>
+              <Overnight game={game} morning={entry.day}/>
+            </Diary>
             <Evening key={entry.day} game={game} day={entry.day}/>
           } else {
             <GuestBook game={game} home={@home}/>
