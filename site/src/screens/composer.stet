@@ -34,7 +34,11 @@ fn Draft.caption(self, game: Game) -> Text {
   object = @object else return "Pick a second picture. {meaning(relation)}"
   if @finished() is some(made) {
     if not game.statements.has(made) { return made.sentence() }
-    return if game.stage == :visiting { "You've already told them that." } else { "You've already sent that." }
+    return if game.stage == :visiting {
+      "You've already told them that."
+    } else {
+      "You've already sent that."
+    }
   }
 
   if subject == object { return "The two pictures have to be different." }

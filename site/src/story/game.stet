@@ -31,6 +31,14 @@ pub type Game {
   claim every day in @evenings { day != :sunday and Int(day) <= Int(@today else Day.sunday) }
   // Nothing can be unsent.
   claim every method { (old @statements).is_prefix_of(@statements) }
+  // Nothing changes what today's room, or an earlier day's, is built from.
+  claim every method {
+    every day: Day {
+      if (old self).has_reached(day) {
+        @people == old @people and @said_before(day) == (old self).said_before(day)
+      }
+    }
+  }
   // A day that has ended never comes back.
   claim every method {
     every day: Day {
@@ -119,6 +127,12 @@ pub fn Game.said_before(self, morning: Day) -> [Statement] {
 }
 
 pub fn Game.has_reached(self, day: Day) -> Bool {
+  claim if @today is some(today) {
+    result == (Int(day) <= Int(today))
+  } else {
+    result == (@stage == :visiting)
+  }
+
   @stage == :visiting and Int(day) <= Int(@today else Day.sunday)
 }
 

@@ -1,12 +1,38 @@
 // The week as it's lived, a day at a time. They rebuild overnight, so each day has its own room.
 import ../rules/bearing { is_only_in }
 import ../rules/beliefs { Beliefs, knows }
+import ../rules/hearing { hear_all, report_is_final }
 import ../rules/home { Home }
 import ../rules/words { Fact }
 import ./game { Game }
 import ./week { Day, Entry, narrate }
 
-pub fn home_on(day: Day, game: Game) -> Home { game.people.build_home(game.said_before(day)) }
+pub fn home_on(day: Day, game: Game) -> Home {
+  // It has heard just the statements made before that morning, under their own numbers, and it
+  // honors each one that wasn't reported.
+  claim result.hearing.statements.is_prefix_of(game.statements)
+  claim every index, statement in game.statements {
+    if game.evening_of(index) is some(evening) and Int(evening) >= Int(day) {
+      index >= result.hearing.statements.size
+    } else {
+      index < result.hearing.statements.size
+        and (result.hearing.reports[index] is not none or result.room.honors(statement))
+    }
+  }
+
+  game.people.build_home(game.said_before(day))
+}
+
+// It would be a poor host who took your word in the evening, and then left it out of a later room.
+pub proof fn keeps_their_word(game: Game, index: Size, day: Day) {
+  require index < game.statements.size and hear_all(game.statements).reports[index] is none
+  require if game.evening_of(index) is some(evening) { Int(evening) < Int(day) }
+  require home_on(day, game) returns _ and hear_all(game.statements[..index + 1]) returns _
+  claim home_on(day, game).room.honors(game.statements[index])
+
+  report_is_final(game.statements, index)
+  report_is_final(game.said_before(day), index)
+}
 
 // Returns the entries up to and including today's.
 pub fn days_lived(game: Game) -> List<Entry> {

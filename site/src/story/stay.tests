@@ -1,5 +1,8 @@
-import ../rules/words { Thing }
+import ../rules/helpers { Length, conversation, without_repeats }
+import ../rules/words { Statement, Thing }
+import ./game { arrived }
 import ./invitation
+import ./peoples { People }
 
 fn week_of(code: Str) -> Game { invitation.read(code) else panic("{code} is damaged") }
 
@@ -49,4 +52,36 @@ test "a statement that's set aside leaves the next day's room as it was" {
   game = week_of("ollo.air-inside-room.monday-you-fears-air")
   expect home_on(:tuesday, game).room == home_on(:monday, game).room
   expect game.statements_left() == 8
+}
+
+// How many times a guest tries to speak on each day. Only a first try can count.
+type Tries = Int where 0 <= it <= 2
+
+test "a played week agrees with a plain model, which keeps each room as it was that morning" (
+  people: People,
+  seed: u32,
+  length: Length,
+  tries: [Tries; 7],
+) {
+  var said = without_repeats(conversation(seed)[..length])
+  var game = arrived(people, said) else panic("those statements can be sent")
+  var rooms = List<Home>(), candidates = conversation(seed) + conversation(seed +% 1)
+  for day in Day.all {
+    rooms.push(people.build_home(said))
+    var has_spoken = false
+    for _ in 0..tries[Int(day)] {
+      statement = candidates.remove(Int(seed) % candidates.size)
+      game.say(statement)
+      if has_spoken or day == :sunday or said.size == 10 or said.has(statement) { continue }
+      said.push(statement)
+      has_spoken = true
+    }
+
+    expect game.statements == said and home_on(day, game) == rooms[Int(day)]
+    expect days_lived(game) == Day.all[..rooms.size].map(it => narrate(it, rooms[Int(it)]))
+    game.end_day()
+  }
+
+  expect Day.all.map(day => home_on(day, game)) == rooms
+  expect invitation.read(invitation.write(game)) == game
 }
