@@ -67,6 +67,7 @@ Where two statements would each have done it, only the responsible one is named 
 
 - A damaged save is replaced by a new game without a word, and the best weeks go with it, though its text is kept under "guest-room.unread". Nothing in the page can cause that.
 - Saves are in the browser's local storage, so a browser that's killed can lose the last minute of moves.
+- Their questions are worded the same in person as by radio, so one may ask about a supper that you've already had.
 - The whole room is scaled to fit the picture. So where vessels are crowded or nested deeply, the smallest things need the zoom, and at worst are only specks. Each still has its button under the picture.
 
 ## What's proved
@@ -74,7 +75,11 @@ Where two statements would each have done it, only the responsible one is named 
 These hold for any statements and, except for the one about the silent guest's fittings, any list of instincts. They're about the room as a model, which says what's in what, what's hosed and caged, and how things rank in size and warmth. They stop short of the views, and say nothing of a call that panics or never ends.
 
 - A game never holds more than ten statements, or the same one twice, whether it was played or came from a link. No move in a game removes or changes one, and a statement that's allowed is always added (story/game.stet).
-- Setting out and starting over change what's saved only if its game is the one that they're given (state.stet). That they're given the game that you were asked about is only tested.
+- A game's evenings are in order, with one statement each, and none is Sunday's or still to come. A word with your host is added just when it's allowed, as today's. Ending a day goes on to the next, and no move brings one back (story/game.stet).
+- No move changes the people or the statements that today's room, or an earlier day's, is built from (story/game.stet). That a page's picture, diary, outcome and sheets come from its own day's room, and that later pages stay shut, are only tested.
+- A day's room has heard just the radio statements and those of earlier evenings, and honors each one that wasn't reported, then or later in the week (story/stay.stet).
+- A morning has news just if something was said the evening before. It names that statement, says rightly whether it was set aside, and has exactly the dropped and taken-up guesses (story/stay.stet). Counting the good days, and the best week, are only tested.
+- Setting out, having a word, ending a day and starting over change what's saved only if its game is the one that they're given (state.stet). That they're given the game that you saw is only tested.
 - The room honors each statement that wasn't reported. A bigger thing is at least two ranks up, and things that are compared in warmth both have thermometers. The room has no contents, hose or cage that wasn't said or assumed (rules/home.stet).
 - If A fears B, then neither is in the other and nothing holds both, however deeply. The room doesn't count as a holder. No run of hoses brings B to A, and B doesn't fill the room (rules/fears.stet).
 - The picture's layout has a piece for every furnishing but the room itself. If A is inside B, then every piece for B, spare or not, holds a piece for A, and no piece is given a holder that it doesn't belong in (picture/layout.stet). Where the pieces go, and how large they are, is only tested.
@@ -91,7 +96,7 @@ These hold for any statements and, except for the one about the silent guest's f
 
 ## What's checked as it runs
 
-- A saved game is checked as it's loaded, for the limit of ten, for repeats, and that each statement can be said. One that fails is replaced by a new game, and the best weeks saved with it go too.
+- A saved game is checked as it's loaded, for the limit of ten, for repeats, that its evenings could have happened, and that each statement can be said. One that fails is replaced by a new game, and the best weeks saved with it go too.
 
 ## What's only tested
 
@@ -99,6 +104,7 @@ These hold for any statements and, except for the one about the silent guest's f
 - That the drawing shows the model. Generated rooms are measured as rectangles, and nothing may lie over its neighbor, except a solid that stands in a plain filling. Each thing has to be between the walls of every vessel that it's in, even where they curve. For some 200 of them, every copy of every thing is read back from the page, with its contents, hoses and cage, and so are the solids' sizes and places between the walls, and the thermometers, which have to be clear of each other. The outlines of stuff aren't measured there, and a thermometer or a hose may still lie over something small.
 - That a sheet draws what it's handed, and words each gap rightly. Some 200 generated sheets are read back from the page. What a sheet is handed is also compared with a separate model that watches each guess come and go.
 - That every solid ends up sized beside you, that each mistaken instinct has a question, that the narration notices only what's true of the room and calls a vessel empty only if it is, and that each star has a perfect week.
+- That a played week is what a plain model gives, which keeps each room as it was that morning. The wording of the evenings, of "Overnight" and of the hoses is read back in examples, as are the thanks for a deduced filling.
 - The controls, saving, two tabs at once, reading and writing a link's text, and fitting a phone.
 
 ## The code
@@ -108,9 +114,9 @@ It's all in site/src.
 | Folder | What's in it |
 |-|-|
 | rules/ | The picture language, the reasoning and the room, with their proofs |
-| story/ | The peoples, their replies, the narration and the game's progress |
+| story/ | The peoples, their replies, the narration, the game's progress and each day's room |
 | picture/ | The room's layout, and the drawings |
-| screens/ | The views of the signal, the radio and the visit |
+| screens/ | The views of the signal, the radio, the visit and its evenings |
 
 To add a people, give it a row in story/peoples.stet and a file in story/natures/. The compiler then lists the drawings and words that it needs, and its colors go in picture/drawing.css.
 

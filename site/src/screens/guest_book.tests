@@ -36,7 +36,9 @@ test "a link shows the room to a friend, without touching their own game" {
 }
 
 test "a damaged link says so, as does one that repeats a statement" {
-  tab = open_tab("/?room={each("ollo.you-needs", "varrow.air-inside-room.air-inside-room")}")
+  code =
+    each("ollo.you-needs", "varrow.air-inside-room.air-inside-room", "ollo.sunday-air-inside-room")
+  tab = open_tab("/?room={code}")
   expect tab.has_text(css(".toast"), "That link to a room is damaged, so here's your own game.")
   expect tab.is_visible("Pulses from Tau Ceti") and tab.address() == "/"
 }
