@@ -2,7 +2,7 @@ article {
   font: 1.1rem/1.4 var(--font-heading);
 
   header { display: flex; align-items: center; justify-content: space-between; gap: 0.5rem }
-  :global(.close-up) { flex: none; width: 9.5rem; border: 2px solid var(--ink); border-radius: 1.4rem; rotate: 2deg }
+  :global(.close-up) { min-width: 0; width: 9.5rem; border: 2px solid var(--ink); border-radius: 1.4rem; rotate: 2deg }
   h2 { display: grid; gap: 0.2rem; margin: 0; font-size: 1.8rem }
   small { font: 600 0.75rem var(--font-sans); letter-spacing: 0.09em; text-transform: uppercase; color: #6b6185 }
   p { margin: 0.7rem 0 }

@@ -50,7 +50,7 @@ test "going on from a long page to another starts at the top of the morning" {
   tab = open_tab(
     "/?room=ollo.air-inside-room.you-bigger-cup.cat-inside-bed.monday-feathers-inside-bed.tuesday-soup-inside-cup.wednesday-water-inside-bath.thursday-you-bigger-cat.friday-fire-inside-lamp.saturday-you-needs-host"
   )
-  tab.resize(each(360, 1280), 640)
+  tab.resize(each(320, 360, 1280), 640)
   for day in Day.all[1..] {
     tab.click("On to {day.label}")
     wait(1s)
