@@ -39,6 +39,10 @@ It's a web page of HTML and SVG, written in Stet, whose pages are experimental. 
 
 Whatever is in a vessel, however deeply, stands between its side walls: the bed's posts, the bath's tub, the cup's bowl and the lamp's glass. A handle, a saucer or a wire guard doesn't count. A solid is measured by its square, and may stick out at the top. The vessel grows to make space. What's inside you, the cat or the host has a dashed window.
 
+**A solid that stands on the floor is at least a tenth as wide as the picture,** measured by the square that its drawing fits in, before any zoom. It stands on the floor if it isn't inside another solid or any stuff. That goes for every screen, page, link and save. Its contents and fittings go with it, and other things move or change size to make space, so nothing on the floor overlaps its neighbor or leaves the picture. A click anywhere in its square opens its sheet, unless it's on one of its contents, which opens that one's. Stuff, hanging globes and things that are inside something have no least size, and a room with nothing too small on its floor isn't rearranged.
+
+Honoring your statements comes first. If the picture can't hold all that has to be bigger than a solid of that width, or has to hold those things, then the solid is only as large as there's space for. Seven solids in order of size are such a room, since their squares would cover more than the whole picture.
+
 Stuff, such as soup, has no size. All that can be said of the room is what stuff fills it and how warm it is. When statements can't all be true, the earlier ones stand and the new one is set aside.
 
 **They use their own nature only where your messages leave a gap.** A gap is one of five questions that's still unanswered: what stuff fills a thing, where a solid is kept, which of two things is bigger, which is warmer, and whether one needs or fears another. Anything that they believe can answer the last four, even a deduction. What fills a thing is answered only by stuff that was said or assumed to be straight inside it. So a cat in the bed leaves its filling open, and so does the soup inside you when you're in the bed, though they do deduce that soup is there. If they go on to guess soup, it's built in both places. They never pour their own stuff into something that you filled. If you say a filling that they had only deduced, they thank you as for any new statement. Each instinct has one turn, in a fixed order, so a cue that only follows from a later guess comes too late, even if that leaves the cup empty. They never volunteer a filling that you fear.
