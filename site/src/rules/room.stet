@@ -4,10 +4,12 @@ import ./words { Fact, Relation, Thing }
 
 // `size` and `warmth` are ranks, which only mean something beside another furnishing's. A thing is
 // put in each of its `holders`, has a hose from each of its `suppliers`, and is caged if it's
-// feared.
+// feared. Ranks can differ between things that were never compared, so `bigger_than` has just those
+// that it's believed to be bigger than.
 pub data Furnishing {
   key thing: Thing,
   size: Int,
+  bigger_than: List<Thing>,
   warmth: Int,
   has_thermometer: Bool,
   holders: List<Thing>,
@@ -26,7 +28,9 @@ pub fn Room.honors(self, fact: Fact) -> Bool {
   match fact.relation {
     :inside => subject.holders.has(fact.object) and object.contents.has(fact.subject)
     :needs => subject.suppliers.has(fact.object)
-    :bigger => subject.size > object.size and subject.size - 1 > object.size
+    :bigger => subject.size > object.size
+      and subject.size - 1 > object.size
+      and subject.bigger_than.has(fact.object)
     :warmer => subject.warmth > object.warmth and subject.has_thermometer and object.has_thermometer
     :fears => object.feared_by.has(fact.subject)
   }
@@ -81,6 +85,7 @@ pub fn furnish(thing: Thing, steps: [Step]) -> Furnishing {
   Furnishing {
     thing,
     size: rank(steps, thing, :bigger),
+    bigger_than: exceeded(steps, thing, :bigger),
     warmth: rank(steps, thing, :warmer),
     has_thermometer: steps.any(step => step.fact.relation == :warmer and step.fact.mentions(thing)),
     holders: objects(steps, thing, :inside),
@@ -108,6 +113,13 @@ fn subjects(steps: [Step], relation: Relation, object: Thing) -> List<Thing> {
   claim result == Thing.all.filter(subject => is_premised(steps, subject, relation, object))
 
   Thing.all.filter(subject => is_premised(steps, subject, relation, object))
+}
+
+fn exceeded(steps: [Step], thing: Thing, relation: Relation) -> List<Thing> {
+  claim every other: Thing { result.has(other) == is_known(steps, thing, relation, other) }
+  claim result == Thing.all.filter(other => is_known(steps, thing, relation, other))
+
+  Thing.all.filter(other => is_known(steps, thing, relation, other))
 }
 
 // A thing gains a point for each thing that it exceeds, and loses one for each that exceeds it.
@@ -222,6 +234,7 @@ spec fn is_shared(thing: Thing, steps: [Step], others: [Step]) -> Bool {
 proof fn agree_on(relation: Relation, thing: Thing, steps: [Step], others: [Step]) {
   require agree_about(thing, steps, others)
   claim rank(steps, thing, relation) == rank(others, thing, relation)
+  claim exceeded(steps, thing, relation) == exceeded(others, thing, relation)
   claim objects(steps, thing, relation) == objects(others, thing, relation)
   claim subjects(steps, relation, thing) == subjects(others, relation, thing)
 

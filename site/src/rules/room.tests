@@ -9,6 +9,13 @@ test "sizes are ranked by everything that's known about them" {
   expect sizes == [(Thing.you, 1), (Thing.cat, -2), (Thing.bed, 3), (Thing.cup, -2)]
 }
 
+test "a thing is listed as bigger than just what it's believed to be, whatever their ranks" {
+  room = room_from(["you inside bed", "you bigger cat", "bath bigger cup"])
+  expect room.furnishings.get(:bed)?.bigger_than == [Thing.you, Thing.cat]
+  expect room.furnishings.get(:bath)?.bigger_than == [Thing.cup]
+  expect not room.honors(say("bed bigger cup"))
+}
+
 test "a thing is only put where it was said to be" {
   room = room_from(["cat inside cup", "cup inside bed"])
   expect room.furnishings.get(:cat)?.holders == [Thing.cup]
