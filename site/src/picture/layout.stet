@@ -3,23 +3,21 @@ import ../rules/home { Home }
 import ../rules/room { Furnishing, Room, depth, holder_is_shallower }
 import ../rules/words { Fact, Thing }
 import ./frame { Frame, standing }
+import ./rows { Row, are_in_rows, usual_rows }
 
 pub const whole = Frame { x: 0.0, y: 0.0, width: 1000.0, height: 660.0 }
-
-// Each row's things stand along the bottom of its frame.
-const ceiling_row = Frame { x: 60.0, y: 34.0, width: 880.0, height: 70.0 }
-const back_row = Frame { x: 70.0, y: 140.0, width: 860.0, height: 335.0 }
-const front_row = Frame { x: 30.0, y: 475.0, width: 940.0, height: 165.0 }
-
-// This share of a row is filled at most, and the rest is gaps.
-const most_filled = 0.92
 
 // A solid is drawn this much larger for each point of its size, unless it needs more space. The
 // ranks of a bigger and a smaller thing are at least two apart, which makes a third.
 const growth = 1.16
 
 // How wide and tall each thing has to be, before scaling.
-type Girths = Map<Thing, F64>
+pub type Girths = Map<Thing, F64>
+
+// How large everything is drawn, and which row each free-standing thing is in.
+pub data Plan { girths: Girths, scale: F64, rows: List<Row> }
+
+pub fn Plan.side(self, thing: Thing) -> F64 { @girths[thing] * @scale }
 
 // A stretch of a holder's width that one of its contents has to itself.
 data Lane { thing: Thing, width: F64 }
@@ -64,23 +62,29 @@ pub fn lay_out(room: Room) -> List<Piece> {
     not is_free_standing(it) or has_piece(result, it.thing, none)
   }
 
+  free = room.furnishings.values().filter(is_free_standing).map(furnishing => furnishing.thing)
+  prove every _, it in room.furnishings { not is_free_standing(it) or free.has(it.thing) }
+  follow(usual_plan(room, free), room)
+}
+
+// Draws everything in proportion, as large as the usual rows allow.
+fn usual_plan(room: Room, free: [Thing]) -> Plan {
+  claim are_in_rows(free, result.rows)
+
   var girths = Girths()
   for thing in Thing.all { measure(edit girths, room, thing) }
-  free = room.furnishings.values().filter(is_free_standing).map(furnishing => furnishing.thing)
-  hanging = free.filter(thing => girths[thing] == 0.0)
-  (back, front, scale) = split_rows(girths, free.filter(thing => not hanging.has(thing)))
+  (rows, scale) = usual_rows(girths, free)
+  Plan { girths, scale, rows }
+}
+
+fn follow(plan: Plan, room: Room) -> List<Piece> {
+  claim are_filled(result, 0, room) and are_in_place(result, room)
+  claim every row in plan.rows {
+    every it in row.things { has_piece(result, it, none) }
+  }
 
   var pieces = List<Piece>()
-  add_row(edit pieces, room, girths, hanging, ceiling_row, scale)
-  add_row(edit pieces, room, girths, back, back_row, scale)
-  add_row(edit pieces, room, girths, front, front_row, scale)
-
-  // Each free-standing thing is in one of the three rows.
-  prove every thing in hanging { has_piece(pieces, thing, none) }
-  prove every thing in back { has_piece(pieces, thing, none) }
-  prove every thing in front { has_piece(pieces, thing, none) }
-  prove every thing in free { hanging.has(thing) or back.has(thing) or front.has(thing) }
-  prove every _, it in room.furnishings { not is_free_standing(it) or free.has(it.thing) }
+  for row in plan.rows { add_row(edit pieces, room, plan, row.things, row.frame) }
   pieces
 }
 
@@ -146,55 +150,19 @@ fn place_lanes(lanes: [Lane], frame: Frame, space: Frame, scale: F64) -> Map<Thi
   places
 }
 
-// Puts the largest things at the back, and as many of them as lets everything be drawn largest.
-fn split_rows(girths: Girths, things: [Thing]) -> (List<Thing>, List<Thing>, F64) {
-  claim every thing in things { result.0.has(thing) or result.1.has(thing) }
-
-  var largest_first = things.map(thing => thing)
-  largest_first.sort_with((a, b) => girths[a] > girths[b])
-  var best_count = 0, best_scale = 0.0
-  for count in 1..=things.size {
-    scale = min(
-      largest_scale(girths, largest_first[..count], back_row),
-      largest_scale(girths, largest_first[count..], front_row),
-    )
-    if scale >= best_scale { (best_count, best_scale) = (count, scale) }
-  }
-
-  back = largest_first[..best_count]
-  (things.filter(it => back.has(it)), things.filter(it => not back.has(it)), best_scale)
-}
-
-fn largest_scale(girths: Girths, things: [Thing], row: Frame) -> F64 {
-  var scale = whole.width, total = 0.0
-  for thing in things {
-    total += girths[thing]
-    scale = min(scale, min(row.height / girths[thing], row.width * most_filled / total))
-  }
-
-  scale
-}
-
-fn add_row(
-  edit pieces: List<Piece>,
-  room: Room,
-  girths: Girths,
-  things: [Thing],
-  row: Frame,
-  scale: F64,
-) {
+fn add_row(edit pieces: List<Piece>, room: Room, plan: Plan, things: [Thing], row: Frame) {
   proved require are_filled(pieces, 0, room) and are_in_place(pieces, room)
   claim are_filled(pieces, 0, room) and are_in_place(pieces, room)
   claim (old pieces).is_prefix_of(pieces) and every it in things { has_piece(pieces, it, none) }
 
   // Stuff with no solid in it hangs from the ceiling, in a globe as tall as its row.
-  sides = things.map(it => if girths[it] == 0.0 { row.height } else { girths[it] * scale })
+  sides = things.map(it => if plan.girths[it] == 0.0 { row.height } else { plan.side(it) })
   gap = (row.width - sides.sum()) / F64(sides.size + 1)
   var left = row.x + gap
   for index, thing in things {
     side = sides[index]
     frame = standing(left + side / 2.0, row.bottom(), side, side)
-    add(edit pieces, room, girths, thing, frame, none, scale)
+    add(edit pieces, room, plan, thing, frame, none)
     left += side + gap
   }
 }
@@ -203,18 +171,17 @@ fn add_row(
 fn add(
   edit pieces: List<Piece>,
   room: Room,
-  girths: Girths,
+  plan: Plan,
   thing: Thing,
   frame: Frame,
   holder: Size?,
-  scale: F64,
 ) {
   proved require are_in_place(pieces, room) and belongs_in(pieces, thing, holder, room)
   claim (old pieces).is_prefix_of(pieces) and has_piece(pieces, thing, holder)
   claim are_filled(pieces, old pieces.size, room) and are_in_place(pieces, room)
 
   position = pieces.size
-  is_hanging = holder is none and girths[thing] == 0.0
+  is_hanging = holder is none and plan.girths[thing] == 0.0
   pieces.push(Piece {
     thing,
     frame,
@@ -224,7 +191,7 @@ fn add(
   })
 
   space = frame.part(hollow(thing))
-  places = place_lanes(lanes_in(thing, room, girths), frame, space, scale)
+  places = place_lanes(lanes_in(thing, room, plan.girths), frame, space, plan.scale)
   fillings = contents(room, thing).filter(it => it.kind == :stuff)
   for index, stuff in fillings {
     invariant (old pieces).is_prefix_of(pieces)
@@ -237,9 +204,9 @@ fn add(
     invariant every done in fillings[..index] { has_piece(pieces, done, position) }
 
     column = places.get(stuff) else space.column(index, fillings.size)
-    height = max(column.height, girths[stuff] * scale)
+    height = max(column.height, plan.side(stuff))
     heap = standing(column.middle_x(), space.bottom(), column.width, height)
-    add(edit pieces, room, girths, stuff, heap.within(frame), position, scale)
+    add(edit pieces, room, plan, stuff, heap.within(frame), position)
   }
 
   solids = contents(room, thing).filter(it => it.kind == :solid)
@@ -248,12 +215,12 @@ fn add(
     invariant every done in fillings { has_piece(pieces, done, position) }
     invariant every done in solids[..index] { has_piece(pieces, done, position) }
 
-    side = girths[solid] * scale
+    side = plan.side(solid)
 
     // Something large in a belly sinks, so that it hides less of the face.
     bottom = if thing.is_alive() { max(space.bottom(), space.y + side) } else { space.bottom() }
     place = standing(places[solid].middle_x(), bottom, side, side)
-    add(edit pieces, room, girths, solid, place.within(frame), position, scale)
+    add(edit pieces, room, plan, solid, place.within(frame), position)
   }
 }
 

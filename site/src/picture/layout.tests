@@ -108,3 +108,16 @@ test "a cat in the soup isn't hidden behind the guest who shares the bed" {
     else panic("each is drawn once")
   expect cat.frame.right() <= you.frame.x or you.frame.right() <= cat.frame.x
 }
+
+test "a room whose floor has nothing small on it keeps its places and sizes" {
+  pieces = lay_out(People.ollo.build_home([say("lamp bigger you")]).room)
+  free = pieces.filter(it => it.holder is none).map(it => {
+    "{it.thing.name} {it.frame.x.to_fixed(2)} {it.frame.y.to_fixed(2)} {it.frame.width.to_fixed(2)}"
+  })
+
+  expect free == [
+    "water 465.00 34.00 70.00", "host 110.00 310.00 165.00", "cat 315.00 310.00 165.00",
+    "bed 520.00 310.00 165.00", "bath 725.00 310.00 165.00", "cup 233.33 475.00 165.00",
+    "lamp 601.67 475.00 165.00",
+  ]
+}
