@@ -2,6 +2,7 @@
 import ../rules/home { Home }
 import ../rules/room { Furnishing, Room, depth, holder_is_shallower }
 import ../rules/words { Fact, Thing }
+import ./enlarging { enlarged }
 import ./frame { Frame, standing }
 import ./rows { Row, are_in_rows, usual_rows }
 
@@ -14,8 +15,9 @@ const growth = 1.16
 // How wide and tall each thing has to be, before scaling.
 pub type Girths = Map<Thing, F64>
 
-// How large everything is drawn, and which row each free-standing thing is in.
-pub data Plan { girths: Girths, scale: F64, rows: List<Row> }
+// How large everything is drawn, and which row each free-standing thing is in. As `squeeze` goes
+// from 0 to 1, a holder's contents give up nearly all of the space between them.
+pub data Plan { girths: Girths, scale: F64, squeeze: F64, rows: List<Row> }
 
 pub fn Plan.side(self, thing: Thing) -> F64 { @girths[thing] * @scale }
 
@@ -64,7 +66,7 @@ pub fn lay_out(room: Room) -> List<Piece> {
 
   free = room.furnishings.values().filter(is_free_standing).map(furnishing => furnishing.thing)
   prove every _, it in room.furnishings { not is_free_standing(it) or free.has(it.thing) }
-  follow(usual_plan(room, free), room)
+  follow(enlarged(usual_plan(room, free), room, free), room)
 }
 
 // Draws everything in proportion, as large as the usual rows allow.
@@ -74,7 +76,7 @@ fn usual_plan(room: Room, free: [Thing]) -> Plan {
   var girths = Girths()
   for thing in Thing.all { measure(edit girths, room, thing) }
   (rows, scale) = usual_rows(girths, free)
-  Plan { girths, scale, rows }
+  Plan { girths, scale, squeeze: 0.0, rows }
 }
 
 fn follow(plan: Plan, room: Room) -> List<Piece> {
@@ -93,22 +95,18 @@ fn is_free_standing(furnishing: Furnishing) -> Bool {
   furnishing.thing != :room and (furnishing.holders.is_empty() or furnishing.holders.has(:room))
 }
 
-fn contents(room: Room, thing: Thing) -> List<Thing> {
+pub fn contents(room: Room, thing: Thing) -> List<Thing> {
   room.furnishings.get(thing)?.contents else []
 }
 
 fn size(room: Room, thing: Thing) -> Int { room.furnishings.get(thing)?.size else 0 }
 
-// Adds the girth of a thing, and of all that it has to be larger than. Stuff only needs to surround
-// the solids in it.
+// Adds the girth of a thing, and of all that it has to be larger than.
 fn measure(edit girths: Girths, room: Room, thing: Thing) {
   if girths.has(thing) { return }
   for held in contents(room, thing) { measure(edit girths, room, held) }
-  var girth = lanes_in(thing, room, girths).sum(lane => lane.width)
+  var girth = girth_to_hold(thing, room, girths, 0.0)
   if thing.kind == :solid {
-    // A vessel's contents all have to fit in its hollow. Those of a living thing have windows of
-    // their own, and may spread over nearly all of it.
-    girth *= if thing.is_alive() { 1.1 } else { 100.0 / hollow(thing).width }
     girth = max(girth, growth.pow(F64(size(room, thing))))
 
     // A smaller solid may have grown to fit its contents, and this one has to stay ahead of it.
@@ -122,14 +120,28 @@ fn measure(edit girths: Girths, room: Room, thing: Thing) {
   girths[thing] = girth
 }
 
+// How large a thing has to be for its contents, which are already measured.
+pub fn girth_to_hold(thing: Thing, room: Room, girths: Girths, squeeze: F64) -> F64 {
+  width = lanes_in(thing, room, girths, squeeze).sum(lane => lane.width)
+
+  // Stuff only needs to surround the solids in it. A vessel's contents all have to fit in its
+  // hollow. Those of a living thing have windows of their own, and may spread over nearly all of
+  // it.
+  if thing.kind != :solid { return width }
+  width * if thing.is_alive() { 1.1 } else { 100.0 / hollow(thing).width }
+}
+
 // A holder's contents stand side by side, so that none hides another. But if no filling has
 // contents of its own, the solids stand in the fillings, and only they need lanes.
-fn lanes_in(holder: Thing, room: Room, girths: Girths) -> List<Lane> {
+fn lanes_in(holder: Thing, room: Room, girths: Girths, squeeze: F64) -> List<Lane> {
   held = contents(room, holder)
   are_plain = held.all(it => it.kind == :solid or contents(room, it).is_empty())
-  narrowest = 0.4 * (held.map(it => girths[it]).max() else 0.0)
+  narrowest = (0.4 - 0.3 * squeeze) * (held.map(it => girths[it]).max() else 0.0)
   held.filter(it => it.kind == :solid or not are_plain).map(thing => {
-    if thing.kind == :solid { return Lane { thing, width: girths[thing] * 1.18 } }
+    if thing.kind == :solid {
+      return Lane { thing, width: girths[thing] * (1.18 - 0.17 * squeeze) }
+    }
+
     Lane { thing, width: max(girths[thing] * 1.02, narrowest) }
   })
 }
@@ -191,7 +203,7 @@ fn add(
   })
 
   space = frame.part(hollow(thing))
-  places = place_lanes(lanes_in(thing, room, plan.girths), frame, space, plan.scale)
+  places = place_lanes(lanes_in(thing, room, plan.girths, plan.squeeze), frame, space, plan.scale)
   fillings = contents(room, thing).filter(it => it.kind == :stuff)
   for index, stuff in fillings {
     invariant (old pieces).is_prefix_of(pieces)

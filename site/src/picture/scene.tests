@@ -2,7 +2,8 @@
 import test_tabs { BrowserTab, css, open_tab }
 import ../rules/helpers { Length, conversation, say, without_repeats }
 import ../rules/words { Fact, Statement }
-import ../screens/player { arrive, arrive_having_said, numbers_in }
+import ../screens/player { arrive, arrive_having_said, numbers_in, turn_to }
+import ../story/week { Day }
 import ./ruler { share_under, surrounds, walls_of }
 
 with test_tabs
@@ -282,4 +283,58 @@ test "the host, with you inside, and the cat stand side by side within the lamp'
   expect stand_side_by_side(host, cat, lamp.x + lamp.width * 0.24, lamp.x + lamp.width * 0.76)
   expect surrounds(host, frame_of(tab, :you))
   expect exists(tab, "[data-thing=host] > .porthole + [data-thing=you]")
+}
+
+test "the Thrum's bath and lamp are a tenth of the picture, and keep their fillings" {
+  tab = open_tab("/?room=thrum")
+  turn_to(tab, each("Monday", "Guest book"))
+  expect frame_of(tab, :bath).width >= 100.0 and frame_of(tab, :lamp).width >= 100.0
+  expect exists(tab, "[data-thing=bath] > [data-thing=feathers]")
+  expect exists(tab, "[data-thing=lamp] > [data-thing=snow]")
+  expect exists(tab, "[data-thing=bed] > [data-thing=host]") and frame_of(tab, :host).width < 100.0
+}
+
+// The day's close-up has to show all of its furnishing, and the arrow has to be just over it.
+fn check_spotlight(tab: BrowserTab, day: Day) {
+  turn_to(tab, day.label)
+  frame = frame_of(tab, day.thing)
+  [x, y, width, height] = numbers_in(tab, ".close-up", "viewBox") else panic("not a rectangle")
+  crop = Frame { x, y, width, height }
+  expect surrounds(crop, frame) and surrounds(whole, crop) and width < frame.width * 1.5
+
+  // The arrow is 28 tall, and bobs up by 7.
+  tip = numbers_in(tab, "[data-pointer={day.thing.name}]", "transform")
+  expect (tip[0] - frame.middle_x()).abs() < 0.01 and frame.y - 10.0 < tip[1] < frame.y
+  expect tip[1] >= 35.0
+}
+
+test "the close-up and the arrow find the Varrow's larger bed, and the week is no better" {
+  tab = open_tab("/?room=varrow")
+  expect frame_of(tab, :bed).width >= 100.0 and frame_of(tab, :cup).width >= 100.0
+  check_spotlight(tab, :tuesday)
+  turn_to(tab, "Guest book")
+  expect tab.is_visible("0 good days out of 7")
+}
+
+test "a larger lamp has its cage, hose and thermometer" {
+  said = ["lamp needs fire", "lamp warmer cat", "cat fears lamp"]
+  check_drawing(:thrum, said.map(text => say(text)))
+
+  tab = open_tab("/?room=thrum.lamp-needs-fire.lamp-warmer-cat.cat-fears-lamp")
+  lamp = frame_of(tab, :lamp)
+  expect lamp.width >= 100.0 and surrounds(cage_at(tab, "[data-cage=lamp]"), lamp)
+  expect surrounds(lamp, nozzle(tab, "[data-hose='fire to lamp']", "last"))
+  expect share_under(thermometer_of(tab, :lamp), lamp) > 0.0
+}
+
+test "a lamp that's refilled overnight is large enough on every page" {
+  tab = open_tab("/?room=thrum.monday-fire-inside-lamp")
+  for page in Day.all.map(day => day.label) + ["Guest book"] {
+    turn_to(tab, page)
+    filling = if page == "Monday" { "snow" } else { "fire" }
+    expect frame_of(tab, :lamp).width >= 100.0
+    expect tab.attribute(css("[data-thing=lamp] > [data-thing]"), "data-thing") == filling
+  }
+
+  expect tab.texts(css("[role=tab]:has(.outcome:not(.poor))")) == ["Saturday"]
 }

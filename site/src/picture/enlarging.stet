@@ -1,0 +1,105 @@
+// Makes the solids on the floor large enough to see, and finds the space for that.
+import ../rules/room { Room }
+import ../rules/words { Thing }
+import ./layout { Girths, Plan, contents, girth_to_hold, whole }
+import ./rows { are_in_rows, usual_rows }
+
+const least_side = whole.width / 10.0
+
+// A bigger thing stays this far ahead, which is just over the third that it's promised.
+const lead = 1.334
+
+// What's inside something may shrink to this to make space, but it mustn't vanish.
+const speck = 8.0
+
+// Whatever doesn't fit all at once is tried in this many steps.
+const step_count = 20
+
+// How wide each solid should be. One that has to hold or outdo another may come out wider.
+type Wishes = Map<Thing, F64>
+
+// The wishes that have been granted so far, and the last plan that fitted.
+type Draft { room: Room, free: List<Thing>, wishes: Wishes, plan: Plan }
+  claim are_in_rows(@free, @plan.rows)
+
+// `free` are the things that stand on the floor or hang from the ceiling.
+pub fn enlarged(usual: Plan, room: Room, free: [Thing]) -> Plan {
+  proved require are_in_rows(free, usual.rows)
+  claim are_in_rows(free, result.rows)
+
+  on_floor = free.filter(it => it.kind == :solid)
+  if on_floor.all(it => usual.side(it) >= least_side) { return usual }
+
+  // Everything starts tiny and tightly packed, so that the floor's solids have first call on the
+  // space. What's left goes to putting the rest back in proportion, and then to easing the squeeze.
+  solids = Thing.all.filter(it => it.kind == :solid)
+  wishes = Map.of(solids, it => (it, min(usual.side(it), speck)))
+  var draft = Draft { room, free, wishes, plan: usual }
+  draft.grow_toward(Map.of(on_floor, it => (it, least_side)))
+  draft.grow_toward(in_proportion(usual, draft.plan, room, free))
+  for step in 0..step_count {
+    if draft.grant(Wishes(), F64(step) / F64(step_count)) { break }
+  }
+
+  draft.plan
+}
+
+// If the goals don't all fit, the solids take turns to grow, so that none takes all of the space.
+fn Draft.grow_toward(edit self, goals: Wishes) {
+  claim @free == old @free
+
+  if @grant(goals, 1.0) { return }
+  for step in 1..=step_count {
+    for solid, goal in goals {
+      _ = @grant(Map.of([solid], it => (it, goal * F64(step) / F64(step_count))), 1.0)
+    }
+  }
+}
+
+// Adds more wishes to those already granted. Returns false, and changes nothing, if they don't fit.
+fn Draft.grant(edit self, more: Wishes, squeeze: F64) -> Bool {
+  claim @free == old @free
+
+  wishes = Map.of(@wishes.keys(), it => (it, max(@wishes[it], more.get(it) else 0.0)))
+  var girths = Girths()
+  for thing in Thing.all { measure_wished(edit girths, @room, thing, wishes, squeeze) }
+
+  // A thing that filled its row exactly may now be over by a rounding error.
+  (rows, scale) = usual_rows(girths, @free)
+  if scale < 0.999999 { return false }
+  @plan = Plan { girths, scale: 1.0, squeeze, rows }
+  @wishes = wishes
+  true
+}
+
+// Adds the least girth that gives a thing its wish, holds its contents and honors its size.
+fn measure_wished(edit girths: Girths, room: Room, thing: Thing, wishes: Wishes, squeeze: F64) {
+  if girths.has(thing) { return }
+  smaller = room.furnishings.get(thing)?.bigger_than else []
+  for other in contents(room, thing) + smaller {
+    measure_wished(edit girths, room, other, wishes, squeeze)
+  }
+
+  var girth = max(wishes.get(thing) else 0.0, girth_to_hold(thing, room, girths, squeeze))
+  for other in smaller { girth = max(girth, girths[other] * lead) }
+  girths[thing] = girth
+}
+
+// Wishes each solid its usual size, or more if it's in something that has grown.
+fn in_proportion(usual: Plan, grown: Plan, room: Room, free: [Thing]) -> Wishes {
+  var wishes = Wishes()
+  for outer in free {
+    for solid in solids_of(outer, room) {
+      side = usual.side(solid) * max(1.0, grown.side(outer) / usual.side(outer))
+      wishes[solid] = max(side, wishes.get(solid) else 0.0)
+    }
+  }
+
+  wishes
+}
+
+// Returns the thing, if it's a solid, and the solids in it, however deeply.
+fn solids_of(thing: Thing, room: Room) -> List<Thing> {
+  inner = contents(room, thing).flat_map(held => solids_of(held, room))
+  if thing.kind == :solid { [thing] + inner } else { inner }
+}
