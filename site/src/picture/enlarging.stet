@@ -1,6 +1,7 @@
 // Makes the solids on the floor large enough to see, and finds the space for that.
 import ../rules/room { Room }
 import ../rules/words { Thing }
+import ./bays { rows_in_bays }
 import ./layout { Girths, Plan, contents, girth_to_hold, whole }
 import ./rows { are_in_rows, usual_rows }
 
@@ -65,8 +66,8 @@ fn Draft.grant(edit self, more: Wishes, squeeze: F64) -> Bool {
   for thing in Thing.all { measure_wished(edit girths, @room, thing, wishes, squeeze) }
 
   // A thing that filled its row exactly may now be over by a rounding error.
-  (rows, scale) = usual_rows(girths, @free)
-  if scale < 0.999999 { return false }
+  (usual, scale) = usual_rows(girths, @free)
+  rows = if scale > 0.999999 { usual } else { rows_in_bays(girths, @free) else return false }
   @plan = Plan { girths, scale: 1.0, squeeze, rows }
   @wishes = wishes
   true

@@ -42,12 +42,21 @@ fn check_walls(pieces: [Piece]) {
   }
 }
 
+// Whatever isn't hanging has its foot on the floor, and leaves space for the arrow and a cage.
+fn check_floor(pieces: [Piece]) {
+  for piece in pieces.filter(it => it.holder is none and not it.is_hanging) {
+    expect piece.frame.bottom() > 402.0
+    expect surrounds(Frame { x: 4.0, y: 43.0, width: 992.0, height: 610.0 }, piece.frame)
+  }
+}
+
 fn check_picture(people: People, statements: [Statement]) {
   home = people.build_home(statements)
   pieces = lay_out(home.room)
   for step in home.beliefs.steps { expect shows(pieces, step.fact) }
   check_nothing_is_hidden(pieces)
   check_walls(pieces)
+  check_floor(pieces)
   for piece in pieces {
     expect surrounds(whole, piece.frame) and piece.frame.width > 0.0
   }
@@ -120,4 +129,40 @@ test "a room whose floor has nothing small on it keeps its places and sizes" {
     "bed 520.00 310.00 165.00", "bath 725.00 310.00 165.00", "cup 233.33 475.00 165.00",
     "lamp 601.67 475.00 165.00",
   ]
+}
+
+// Reads a link's people and statements, as in "thrum.cup-inside-lamp".
+fn read_code(code: Str) -> (People, List<Statement>) {
+  parts = code.split('.').list()
+  people = People.from_name(parts[0]) else panic("{parts[0]} isn't a people")
+  (people, parts[1..].map(part => say(part.replace("-", " "))))
+}
+
+// Checks a room's picture, and returns how wide each solid on its floor is.
+fn floor_of(code: Str) -> Map<Thing, F64> {
+  (people, statements) = read_code(code)
+  check_picture(people, statements)
+  pieces = lay_out(people.build_home(statements).room)
+  on_floor = pieces.filter(it => it.holder is none and it.thing.kind == :solid)
+  Map.of(on_floor, it => (it.thing, it.frame.width))
+}
+
+const six_in_order =
+  "ollo.cat-bigger-you.you-bigger-bed.bed-bigger-bath.bath-bigger-cup" + ".cup-bigger-lamp"
+
+test "the floor's solids are large enough though the rest outgrow the usual rows" {
+  code = each(
+    "ollo",
+    "thrum.cup-inside-lamp",
+    "thrum.cup-inside-bed",
+    "varrow.host-inside-lamp",
+    six_in_order + ".bed-bigger-host",
+  )
+  expect floor_of(code).all((_, width) => width >= 100.0)
+}
+
+test "seven solids in order keep their order, and share what space there is" {
+  // With the lamp at 100, the three largest would be 562, 421 and 316 wide.
+  floor = floor_of(six_in_order + ".host-bigger-cat")
+  expect floor.size == 7 and floor.all((_, width) => width >= 75.0)
 }

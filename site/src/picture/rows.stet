@@ -6,9 +6,9 @@ import ./layout { Girths, whole }
 // A row's things are spread evenly along the bottom of its frame.
 pub data Row { things: List<Thing>, frame: Frame }
 
-const ceiling_row = Frame { x: 60.0, y: 34.0, width: 880.0, height: 70.0 }
-const back_row = Frame { x: 70.0, y: 140.0, width: 860.0, height: 335.0 }
-const front_row = Frame { x: 30.0, y: 475.0, width: 940.0, height: 165.0 }
+pub const ceiling_row = Frame { x: 60.0, y: 34.0, width: 880.0, height: 70.0 }
+pub const back_row = Frame { x: 70.0, y: 140.0, width: 860.0, height: 335.0 }
+pub const front_row = Frame { x: 30.0, y: 475.0, width: 940.0, height: 165.0 }
 
 // This share of a row is filled at most, and the rest is gaps.
 const most_filled = 0.92

@@ -61,7 +61,7 @@ pub view Scene(
 pub view CloseUp(room: Room, thing: Thing) {
   live subject = if thing == :room { Thing.you } else { thing }
   live frame = lay_out(room).first_where(piece => piece.thing == @subject)?.frame else whole
-  live side = @frame.width * 1.3
+  live side = min(@frame.width * 1.3, whole.height)
   live crop =
     standing(@frame.middle_x(), @frame.middle_y() + @side / 2.0, @side, @side).within(whole)
 

@@ -338,3 +338,9 @@ test "a lamp that's refilled overnight is large enough on every page" {
 
   expect tab.texts(css("[role=tab]:has(.outcome:not(.poor))")) == ["Saturday"]
 }
+
+test "the close-up and the arrow find a lamp that's nearly as tall as the room" {
+  tab = open_tab("/?room=thrum.cup-inside-lamp")
+  expect frame_of(tab, :lamp).width > 500.0
+  for day in Day.all.filter(it => it.thing != :room) { check_spotlight(tab, day) }
+}
