@@ -34,3 +34,13 @@ pub fn Frame.within(self, outer: Frame) -> Frame {
   y = max(outer.y, min(@y, outer.bottom() - @height))
   Frame { ..self, x, y }
 }
+
+// Returns the frame that's `share` of the way from this one to `other`.
+pub fn Frame.toward(self, other: Frame, share: F64) -> Frame {
+  Frame {
+    x: @x + (other.x - @x) * share,
+    y: @y + (other.y - @y) * share,
+    width: @width + (other.width - @width) * share,
+    height: @height + (other.height - @height) * share,
+  }
+}

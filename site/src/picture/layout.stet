@@ -128,7 +128,7 @@ pub fn girth_to_hold(thing: Thing, room: Room, girths: Girths, squeeze: F64) -> 
   // hollow. Those of a living thing have windows of their own, and may spread over nearly all of
   // it.
   if thing.kind != :solid { return width }
-  width * if thing.is_alive() { 1.1 } else { 100.0 / hollow(thing).width }
+  width * if thing.is_alive() { 1.1 } else { 100.0 / lane_space(thing, squeeze).width }
 }
 
 // A holder's contents stand side by side, so that none hides another. But if no filling has
@@ -136,7 +136,7 @@ pub fn girth_to_hold(thing: Thing, room: Room, girths: Girths, squeeze: F64) -> 
 fn lanes_in(holder: Thing, room: Room, girths: Girths, squeeze: F64) -> List<Lane> {
   held = contents(room, holder)
   are_plain = held.all(it => it.kind == :solid or contents(room, it).is_empty())
-  narrowest = (0.4 - 0.3 * squeeze) * (held.map(it => girths[it]).max() else 0.0)
+  narrowest = (0.4 - 0.35 * squeeze) * (held.map(it => girths[it]).max() else 0.0)
   held.filter(it => it.kind == :solid or not are_plain).map(thing => {
     if thing.kind == :solid {
       return Lane { thing, width: girths[thing] * (1.18 - 0.17 * squeeze) }
@@ -202,7 +202,7 @@ fn add(
     is_spare: pieces.any(it => it.thing == thing),
   })
 
-  space = frame.part(hollow(thing))
+  space = frame.part(lane_space(thing, plan.squeeze))
   places = place_lanes(lanes_in(thing, room, plan.girths, plan.squeeze), frame, space, plan.scale)
   fillings = contents(room, thing).filter(it => it.kind == :stuff)
   for index, stuff in fillings {
@@ -215,9 +215,9 @@ fn add(
     invariant are_filled(pieces, position + 1, room) and are_in_place(pieces, room)
     invariant every done in fillings[..index] { has_piece(pieces, done, position) }
 
-    column = places.get(stuff) else space.column(index, fillings.size)
+    column = places.get(stuff) else frame.part(hollow(thing)).column(index, fillings.size)
     height = max(column.height, plan.side(stuff))
-    heap = standing(column.middle_x(), space.bottom(), column.width, height)
+    heap = standing(column.middle_x(), column.bottom(), column.width, height)
     add(edit pieces, room, plan, stuff, heap.within(frame), position)
   }
 
@@ -248,6 +248,19 @@ pub fn hollow(thing: Thing) -> Frame {
     :cat | :host => Frame { x: 35.0, y: 60.0, width: 30.0, height: 28.0 }
     else => Frame { x: 22.0, y: 40.0, width: 56.0, height: 50.0 }
   }
+}
+
+// In a squeeze, a vessel's lanes rise a little, to where its walls are further apart.
+fn lane_space(thing: Thing, squeeze: F64) -> Frame {
+  widest = match thing {
+    :bed => Frame { x: 8.5, y: 55.0, width: 83.0, height: 31.0 }
+    :bath => Frame { x: 9.0, y: 53.0, width: 82.0, height: 29.0 }
+    :cup => Frame { x: 11.0, y: 30.0, width: 64.0, height: 49.0 }
+    :lamp => Frame { x: 24.5, y: 36.0, width: 51.0, height: 46.0 }
+    else => hollow(thing)
+  }
+
+  hollow(thing).toward(widest, squeeze)
 }
 
 // Every furnishing is drawn somewhere, since holders never go round in a circle.

@@ -156,6 +156,7 @@ test "the floor's solids are large enough though the rest outgrow the usual rows
     "thrum.cup-inside-lamp",
     "thrum.cup-inside-bed",
     "varrow.host-inside-lamp",
+    "thrum.cup-inside-bed.bed-inside-lamp",
     six_in_order + ".bed-bigger-host",
   )
   expect floor_of(code).all((_, width) => width >= 100.0)
