@@ -128,7 +128,8 @@ pub fn girth_to_hold(thing: Thing, room: Room, girths: Girths, squeeze: F64) -> 
   // hollow. Those of a living thing have windows of their own, and may spread over nearly all of
   // it.
   if thing.kind != :solid { return width }
-  width * if thing.is_alive() { 1.1 } else { 100.0 / lane_space(thing, squeeze).width }
+  width
+    * if thing.is_alive() { 1.1 - 0.09 * squeeze } else { 100.0 / lane_space(thing, squeeze).width }
 }
 
 // A holder's contents stand side by side, so that none hides another. But if no filling has

@@ -1,5 +1,5 @@
-import ../rules/helpers { conversation, say }
-import ../rules/words { Fact, Statement }
+import ../rules/helpers { Length, conversation, say }
+import ../rules/words { Fact, Relation, Statement, statement }
 import ../story/peoples { People }
 import ./ruler { share_under, surrounds, walls_of }
 
@@ -166,4 +166,79 @@ test "seven solids in order keep their order, and share what space there is" {
   // With the lamp at 100, the three largest would be 562, 421 and 316 wide.
   floor = floor_of(six_in_order + ".host-bigger-cat")
   expect floor.size == 7 and floor.all((_, width) => width >= 75.0)
+}
+
+fn narrowest_on_floor(pieces: [Piece]) -> F64 {
+  on_floor = pieces.filter(it => it.holder is none and it.thing.kind == :solid)
+  on_floor.map(it => it.frame.width).min() else whole.width
+}
+
+test "no one statement about two solids leaves anything too small" {
+  set_time_limit(120s)
+  solids = Thing.all.filter(it => it.kind == :solid)
+  said = statement(each(solids), each(Relation.inside, :bigger), each(solids)) else return
+  expect narrowest_on_floor(lay_out(each(People.all).build_home([said]).room)) >= 100.0
+}
+
+// The least width that README.md's rules allow a thing, with nothing to spare. This goes by the
+// beliefs and the drawn walls, and owes nothing to the layout.
+fn least_width(thing: Thing, home: Home) -> F64 {
+  steps = home.beliefs.steps
+  held = steps.filter(it => it.is_premise() and it.fact.relation == :inside).map(it => it.fact)
+  var width = held.filter(it => it.object == thing).sum(it => least_width(it.subject, home))
+  if walls_of(thing) is some(walls) { width *= 100.0 / (walls.right - walls.left) }
+  if thing.kind == :solid and not held.any(it => it.subject == thing) { width = max(width, 100.0) }
+  for step in steps.filter(it => it.fact.relation == :bigger and it.fact.subject == thing) {
+    width = max(width, least_width(step.fact.object, home) * 4.0 / 3.0)
+  }
+
+  width
+}
+
+// The share of the picture that the floor's squares would cover, at their least widths.
+fn least_cover(home: Home) -> F64 {
+  free = lay_out(home.room).filter(it => it.holder is none)
+  free.sum(it => least_width(it.thing, home).pow(2.0)) / (whole.width * whole.height)
+}
+
+test "a solid on the floor is only too small in a room that's bound to be crowded" (
+  people: People,
+  seed: u32,
+  length: Length,
+) {
+  home = people.build_home(conversation(seed)[..length])
+
+  // Squares don't tile the picture, and the model allows nothing for curves, gaps or specks. Three
+  // squares of 330 already span the floor, and cover only half of the picture.
+  expect narrowest_on_floor(lay_out(home.room)) >= 100.0 or least_cover(home) > 0.38
+}
+
+// The room as it would be with no least size.
+fn usual_pieces(room: Room) -> List<Piece> {
+  free = room.furnishings.values().filter(is_free_standing).map(it => it.thing)
+  follow(usual_plan(room, free), room)
+}
+
+test "a room is only rearranged to make its smallest solid larger" (people: People, seed: u32) {
+  room = people.build_home(conversation(seed)).room
+  (usual, drawn) = (usual_pieces(room), lay_out(room))
+  if narrowest_on_floor(usual) >= 100.0 {
+    expect drawn == usual
+  } else {
+    expect narrowest_on_floor(drawn) > narrowest_on_floor(usual)
+  }
+}
+
+fn share_of_holder(pieces: [Piece], thing: Thing) -> F64 {
+  piece = pieces.first_where(it => it.thing == thing) else panic("it isn't drawn")
+  piece.frame.width / pieces[piece.holder else panic("it has no holder")].frame.width
+}
+
+test "a solid in a small vessel grows with it" {
+  (people, statements) = read_code("thrum.host-inside-bath.cup-inside-cat")
+  room = people.build_home(statements).room
+  (usual, drawn) = (usual_pieces(room), lay_out(room))
+  expect usual.any(it => it.thing == :bath and it.holder is none and it.frame.width < 90.0)
+  expect narrowest_on_floor(drawn) >= 100.0
+  expect (share_of_holder(drawn, :host) - share_of_holder(usual, :host)).abs() < 0.001
 }
