@@ -46,7 +46,7 @@
   .film { stroke: none; opacity: 0.38 }
   .porthole { fill: #ffffff9e; stroke-dasharray: 4 4; stroke-width: 1.5 }
   .spare[data-thing="you"] > .body { filter: sepia(0.75); stroke-dasharray: 2.5 3 }
-  .front, .fittings, .atmosphere, .pointer { pointer-events: none }
+  .film, .glass, .shine, .shadow, .fittings, .atmosphere, .pointer { pointer-events: none }
   [data-thing] { cursor: pointer }
   [data-thing]:hover:not(:has([data-thing]:hover)) > .body { filter: drop-shadow(0 0 3px #fff) }
 

@@ -10,6 +10,9 @@ import ./stuff { Patterns, globe, paint, settled }
 import ./tags { place_tags }
 import ./walls { Walls }
 
+// A finger would miss a narrower drawing than this, so on the floor its whole square takes a click.
+const fingertip = 150.0
+
 data Stage { room: Room, pieces: List<Piece>, people: People, is_dismayed: Bool }
 
 // `spotlit` is the thing to point at, and `on.choose` hears which one was clicked. That
@@ -134,6 +137,10 @@ view Furnishing(stage: Stage, position: Size, piece: Piece, on.choose: Thing) {
       />
       <path fill={paint(piece.thing).fine} stroke="none" d={outline(piece)}/>
     } else {
+      if piece.holder is none and piece.frame.width < fingertip {
+        Frame { x, y, width, height } = piece.frame
+        <rect x={x} y={y} width={width} height={height} fill="transparent" stroke="none"/>
+      }
       <OnGrid frame={piece.frame} class="body">
         <Body thing={piece.thing} people={stage.people} is_dismayed={stage.is_dismayed}/>
       </OnGrid>

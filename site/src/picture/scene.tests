@@ -1,5 +1,5 @@
 // These read the finished drawing back, to check that it shows what was said.
-import test_tabs { BrowserTab, css, open_tab }
+import test_tabs { BrowserTab, css, open_blank_tab, open_tab, wait }
 import ../rules/helpers { Length, conversation, say, without_repeats }
 import ../rules/words { Fact, Statement }
 import ../screens/player { arrive, arrive_having_said, numbers_in, turn_to }
@@ -343,4 +343,49 @@ test "the close-up and the arrow find a lamp that's nearly as tall as the room" 
   tab = open_tab("/?room=thrum.cup-inside-lamp")
   expect frame_of(tab, :lamp).width > 500.0
   for day in Day.all.filter(it => it.thing != :room) { check_spotlight(tab, day) }
+}
+
+// Touches a point of a solid's square, in percents, and returns the title of the sheet that opens.
+fn sheet_at(tab: BrowserTab, thing: Thing, across: F64, down: F64) -> Text {
+  point = frame_of(tab, thing).part(Frame { x: across, y: down, width: 0.0, height: 0.0 })
+  tab.finger_down(css(".room-picture"), point.x, point.y)
+  tab.finger_up()
+  title = tab.texts(css(".inspector h2")).first() else return "nothing"
+  tab.click("Close")
+  wait(1s)
+  title
+}
+
+fn open_on_phone(code: Str) -> BrowserTab {
+  tab = open_blank_tab()
+  tab.add_touch_screen()
+  tab.resize(390, 800)
+  tab.visit("/?room={code}")
+  tab
+}
+
+test "on a phone, the cup is a tenth of the picture, and a tap on its handle opens its sheet" {
+  set_time_limit(120s)
+  tab = open_on_phone("varrow.soup-inside-cup")
+  picture = tab.bounding_box(css(".room-picture"))
+  cup = tab.bounding_box(css(drawn(:cup)))
+  expect cup.width >= picture.width / 10.0 - 0.01
+
+  soup = tab.bounding_box(css("{drawn(:cup)} > {drawn(:soup)}"))
+  glass = tab.bounding_box(css("{drawn(:cup)} > .front .glass"))
+  expect glass.x < soup.x and soup.x + soup.width < glass.x + glass.width
+  expect not tab.overflows_horizontally(css("html"))
+
+  // These are the handle, the hole in it, an empty corner and the soup.
+  expect sheet_at(tab, :cup, 95.0, 50.0) == "The cup"
+  expect sheet_at(tab, :cup, 83.0, 52.0) == "The cup"
+  expect sheet_at(tab, :cup, 5.0, 5.0) == "The cup"
+  expect sheet_at(tab, :cup, 43.0, 60.0) == "Soup"
+}
+
+test "a large lamp's base opens its sheet, and the wall beside it opens the room's" {
+  set_time_limit(120s)
+  tab = open_on_phone("varrow.host-inside-lamp")
+  expect sheet_at(tab, :lamp, 50.0, 93.0) == "The lamp"
+  expect sheet_at(tab, :lamp, 8.0, 8.0) == "The room"
 }
