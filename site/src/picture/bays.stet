@@ -3,7 +3,7 @@
 import ../rules/words { Thing }
 import ./frame { Frame }
 import ./layout { Girths, whole }
-import ./rows { Row, are_in_rows, back_row, ceiling_row, front_row }
+import ./rows { Row, are_in_rows, back_row, ceiling_row, front_row, has_row }
 
 // The pointing arrow needs the space above this.
 const highest = 44.0
@@ -20,6 +20,10 @@ const gap = 8.0
 // One thing, and the smaller ones that stand in a row in front of it.
 data Bay { back: Thing, front: List<Thing> }
 
+spec fn has_bay(bays: [Bay], thing: Thing) -> Bool {
+  bays.any(bay => bay.back == thing or bay.front.has(thing))
+}
+
 // Returns none if they don't fit at their full girths.
 pub fn rows_in_bays(girths: Girths, things: [Thing]) -> List<Row>? {
   claim if result is some(rows) { are_in_rows(things, rows) }
@@ -31,7 +35,9 @@ pub fn rows_in_bays(girths: Girths, things: [Thing]) -> List<Row>? {
   if spare < 0.0 or not bays.all(bay => bay.fits(girths)) { return none }
 
   var rows = List<Row>(), left = margin
-  for bay in bays {
+  for index, bay in bays {
+    invariant every thing: Thing { not has_bay(bays[..index], thing) or has_row(rows, thing) }
+
     width = bay.width(girths) + spare / F64(bays.size)
     (side, bottom) = (girths[bay.back], bay.back_line(girths))
 
@@ -49,10 +55,14 @@ pub fn rows_in_bays(girths: Girths, things: [Thing]) -> List<Row>? {
 
 // Puts the largest things at the back, and as many of them as takes the least width.
 fn narrowest_bays(girths: Girths, things: [Thing]) -> List<Bay> {
+  claim every thing in things { has_bay(result, thing) }
+
   var largest_first = things.map(thing => thing)
   largest_first.sort_with((a, b) => girths[a] > girths[b])
   var best = fill_bays(girths, largest_first, [])
   for count in 1..things.size {
+    invariant every thing in things { has_bay(best, thing) }
+
     bays = fill_bays(girths, largest_first[..count], largest_first[count..])
     if width_of(bays, girths) < width_of(best, girths) { best = bays }
   }
@@ -62,8 +72,16 @@ fn narrowest_bays(girths: Girths, things: [Thing]) -> List<Bay> {
 
 // Stands each of the rest in the bay that it widens least, or in a new one if none can take it.
 fn fill_bays(girths: Girths, backs: [Thing], rest: [Thing]) -> List<Bay> {
+  claim every thing: Thing {
+    not (backs.has(thing) or rest.has(thing)) or has_bay(result, thing)
+  }
+
   var bays = backs.map(back => Bay { back, front: [] })
-  for thing in rest {
+  for at, thing in rest {
+    invariant every it: Thing {
+      not (backs.has(it) or rest[..at].has(it)) or has_bay(bays, it)
+    }
+
     var best: Size? = none, least_added = whole.width
     for index, bay in bays {
       joined = Bay { ..bay, front: bay.front + [thing] }

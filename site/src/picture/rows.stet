@@ -13,8 +13,10 @@ pub const front_row = Frame { x: 30.0, y: 475.0, width: 940.0, height: 165.0 }
 // This share of a row is filled at most, and the rest is gaps.
 const most_filled = 0.92
 
+pub spec fn has_row(rows: [Row], thing: Thing) -> Bool { rows.any(row => row.things.has(thing)) }
+
 pub spec fn are_in_rows(things: [Thing], rows: [Row]) -> Bool {
-  every thing in things { rows.any(row => row.things.has(thing)) }
+  every thing in things { has_row(rows, thing) }
 }
 
 // Returns the three rows, and the largest scale at which their things fit.
