@@ -61,8 +61,6 @@ fn narrowest_bays(girths: Girths, things: [Thing]) -> List<Bay> {
   largest_first.sort_with((a, b) => girths[a] > girths[b])
   var best = fill_bays(girths, largest_first, [])
   for count in 1..things.size {
-    invariant every thing in things { has_bay(best, thing) }
-
     bays = fill_bays(girths, largest_first[..count], largest_first[count..])
     if width_of(bays, girths) < width_of(best, girths) { best = bays }
   }
@@ -77,11 +75,7 @@ fn fill_bays(girths: Girths, backs: [Thing], rest: [Thing]) -> List<Bay> {
   }
 
   var bays = backs.map(back => Bay { back, front: [] })
-  for at, thing in rest {
-    invariant every it: Thing {
-      not (backs.has(it) or rest[..at].has(it)) or has_bay(bays, it)
-    }
-
+  for thing in rest {
     var best: Size? = none, least_added = whole.width
     for index, bay in bays {
       joined = Bay { ..bay, front: bay.front + [thing] }

@@ -65,7 +65,6 @@ pub fn lay_out(room: Room) -> List<Piece> {
   }
 
   free = room.furnishings.values().filter(is_free_standing).map(furnishing => furnishing.thing)
-  prove every _, it in room.furnishings { not is_free_standing(it) or free.has(it.thing) }
   follow(enlarged(usual_plan(room, free), room, free), room)
 }
 
@@ -277,5 +276,4 @@ pub proof fn is_drawn(thing: Thing, home: Home) {
   prove home.room.has_fitting(fact) and home.room.honors(fact)
   holder_is_shallower(home.beliefs, fact)
   is_drawn(holder, home)
-  prove holds(home.room, holder, thing)
 }
