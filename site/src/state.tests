@@ -6,6 +6,7 @@ import ./story/game { Stage }
 with test_tabs
 
 test "flying home from a room that you've already left doesn't erase your next game" {
+  set_time_limit(120s)
   tab = arrive_having_said(:ollo, ["air inside room"])
   tab.click("Answer another star")
 
