@@ -39,9 +39,9 @@ It's a web page of HTML and SVG, written in Stet, whose pages are experimental. 
 
 Whatever is in a vessel, however deeply, stands between its side walls: the bed's posts, the bath's tub, the cup's bowl and the lamp's glass. A handle, a saucer or a wire guard doesn't count. A solid is measured by its square, and may stick out at the top. The vessel grows to make space. What's inside you, the cat or the host has a dashed window.
 
-**A solid that stands on the floor is at least a tenth as wide as the picture,** measured by the square that its drawing fits in, before any zoom. It stands on the floor if it isn't inside another solid or any stuff. That goes for every screen, page, link and save. Its contents and fittings go with it, and other things move or change size to make space, so nothing on the floor overlaps its neighbor or leaves the picture. A click anywhere in its square opens its sheet, unless it's on one of its contents, which opens that one's. Stuff, hanging globes and things that are inside something have no least size, and a room with nothing too small on its floor isn't rearranged.
+**A solid that stands on the floor is at least a tenth as wide as the picture,** measured by the square that its drawing fits in, before any zoom. It stands on the floor if it isn't inside another solid or any stuff. That goes for every screen, page, link and save. Its contents and fittings go with it, and other things move or change size to make space, so nothing on the floor overlaps its neighbor or leaves the picture. A click anywhere on its drawing opens its sheet, except that its contents open their own. If it's under 15% as wide as the picture, the rest of its square counts too. Stuff, hanging globes and things that are inside something have no least size, and a room with nothing too small on its floor isn't rearranged.
 
-Honoring your statements comes first. If the picture can't hold all that has to be bigger than a solid of that width, or has to hold those things, then the solid is only as large as there's space for. Seven solids in order of size are such a room, since their squares would cover more than the whole picture.
+**Where the two clash, honoring your statements comes before that least size.** Each bigger thing is still a third larger, and each vessel still has its contents between its walls. If the picture can't hold all that this takes, even with everything else shrunk, the smallest solids stay under a tenth, and are as large as there's space for. Seven solids in order of size are such a room: their squares would cover more than the whole picture, so the smallest gets 7.5% of its width. So is `thrum.cup-inside-lamp.lamp-inside-bed.bed-inside-cat`, where the bath has to be smaller than you, and you're four deep.
 
 Stuff, such as soup, has no size. All that can be said of the room is what stuff fills it and how warm it is. When statements can't all be true, the earlier ones stand and the new one is set aside.
 
@@ -72,7 +72,8 @@ Where two statements would each have done it, only the responsible one is named 
 - A damaged save is replaced by a new game without a word, and the best weeks go with it, though its text is kept under "guest-room.unread". Nothing in the page can cause that.
 - Saves are in the browser's local storage, so a browser that's killed can lose the last minute of moves.
 - Their questions are worded the same in person as by radio, so one may ask about a supper that you've already had.
-- The whole room is scaled to fit the picture. So where vessels are crowded or nested deeply, the smallest things need the zoom, and at worst are only specks. Each still has its button under the picture.
+- The whole room has to fit the picture. So where vessels are crowded or nested deeply, the smallest things inside them need the zoom, and at worst are only specks. Each still has its button under the picture.
+- About 3% of generated ten-statement rooms are too crowded for the least size on the floor. Space is looked for in steps of 0.5% of the picture's width, with small gaps and at most one row in front of another, so a room that could only just have fitted may fall a little short.
 
 ## What's proved
 
@@ -106,6 +107,7 @@ These hold for any statements and, except for the one about the silent guest's f
 
 - That the laws in rules/logic.stet are the right ones. On generated conversations, each people's contradictions, deductions and guesses are compared with a separate model that looks for paths in a graph.
 - That the drawing shows the model. Generated rooms are measured as rectangles, and nothing may lie over its neighbor, except a solid that stands in a plain filling. Each thing has to be between the walls of every vessel that it's in, even where they curve. For some 200 of them, every copy of every thing is read back from the page, with its contents, hoses and cage, and so are the solids' sizes and places between the walls, and the thermometers, which have to be clear of each other. The outlines of stuff aren't measured there, and a thermometer or a hose may still lie over something small.
+- That the solids on the floor have their least size. A generated room may only fall short if a separate model finds that its floor's squares have to cover over 38% of the picture, and no single statement of size or place about two solids may cause it. A room with nothing too small has to be laid out as it would be without the rule. The clicks, the close-up and the arrow are tried in examples.
 - That a sheet draws what it's handed, and words each gap rightly. Some 200 generated sheets are read back from the page. What a sheet is handed is also compared with a separate model that watches each guess come and go.
 - That every solid ends up sized beside you, that each mistaken instinct has a question, that the narration notices only what's true of the room and calls a vessel empty only if it is, and that each star has a perfect week.
 - That a played week is what a plain model gives, which keeps each room as it was that morning. The wording of the evenings, of "Overnight" and of the hoses is read back in examples, as are the thanks for a deduced filling.

@@ -168,6 +168,12 @@ test "seven solids in order keep their order, and share what space there is" {
   expect floor.size == 7 and floor.all((_, width) => width >= 75.0)
 }
 
+test "what's smaller than a guest who is four deep stays smaller, and as large as it can be" {
+  // With the bath at 100, the cat would be at least 670 tall, in a picture of 660.
+  floor = floor_of("thrum.cup-inside-lamp.lamp-inside-bed.bed-inside-cat")
+  expect floor[:cat] > 580.0 and 80.0 <= floor[:bath] < 100.0
+}
+
 fn narrowest_on_floor(pieces: [Piece]) -> F64 {
   on_floor = pieces.filter(it => it.holder is none and it.thing.kind == :solid)
   on_floor.map(it => it.frame.width).min() else whole.width
