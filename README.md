@@ -77,27 +77,46 @@ Where two statements would each have done it, only the responsible one is named 
 
 ## What's proved
 
-These hold for any statements and, except for the one about the silent guest's fittings, any list of instincts. They're about the room as a model, which says what's in what, what's hosed and caged, and how things rank in size and warmth. They stop short of the views, and say nothing of a call that panics or never ends.
+The proofs hold for any statements and, unless it says otherwise, any list of instincts. They're about the room as a model, which says what's straight inside what, what's hosed and caged, and how things rank in size and warmth. They don't cover what the page shows, or a call that panics or never ends. A statement *stands* if it wasn't reported as a contradiction.
 
-- A game never holds more than ten statements, or the same one twice, whether it was played or came from a link. No move in a game removes or changes one, and a statement that's allowed is always added (story/game.stet).
-- A game's evenings are in order, with one statement each, and none is Sunday's or still to come. A word with your host is added just when it's allowed, as today's. Ending a day goes on to the next, and no move brings one back (story/game.stet).
-- No move changes the people or the statements that today's room, or an earlier day's, is built from (story/game.stet). That a page's picture, diary, outcome and sheets come from its own day's room, and that later pages stay shut, are only tested.
-- A day's room has heard just the radio statements and those of earlier evenings, and honors each one that wasn't reported, then or later in the week (story/stay.stet).
-- A morning has news just if something was said the evening before. It names that statement, says rightly whether it was set aside, and has exactly the dropped and taken-up guesses (story/stay.stet). Counting the good days, and the best week, are only tested.
-- Setting out, having a word, ending a day and starting over change what's saved only if its game is the one that they're given (state.stet). That they're given the game that you saw is only tested.
-- The room honors each statement that wasn't reported. A bigger thing is at least two ranks up, and things that are compared in warmth both have thermometers. The room has no contents, hose or cage that wasn't said or assumed (rules/home.stet).
-- If A fears B, then neither is in the other and nothing holds both, however deeply. The room doesn't count as a holder. No run of hoses brings B to A, and B doesn't fill the room (rules/fears.stet).
-- The picture's layout has a piece for every furnishing but the room itself. If A is inside B, then every piece for B, spare or not, holds a piece for A, and no piece is given a holder that it doesn't belong in (picture/layout.stet). Where the pieces go, and how large they are, is only tested.
-- A contradiction is only reported with a valid argument, from that statement and earlier ones that stood, to two facts that clash (rules/hearing.stet). "Valid" and "clash" mean what rules/logic.stet says.
-- A reply tells you of a contradiction just when the room will be built without that statement, whatever you go on to send (story/replies.stet). Which earlier statements it blames, and which questions it asks, are only tested.
-- No assumption is about a question that your standing statements answer. A belief answers a question just if it's about that same one of the five, or is your fear of the filling, except that stuff which is only deduced to be in a thing doesn't answer what fills it (rules/instincts.stet). In particular, no assumption puts stuff straight into something that you filled, or uses stuff that you fear as a filling (rules/home.stet).
-- A gap does get filled. If they believe an instinct's cue when its turn comes, and its question is still open, then they make its guess, unless there's a valid argument from the guess and their beliefs to a clash (rules/instincts.stet, rules/home.stet).
-- If they have a guess at what fills a thing, and it needs no cue or your statements give it one, then some stuff is built straight inside that thing, unless they believe that you fear the guessed stuff or there's such an argument against the guess (rules/home.stet).
-- A furnishing depends only on the beliefs that mention it (rules/room.stet). Tracing those finds all the premises that their arguments cite, including those behind an assumption's cue, and no others (rules/evidence.stet), and each premise is the statement or instinct that it names. Beliefs that have just those premises, in any order, give the same furnishing again (rules/rebuilding.stet).
-- The given-up and new guesses found for a furnishing are all of those that mention it, each with the responsible statement. The statements found for it are just those and the traced ones, each once and in order, and never one that was set aside (rules/bearing.stet).
-- What's handed to a sheet has a card for each of those statements, with its own words and number, and one for each traced assumption, with its instinct's reason and cue. No two cards share a mark. Each given-up or new guess has the responsible statement's number. The conclusions are all the beliefs that mention the furnishing, once each, and each has the marks of just the cards that it rests on (story/account.stet).
-- If no statement is found for a furnishing, then what's in it, what it's in, what it has hoses from and who it's caged from are the silent guest's (rules/no_bearing.stet). This one needs instincts that don't chain: no guess may go on from a holder or a supplier that another guess names. A test checks that of each people.
-- A thing is welcome straight inside air just if it's a solid, and nothing is welcome inside other stuff (story/comfort.stet). That a day notices it, and counts it as a mishap if it's unwelcome, is only tested.
+**The game** (story/game.stet, story/stay.stet, state.stet)
+
+- A game never holds more than ten statements, or the same one twice, whether it was played or came from a link. A statement that's allowed is always added, and no move in a game removes or changes one.
+- Evenings come in order, with one statement each. None is Sunday's or still to come. A word with your host is added just when it's allowed, as today's.
+- Ending a day goes on to the next, and no move brings one back.
+- No move changes the people or the statements that today's room, or an earlier day's, is built from. That each page shows its own day's room, and that later pages stay shut, are only tested.
+- A day's room has heard just the radio statements and those of earlier evenings, and honors each one that stands.
+- A morning has news just if something was said the evening before. The news names that statement, says whether it was set aside, and has exactly the dropped and taken-up guesses. Counting the good days, and the best week, are only tested.
+- Setting out, having a word, ending a day and starting over leave the save alone unless it holds the game that they were asked to change. That this is the game you saw is only tested.
+
+**The room** (rules/home.stet, rules/fears.stet, picture/layout.stet, story/comfort.stet)
+
+- The room honors each statement that stands. A bigger thing is at least two ranks up, and things that are compared in warmth both have thermometers.
+- It has no contents, hose or cage that wasn't said or assumed.
+- If you said that A fears B, and it stands, then neither is in the other and nothing but the room holds both, however deeply. No run of hoses brings B to A, and B doesn't fill the room. For a fear that they guessed, only the cage is proved.
+- The picture's layout has a place for every furnishing but the room itself. If A is inside B, every copy of B is given an A, and nothing is put in a holder that it doesn't belong in. Positions and sizes are only tested, and having a place doesn't mean that a thing can be seen: some are hidden by others (see REVIEWS.md).
+- A thing is welcome straight inside air just if it's a solid, and nothing is welcome inside other stuff. That a day notices it, and counts a mishap, is only tested.
+
+**Contradictions** (rules/hearing.stet, story/replies.stet)
+
+- One is only reported if the statement, with earlier ones that stand, leads to two facts that clash. What follows from what, and what clashes, are as rules/logic.stet says.
+- A reply tells you of one just when the room will be built without that statement, whatever you go on to send. Which earlier statements it blames, and which questions it asks, are only tested.
+
+**Gaps and guesses** (rules/instincts.stet, rules/home.stet)
+
+- They never guess at one of the five questions if your standing statements answer it. So they never pour their own stuff into something that you filled.
+- They never volunteer a filling that they already believe you fear. That covers every fear that you stated, or that follows from your standing statements. It doesn't cover one that only follows from a later guess of theirs.
+- A gap does get filled. If an instinct's question is still open when its turn comes, and they believe its cue, they make the guess unless it would lead to a clash.
+- A thing isn't left bare without a reason. If they have a guess at its filling that needs no cue, or gets one from your statements, then some stuff is built straight inside it. The exceptions are that they believe you fear the guessed stuff, or that the guess would lead to a clash.
+
+**A furnishing's sheet** (rules/room.stet, evidence.stet, rebuilding.stet, bearing.stet and no_bearing.stet, and story/account.stet)
+
+- Its conclusions are all that they believe about the furnishing, once each. Each is marked with just the statements and assumptions that it was argued from, including whatever prompted an assumption.
+- Those sources, taken in any order and with no further guesses, give the furnishing the same contents, holders, hoses, cage and ranks again. That doesn't cover how large it's drawn or how many spares it has, and a sheet can leave out the reason for a spare (see REVIEWS.md).
+- It has every given-up and new guess that mentions the furnishing, each with the responsible statement's number. A statement that only stopped their second choice may not be listed, since the silent guest doesn't get that guess either.
+- Its statements are just those argued from and those responsible, each once and in order, and never one that was set aside.
+- Each statement's card has its own words and number, and each assumption's has its instinct's reason and cue. No two cards share a mark.
+- If it lists no statement, then what's in the furnishing, what it's in, what it has hoses from and who it's caged from are the silent guest's. This is proved only for instincts that don't chain: if one guess puts something in X or runs a hose from X, no guess may say where X is kept, or what it needs or fears. A test checks that of each people.
 
 ## What's checked as it runs
 
