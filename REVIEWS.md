@@ -15,7 +15,7 @@ A code such as `ollo.air-inside-room` is a room's link: open `/?room=` and the c
 
 - Input: `varrow.feathers-inside-host`, which is one statement. Or `ollo.water-inside-you.cat-inside-you`.
 - Right: the feathers can be seen in the host, and a click on them opens their sheet. SPEC.md has the room honor every statement. README.md says that A is drawn in every B "beside whatever else is there", and that contents open their own sheet.
-- Seen: the host holds only you, and no feathers can be made out anywhere in the picture. In the second room you hold only the cat, while Monday's diary says "Water is kept inside you". Soup, in `varrow.soup-inside-host`, leaves just a faint tint. Of 1,600 points over that soup, or over the water, none takes a click for it. These rooms aren't crowded.
+- Seen: the host seems to hold only you. The feathers are a faint tint on and behind you, and no feather can be made out. In the second room you seem to hold only the cat, while Monday's diary says "Water is kept inside you". It's the same for `varrow.soup-inside-host`. Of 1,600 points over that soup, or over the water, none takes a click for it. These rooms aren't crowded.
 
 **2. Stuff with a solid in it can blot out the thing that holds it.**
 
