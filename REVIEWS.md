@@ -45,3 +45,31 @@ These may be deliberate, but a player could mind them.
 - **A statement that stops their second choice isn't on the sheet.** In `ollo.you-fears-water.monday-you-fears-soup`, Tuesday's "Overnight" says that statement 2 took the soup out of the room, but the bare room's sheet lists only statement 1. That follows your rule about the silent guest, which is older than the evenings.
 - **They can volunteer a filling, and then conclude that you fear it.** In `thrum.bed-inside-you.host-fears-snow`, snow's sheet has their snow in the cup and the lamp, and also "You fear snow", which follows from a later guess.
 - **A click on a thermometer opens whatever is behind it.** In `thrum.lamp-needs-fire.lamp-warmer-cat.cat-fears-lamp`, the lamp's opens the room's sheet. The ticket could be read as counting it part of the lamp's drawing.
+
+## 2027-01-09, second review, at e764340
+
+The program is as it was for the review above, and what that found isn't repeated here.
+
+**What I tried,** all on the built page in Chromium.
+
+- Where each hose's ends land, in all 546 rooms of one "needs" statement. That showed the bug below. I also looked at cages, thermometers and the close-ups of the smallest things.
+- 500 generated weeks with evenings, against a separate model. The conclusions, marks, statements and given-up guesses of 6,665 sheets matched, as did 1,388 "Overnight"s, the evenings' questions and the count of good days. Nothing panicked.
+- Playing by keyboard alone, swiping and zooming by touch, Back and Forward between a friend's link and my own game, a refused clipboard, blocked storage, forced colors, and short, sideways and narrow screens. All could be played, and blocked storage gave a warning.
+
+### Bugs, worst first
+
+**1. A hose is plugged into the wrong thing when a solid stands in the right one.**
+
+- Input: `ollo.bed-needs-lamp`, which is one statement.
+- Right: a hose from the lamp to the bed. SPEC.md has the room honor every statement, and README.md says that if A needs B, "a hose runs from B to A".
+- Seen: the hose runs from the lamp into your chest, as the close-up shows too. The picture can't be told from that of `ollo.you-needs-lamp`.
+- It happens at either end, and to stuff. In `varrow.lamp-needs-cup` the hose ends on the cat, in `ollo.cat-needs-soup` it starts on you, and in `varrow.host-needs-you` both ends are on you. In `ollo.soup-needs-cat.you-fears-cat` it joins you to the caged cat that you fear. Of the 546 rooms, 176 have a hose end on you, the cat or the host that belongs to something else.
+
+### For the owner to decide
+
+- **The hidden stuff of the first review's bug 1 isn't only in you and the host.** In `ollo.cat-inside-air.bees-inside-air`, the bees in the air are a tint and slivers behind the cat. A cure should be tried on this room too.
+- **A cage or a thermometer can seem to be another thing's.** In `ollo.cat-fears-soup`, the soup's cage goes round your legs, though nothing fears you. In `varrow`, your thermometer lies on the host and the soup's on the bath, and neither shows whose it is.
+- **"Overnight" can say "No guess changed" when one was taken out of the room.** In `ollo.soup-inside-you.monday-feathers-inside-bed`, their guess of soup in the bed is on Monday's sheet and gone from Tuesday's. That follows your rule, since they still deduce that the soup inside you is in the bed.
+- **"We had already worked that out" can still change the room.** That's the reply to the last statement of `thrum.cat-inside-cup.cup-inside-bed.monday-cat-inside-bed`, and on Tuesday there's a second cat.
+- **A long argument pushes a sheet's marks off a phone's screen.** At 390 pixels, the room's first two conclusions seem to have no source until you scroll sideways, in `varrow.soup-warmer-snow.snow-warmer-bees.bees-warmer-air.air-warmer-feathers.feathers-warmer-cat.cat-warmer-bed.bed-warmer-bath.bath-warmer-cup.cup-warmer-lamp.lamp-warmer-host`.
+- **Two statements are enough for a speck, and its close-up is a blot of ink.** In `varrow.host-inside-fire.host-inside-lamp`, the cat is 8 wide, and can't be made out in Friday's close-up.
