@@ -183,3 +183,19 @@ test "each page of a link has its own day's room, in any order, and the guest bo
     == ["It's filled with soup. Someone has turned down the skin at one corner."]
   expect drawn_in(tab, "bed") == ["you", "soup"]
 }
+
+test "Sunday's hose to the host has the same words, however long it has been there" {
+  code = each("ollo.saturday-you-needs-host", "ollo.you-needs-host")
+  tab = open_tab("/?room={code}")
+  turn_to(tab, "Sunday")
+  expect tab.texts(css(".diary li:not(.mishap)")).has(
+    "You said that you need them, so they have joined themselves to you by a hose. They have never been so happy."
+  )
+  expect days_enjoyed(tab) == ["Sunday"]
+}
+
+test "being inside the host on Sunday has the same words, however long it has been so" {
+  tab = open_tab("/?room={each("ollo.saturday-you-inside-host", "varrow")}")
+  expect mishaps_on(tab, "Sunday").has("You are inside your host, so goodbye takes some climbing.")
+  expect days_enjoyed(tab) == []
+}
