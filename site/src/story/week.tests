@@ -1,4 +1,5 @@
 import ../rules/helpers { Length, conversation, say }
+import ../rules/words { statement }
 import ./peoples { People }
 
 fn home_of(people: People, said: [Str]) -> Home { people.build_home(said.map(text => say(text))) }
@@ -177,4 +178,15 @@ test "hoses to different things stay apart, and the host's hose to you has its o
     "A hose runs from the host to the lamp, so that there's never a shortage.",
     "A hose runs from the host to the cup, so that there's never a shortage.",
   ]
+}
+
+// The narrator sees only today's room, and any of it may have been built last night.
+test "after Monday, no sentence says how long anything has been so" {
+  spans = ["week", "days", "years", "since", "always", "yesterday", "all along"]
+  said = statement(each(Thing.all), each(Relation.all), each(Thing.all)) else return
+
+  // The room itself is only described on Monday, and a plan for the week isn't about its past.
+  if said.mentions(:room) { return }
+  words = lines.describe(said).replace("means to stay there all week", "")
+  expect spans.filter(span => words.contains(span)) == []
 }
