@@ -59,7 +59,7 @@ Where two statements would each have done it, only the responsible one is named 
 
 **Only solids are welcome straight inside air.** Any stuff there is a mishap, on each day that mentions it. Stuff inside a solid that's in air, such as the flame of a lamp, isn't in the air.
 
-**A day's hoses to one thing share a sentence** in the diary, except that the host's hose to you has its own.
+**A day's hoses to one thing share a sentence** in the diary, except that the host's hose to you has its own. After Monday, the diary never says how long something has been so, since it may have been built last night.
 
 **A link or a saved game holds your statements, and not the room,** so it always follows today's rules. A best week is saved as a number, and only a better week replaces it.
 

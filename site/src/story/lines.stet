@@ -69,7 +69,7 @@ fn reassured(thing: Thing) -> Text {
 
 fn hose(needy: Thing, supplier: Thing) -> Text {
   if (needy, supplier) == (Thing.you, Thing.host) {
-    return "You said that you need them, so they have been joined to you by a hose all week. They have never been so happy."
+    return "You said that you need them, so they have joined themselves to you by a hose. They have never been so happy."
   }
 
   "A hose runs from {supplier.noun} to {needy.noun}, so that there's never a shortage."
@@ -133,7 +133,7 @@ table placement(thing: Thing, holder: Thing) -> Str? {
   :you  | :bed  => "They tuck you in, so that you can't drift off in the wrong sense."
   :you  | :bath => "You have a standing reservation in it."
   :you  | :cup  => "You are shown to your place, which is in the cup."
-  :you  | :host => "You have spent much of the week inside your host, so goodbye takes some climbing."
+  :you  | :host => "You are inside your host, so goodbye takes some climbing."
   :you  | :air  => "You live in a bubble of air, which they polish every morning."
   :host | :bed  => "Your host is in the bed, and means to stay there all week."
   :cat  | :bed  => "The cat is in the bed, exactly where your feet should go."

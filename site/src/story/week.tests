@@ -174,7 +174,7 @@ test "hoses to different things stay apart, and the host's hose to you has its o
   said = ["host needs cat", "you needs host", "lamp needs host", "host needs bed", "cup needs host"]
   expect hose_lines(:sunday, said) == [
     "Hoses run from the cat and the bed to the host, so that there's never a shortage.",
-    "You said that you need them, so they have been joined to you by a hose all week. They have never been so happy.",
+    "You said that you need them, so they have joined themselves to you by a hose. They have never been so happy.",
     "A hose runs from the host to the lamp, so that there's never a shortage.",
     "A hose runs from the host to the cup, so that there's never a shortage.",
   ]
