@@ -232,3 +232,50 @@ test "a guess that you say in person is an assumption that day, and a statement 
     == ["3", soup, "Said on Tuesday evening."]
   expect not tab.texts(css(".assumed .words")).has(soup)
 }
+
+fn open_sheet(code: Str, noun: Str) -> BrowserTab {
+  tab = open_tab("/?room={code}")
+  tab.click("Why {noun}?")
+  tab
+}
+
+// Reads the marks on the sentence about spares, with an assumption's words in place of its letter.
+fn behind_spares(tab: BrowserTab) -> List<Text> {
+  letters = tab.texts(css(".assumed .claim .disc"))
+  tab.texts(css(".spares .disc")).map(mark => {
+    if letters.find(mark) is some(at) { tab.texts(css(".assumed .words"))[at] } else { mark }
+  })
+}
+
+test "a spare cat is put down to both of the places where its feathers are" {
+  tab = open_sheet("ollo.cat-inside-feathers.feathers-inside-room", "the cat")
+  expect tab.texts(css(".said .disc")) == ["1", "2"] and tab.has_text(css(".spares"), "1 spare.")
+  expect behind_spares(tab) == ["1", "2", "Feathers are inside the cup."]
+}
+
+test "a cat with no spare has no sentence about them, and no card for one" {
+  tab = open_sheet("ollo.cat-inside-feathers", "the cat")
+  expect tab.count(css(".spares")) == 0 and tab.texts(css(".said .disc")) == ["1"]
+  expect tab.texts(css(".assumed .words")) == [
+    "Feathers are inside the cup.",
+    "The cat is bigger than you.",
+    "You are bigger than the lamp.",
+  ]
+}
+
+test "an assumption that only causes a spare has a card" {
+  tab = open_sheet("ollo.cat-inside-water.water-inside-cup", "the cat")
+  expect behind_spares(tab) == ["1", "2", "Water is inside the room."]
+}
+
+test "a statement that they had already deduced is listed for the spare that it causes" {
+  tab = open_sheet("ollo.lamp-inside-cat.cat-inside-cup.cup-inside-bed.cat-inside-bed", "the lamp")
+  expect tab.texts(css(".said .disc")) == ["1", "2", "3", "4"]
+  expect tab.has_text(css(".spares"), "1 spare.") and behind_spares(tab) == ["1", "2", "3", "4"]
+}
+
+test "a spare's marks include what prompted an assumption, and not what was set aside" {
+  code = "ollo.cat-inside-snow.snow-inside-cat.you-needs-snow.snow-inside-bath.bath-bigger-cup"
+  tab = open_sheet(code, "the cat")
+  expect behind_spares(tab) == ["1", "3", "4", "Snow is inside the bed."]
+}
