@@ -1,7 +1,8 @@
+import ../picture/layout { lay_out }
 import ../rules/beliefs { Beliefs }
 import ../rules/helpers { Length, conversation, say }
 import ../rules/paths { follows }
-import ../rules/room { furnish }
+import ../rules/room { Room, build, furnish }
 import ../rules/words { Statement }
 import ./peoples { People }
 
@@ -56,6 +57,20 @@ test "with each people, the sources on a sheet are enough to build its furnishin
       cards = account.sources.filter(it => conclusion.marks.has(it.mark))
       expect follows(conclusion.fact, cards.filter_map(it => Statement.of(it.fact)))
     }
+  }
+}
+
+fn copies_of(thing: Thing, room: Room) -> Int { lay_out(room).count(it => it.thing == thing) }
+
+test "the sources on a solid's sheet are enough to build each of its spares again" (
+  people: People,
+  seed: u32,
+  length: Length,
+) {
+  home = people.build_home(conversation(seed)[..length])
+  for thing in home.room.furnishings.keys().filter(it => it.kind == :solid) {
+    again = build(believing(account_for(thing, home).sources.map(it => it.fact)))
+    expect copies_of(thing, again) == copies_of(thing, home.room)
   }
 }
 
