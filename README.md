@@ -49,6 +49,8 @@ Stuff, such as soup, has no size. All that can be said of the room is what stuff
 
 **Every furnishing can show the exact statements and assumptions that produced it.** Those are the sources of everything that they believe about it, including whatever prompted an assumption. Where a belief could be reached in two ways, they show the way that they found first. One that was deduced, and then said or assumed as well, is listed once with both.
 
+**A sheet accounts for every spare.** When a solid has spares, the sentence about them is marked with just the statements and assumptions that put it, or anything that holds it however deeply, straight inside something, the room included. An assumption brings whatever prompted it. Each has one card, and an assumption that's only there for the spares comes after the others.
+
 A statement can also change a furnishing by stopping a guess. So its sheet compares you with a silent guest, who sent the same people nothing.
 
 - A guess is **given up** if they assume it for the silent guest, and now don't believe it in any way, even by deduction. The sheet lists those that mention the furnishing, under "What they didn't build".
@@ -109,12 +111,13 @@ The proofs hold for any statements and, unless it says otherwise, any list of in
 - A gap does get filled. If an instinct's question is still open when its turn comes, and they believe its cue, they make the guess unless it would lead to a clash.
 - A thing isn't left bare without a reason. If they have a guess at its filling that needs no cue, or gets one from your statements, then some stuff is built straight inside it. The exceptions are that they believe you fear the guessed stuff, or that the guess would lead to a clash.
 
-**A furnishing's sheet** (rules/room.stet, evidence.stet, rebuilding.stet, bearing.stet and no_bearing.stet, and story/account.stet)
+**A furnishing's sheet** (rules/room.stet, evidence.stet, rebuilding.stet, spares.stet, bearing.stet and no_bearing.stet, and story/account.stet)
 
 - Its conclusions are all that they believe about the furnishing, once each. Each is marked with just the statements and assumptions that it was argued from, including whatever prompted an assumption.
-- Those sources, taken in any order and with no further guesses, give the furnishing the same contents, holders, hoses, cage and ranks again. That doesn't cover how large it's drawn or how many spares it has, and a sheet can leave out the reason for a spare (see REVIEWS.md).
+- Those sources, taken in any order and with no further guesses, give the furnishing the same contents, holders, hoses, cage and ranks again. That doesn't cover how large it's drawn or how many spares it has.
+- If a solid, or anything that they believe holds it, was put in two places, then its spares are marked with just the statements and assumptions that place those things, and whatever prompted them. Each of those has a card. That these are just the solids that are drawn more than once, and that the cards are enough to build every copy again, are only tested.
 - It has every given-up and new guess that mentions the furnishing, each with the responsible statement's number. A statement that only stopped their second choice may not be listed, since the silent guest doesn't get that guess either.
-- Its statements are just those argued from and those responsible, each once and in order, and never one that was set aside.
+- Its statements are just those argued from, those behind its spares and those responsible, each once and in order, and never one that was set aside.
 - Each statement's card has its own words and number, and each assumption's has its instinct's reason and cue. No two cards share a mark.
 - If it lists no statement, then what's in the furnishing, what it's in, what it has hoses from and who it's caged from are the silent guest's. This is proved only for instincts that don't chain: if one guess puts something in X or runs a hose from X, no guess may say where X is kept, or what it needs or fears. A test checks that of each people.
 

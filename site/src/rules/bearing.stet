@@ -5,6 +5,7 @@ import ./evidence { findings, sources }
 import ./hearing { hear_all, set_aside_is_ignored }
 import ./home { Home }
 import ./instincts { fill_gaps }
+import ./spares { placings }
 import ./words { Fact, Thing }
 
 // `statement` is the position of the statement that's responsible.
@@ -12,7 +13,7 @@ pub data ChangedGuess { key guess: Fact, statement: Size }
 
 // A guess is given up if they assume it for the silent guest and don't believe it for you, and new
 // if it's the other way round. `statements` has the positions of those that are responsible, and of
-// those that the beliefs about the furnishing rest on.
+// those that the beliefs about the furnishing, or its spares, rest on.
 pub data Bearing { statements: List<Size>, given_up: List<ChangedGuess>, new: List<ChangedGuess> }
 
 // What they believe once they've heard your first `count` statements, and filled the gaps.
@@ -61,6 +62,12 @@ pub spec fn is_only_in(beliefs: Beliefs, others: Beliefs, guess: Fact) -> Bool {
     and not knows(others.steps, guess)
 }
 
+// Returns the premises behind the beliefs about a thing, and then any others behind its spares.
+pub fn grounds_for(thing: Thing, steps: [Step]) -> List<Step> {
+  argued_from = sources(steps, findings(steps, thing))
+  argued_from + sources(steps, placings(steps, thing)).filter(step => not argued_from.has(step))
+}
+
 pub fn bearing_on(thing: Thing, home: Home) -> Bearing {
   spec silent = beliefs_after(home, 0)
 
@@ -95,8 +102,7 @@ pub fn bearing_on(thing: Thing, home: Home) -> Bearing {
   // The statements are those argued from and those responsible, each once and in the order sent.
   claim every index: Size {
     result.statements.has(index)
-      == (sources(home.beliefs.steps, findings(home.beliefs.steps, thing))
-          .any(step => step.reason == :told(index))
+      == (grounds_for(thing, home.beliefs.steps).any(step => step.reason == :told(index))
         or (result.given_up + result.new).any(it => it.statement == index))
   }
 
@@ -110,7 +116,7 @@ pub fn bearing_on(thing: Thing, home: Home) -> Bearing {
   history = replay(home)
   given_up = changed_guesses(thing, history[0], home.beliefs, history)
   new = changed_guesses(thing, home.beliefs, history[0], history)
-  cited = sources(home.beliefs.steps, findings(home.beliefs.steps, thing))
+  cited = grounds_for(thing, home.beliefs.steps)
   statements = statements_among(cited, given_up + new, home.hearing.statements.size)
   Bearing { statements, given_up, new }
 }

@@ -8,7 +8,13 @@ p { margin: 0; font-size: 0.9rem; color: var(--muted-foreground) }
 ul { display: grid; gap: 0.45rem; margin: 0; padding: 0; list-style: none }
 li { margin: 0 }
 
-.spares { margin-top: 0.5rem }
+.spares {
+  margin-top: 0.5rem;
+
+  .disc { margin: 0.1rem 0 0.1rem 0.2rem }
+  .disc:not(.lettered) { background: var(--paper); color: var(--ink) }
+}
+
 .portrait { display: grid; padding: 0.4rem; border-radius: 0.9rem; background: var(--paper); --picture: 3rem }
 .words { flex: 1; line-height: 1.25 }
 .disc.lettered, .conclusions .disc.lettered { border-radius: 0.35rem; background: var(--accent-color); color: var(--ink) }

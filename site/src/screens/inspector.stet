@@ -45,6 +45,8 @@ pub view Inspector(thing: Thing, home: Home, game: Game, on.close) {
       <p class="spares">
         "That takes being in {@copies} places at once, so they made {(@copies - 1).with_noun("spare", "spares")}"
         if thing == :you { ", out of wool." } else { "." }
+        <span class="sr-only">" From "</span>
+        for mark in @account.spare_marks { <Mark mark={mark}/> }
       </p>
     }
     if not @account.given_up.is_empty() {

@@ -68,7 +68,7 @@ test "a spare guest is drawn and explained" {
   tab = arrive_having_said(:ollo, ["you inside bed", "you inside bath"])
   tab.click(css("[data-thing=bath] > .spare[data-thing=you]"))
   expect tab.texts(css(".spares"))
-    == ["That takes being in 2 places at once, so they made 1 spare, out of wool."]
+    == ["That takes being in 2 places at once, so they made 1 spare, out of wool. From 12"]
 }
 
 test "a fear of fire is named as the reason for a snowy room, an empty cup and an empty lamp" {
@@ -207,6 +207,7 @@ test "a sheet draws the whole of its account" (people: People, seed: u32, length
     (it.fact.sentence(), [some(it.mark), it.assumption?.responsible].filter_map(mark => mark))
   }))
 
+  expect tab.texts(css(".spares .disc")) == account.spare_marks
   expect tab.texts(css(".assumed q")) == lettered.filter_map(it => it.assumption?.nature)
   expect tab.is_visible(no_bearing) == numbered.is_empty()
   expect tab.is_visible("Nothing. They assumed nothing about it.") == lettered.is_empty()

@@ -1,8 +1,9 @@
 // A furnishing's account of itself: what the aliens concluded about it, and from what.
-import ../rules/bearing { Bearing, bearing_on }
+import ../rules/bearing { Bearing, bearing_on, grounds_for }
 import ../rules/beliefs { Step, knows }
 import ../rules/evidence { findings, sources, sources_within }
 import ../rules/home { Home }
+import ../rules/spares { placings }
 import ../rules/words { Fact, Thing }
 
 part account_proofs
@@ -19,7 +20,13 @@ pub data GivenUp { key fact: Fact, responsible: Text }
 // `marks` names the sources that this one conclusion rests on.
 pub data Conclusion { key fact: Fact, marks: List<Text> }
 
-pub data Account { conclusions: List<Conclusion>, given_up: List<GivenUp>, sources: List<Source> }
+// `spare_marks` names the sources that put a solid's copies where they are, if it has spares.
+pub data Account {
+  conclusions: List<Conclusion>,
+  spare_marks: List<Text>,
+  given_up: List<GivenUp>,
+  sources: List<Source>,
+}
 
 // Whether a card shows a premise. A statement has its number, counting from one. An assumption has
 // its instinct's reason and cue, and names the responsible statement just if it's a new guess.
@@ -58,11 +65,29 @@ spec fn is_marked(
   }
 }
 
+// Whether each premise has a card with one of the marks, and each mark is on such a card.
+spec fn mark_just(
+  marks: [Text],
+  premises: [Step],
+  cards: [Source],
+  home: Home,
+  bearing: Bearing,
+) -> Bool {
+  (every premise in premises {
+    cards.any(card => marks.has(card.mark) and shows(card, premise, home, bearing))
+  })
+    and every text in marks {
+      any premise in premises {
+        cards.any(card => card.mark == text and shows(card, premise, home, bearing))
+      }
+    }
+}
+
 pub fn account_for(thing: Thing, home: Home) -> Account {
   spec believed = home.beliefs.steps
   spec found = bearing_on(thing, home)
-  spec guesses =
-    sources(believed, findings(believed, thing)).filter(it => it.reason is :assumed(_, _))
+  spec guesses = grounds_for(thing, believed).filter(it => it.reason is :assumed(_, _))
+  spec behind_spares = sources(believed, placings(believed, thing))
 
   // The cards are the statements that had a bearing, in order, and then the traced assumptions.
   claim result.sources.size == found.statements.size + guesses.size
@@ -97,12 +122,15 @@ pub fn account_for(thing: Thing, home: Home) -> Account {
 
   claim every it in result.conclusions { is_marked(it, thing, result.sources, home, found) }
 
+  // The spares have the mark of a card for each premise that they rest on, and no other mark.
+  claim mark_just(result.spare_marks, behind_spares, result.sources, home, found)
+
   steps = home.beliefs.steps
-  assumed =
-    sources(steps, findings(steps, thing)).filter(premise => premise.reason is :assumed(_, _))
+  assumed = grounds_for(thing, steps).filter(premise => premise.reason is :assumed(_, _))
   bearing = bearing_on(thing, home)
   cards = cards_for(bearing, assumed, home)
   conclusions = conclusions_about(thing, steps, assumed)
+  spare_marks = spare_marks_for(thing, cards, bearing, assumed, home)
   proof marks_differ(cards, bearing, assumed, home)
   prove every it in conclusions { is_marked(it, thing, cards, home, bearing) } by {
     marks_name_cards(it, thing, cards, bearing, assumed, home)
@@ -110,6 +138,7 @@ pub fn account_for(thing: Thing, home: Home) -> Account {
 
   Account {
     conclusions,
+    spare_marks,
     given_up: bearing.given_up.map(it => GivenUp {
       fact: it.guess,
       responsible: number(it.statement),
@@ -141,6 +170,38 @@ fn cards_for(bearing: Bearing, assumed: [Step], home: Home) -> List<Source> {
   }
 
   cards
+}
+
+// The marks are in the same order as the cards.
+fn spare_marks_for(
+  thing: Thing,
+  cards: [Source],
+  bearing: Bearing,
+  assumed: [Step],
+  home: Home,
+) -> List<Text> {
+  spec behind = sources(home.beliefs.steps, placings(home.beliefs.steps, thing))
+
+  proved require are_cards_for(cards, bearing, assumed, home)
+  proved require every premise in behind {
+    if premise.reason is :told(index) {
+      bearing.statements.has(index)
+    } else {
+      assumed.has(premise)
+    }
+  }
+
+  claim mark_just(result, behind, cards, home, bearing)
+
+  steps = home.beliefs.steps
+  marks = marks_of(sources(steps, placings(steps, thing)), assumed)
+  prove every i, premise in behind {
+    cards.any(card => card.mark == marks[i] and shows(card, premise, home, bearing))
+  } by {
+    has_card(premise, marks[i], cards, bearing, assumed, home)
+  }
+
+  cards.map(card => card.mark).filter(text => marks.has(text))
 }
 
 // Returns each fact once. What was built outright comes before what only follows from it.
@@ -197,7 +258,7 @@ fn letter(rank: Size) -> Text { "{Char('A' + u8(rank))}" }
 
 fn mark(premise: Step, assumed: [Step]) -> Text {
   if premise.reason is :told(index) { return number(index) }
-  letter(assumed.find(premise) else panic("a conclusion's sources are among its furnishing's"))
+  letter(assumed.find(premise) else panic("whatever is marked is among the furnishing's sources"))
 }
 
 fn assumption(premise: Step, home: Home, bearing: Bearing) -> Assumption? {

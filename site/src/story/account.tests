@@ -1,6 +1,6 @@
 import ../picture/layout { lay_out }
 import ../rules/beliefs { Beliefs }
-import ../rules/helpers { Length, conversation, say }
+import ../rules/helpers { Length, conversation, say, without_repeats }
 import ../rules/paths { follows }
 import ../rules/room { Room, build, furnish }
 import ../rules/words { Statement }
@@ -12,7 +12,7 @@ test "a fact that was deduced and then said is one conclusion, with both sources
   expect conclusions.map(it => it.marks.join(" ")) == ["1 2"]
 }
 
-test "every source is used by a conclusion or a changed guess, and every mark names a source" (
+test "every source is used by a conclusion, a spare or a changed guess, and every mark names one" (
   people: People,
   seed: u32,
 ) {
@@ -22,6 +22,7 @@ test "every source is used by a conclusion or a changed guess, and every mark na
     marks = account.sources.map(source => source.mark)
     expect not marks.is_empty() and Set.of(marks).size == marks.size
     used = account.conclusions.flat_map(it => it.marks)
+      + account.spare_marks
       + account.given_up.map(it => it.responsible)
       + account.sources.filter_map(it => it.assumption?.responsible)
     expect Set.of(used) == Set.of(marks)
@@ -71,6 +72,36 @@ test "the sources on a solid's sheet are enough to build each of its spares agai
   for thing in home.room.furnishings.keys().filter(it => it.kind == :solid) {
     again = build(believing(account_for(thing, home).sources.map(it => it.fact)))
     expect copies_of(thing, again) == copies_of(thing, home.room)
+  }
+}
+
+// This model walks outward through the built room, and owes nothing to what was deduced.
+fn ways_out(thing: Thing, room: Room) -> List<Fact> {
+  holders = room.furnishings.get(thing)?.holders else []
+  holders.flat_map(object => {
+    [Fact { subject: thing, relation: :inside, object }] + ways_out(object, room)
+  })
+}
+
+test "spares are marked with just what puts the copies where they are, and what prompted that" (
+  people: People,
+  seed: u32,
+  length: Length,
+) {
+  home = people.build_home(without_repeats(conversation(seed)[..length]))
+  steps = home.beliefs.steps
+  for thing in Thing.all {
+    account = account_for(thing, home)
+    has_sentence = thing.kind == :solid and copies_of(thing, home.room) > 1
+    placed = if has_sentence { ways_out(thing, home.room) } else { [] }
+    cues = steps.filter(it => placed.has(it.fact)).filter_map(it => {
+      if it.reason is :assumed(_, cue) { cue } else { none }
+    })
+
+    expected = placed + sources(steps, cues).map(it => it.fact)
+    expect expected.all(fact => account.sources.count(it => it.fact == fact) == 1)
+    expect account.spare_marks
+      == account.sources.filter(it => expected.has(it.fact)).map(it => it.mark)
   }
 }
 
@@ -142,7 +173,8 @@ test "the statements listed are those argued from and those responsible, once ea
   turns = turns_in(people, said)
   for thing in Thing.all {
     account = account_for(thing, home)
-    argued_from = account.conclusions.flat_map(it => it.marks).filter_map(it => it.to_int())
+    marks = account.conclusions.flat_map(it => it.marks) + account.spare_marks
+    argued_from = marks.filter_map(it => it.to_int())
     responsible = turns.filter(it => it.guess.mentions(thing)).map(it => it.number)
     expect numbers_on(account) == Set.of(argued_from + responsible).keys().sorted()
     for source in account.sources {
