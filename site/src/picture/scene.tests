@@ -1,7 +1,7 @@
 // These read the finished drawing back, to check that it shows what was said.
 import test_tabs { BrowserTab, css, open_blank_tab, open_tab, wait }
 import ../rules/helpers { Length, conversation, say, without_repeats }
-import ../rules/words { Fact, Statement }
+import ../rules/words { Fact, Statement, capitalized }
 import ../screens/player { arrive, arrive_having_said, numbers_in, turn_to }
 import ../story/week { Day }
 import ./ruler { share_under, surrounds, walls_of }
@@ -359,6 +359,7 @@ fn sheet_at(tab: BrowserTab, thing: Thing, across: F64, down: F64) -> Text {
 fn open_on_phone(code: Str) -> BrowserTab {
   tab = open_blank_tab()
   tab.add_touch_screen()
+  tab.set_reduced_motion(true)
   tab.resize(390, 800)
   tab.visit("/?room={code}")
   tab
@@ -388,4 +389,111 @@ test "a large lamp's base opens its sheet, and the wall beside it opens the room
   tab = open_on_phone("varrow.host-inside-lamp")
   expect sheet_at(tab, :lamp, 50.0, 93.0) == "The lamp"
   expect sheet_at(tab, :lamp, 8.0, 8.0) == "The room"
+}
+
+fn open_on_desktop(code: Str) -> BrowserTab {
+  tab = open_blank_tab()
+  tab.set_reduced_motion(true)
+  tab.resize(1280, 900)
+  tab.visit("/?room={code}")
+  tab
+}
+
+// Returns the name of the thing that a click at a point of the picture would go to.
+fn thing_at(tab: BrowserTab, x: F64, y: F64) -> Text {
+  tab.point_at(css(".room-picture"), x, y)
+  tab.attribute(css("[data-thing]:hover:not(:has([data-thing]:hover))"), "data-thing") else ""
+}
+
+// Clicks a point of the picture, and returns the title of the sheet that opens.
+fn sheet_at_point(tab: BrowserTab, x: F64, y: F64) -> Text {
+  tab.point_at(css(".room-picture"), x, y)
+  tab.pointer_down()
+  tab.pointer_up()
+  title = tab.texts(css(".inspector h2")).first() else return "nothing"
+  tab.click("Close")
+  wait(1s)
+  title
+}
+
+// Returns where the browser draws an element, in the picture's own units.
+fn box_of(tab: BrowserTab, selector: Str) -> Frame {
+  (picture, box) = (tab.bounding_box(css(".room-picture")), tab.bounding_box(css(selector)))
+  zoom = picture.width / whole.width
+  (x, y) = ((box.x - picture.x) / zoom, (box.y - picture.y) / zoom)
+  Frame { x, y, width: box.width / zoom, height: box.height / zoom }
+}
+
+// Tries a grid of points over one copy of a thing, which has to show over a fifth of its box and
+// over a patch of 30 by 30. That's 10 pixels square on a phone.
+fn check_can_be_seen(tab: BrowserTab, holder: Thing, thing: Thing) {
+  box = box_of(tab, "{drawn(holder)} > {drawn(thing)}")
+  var hits = List<Frame>()
+  for down in 0..5 {
+    for across in 0..5 {
+      point = box.part(Frame {
+        x: F64(across * 20 + 10),
+        y: F64(down * 20 + 10),
+        width: 0.0,
+        height: 0.0,
+      })
+
+      if thing_at(tab, point.x, point.y) == thing.name { hits.push(point) }
+    }
+  }
+
+  expect hits.size >= 5 and F64(hits.size) / 25.0 * box.width * box.height >= 900.0
+  expect sheet_at_point(tab, hits[2].x, hits[2].y) == capitalized(thing.noun)
+}
+
+test "stuff and a solid that share a space can both be seen and clicked" {
+  set_time_limit(180s)
+  (code, holder, stuff, solid) = each(
+    ("varrow.feathers-inside-host", Thing.host, Thing.feathers, Thing.you),
+    ("ollo.water-inside-you.cat-inside-you", Thing.you, Thing.water, Thing.cat),
+    ("ollo.cat-inside-air.bees-inside-air", Thing.air, Thing.bees, Thing.cat),
+  )
+  tab = if each(true, false) { open_on_phone(code) } else { open_on_desktop(code) }
+  check_can_be_seen(tab, holder, stuff)
+  check_can_be_seen(tab, holder, solid)
+}
+
+// The points are in percents of the thing's square, and have to be in the close-up too.
+fn check_uncovered(tab: BrowserTab, thing: Thing, points: [(F64, F64)]) {
+  [left, top, width, height] = numbers_in(tab, ".close-up", "viewBox") else panic("not a rectangle")
+  for (x, y) in points {
+    point = frame_of(tab, thing).part(Frame { x, y, width: 0.0, height: 0.0 })
+    expect sheet_at_point(tab, point.x, point.y) == capitalized(thing.noun)
+    expect surrounds(Frame { x: left, y: top, width, height }, point)
+  }
+}
+
+test "the host's face and body show round the water and the cat in it" {
+  set_time_limit(120s)
+  tab = open_on_desktop("ollo.cat-inside-water.water-inside-host")
+  turn_to(tab, "Sunday")
+
+  // These are the three eyes, the mouth and two tentacles.
+  check_uncovered(tab, :host, [
+    (31.0, 35.0), (50.0, 26.0), (69.0, 35.0), (50.0, 49.5), (16.0, 70.0), (80.0, 70.0),
+  ])
+  check_can_be_seen(tab, :host, :water)
+  cat = box_of(tab, "{drawn(:host)} > .porthole + {drawn(:water)} > {drawn(:cat)}")
+  expect sheet_at_point(tab, cat.middle_x(), cat.middle_y()) == "The cat"
+  expect exists(tab, "[data-cage=host]")
+}
+
+test "the cat's face shows over the water that you're in" {
+  set_time_limit(120s)
+  tab = open_on_desktop("varrow.you-inside-water.water-inside-cat")
+  turn_to(tab, "Friday")
+  check_uncovered(tab, :cat, [(38.0, 33.0), (62.0, 33.0), (50.0, 41.0)])
+}
+
+test "bees show round the air that's in them" {
+  set_time_limit(120s)
+  tab = open_on_desktop("varrow.bath-inside-air.air-inside-bees")
+  (bees, air) = (box_of(tab, drawn(:bees)), box_of(tab, drawn(:air)))
+  expect air.x - bees.x > 25.0 and bees.right() - air.right() > 25.0 and air.y - bees.y > 40.0
+  expect sheet_at_point(tab, bees.middle_x(), bees.y + 20.0) == "Bees"
 }
