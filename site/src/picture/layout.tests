@@ -1,7 +1,7 @@
 import ../rules/helpers { Length, conversation, say }
 import ../rules/words { Fact, Relation, Statement, statement }
 import ../story/peoples { People }
-import ./ruler { share_under, surrounds, walls_of }
+import ./ruler { chin_of, clearing, share_under, surrounds, walls_of }
 
 // This looks only at the rectangles, as someone with a ruler would.
 fn shows(pieces: [Piece], fact: Fact) -> Bool {
@@ -30,6 +30,30 @@ fn check_nothing_is_hidden(pieces: [Piece]) {
   }
 }
 
+// Each piece of stuff has a square of itself that nothing is drawn over, whose side is at least
+// this share of the stuff's shorter side.
+fn check_stuff_shows(pieces: [Piece], share: F64) {
+  for position, piece in pieces {
+    if piece.thing.kind != :stuff { continue }
+    covers =
+      pieces[position + 1..].map(it => it.frame).filter(it => share_under(piece.frame, it) > 0.0)
+    expect clearing(piece.frame, covers) >= min(piece.frame.width, piece.frame.height) * share
+  }
+}
+
+// Whether each living thing's contents are below its face, and leave most of its square alone.
+fn are_faces_clear(pieces: [Piece], people: People) -> Bool {
+  for position, piece in pieces {
+    chin = chin_of(piece.thing, people) else continue
+    head = piece.frame.part(Frame { x: 0.0, y: 0.0, width: 100.0, height: chin })
+    held = pieces.filter(it => it.holder == position).map(it => it.frame)
+    if held.any(it => share_under(head, it) > 0.0) { return false }
+    if held.sum(it => share_under(piece.frame, it)) > 0.5 { return false }
+  }
+
+  true
+}
+
 // Each piece, solid or stuff, is measured against every vessel that it's in, however deeply.
 fn check_walls(pieces: [Piece]) {
   for piece in pieces {
@@ -55,6 +79,7 @@ fn check_picture(people: People, statements: [Statement]) {
   pieces = lay_out(home.room)
   for step in home.beliefs.steps { expect shows(pieces, step.fact) }
   check_nothing_is_hidden(pieces)
+  check_stuff_shows(pieces, 0.079)
   check_walls(pieces)
   check_floor(pieces)
   for piece in pieces {
@@ -233,6 +258,16 @@ test "a room is only rearranged to make its smallest solid larger" (people: Peop
   } else {
     expect narrowest_on_floor(drawn) > narrowest_on_floor(usual)
   }
+}
+
+test "where space allows, stuff shows plainly round its contents, and so do faces" (
+  people: People,
+  seed: u32,
+  length: Length,
+) {
+  pieces = usual_pieces(people.build_home(conversation(seed)[..length]).room)
+  check_stuff_shows(pieces, 0.17)
+  expect are_faces_clear(pieces, people)
 }
 
 fn share_of_holder(pieces: [Piece], thing: Thing) -> F64 {

@@ -1,4 +1,5 @@
 import ../rules/words { Thing }
+import ../story/peoples { People }
 import ./frame { Frame }
 
 // Frames are worked out in floating point, so an edge may be off by a rounding error.
@@ -43,4 +44,30 @@ pub fn Walls.enclose(self, vessel: Frame, inner: Frame) -> Bool {
   inset = @curve_width * along * along
   inner.x >= vessel.x + (@left + inset) * unit - slack
     and inner.right() <= vessel.x + (@right - inset) * unit + slack
+}
+
+// How far down its square a living thing's face goes, in percents, as read off its drawing.
+pub table chin_of(thing: Thing, people: People) -> F64? {
+  :you  | _       => 38.0
+  :cat  | _       => 47.0
+  :host | :ollo   => 49.5
+  :host | :varrow => 61.5
+  :host | :thrum  => 50.5
+  _     | _       => none
+}
+
+// Returns the side of the largest square in `frame` that none of `covers` lies over.
+pub fn clearing(frame: Frame, covers: [Frame]) -> F64 {
+  var largest = 0.0
+  for x in [frame.x] + covers.map(it => it.right()) {
+    for y in [frame.y] + covers.map(it => it.bottom()) {
+      if x < frame.x or y < frame.y { continue }
+      ahead = covers.filter(it => it.right() > x + slack and it.bottom() > y + slack)
+      to_edge = min(frame.right() - x, frame.bottom() - y)
+      to_cover = ahead.map(it => max(it.x - x, it.y - y)).min() else to_edge
+      largest = max(largest, min(to_edge, to_cover))
+    }
+  }
+
+  largest
 }

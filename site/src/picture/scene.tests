@@ -4,7 +4,7 @@ import ../rules/helpers { Length, conversation, say, without_repeats }
 import ../rules/words { Fact, Statement, capitalized }
 import ../screens/player { arrive, arrive_having_said, numbers_in, turn_to }
 import ../story/week { Day }
-import ./ruler { share_under, surrounds, walls_of }
+import ./ruler { chin_of, share_under, surrounds, walls_of }
 
 with test_tabs
 
@@ -166,6 +166,23 @@ fn check_warmth(tab: BrowserTab, believed: [Fact]) {
   }
 }
 
+// Stuff only rises over a face in a squeeze, and then the face has to show through it.
+fn check_faces(tab: BrowserTab, pieces: [Piece], people: People) {
+  var covered = Map<Thing, Int>()
+  for stuff in pieces.filter(it => it.thing.kind == :stuff) {
+    holder = pieces[stuff.holder else continue]
+    chin = chin_of(holder.thing, people) else continue
+    is_over_face = stuff.frame.y < holder.frame.y + holder.frame.height * chin / 100.0
+    if is_over_face {
+      covered[holder.thing] = pieces.count(it => it.thing == holder.thing)
+    }
+  }
+
+  for thing, copies in covered {
+    expect tab.count(css("{drawn(thing)} > .front .through")) == copies
+  }
+}
+
 fn check_drawing(people: People, statements: [Statement]) {
   tab = arrive(people, statements)
   home = people.build_home(statements)
@@ -173,6 +190,7 @@ fn check_drawing(people: People, statements: [Statement]) {
   premises = steps.filter(step => step.is_premise()).map(step => step.fact)
   check_fittings(tab, premises)
   check_attachments(tab, premises, lay_out(home.room))
+  check_faces(tab, lay_out(home.room), people)
   check_sizes(tab, premises, steps.map(step => step.fact))
   check_warmth(tab, steps.map(step => step.fact))
 }
@@ -187,6 +205,10 @@ test "the drawing shows all that was said or assumed, on every copy, and nothing
 }
 
 test "a silent guest's room is drawn as it was assumed" { check_drawing(each(People.all), []) }
+
+test "a face shows through stuff that a crowded room has squeezed over it" {
+  check_drawing(:thrum, ["bed inside snow", "snow inside cat"].map(text => say(text)))
+}
 
 test "a spare has its own contents, hose and cage" {
   said = [
