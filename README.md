@@ -39,9 +39,16 @@ It's a web page of HTML and SVG, written in Stet, whose pages are experimental. 
 
 Whatever is in a vessel, however deeply, stands between its side walls: the bed's posts, the bath's tub, the cup's bowl and the lamp's glass. A handle, a saucer or a wire guard doesn't count. A solid is measured by its square, and may stick out at the top. The vessel grows to make space. What's inside you, the cat or the host has a dashed window.
 
+**Nothing is hidden by what shares its space.** Every piece of stuff has a part with nothing drawn over it, where its pattern shows and a click opens its sheet.
+
+- Solids float in a vessel's plain filling, which shows under them. Anywhere else, stuff and solids stand side by side.
+- Stuff shows as a border round whatever it holds.
+- What's inside you, the cat or the host stays below the face, and stuff in a vessel stays below the bed's canopy, the bath's shower, the cup's rim and the lamp's cap.
+- If the floor needs the space, these are squeezed. A border may shrink to a strip along the top, 8% of the stuff's height. Contents may rise over a face or the top of a vessel, which then shows through them. But a vessel doesn't show through a solid, and one face isn't drawn over another.
+
 **A solid that stands on the floor is at least a tenth as wide as the picture,** measured by the square that its drawing fits in, before any zoom. It stands on the floor if it isn't inside another solid or any stuff. That goes for every screen, page, link and save. Its contents and fittings go with it, and other things move or change size to make space, so nothing on the floor overlaps its neighbor or leaves the picture. A click anywhere on its drawing opens its sheet, except that its contents open their own. If it's under 15% as wide as the picture, the rest of its square counts too. Stuff, hanging globes and things that are inside something have no least size, and a room with nothing too small on its floor isn't rearranged.
 
-**Where the two clash, honoring your statements comes before that least size.** Each bigger thing is still a third larger, and each vessel still has its contents between its walls. If the picture can't hold all that this takes, even with everything else shrunk, the smallest solids stay under a tenth, and are as large as there's space for. Seven solids in order of size are such a room: their squares would cover more than the whole picture, so the smallest gets 7.5% of its width. So is `thrum.cup-inside-lamp.lamp-inside-bed.bed-inside-cat`, where the bath has to be smaller than you, and you're four deep.
+**Where the two clash, honoring your statements comes before that least size.** Each bigger thing is still a third larger, each vessel still has its contents between its walls, and stuff can still be seen. If the picture can't hold all that this takes, even with everything else shrunk, the smallest solids stay under a tenth, and are as large as there's space for. Seven solids in order of size are such a room: their squares would cover more than the whole picture, so the smallest gets 7.5% of its width. So is `thrum.cup-inside-lamp.lamp-inside-bed.bed-inside-cat`, where the bath has to be smaller than you, and you're four deep.
 
 Stuff, such as soup, has no size. All that can be said of the room is what stuff fills it and how warm it is. When statements can't all be true, the earlier ones stand and the new one is set aside.
 
@@ -96,7 +103,7 @@ The proofs hold for any statements and, unless it says otherwise, any list of in
 - The room honors each statement that stands. A bigger thing is at least two ranks up, and things that are compared in warmth both have thermometers.
 - It has no contents, hose or cage that wasn't said or assumed.
 - If you said that A fears B, and it stands, then neither is in the other and nothing but the room holds both, however deeply. No run of hoses brings B to A, and B doesn't fill the room. For a fear that they guessed, only the cage is proved.
-- The picture's layout has a place for every furnishing but the room itself. If A is inside B, every copy of B is given an A, and nothing is put in a holder that it doesn't belong in. Positions and sizes are only tested, and having a place doesn't mean that a thing can be seen: some are hidden by others (see REVIEWS.md).
+- The picture's layout has a place for every furnishing but the room itself. If A is inside B, every copy of B is given an A, and nothing is put in a holder that it doesn't belong in. Positions and sizes are only tested, and so is whether a thing can be seen there.
 - A thing is welcome straight inside air just if it's a solid, and nothing is welcome inside other stuff. That a day notices it, and counts a mishap, is only tested.
 
 **Contradictions** (rules/hearing.stet, story/replies.stet)
@@ -128,7 +135,7 @@ The proofs hold for any statements and, unless it says otherwise, any list of in
 ## What's only tested
 
 - That the laws in rules/logic.stet are the right ones. On generated conversations, each people's contradictions, deductions and guesses are compared with a separate model that looks for paths in a graph.
-- That the drawing shows the model. Generated rooms are measured as rectangles, and nothing may lie over its neighbor, except a solid that stands in a plain filling. Each thing has to be between the walls of every vessel that it's in, even where they curve. For some 200 of them, every copy of every thing is read back from the page, with its contents, hoses and cage, and so are the solids' sizes and places between the walls, and the thermometers, which have to be clear of each other. The outlines of stuff aren't measured there, and a thermometer or a hose may still lie over something small.
+- That the drawing shows the model. Generated rooms are measured as rectangles, and nothing may lie over its neighbor, except a solid that floats in a plain filling. Each piece of stuff has to keep a square of itself uncovered, and each face has to be clear of stuff or show through it. Each thing has to be between the walls of every vessel that it's in, even where they curve. For some 200 of them, every copy of every thing is read back from the page, with its contents, hoses and cage, and so are the solids' sizes and places between the walls, and the thermometers, which have to be clear of each other. The outlines of stuff aren't measured there, and a thermometer or a hose may still lie over something small.
 - That the solids on the floor have their least size. A generated room may only fall short if a separate model finds that its floor's squares have to cover over 38% of the picture, and no single statement of size or place about two solids may cause it. A room with nothing too small has to be laid out as it would be without the rule. The clicks, the close-up and the arrow are tried in examples.
 - That a sheet draws what it's handed, and words each gap rightly. Some 200 generated sheets are read back from the page. What a sheet is handed is also compared with a separate model that watches each guess come and go.
 - That every solid ends up sized beside you, that each mistaken instinct has a question, that the narration notices only what's true of the room and calls a vessel empty only if it is, and that each star has a perfect week.

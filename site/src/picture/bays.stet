@@ -2,7 +2,7 @@
 // side, each of which can use the picture's whole height.
 import ../rules/words { Thing }
 import ./frame { Frame }
-import ./layout { Girths, whole }
+import ./layout { Girths, Heights, whole }
 import ./rows { Row, are_in_rows, back_row, ceiling_row, front_row, has_row }
 
 // The pointing arrow needs the space above this.
@@ -25,25 +25,25 @@ spec fn has_bay(bays: [Bay], thing: Thing) -> Bool {
 }
 
 // Returns none if they don't fit at their full girths.
-pub fn rows_in_bays(girths: Girths, things: [Thing]) -> List<Row>? {
+pub fn rows_in_bays(girths: Girths, heights: Heights, things: [Thing]) -> List<Row>? {
   claim if result is some(rows) { are_in_rows(things, rows) }
 
   // Things keep their usual order, except that the tallest go on the left, out of the globes' way.
-  bays = narrowest_bays(girths, things.filter(it => girths[it] != 0.0))
-    .sorted_by(bay => (bay.back_line(girths) - girths[bay.back] >= back_row.y, Int(bay.back)))
+  bays = narrowest_bays(girths, heights, things.filter(it => girths[it] != 0.0))
+    .sorted_by(bay => (bay.back_line(heights) - heights[bay.back] >= back_row.y, Int(bay.back)))
   spare = whole.width - 2.0 * margin - width_of(bays, girths)
-  if spare < 0.0 or not bays.all(bay => bay.fits(girths)) { return none }
+  if spare < 0.0 or not bays.all(bay => bay.fits(heights)) { return none }
 
   var rows = List<Row>(), left = margin
   for index, bay in bays {
     invariant every thing: Thing { not has_bay(bays[..index], thing) or has_row(rows, thing) }
 
     width = bay.width(girths) + spare / F64(bays.size)
-    (side, bottom) = (girths[bay.back], bay.back_line(girths))
+    (height, bottom) = (heights[bay.back], bay.back_line(heights))
 
     // A row has a gap at each end too, which it shares with the next bay's.
-    back = Frame { x: left - gap / 2.0, y: bottom - side, width: width + gap, height: side }
-    front = Frame { ..back, y: bottom, height: bay.depth(girths) }
+    back = Frame { x: left - gap / 2.0, y: bottom - height, width: width + gap, height }
+    front = Frame { ..back, y: bottom, height: bay.depth(heights) }
     rows.push(Row { things: [bay.back], frame: back })
     rows.push(Row { things: bay.front, frame: front })
     left += width
@@ -54,14 +54,14 @@ pub fn rows_in_bays(girths: Girths, things: [Thing]) -> List<Row>? {
 }
 
 // Puts the largest things at the back, and as many of them as takes the least width.
-fn narrowest_bays(girths: Girths, things: [Thing]) -> List<Bay> {
+fn narrowest_bays(girths: Girths, heights: Heights, things: [Thing]) -> List<Bay> {
   claim every thing in things { has_bay(result, thing) }
 
   var largest_first = things.map(thing => thing)
   largest_first.sort_with((a, b) => girths[a] > girths[b])
-  var best = fill_bays(girths, largest_first, [])
+  var best = fill_bays(girths, heights, largest_first, [])
   for count in 1..things.size {
-    bays = fill_bays(girths, largest_first[..count], largest_first[count..])
+    bays = fill_bays(girths, heights, largest_first[..count], largest_first[count..])
     if width_of(bays, girths) < width_of(best, girths) { best = bays }
   }
 
@@ -69,7 +69,7 @@ fn narrowest_bays(girths: Girths, things: [Thing]) -> List<Bay> {
 }
 
 // Stands each of the rest in the bay that it widens least, or in a new one if none can take it.
-fn fill_bays(girths: Girths, backs: [Thing], rest: [Thing]) -> List<Bay> {
+fn fill_bays(girths: Girths, heights: Heights, backs: [Thing], rest: [Thing]) -> List<Bay> {
   claim every thing: Thing {
     not (backs.has(thing) or rest.has(thing)) or has_bay(result, thing)
   }
@@ -80,7 +80,7 @@ fn fill_bays(girths: Girths, backs: [Thing], rest: [Thing]) -> List<Bay> {
     for index, bay in bays {
       joined = Bay { ..bay, front: bay.front + [thing] }
       added = joined.width(girths) - bay.width(girths)
-      if joined.fits(girths) and added < least_added { (best, least_added) = (index, added) }
+      if joined.fits(heights) and added < least_added { (best, least_added) = (index, added) }
     }
 
     if best is some(index) {
@@ -100,14 +100,16 @@ fn Bay.width(self, girths: Girths) -> F64 {
 }
 
 // How much of the floor its front row takes up.
-fn Bay.depth(self, girths: Girths) -> F64 { @front.map(it => girths[it] + gap).max() else 0.0 }
+fn Bay.depth(self, heights: Heights) -> F64 { @front.map(it => heights[it] + gap).max() else 0.0 }
 
 // A bay comes up to the usual front row's line, or past it if it has to.
-fn Bay.back_line(self, girths: Girths) -> F64 {
-  max(front_row.bottom() - @depth(girths), max(back_of_floor, highest + girths[@back]))
+fn Bay.back_line(self, heights: Heights) -> F64 {
+  max(front_row.bottom() - @depth(heights), max(back_of_floor, highest + heights[@back]))
 }
 
-fn Bay.fits(self, girths: Girths) -> Bool { @back_line(girths) + @depth(girths) <= front_of_floor }
+fn Bay.fits(self, heights: Heights) -> Bool {
+  @back_line(heights) + @depth(heights) <= front_of_floor
+}
 
 // The globes hang to the right of as many bays as lets them be largest, and shrink if they still
 // don't have their usual space.

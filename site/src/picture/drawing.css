@@ -45,8 +45,10 @@
   .filling { stroke-opacity: 0.45; stroke-width: 1.5 }
   .film { stroke: none; opacity: 0.38 }
   .porthole { fill: #ffffff9e; stroke-dasharray: 4 4; stroke-width: 1.5 }
-  .spare[data-thing="you"] > .body { filter: sepia(0.75); stroke-dasharray: 2.5 3 }
-  .film, .glass, .shine, .shadow, .fittings, .atmosphere, .pointer { pointer-events: none }
+  .porthole + * > .filling { stroke-opacity: 1; stroke-dasharray: 4 4 }
+  .through { opacity: 0.5 }
+  .spare[data-thing="you"] > .body, .spare[data-thing="you"] > .front .through { filter: sepia(0.75); stroke-dasharray: 2.5 3 }
+  .film, .through, .glass, .shine, .shadow, .fittings, .atmosphere, .pointer { pointer-events: none }
   [data-thing] { cursor: pointer }
   [data-thing]:hover:not(:has([data-thing]:hover)) > .body { filter: drop-shadow(0 0 3px #fff) }
 

@@ -2,7 +2,9 @@
 import ../rules/room { Room }
 import ../rules/words { Thing }
 import ./bays { rows_in_bays }
-import ./layout { Girths, Plan, contents, girth_to_hold, whole }
+import ./layout {
+  Girths, Plan, Squeezes, contents, girth_to_hold, heights_for, is_plainly_filled, whole,
+}
 import ./rows { are_in_rows, usual_rows }
 
 const least_side = whole.width / 10.0
@@ -13,14 +15,18 @@ const lead = 1.334
 // What's inside something may shrink to this to make space, but it mustn't vanish.
 const speck = 8.0
 
+// A solid in a window or in stuff takes up little of its holder. So in a room that has one, every
+// solid grows to this if it can.
+const legible = 60.0
+
 // Whatever doesn't fit all at once is tried in this many steps.
 const step_count = 20
 
 // How wide each solid should be. One that has to hold or outdo another may come out wider.
 type Wishes = Map<Thing, F64>
 
-// The wishes that have been granted so far, and the last plan that fitted.
-type Draft { room: Room, free: List<Thing>, wishes: Wishes, plan: Plan }
+// The wishes and squeezes that have been granted so far, and the last plan that fitted.
+type Draft { room: Room, free: List<Thing>, wishes: Wishes, squeezes: Squeezes, plan: Plan }
   claim are_in_rows(@free, @plan.rows)
 
 // `free` are the things that stand on the floor or hang from the ceiling.
@@ -32,56 +38,112 @@ pub fn enlarged(usual: Plan, room: Room, free: [Thing]) -> Plan {
   if on_floor.all(it => usual.side(it) >= least_side) { return usual }
 
   // Everything starts tiny and tightly packed, so that the floor's solids have first call on the
-  // space. What's left goes to putting the rest back in proportion, and then to easing the squeeze.
+  // space.
   solids = Thing.all.filter(it => it.kind == :solid)
   wishes = Map.of(solids, it => (it, min(usual.side(it), speck)))
-  var draft = Draft { room, free, wishes, plan: usual }
+  squeezes = Map.of(Thing.all, it => (it, 1.0))
+  var draft = Draft { room, free, wishes, squeezes, plan: usual }
   draft.grow_toward(Map.of(on_floor, it => (it, least_side)))
+
+  // Next, stuff gets enough space to be seen, and windows and borders leave no solid as a speck.
+  bordered = Thing.all.filter(it => it != :room and not is_plainly_filled(it, room))
+  draft.ease(bordered.filter(it => is_or_holds_stuff(it, room)), step_count / 2)
+  if bordered.any(it => contents(room, it).any(held => held.kind == :solid)) {
+    draft.grow_toward(Map.of(solids, it => (it, legible)))
+  }
+
+  // What's left goes to the rest of those windows and borders, then to putting the solids back in
+  // proportion, and then to easing the squeeze in the other vessels.
+  draft.ease(bordered, 0)
   draft.grow_toward(in_proportion(usual, draft.plan, room, free))
   for step in 0..step_count {
-    if draft.grant(Wishes(), F64(step) / F64(step_count)) { break }
+    if draft.grant(Wishes(), squeezes_at(step, Thing.all.filter(it => not bordered.has(it)))) {
+      break
+    }
   }
 
   draft.plan
+}
+
+fn is_or_holds_stuff(thing: Thing, room: Room) -> Bool {
+  thing.kind == :stuff or contents(room, thing).any(it => it.kind == :stuff)
 }
 
 // If the goals don't all fit, the solids take turns to grow, so that none takes all of the space.
 fn Draft.grow_toward(edit self, goals: Wishes) {
   claim @free == old @free
 
-  if @grant(goals, 1.0) { return }
+  if @grant(goals, Squeezes()) { return }
   for step in 1..=step_count {
     for solid, goal in goals {
-      _ = @grant(Map.of([solid], it => (it, goal * F64(step) / F64(step_count))), 1.0)
+      _ = @grant(Map.of([solid], it => (it, goal * F64(step) / F64(step_count))), Squeezes())
     }
   }
 }
 
-// Adds more wishes to those already granted. Returns false, and changes nothing, if they don't fit.
-fn Draft.grant(edit self, more: Wishes, squeeze: F64) -> Bool {
+// Eases the holders' squeezes as far as `last_step`. If that doesn't fit, they take turns until
+// each can go no further.
+fn Draft.ease(edit self, holders: [Thing], last_step: Int) {
+  claim @free == old @free
+
+  if @grant(Wishes(), squeezes_at(last_step, holders)) { return }
+  var easing = holders.filter(it => not contents(@room, it).is_empty())
+  for step in reverse last_step..step_count {
+    var eased = List<Thing>()
+    for holder in easing {
+      if @grant(Wishes(), squeezes_at(step, [holder])) { eased.push(holder) }
+    }
+
+    easing = eased
+  }
+}
+
+// Living things are eased twice as fast, since they have faces to clear.
+fn squeezes_at(step: Int, holders: [Thing]) -> Squeezes {
+  share = F64(step) / F64(step_count)
+  Map.of(holders, it => (it, if it.is_alive() { max(0.0, 2.0 * share - 1.0) } else { share }))
+}
+
+// Adds more wishes and easier squeezes to those already granted. Returns false, and changes
+// nothing, if they don't fit.
+fn Draft.grant(edit self, more: Wishes, easier: Squeezes) -> Bool {
   claim @free == old @free
 
   wishes = Map.of(@wishes.keys(), it => (it, max(@wishes[it], more.get(it) else 0.0)))
+  squeezes = Map.of(Thing.all, it => (it, min(@squeezes[it], easier.get(it) else 1.0)))
   var girths = Girths()
-  for thing in Thing.all { measure_wished(edit girths, @room, thing, wishes, squeeze) }
+  for thing in Thing.all { measure_wished(edit girths, @room, thing, wishes, squeezes) }
+  heights = heights_for(@room, girths, squeezes)
 
   // A thing that filled its row exactly may now be over by a rounding error.
-  (usual, scale) = usual_rows(girths, @free)
-  rows = if scale > 0.999999 { usual } else { rows_in_bays(girths, @free) else return false }
-  @plan = Plan { girths, scale: 1.0, squeeze, rows }
+  (usual, scale) = usual_rows(girths, heights, @free)
+  rows = if scale > 0.999999 {
+    usual
+  } else {
+    rows_in_bays(girths, heights, @free) else return false
+  }
+
+  @plan = Plan { girths, heights, scale: 1.0, squeezes, rows }
   @wishes = wishes
+  @squeezes = squeezes
   true
 }
 
 // Adds the least girth that gives a thing its wish, holds its contents and honors its size.
-fn measure_wished(edit girths: Girths, room: Room, thing: Thing, wishes: Wishes, squeeze: F64) {
+fn measure_wished(
+  edit girths: Girths,
+  room: Room,
+  thing: Thing,
+  wishes: Wishes,
+  squeezes: Squeezes,
+) {
   if girths.has(thing) { return }
   smaller = room.furnishings.get(thing)?.bigger_than else []
   for other in contents(room, thing) + smaller {
-    measure_wished(edit girths, room, other, wishes, squeeze)
+    measure_wished(edit girths, room, other, wishes, squeezes)
   }
 
-  var girth = max(wishes.get(thing) else 0.0, girth_to_hold(thing, room, girths, squeeze))
+  var girth = max(wishes.get(thing) else 0.0, girth_to_hold(thing, room, girths, squeezes))
   for other in smaller { girth = max(girth, girths[other] * lead) }
   girths[thing] = girth
 }

@@ -22,6 +22,12 @@ pub fn Frame.part(self, percents: Frame) -> Frame {
   }
 }
 
+// Frames that only touch don't overlap, even if they're out by a rounding error.
+pub fn Frame.overlaps(self, other: Frame) -> Bool {
+  min(@right(), other.right()) - max(@x, other.x) > 0.001
+    and min(@bottom(), other.bottom()) - max(@y, other.y) > 0.001
+}
+
 // Returns one of `count` equal columns.
 pub fn Frame.column(self, index: Int, count: Int) -> Frame {
   width = @width / F64(count)

@@ -4,6 +4,7 @@ import ../rules/room { Furnishing, Room, depth, holder_is_shallower }
 import ../rules/words { Fact, Thing }
 import ./enlarging { enlarged }
 import ./frame { Frame, standing }
+import ./hollows { hollow, is_vessel, lane_space }
 import ./rows { Row, are_in_rows, usual_rows }
 
 pub const whole = Frame { x: 0.0, y: 0.0, width: 1000.0, height: 660.0 }
@@ -12,14 +13,24 @@ pub const whole = Frame { x: 0.0, y: 0.0, width: 1000.0, height: 660.0 }
 // ranks of a bigger and a smaller thing are at least two apart, which makes a third.
 const growth = 1.16
 
-// How wide and tall each thing has to be, before scaling.
+// Solids float this share of a vessel's height above the bottom of its filling.
+const lift = 0.13
+
+// How wide each thing has to be, before scaling.
 pub type Girths = Map<Thing, F64>
 
-// How large everything is drawn, and which row each free-standing thing is in. As `squeeze` goes
-// from 0 to 1, a holder's contents give up nearly all of the space between them.
-pub data Plan { girths: Girths, scale: F64, squeeze: F64, rows: List<Row> }
+// How tall each thing has to be. A solid is square, but stuff is only as tall as its contents need.
+pub type Heights = Map<Thing, F64>
+
+// How tightly each holder is packed. As its squeeze goes from 0 to 1, its contents give up nearly
+// all of the space between and around them.
+pub type Squeezes = Map<Thing, F64>
+
+// How large everything is drawn, and which row each free-standing thing is in.
+pub data Plan { girths: Girths, heights: Heights, scale: F64, squeezes: Squeezes, rows: List<Row> }
 
 pub fn Plan.side(self, thing: Thing) -> F64 { @girths[thing] * @scale }
+pub fn Plan.height(self, thing: Thing) -> F64 { @heights[thing] * @scale }
 
 // A stretch of a holder's width that one of its contents has to itself.
 data Lane { thing: Thing, width: F64 }
@@ -72,10 +83,12 @@ pub fn lay_out(room: Room) -> List<Piece> {
 fn usual_plan(room: Room, free: [Thing]) -> Plan {
   claim are_in_rows(free, result.rows)
 
+  squeezes = Map.of(Thing.all, it => (it, 0.0))
   var girths = Girths()
-  for thing in Thing.all { measure(edit girths, room, thing) }
-  (rows, scale) = usual_rows(girths, free)
-  Plan { girths, scale, squeeze: 0.0, rows }
+  for thing in Thing.all { measure(edit girths, room, thing, squeezes) }
+  heights = heights_for(room, girths, squeezes)
+  (rows, scale) = usual_rows(girths, heights, free)
+  Plan { girths, heights, scale, squeezes, rows }
 }
 
 fn follow(plan: Plan, room: Room) -> List<Piece> {
@@ -101,17 +114,17 @@ pub fn contents(room: Room, thing: Thing) -> List<Thing> {
 fn size(room: Room, thing: Thing) -> Int { room.furnishings.get(thing)?.size else 0 }
 
 // Adds the girth of a thing, and of all that it has to be larger than.
-fn measure(edit girths: Girths, room: Room, thing: Thing) {
+fn measure(edit girths: Girths, room: Room, thing: Thing, squeezes: Squeezes) {
   if girths.has(thing) { return }
-  for held in contents(room, thing) { measure(edit girths, room, held) }
-  var girth = girth_to_hold(thing, room, girths, 0.0)
+  for held in contents(room, thing) { measure(edit girths, room, held, squeezes) }
+  var girth = girth_to_hold(thing, room, girths, squeezes)
   if thing.kind == :solid {
     girth = max(girth, growth.pow(F64(size(room, thing))))
 
     // A smaller solid may have grown to fit its contents, and this one has to stay ahead of it.
     for other in Thing.all.filter(it => it.kind == :solid) {
       if size(room, other) + 2 > size(room, thing) { continue }
-      measure(edit girths, room, other)
+      measure(edit girths, room, other, squeezes)
       girth = max(girth, girths[other] * growth * growth)
     }
   }
@@ -120,42 +133,81 @@ fn measure(edit girths: Girths, room: Room, thing: Thing) {
 }
 
 // How large a thing has to be for its contents, which are already measured.
-pub fn girth_to_hold(thing: Thing, room: Room, girths: Girths, squeeze: F64) -> F64 {
-  width = lanes_in(thing, room, girths, squeeze).sum(lane => lane.width)
+pub fn girth_to_hold(thing: Thing, room: Room, girths: Girths, squeezes: Squeezes) -> F64 {
+  space = lane_space(thing, squeezes[thing])
+  width = lanes_in(thing, room, girths, squeezes[thing]).sum(lane => lane.width)
+  across = width * 100.0 / space.width
+  if thing.kind == :stuff { return across }
 
-  // Stuff only needs to surround the solids in it. A vessel's contents all have to fit in its
-  // hollow. Those of a living thing have windows of their own, and may spread over nearly all of
-  // it.
-  if thing.kind != :solid { return width }
-  width
-    * if thing.is_alive() { 1.1 - 0.09 * squeeze } else { 100.0 / lane_space(thing, squeeze).width }
+  // A solid may stick out of the top of a vessel.
+  held = contents(room, thing).filter(it => it.kind == :stuff or not is_vessel(thing))
+  max(across, tallest(held, room, girths, squeezes) * 100.0 / space.height)
 }
 
-// A holder's contents stand side by side, so that none hides another. But if no filling has
-// contents of its own, the solids stand in the fillings, and only they need lanes.
+pub fn heights_for(room: Room, girths: Girths, squeezes: Squeezes) -> Heights {
+  Map.of(Thing.all, it => (it, height_of(it, room, girths, squeezes)))
+}
+
+fn tallest(things: [Thing], room: Room, girths: Girths, squeezes: Squeezes) -> F64 {
+  things.map(it => height_of(it, room, girths, squeezes)).max() else 0.0
+}
+
+fn height_of(thing: Thing, room: Room, girths: Girths, squeezes: Squeezes) -> F64 {
+  if thing.kind == :solid { return girths[thing] }
+  share = lane_space(thing, squeezes[thing]).height / 100.0
+  tallest(contents(room, thing), room, girths, squeezes) / share
+}
+
+// Whether it's a vessel whose fillings have no contents of their own, so that any solids in it can
+// float in them.
+pub fn is_plainly_filled(holder: Thing, room: Room) -> Bool {
+  is_vessel(holder)
+    and contents(room, holder).all(it => it.kind == :solid or contents(room, it).is_empty())
+}
+
+// A holder's contents stand side by side, so that none hides another. Plain fillings need no lanes,
+// since they show under the solids that float in them.
 fn lanes_in(holder: Thing, room: Room, girths: Girths, squeeze: F64) -> List<Lane> {
   held = contents(room, holder)
-  are_plain = held.all(it => it.kind == :solid or contents(room, it).is_empty())
-  narrowest = (0.4 - 0.35 * squeeze) * (held.map(it => girths[it]).max() else 0.0)
+  are_plain = is_plainly_filled(holder, room)
+  elbow_room = if is_vessel(holder) { 0.17 } else { 0.07 }
+  narrowest = (0.7 - 0.65 * squeeze) * (held.map(it => girths[it]).max() else 0.0)
   held.filter(it => it.kind == :solid or not are_plain).map(thing => {
     if thing.kind == :solid {
-      return Lane { thing, width: girths[thing] * (1.18 - 0.17 * squeeze) }
+      return Lane { thing, width: girths[thing] * (1.01 + elbow_room * (1.0 - squeeze)) }
     }
 
     Lane { thing, width: max(girths[thing] * 1.02, narrowest) }
   })
 }
 
-// Spreads a holder's lanes over its hollow, or over more of its frame if they need it. A vessel's
-// never do, since it's measured to fit them.
-fn place_lanes(lanes: [Lane], frame: Frame, space: Frame, scale: F64) -> Map<Thing, Frame> {
-  needed = lanes.sum(lane => lane.width) * scale
-  span = max(space.width, needed)
-  var left = standing(space.middle_x(), space.bottom(), span, space.height).within(frame).x
+// Returns where each of a holder's contents goes. They start in its hollow, and spread and sink as
+// far into its lane space as they need to, which it's measured to allow.
+fn places_in(holder: Thing, frame: Frame, room: Room, plan: Plan) -> Map<Thing, Frame> {
+  (held, squeeze) = (contents(room, holder), plan.squeezes[holder])
+  (usual, space) = (frame.part(hollow(holder)), frame.part(lane_space(holder, squeeze)))
+  depth = held.map(it => plan.height(it)).max() else 0.0
+  floor = min(space.bottom(), max(usual.bottom(), usual.y + depth))
+
+  lanes = lanes_in(holder, room, plan.girths, squeeze)
+  fillings = held.filter(it => not lanes.any(lane => lane.thing == it))
   var places = Map<Thing, Frame>()
+  for index, stuff in fillings { places[stuff] = usual.column(index, fillings.size) }
+  keel = if fillings.is_empty() { floor } else { usual.bottom() - frame.height * lift }
+
+  needed = lanes.sum(lane => lane.width) * plan.scale
+  span = max(needed, min(space.width, usual.width * F64(lanes.size)))
+  var left = space.middle_x() - span / 2.0
   for lane in lanes {
-    width = lane.width * scale + (span - needed) / F64(lanes.size)
-    places[lane.thing] = Frame { ..space, x: left, width }
+    width = lane.width * plan.scale + (span - needed) / F64(lanes.size)
+    height = plan.height(lane.thing)
+    place = if lane.thing.kind == :solid {
+      standing(left + width / 2.0, keel, height, height)
+    } else {
+      standing(left + width / 2.0, floor, width, max(height, min(usual.height, floor - usual.y)))
+    }
+
+    places[lane.thing] = place.within(frame)
     left += width
   }
 
@@ -173,7 +225,8 @@ fn add_row(edit pieces: List<Piece>, room: Room, plan: Plan, things: [Thing], ro
   var left = row.x + gap
   for index, thing in things {
     side = sides[index]
-    frame = standing(left + side / 2.0, row.bottom(), side, side)
+    height = if plan.girths[thing] == 0.0 { side } else { plan.height(thing) }
+    frame = standing(left + side / 2.0, row.bottom(), side, height)
     add(edit pieces, room, plan, thing, frame, none)
     left += side + gap
   }
@@ -202,65 +255,21 @@ fn add(
     is_spare: pieces.any(it => it.thing == thing),
   })
 
-  space = frame.part(lane_space(thing, plan.squeeze))
-  places = place_lanes(lanes_in(thing, room, plan.girths, plan.squeeze), frame, space, plan.scale)
-  fillings = contents(room, thing).filter(it => it.kind == :stuff)
-  for index, stuff in fillings {
+  // Stuff is added first, so that solids are drawn over it.
+  places = places_in(thing, frame, room, plan)
+  held = contents(room, thing).sorted_by(it => it.kind == :solid)
+  for index, inner in held {
     invariant (old pieces).is_prefix_of(pieces)
       and pieces.size > position
       and pieces[position].thing == thing
       and pieces[position].holder == holder
 
-    // The later pieces are filled by the calls that add them, and this one by these two loops.
+    // The later pieces are filled by the calls that add them, and this one by this loop.
     invariant are_filled(pieces, position + 1, room) and are_in_place(pieces, room)
-    invariant every done in fillings[..index] { has_piece(pieces, done, position) }
+    invariant every done in held[..index] { has_piece(pieces, done, position) }
 
-    column = places.get(stuff) else frame.part(hollow(thing)).column(index, fillings.size)
-    height = max(column.height, plan.side(stuff))
-    heap = standing(column.middle_x(), column.bottom(), column.width, height)
-    add(edit pieces, room, plan, stuff, heap.within(frame), position)
+    add(edit pieces, room, plan, inner, places[inner], position)
   }
-
-  solids = contents(room, thing).filter(it => it.kind == :solid)
-  for index, solid in solids {
-    invariant are_filled(pieces, position + 1, room) and are_in_place(pieces, room)
-    invariant every done in fillings { has_piece(pieces, done, position) }
-    invariant every done in solids[..index] { has_piece(pieces, done, position) }
-
-    side = plan.side(solid)
-
-    // Something large in a belly sinks, so that it hides less of the face.
-    bottom = if thing.is_alive() { max(space.bottom(), space.y + side) } else { space.bottom() }
-    place = standing(places[solid].middle_x(), bottom, side, side)
-    add(edit pieces, room, plan, solid, place.within(frame), position)
-  }
-}
-
-// Where a thing's drawing has space for contents, in percents of its frame. A vessel's is wholly
-// between its walls, even where they curve in at the bottom.
-pub fn hollow(thing: Thing) -> Frame {
-  match thing {
-    :bed => Frame { x: 10.0, y: 55.0, width: 80.0, height: 31.0 }
-    :bath => Frame { x: 11.5, y: 53.0, width: 77.0, height: 32.0 }
-    :cup => Frame { x: 15.0, y: 30.0, width: 56.0, height: 54.5 }
-    :lamp => Frame { x: 27.0, y: 36.0, width: 46.0, height: 48.0 }
-    :you => Frame { x: 39.0, y: 53.0, width: 22.0, height: 22.0 }
-    :cat | :host => Frame { x: 35.0, y: 60.0, width: 30.0, height: 28.0 }
-    else => Frame { x: 22.0, y: 40.0, width: 56.0, height: 50.0 }
-  }
-}
-
-// In a squeeze, a vessel's lanes rise a little, to where its walls are further apart.
-fn lane_space(thing: Thing, squeeze: F64) -> Frame {
-  widest = match thing {
-    :bed => Frame { x: 8.5, y: 55.0, width: 83.0, height: 31.0 }
-    :bath => Frame { x: 9.0, y: 53.0, width: 82.0, height: 29.0 }
-    :cup => Frame { x: 11.0, y: 30.0, width: 64.0, height: 49.0 }
-    :lamp => Frame { x: 24.5, y: 36.0, width: 51.0, height: 46.0 }
-    else => hollow(thing)
-  }
-
-  hollow(thing).toward(widest, squeeze)
 }
 
 // Every furnishing is drawn somewhere, since holders never go round in a circle.

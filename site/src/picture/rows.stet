@@ -1,7 +1,7 @@
 // Shares out the free-standing things among the ceiling and two rows on the floor.
 import ../rules/words { Thing }
 import ./frame { Frame }
-import ./layout { Girths, whole }
+import ./layout { Girths, Heights, whole }
 
 // A row's things are spread evenly along the bottom of its frame.
 pub data Row { things: List<Thing>, frame: Frame }
@@ -20,11 +20,11 @@ pub spec fn are_in_rows(things: [Thing], rows: [Row]) -> Bool {
 }
 
 // Returns the three rows, and the largest scale at which their things fit.
-pub fn usual_rows(girths: Girths, things: [Thing]) -> (List<Row>, F64) {
+pub fn usual_rows(girths: Girths, heights: Heights, things: [Thing]) -> (List<Row>, F64) {
   claim are_in_rows(things, result.0)
 
   hanging = things.filter(thing => girths[thing] == 0.0)
-  (back, front, scale) = split_rows(girths, things.filter(thing => not hanging.has(thing)))
+  (back, front, scale) = split_rows(girths, heights, things.filter(thing => not hanging.has(thing)))
   rows: List<Row> = [
     Row { things: hanging, frame: ceiling_row },
     Row { things: back, frame: back_row },
@@ -34,7 +34,11 @@ pub fn usual_rows(girths: Girths, things: [Thing]) -> (List<Row>, F64) {
 }
 
 // Puts the largest things at the back, and as many of them as lets everything be drawn largest.
-fn split_rows(girths: Girths, things: [Thing]) -> (List<Thing>, List<Thing>, F64) {
+fn split_rows(
+  girths: Girths,
+  heights: Heights,
+  things: [Thing],
+) -> (List<Thing>, List<Thing>, F64) {
   claim every thing in things { result.0.has(thing) or result.1.has(thing) }
 
   var largest_first = things.map(thing => thing)
@@ -42,8 +46,8 @@ fn split_rows(girths: Girths, things: [Thing]) -> (List<Thing>, List<Thing>, F64
   var best_count = 0, best_scale = 0.0
   for count in 1..=things.size {
     scale = min(
-      largest_scale(girths, largest_first[..count], back_row),
-      largest_scale(girths, largest_first[count..], front_row),
+      largest_scale(girths, heights, largest_first[..count], back_row),
+      largest_scale(girths, heights, largest_first[count..], front_row),
     )
     if scale >= best_scale { (best_count, best_scale) = (count, scale) }
   }
@@ -52,11 +56,11 @@ fn split_rows(girths: Girths, things: [Thing]) -> (List<Thing>, List<Thing>, F64
   (things.filter(it => back.has(it)), things.filter(it => not back.has(it)), best_scale)
 }
 
-fn largest_scale(girths: Girths, things: [Thing], row: Frame) -> F64 {
+fn largest_scale(girths: Girths, heights: Heights, things: [Thing], row: Frame) -> F64 {
   var scale = whole.width, total = 0.0
   for thing in things {
     total += girths[thing]
-    scale = min(scale, min(row.height / girths[thing], row.width * most_filled / total))
+    scale = min(scale, min(row.height / heights[thing], row.width * most_filled / total))
   }
 
   scale

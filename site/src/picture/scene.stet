@@ -4,9 +4,10 @@ import ../rules/words { Thing }
 import ../story/peoples { People }
 import ./fittings { Cage, Hose, Thermometer }
 import ./frame { Frame, standing }
-import ./layout { Piece, hollow, lay_out, whole }
+import ./layout { Piece, lay_out, whole }
 import ./solids { Body, Front }
-import ./stuff { Patterns, globe, paint, settled }
+import ./spots { bare_part, covered_top, has_film, motif_in }
+import ./stuff { Patterns, globe, motif_side, paint, settled }
 import ./tags { place_tags }
 import ./walls { Walls }
 
@@ -130,12 +131,7 @@ view Furnishing(stage: Stage, position: Size, piece: Piece, on.choose: Thing) {
     }
   >
     if piece.thing.kind == :stuff {
-      <path
-        fill={paint(piece.thing).color}
-        class.filling={piece.holder is not none}
-        d={outline(piece)}
-      />
-      <path fill={paint(piece.thing).fine} stroke="none" d={outline(piece)}/>
+      <Stuff pieces={stage.pieces} position={position}/>
     } else {
       if piece.holder is none and piece.frame.width < fingertip {
         Frame { x, y, width, height } = piece.frame
@@ -154,19 +150,66 @@ view Furnishing(stage: Stage, position: Size, piece: Piece, on.choose: Thing) {
       }
     }
     <g class="front">
-      // A film of each filling goes over the solids, so that they look sunk in it.
       for index, held in stage.pieces key index {
-        if held.holder == position and held.thing.kind == :stuff {
-          <path class="film" fill={paint(held.thing).color} d={outline(held)}/>
+        if held.holder == position and has_film(stage.pieces, held) {
+          <Film pieces={stage.pieces} position={index}/>
         }
+      }
+      if covered_top(stage.pieces, position, stage.people) is some(top) {
+        <ShowingThrough stage={stage} piece={piece} top={top}/>
       }
       <OnGrid frame={piece.frame}><Front thing={piece.thing}/></OnGrid>
     </g>
   </g>
 }
 
-fn outline(piece: Piece) -> Text {
-  if piece.holder is none { globe(piece.frame, piece.is_hanging) } else { settled(piece.frame) }
+// Stuff fills a globe or a window, and settles in anything else.
+fn outline(pieces: [Piece], position: Size) -> Text {
+  piece = pieces[position]
+  if piece.holder is some(holder) and not pieces[holder].thing.is_alive() {
+    return settled(piece.frame, bare_part(pieces, position).height)
+  }
+
+  globe(piece.frame, piece.is_hanging)
+}
+
+// Its pattern is moved and scaled, so that the part that's bare has a whole motif.
+view Stuff(pieces: [Piece], position: Size) {
+  piece = pieces.get(position) else return
+  motif = motif_in(bare_part(pieces, position))
+  course = outline(pieces, position)
+
+  <pattern
+    id="stuff-{position}"
+    href="#fine-{piece.thing.name}"
+    patternTransform="translate({motif.x} {motif.y}) scale({motif.width / motif_side})"
+  />
+  <path fill={paint(piece.thing).color} class.filling={piece.holder is not none} d={course}/>
+  <path fill="url(#stuff-{position})" stroke="none" d={course}/>
+}
+
+// It stops short of the part that's bare, where it would only dim the motifs.
+view Film(pieces: [Piece], position: Size) {
+  piece = pieces.get(position) else return
+
+  <Cropped frame={Frame { ..piece.frame, height: bare_part(pieces, position).y - piece.frame.y }}>
+    <path class="film" fill={paint(piece.thing).color} d={outline(pieces, position)}/>
+  </Cropped>
+}
+
+// Draws the top of a solid again, faintly, over the contents that cover it.
+view ShowingThrough(stage: Stage, piece: Piece, top: Frame) {
+  <Cropped frame={top}>
+    <OnGrid frame={piece.frame} class="through">
+      <Body thing={piece.thing} people={stage.people} is_dismayed={stage.is_dismayed}/>
+    </OnGrid>
+  </Cropped>
+}
+
+view Cropped(frame: Frame, children: view()) {
+  Frame { x, y, width, height } = frame
+
+  <svg x={x} y={y} width={width} height={height} viewBox="{x} {y} {width} {height}">children()</svg>
 }
 
 // Fits a drawing that's 100 by 100 to a frame. Its lines get only a little thicker as it grows.

@@ -247,7 +247,7 @@ test "a hose ends on the two things that it joins, and a cage stands round what'
 test "two fillings of one small cup both have thermometers that can be read" {
   said = [
     "air inside room", "you bigger cup", "cup inside bed", "soup inside cup", "water inside cup",
-    "soup warmer water",
+    "soup warmer water", "feathers inside bed",
   ]
   tab = arrive_having_said(:ollo, said)
   expect share_under(thermometer_of(tab, :water), thermometer_of(tab, :soup)) == 0.0

@@ -31,9 +31,8 @@ pub view Front(thing: Thing) {
       <path class="shine" d="M14 61 V70 Q14 77 19 80"/>
     }
     :cup => {
-      <path class="glass" d="M9 24 H77 V68 Q77 89 57 89 H29 Q9 89 9 68 Z"/>
+      <path class="glass" d="M77 27 V68 Q77 89 57 89 H29 Q9 89 9 68 V27"/>
       <path class="shine" d="M18 38 V66 M24 38 V47"/>
-      <rect x="6" y="20" width="74" height="7" rx="3.5" fill="#5aa9c9"/>
     }
     :lamp => {
       <rect class="glass" x="24" y="32" width="52" height="54" rx="7"/>
@@ -114,6 +113,7 @@ view Cup() {
   <path d="M1 89 H87 Q80 99 66 99 H22 Q8 99 1 89 Z" fill="#5aa9c9"/>
   <path d="M55 28 L66 9 Q65 1 72 1 Q79 4 72 11 L60 30 Z" fill="#d5d9e6"/>
   <path d="M9 24 H77 V68 Q77 89 57 89 H29 Q9 89 9 68 Z" fill="#f3f6f7"/>
+  <rect x="6" y="20" width="74" height="7" rx="3.5" fill="#5aa9c9"/>
 }
 
 view Lamp() {

@@ -2,6 +2,9 @@
 import ../rules/words { Thing }
 import ./frame { Frame }
 
+// How wide a motif is in the fine patterns.
+pub const motif_side = 25.0
+
 // `fine` and `coarse` name the stuff's patterns, for a vessel and for the whole room.
 pub data Paint { color: Literal, fine: Literal, coarse: Literal }
 
@@ -64,10 +67,10 @@ pub view Motif(stuff: Thing) {
       <path
         d="M28 72 Q18 30 82 14 Q84 36 72 48 L62 50 L67 55 Q54 76 28 72 Z"
         fill="#fff"
-        stroke="#b7799b"
-        stroke-width="3.5"
+        stroke="#9c5a80"
+        stroke-width="4.5"
       />
-      <path d="M17 86 Q42 52 66 31" fill="none" stroke="#b7799b" stroke-width="4"/>
+      <path d="M17 86 Q42 52 66 31" fill="none" stroke="#9c5a80" stroke-width="4"/>
     }
     :bees => <g stroke="#3a2a1c" stroke-width="4">
       <path d="M48 44 Q22 30 34 16 Q52 10 50 44 Q56 12 70 20 Q76 34 48 44 Z" fill="#fff"/>
@@ -95,10 +98,11 @@ pub view Patterns() {
 }
 
 // Returns the outline of stuff that has settled in a frame, with a rippled top and a round bottom.
-pub fn settled(frame: Frame) -> Text {
+// The ripples take up less than half of `headroom`.
+pub fn settled(frame: Frame, headroom: F64) -> Text {
   ripples = max(2, (frame.width / 34.0).to_int_clamped(0, 12))
   step = frame.width / F64(ripples)
-  swell = min(step * 0.2, frame.height * 0.1)
+  swell = min(step * 0.2, min(frame.height * 0.1, headroom * 0.2))
   corner = min(frame.width, frame.height) * 0.3
   "M{frame.x} {frame.y + swell}"
     + " q{step / 4.0} {-swell * 2.0} {step / 2.0} 0 t{step / 2.0} 0".repeat(ripples)
@@ -106,11 +110,11 @@ pub fn settled(frame: Frame) -> Text {
     + " H{frame.x + corner} q{-corner} 0 {-corner} {-corner} Z"
 }
 
-// Returns the outline of a globe, which is round or nearly square.
+// Returns the outline of a globe, which is round or has round corners.
 pub fn globe(frame: Frame, is_round: Bool) -> Text {
-  radius = frame.width * if is_round { 0.5 } else { 0.26 }
-  side = frame.width - 2.0 * radius
+  radius = min(frame.width, frame.height) * if is_round { 0.5 } else { 0.26 }
+  (across, down) = (frame.width - 2.0 * radius, frame.height - 2.0 * radius)
   arc = "a{radius} {radius} 0 0 1"
-  "M{frame.x + radius} {frame.y} h{side} {arc} {radius} {radius} v{side} {arc} {-radius} {radius}"
-    + " h{-side} {arc} {-radius} {-radius} v{-side} {arc} {radius} {-radius} Z"
+  "M{frame.x + radius} {frame.y} h{across} {arc} {radius} {radius} v{down} {arc} {-radius} {radius}"
+    + " h{-across} {arc} {-radius} {-radius} v{-down} {arc} {radius} {-radius} Z"
 }
