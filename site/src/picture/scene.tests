@@ -519,3 +519,21 @@ test "bees show round the air that's in them" {
   expect air.x - bees.x > 25.0 and bees.right() - air.right() > 25.0 and air.y - bees.y > 40.0
   expect sheet_at_point(tab, bees.middle_x(), bees.y + 20.0) == "Bees"
 }
+
+// Returns the titles of the sheets that a click opens at a hose's start and at its end.
+fn sheets_at_ends(tab: BrowserTab, hose: Str) -> List<Text> {
+  ends = ["first", "last"].map(end => nozzle(tab, hose, end))
+  ends.map(end => sheet_at_point(tab, end.x, end.y))
+}
+
+test "each end of a hose opens its own thing's sheet, and not that of what's in it" {
+  set_time_limit(120s)
+  (code, supplier, needy) = each(
+    ("ollo.bed-needs-lamp", "The lamp", "The bed"),
+    ("varrow.lamp-needs-cup", "The cup", "The lamp"),
+    ("ollo.soup-needs-cat.you-fears-cat", "The cat", "Soup"),
+    ("varrow.host-needs-you", "You", "The host"),
+  )
+  tab = open_on_desktop(code)
+  expect tab.count(css(".hose")) == 1 and sheets_at_ends(tab, ".hose") == [supplier, needy]
+}
