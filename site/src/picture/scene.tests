@@ -108,6 +108,11 @@ fn cage_at(tab: BrowserTab, cage: Str) -> Frame {
   Frame { x, y, width, height: numbers_in(tab, "{cage} > rect:last-of-type", "y")[0] + 7.0 - y }
 }
 
+// Returns the last piece to be drawn whose frame has a point in it.
+fn top_piece_at(pieces: [Piece], point: Frame) -> Piece? {
+  pieces.last_where(it => surrounds(it.frame, point))
+}
+
 // It isn't enough to count hoses and cages, since they might all be on one copy.
 fn check_attachments(tab: BrowserTab, premises: [Fact], pieces: [Piece]) {
   var hoses: List<(Text, Frame, Frame)> = [], cages: List<(Text, Frame)> = []
@@ -118,6 +123,13 @@ fn check_attachments(tab: BrowserTab, premises: [Fact], pieces: [Piece]) {
     } else if tab.attribute(css(fitting), "data-cage") is some(name) {
       cages.push((name, cage_at(tab, fitting)))
     }
+  }
+
+  tags = Thing.all
+    .filter(it => exists(tab, "[data-thermometer={it.name}]"))
+    .map(it => thermometer_of(tab, it))
+  for (_, start, end) in hoses {
+    expect not tags.any(tag => surrounds(tag, start) or surrounds(tag, end))
   }
 
   for fact in premises {
@@ -134,8 +146,8 @@ fn check_attachments(tab: BrowserTab, premises: [Fact], pieces: [Piece]) {
       for needy in pieces.filter(it => it.thing == fact.subject) {
         expect hoses.any(((name, start, end)) => {
           name == "{fact.object.name} to {fact.subject.name}"
-            and objects.any(frame => surrounds(frame, start))
-            and surrounds(needy.frame, end)
+            and top_piece_at(pieces, start)?.thing == fact.object
+            and top_piece_at(pieces, end) == needy
         })
       }
     }
@@ -536,4 +548,26 @@ test "each end of a hose opens its own thing's sheet, and not that of what's in 
   )
   tab = open_on_desktop(code)
   expect tab.count(css(".hose")) == 1 and sheets_at_ends(tab, ".hose") == [supplier, needy]
+}
+
+// A drawing doesn't fill its frame, so only the browser can say that an end is really on it.
+test "every kind of thing has its hoses on its own drawing, however full it is" {
+  set_time_limit(180s)
+  people = each(People.all)
+  chain = "you-needs-host.host-needs-cat"
+  said = each(
+    "{chain}.cat-needs-bed.bed-needs-bath.bath-needs-cup.cup-needs-lamp.you-inside-bed",
+    "{chain}.air-inside-you.air-inside-host.air-inside-cat.bees-inside-air.bees-needs-air",
+    "{chain}.bath-inside-you.you-inside-host.host-inside-cat.bath-bigger-cup.cup-bigger-lamp",
+    "{chain}.bath-inside-cat.cat-inside-host.host-inside-you.bath-bigger-cup.cup-bigger-lamp",
+    "bath-inside-air.air-inside-bees.bath-needs-air.air-needs-bees.bees-needs-soup.soup-needs-snow",
+  )
+  tab = open_on_desktop("{people.name}.{said}")
+  expect exists(tab, ".hose")
+  for nth in 1..=tab.count(css(".fittings > *")) {
+    hose = ".fittings > :nth-child({nth})"
+    name = tab.attribute(css(hose), "data-hose") else continue
+    (start, end) = (nozzle(tab, hose, "first"), nozzle(tab, hose, "last"))
+    expect "{thing_at(tab, start.x, start.y)} to {thing_at(tab, end.x, end.y)}" == name
+  }
 }
