@@ -32,9 +32,9 @@ It's a web page of HTML and SVG, written in Stet, whose pages are experimental. 
 | You said | So in the room |
 |-|-|
 | A is inside B | A is drawn in every B, beside whatever else is there. Something that has to be in two places is built twice. Stuff that fills the room also has a globe, and its contents go in that. |
-| A needs B | A hose runs from B to A. |
+| A needs B | A hose runs from B to A. Each end is on a visible part of its own thing, where a click opens that thing's sheet: a vessel's foot, a bare part of stuff, or a living thing's body, clear of its windows. It may cross other things on its way. |
 | A is bigger than B | A is drawn at least a third larger, measured by the square that each drawing fits in. |
-| A is warmer than B | A's thermometer reads higher. The readings are ranks, and not degrees. One that has to move aside for another hangs by a string. |
+| A is warmer than B | A's thermometer reads higher. The readings are ranks, and not degrees. One that has to move aside hangs by a string. It moves for another, and if it can, for a hose's end, a face or something small. |
 | A fears B | Every B is caged. A is never in B and never needs it, B is never in A, and B never fills the room. The same goes for whatever holds A. To fill the room isn't to hold what's in it. So A may fill the room, and B may be inside stuff that does, since the cage is what honors the fear. |
 
 Whatever is in a vessel, however deeply, stands between its side walls: the bed's posts, the bath's tub, the cup's bowl and the lamp's glass. A handle, a saucer or a wire guard doesn't count. A solid is measured by its square, and may stick out at the top. The vessel grows to make space. What's inside you, the cat or the host has a dashed window.
@@ -135,7 +135,7 @@ The proofs hold for any statements and, unless it says otherwise, any list of in
 ## What's only tested
 
 - That the laws in rules/logic.stet are the right ones. On generated conversations, each people's contradictions, deductions and guesses are compared with a separate model that looks for paths in a graph.
-- That the drawing shows the model. Generated rooms are measured as rectangles, and nothing may lie over its neighbor, except a solid that floats in a plain filling. Each piece of stuff has to keep a square of itself uncovered, and each face has to be clear of stuff or show through it. Each thing has to be between the walls of every vessel that it's in, even where they curve. For some 200 of them, every copy of every thing is read back from the page, with its contents, hoses and cage, and so are the solids' sizes and places between the walls, and the thermometers, which have to be clear of each other. The outlines of stuff aren't measured there, and a thermometer or a hose may still lie over something small.
+- That the drawing shows the model. Generated rooms are measured as rectangles, and nothing may lie over its neighbor, except a solid that floats in a plain filling. Each piece of stuff has to keep a square of itself uncovered, and each face has to be clear of stuff or show through it. Each thing has to be between the walls of every vessel that it's in, even where they curve. For some 200 of them, every copy of every thing is read back from the page, with its contents, hoses and cage, and so are the solids' sizes and places between the walls, and the thermometers, which have to be clear of each other. Each hose's ends have to be on their own things, with no other thing or thermometer over them. The outlines of the drawings aren't measured there, so the browser is asked what a click finds at each end in 15 rooms, which have every kind of thing.
 - That the solids on the floor have their least size. A generated room may only fall short if a separate model finds that its floor's squares have to cover over 38% of the picture, and no single statement of size or place about two solids may cause it. A room with nothing too small has to be laid out as it would be without the rule. The clicks, the close-up and the arrow are tried in examples.
 - That a sheet draws what it's handed, and words each gap rightly. Some 200 generated sheets are read back from the page. What a sheet is handed is also compared with a separate model that watches each guess come and go.
 - That every solid ends up sized beside you, that each mistaken instinct has a question, that the narration notices only what's true of the room and calls a vessel empty only if it is, and that each star has a perfect week.

@@ -1,20 +1,21 @@
 // What's added to the furnishings to honor needs, fears and warmth.
 import ../rules/words { Thing }
 import ./frame { Frame }
+import ./hoses { Run, nozzle_radius }
 import ./tags { tag_height, tag_width }
 
-pub view Hose(needy: Thing, to: Frame, supplier: Thing, from: Frame) {
-  (start_x, start_y) = (from.middle_x(), from.y + from.height * 0.75)
-  (end_x, end_y) = (to.middle_x(), to.y + to.height * 0.62)
-  sag = min(max(start_y, end_y) + 70.0, 670.0)
+pub view Hose(run: Run) {
+  (start_x, start_y) = (run.from.middle_x(), run.from.middle_y())
+  (end_x, end_y) = (run.to.middle_x(), run.to.middle_y())
+  sag = min(max(start_y, end_y) + 70.0, 655.0)
   course = "M{start_x} {start_y} C{start_x - 30.0} {sag} {end_x + 60.0} {sag} {end_x} {end_y}"
 
-  <g class="hose" data-hose="{supplier.name} to {needy.name}">
+  <g class="hose" data-hose="{run.supplier.name} to {run.needy.name}">
     <path class="casing" d={course}/>
     <path class="bore" d={course}/>
     <path class="flow" d={course}/>
-    <circle cx={start_x} cy={start_y} r="5"/>
-    <circle cx={end_x} cy={end_y} r="5"/>
+    <circle cx={start_x} cy={start_y} r={nozzle_radius}/>
+    <circle cx={end_x} cy={end_y} r={nozzle_radius}/>
   </g>
 }
 

@@ -7,6 +7,11 @@ pub fn standing(middle: F64, bottom: F64, width: F64, height: F64) -> Frame {
   Frame { x: middle - width / 2.0, y: bottom - height, width, height }
 }
 
+// Returns a square that reaches `radius` from a point in each direction.
+pub fn around(x: F64, y: F64, radius: F64) -> Frame {
+  Frame { x: x - radius, y: y - radius, width: 2.0 * radius, height: 2.0 * radius }
+}
+
 pub fn Frame.right(self) -> F64 { @x + @width }
 pub fn Frame.bottom(self) -> F64 { @y + @height }
 pub fn Frame.middle_x(self) -> F64 { @x + @width / 2.0 }

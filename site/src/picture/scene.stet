@@ -4,6 +4,7 @@ import ../rules/words { Thing }
 import ../story/peoples { People }
 import ./fittings { Cage, Hose, Thermometer }
 import ./frame { Frame, standing }
+import ./hoses { run_hoses }
 import ./layout { Piece, lay_out, whole }
 import ./solids { Body, Front }
 import ./spots { bare_part, covered_top, has_film, motif_in }
@@ -221,17 +222,15 @@ view OnGrid(frame: Frame, children: view(), ...g) {
 }
 
 view Fittings(stage: Stage) {
-  live tags = place_tags(stage.room, stage.pieces)
+  live runs = run_hoses(stage.room, stage.pieces, stage.people)
+  live tags = place_tags(stage.room, stage.pieces, stage.people)
 
   <g class="fittings">
     for position, piece in stage.pieces key position {
       furnishing = stage.room.furnishings.get(piece.thing) else continue
       if not furnishing.feared_by.is_empty() { <Cage thing={piece.thing} frame={piece.frame}/> }
-      for supplier in furnishing.suppliers {
-        source = stage.pieces.first_where(it => it.thing == supplier) else continue
-        <Hose needy={piece.thing} to={piece.frame} supplier={supplier} from={source.frame}/>
-      }
     }
+    for index, run in @runs key index { <Hose run={run}/> }
     for tag in @tags {
       if tag.tied_to is some((x, y)) { <path class="string" d="M{tag.x} {tag.y} L{x} {y}"/> }
     }

@@ -263,7 +263,9 @@ test "two fillings of one small cup both have thermometers that can be read" {
   ]
   tab = arrive_having_said(:ollo, said)
   expect share_under(thermometer_of(tab, :water), thermometer_of(tab, :soup)) == 0.0
-  expect tab.count(css(".string")) == 1
+
+  // Both have moved aside, since either would have hidden the cup.
+  expect tab.count(css(".string")) == 2
 }
 
 test "a whole nest of stuff can have thermometers" {

@@ -9,6 +9,9 @@ import ./stuff { motif_side }
 // A motif grows to this where there's space, so that it can be made out on a phone.
 const largest_motif = 40.0
 
+// A thermometer could hide most of a solid that's narrower than this.
+const small = 60.0
+
 pub fn held_by(pieces: [Piece], position: Size) -> List<Piece> {
   pieces.filter(it => it.holder == position)
 }
@@ -54,6 +57,24 @@ table face(thing: Thing, people: People) -> Frame? {
   :host | :varrow => Frame { x: 30.0, y: 39.0, width: 40.0, height: 23.0 }
   :host | :thrum  => Frame { x: 31.0, y: 27.0, width: 38.0, height: 25.0 }
   _     | _       => none
+}
+
+// Returns the parts that things are recognized by, which a fitting shouldn't cover. Those are the
+// faces, a motif of each piece of stuff, and the middle of any solid that's small.
+pub fn landmarks(pieces: [Piece], people: People) -> List<Frame> {
+  middle = Frame { x: 20.0, y: 20.0, width: 60.0, height: 60.0 }
+  var found = List<Frame>()
+  for position, piece in pieces {
+    if piece.thing.kind == :stuff {
+      found.push(motif_in(bare_part(pieces, position)).part(middle))
+    } else if piece.frame.width < small {
+      found.push(piece.frame.part(middle))
+    } else if face(piece.thing, people) is some(percents) {
+      found.push(piece.frame.part(percents))
+    }
+  }
+
+  found
 }
 
 // In a squeeze, contents may rise over a face, or stuff over the top of a vessel. This returns the

@@ -1,7 +1,11 @@
-// Works out where each thermometer goes, so that all of them can be read.
+// Works out where each thermometer goes, so that all of them can be read, and none hides much.
 import ../rules/room { Room }
 import ../rules/words { Thing }
+import ../story/peoples { People }
+import ./frame { Frame, standing }
+import ./hoses { run_hoses, socket }
 import ./layout { Piece, whole }
+import ./spots { landmarks }
 
 pub const tag_width = 48.0
 pub const tag_height = 22.0
@@ -25,16 +29,19 @@ fn nearest_shifts(most_steps: Int) -> List<(F64, F64)> {
   found
 }
 
-pub fn place_tags(room: Room, pieces: [Piece]) -> List<Tag> {
+pub fn place_tags(room: Room, pieces: [Piece], people: People) -> List<Tag> {
+  nozzles = run_hoses(room, pieces, people).flat_map(run => [run.from, run.to])
+  sights = landmarks(pieces, people) + nozzles
   var tags = List<Tag>()
   for thing, furnishing in room.furnishings {
     if not furnishing.has_thermometer { continue }
-    piece = pieces.first_where(it => it.thing == thing)
-    (x, y) = usual_point(piece)
-    (right, down) = shifts.first_where(shift => is_clear(x + shift.0, y + shift.1, tags))
+    position = pieces.find_where(it => it.thing == thing)
+    (x, y) = usual_point(position.map(it => pieces[it]))
+    (right, down) = shifts.first_where(shift => is_clear(x + shift.0, y + shift.1, tags, sights))
+      else shifts.first_where(shift => is_clear(x + shift.0, y + shift.1, tags, []))
       else panic("there are more places than the other tags can block")
-    middle = piece.map(it => (it.frame.middle_x(), it.frame.middle_y()))
-    tied_to = if (right, down) == (0.0, 0.0) { none } else { middle }
+    knot = position.map(it => socket(pieces, it, people)).map(it => (it.middle_x(), it.middle_y()))
+    tied_to = if (right, down) == (0.0, 0.0) { none } else { knot }
     tags.push(Tag { thing, warmth: furnishing.warmth, x: x + right, y: y + down, tied_to })
   }
 
@@ -49,8 +56,13 @@ fn usual_point(found: Piece?) -> (F64, F64) {
   (frame.x + frame.width * 0.3 - tag_width / 2.0, frame.y - 2.0)
 }
 
-fn is_clear(x: F64, y: F64, tags: [Tag]) -> Bool {
+pub fn tag_frame(x: F64, y: F64) -> Frame {
+  standing(x, y + tag_height / 2.0, tag_width, tag_height)
+}
+
+fn is_clear(x: F64, y: F64, tags: [Tag], sights: [Frame]) -> Bool {
   tag_width / 2.0 <= x <= whole.width - tag_width / 2.0
     and tag_height / 2.0 <= y <= whole.height - tag_height / 2.0
     and tags.all(it => (it.x - x).abs() > tag_width + 1.0 or (it.y - y).abs() > tag_height + 1.0)
+    and not sights.any(it => it.overlaps(tag_frame(x, y)))
 }
