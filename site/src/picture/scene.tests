@@ -573,3 +573,32 @@ test "every kind of thing has its hoses on its own drawing, however full it is" 
     expect "{thing_at(tab, start.x, start.y)} to {thing_at(tab, end.x, end.y)}" == name
   }
 }
+
+// Returns the point just beyond an arrow's tip, and the frame that it sweeps as it bobs. It's 28
+// long and 26 wide, bobs back by 7, and has an outline of 1.
+fn arrow_at(tab: BrowserTab, selector: Str) -> (Frame, Frame) {
+  placing = numbers_in(tab, selector, "transform")
+  angle = (placing.get(2) else 0.0) * 3.141592653589793 / 180.0
+  (x, y, across, down) = (placing[0], placing[1], -angle.sin(), angle.cos())
+  (width, height) = if down.abs() > 0.5 { (28.0, 37.0) } else { (37.0, 28.0) }
+  (
+    Frame { x: x + across * 8.01, y: y + down * 8.01, width: 0.0, height: 0.0 },
+    standing(x - across * 17.5, y - down * 17.5 + height / 2.0, width, height),
+  )
+}
+
+test "the whole arrow is in the picture, and points at a globe however high it hangs" {
+  set_time_limit(120s)
+  high = "thrum.bed-bigger-cat.cat-bigger-cup"
+  (code, stuff) =
+    each((high, Thing.water), (high, Thing.soup), (high, Thing.bees), ("ollo", Thing.water))
+  tab = open_on_desktop(code)
+  globe = box_of(tab, "#scene > {drawn(stuff)}")
+  tab.click("Why {stuff.noun}?")
+
+  // The globes are drawn first, so theirs is the first arrow.
+  arrow = ".fittings + .pointer"
+  (target, sweep) = arrow_at(tab, arrow)
+  expect surrounds(whole, sweep) and surrounds(sweep, box_of(tab, arrow))
+  expect surrounds(globe, target) and share_under(box_of(tab, arrow), globe) < 0.01
+}
