@@ -602,3 +602,23 @@ test "the whole arrow is in the picture, and points at a globe however high it h
   expect surrounds(whole, sweep) and surrounds(sweep, box_of(tab, arrow))
   expect surrounds(globe, target) and share_under(box_of(tab, arrow), globe) < 0.01
 }
+
+test "every copy of a thing has a whole arrow, which points at it and at nothing over it" (
+  people: People,
+  seed: u32,
+  length: Length,
+) {
+  set_time_limit(180s)
+  said = without_repeats(conversation(seed)[..length])
+  pieces = lay_out(people.build_home(said).room)
+  thing = pieces[Int(seed) % pieces.size].thing
+  tab = arrive(people, said)
+  tab.click("Why {thing.noun}?")
+
+  copies = pieces.filter(it => it.thing == thing)
+  expect tab.count(css(".pointer")) == copies.size
+  for index, piece in copies {
+    (target, sweep) = arrow_at(tab, ".fittings" + " + .pointer".repeat(index + 1))
+    expect surrounds(whole, sweep) and top_piece_at(pieces, target) == piece
+  }
+}
