@@ -46,6 +46,8 @@ Whatever is in a vessel, however deeply, stands between its side walls: the bed'
 - What's inside you, the cat or the host stays below the face, and stuff in a vessel stays below the bed's canopy, the bath's shower, the cup's rim and the lamp's cap.
 - If the floor needs the space, these are squeezed. A border may shrink to a strip along the top, 8% of the stuff's height. Contents may rise over a face or the top of a vessel, which then shows through them. But a vessel doesn't show through a solid, and one face isn't drawn over another.
 
+**The whole arrow is always in the picture,** pointing at each copy of the day's furnishing, or of the thing whose sheet is open. It points from above, unless it would leave the picture there, point at something else or cover something. Then it tries the sides, and below. The room itself has no arrow.
+
 **A solid that stands on the floor is at least a tenth as wide as the picture,** measured by the square that its drawing fits in, before any zoom. It stands on the floor if it isn't inside another solid or any stuff. That goes for every screen, page, link and save. Its contents and fittings go with it, and other things move or change size to make space, so nothing on the floor overlaps its neighbor or leaves the picture. A click anywhere on its drawing opens its sheet, except that its contents open their own. If it's under 15% as wide as the picture, the rest of its square counts too. Stuff, hanging globes and things that are inside something have no least size, and a room with nothing too small on its floor isn't rearranged.
 
 **Where the two clash, honoring your statements comes before that least size.** Each bigger thing is still a third larger, each vessel still has its contents between its walls, and stuff can still be seen. If the picture can't hold all that this takes, even with everything else shrunk, the smallest solids stay under a tenth, and are as large as there's space for. Seven solids in order of size are such a room: their squares would cover more than the whole picture, so the smallest gets 7.5% of its width. So is `thrum.cup-inside-lamp.lamp-inside-bed.bed-inside-cat`, where the bath has to be smaller than you, and you're four deep.
@@ -136,7 +138,8 @@ The proofs hold for any statements and, unless it says otherwise, any list of in
 
 - That the laws in rules/logic.stet are the right ones. On generated conversations, each people's contradictions, deductions and guesses are compared with a separate model that looks for paths in a graph.
 - That the drawing shows the model. Generated rooms are measured as rectangles, and nothing may lie over its neighbor, except a solid that floats in a plain filling. Each piece of stuff has to keep a square of itself uncovered, and each face has to be clear of stuff or show through it. Each thing has to be between the walls of every vessel that it's in, even where they curve. For some 200 of them, every copy of every thing is read back from the page, with its contents, hoses and cage, and so are the solids' sizes and places between the walls, and the thermometers, which have to be clear of each other. Each hose's ends have to be on their own things, with no other thing or thermometer over them. The outlines of the drawings aren't measured there, so the browser is asked what a click finds at each end in 15 rooms, which have every kind of thing.
-- That the solids on the floor have their least size. A generated room may only fall short if a separate model finds that its floor's squares have to cover over 38% of the picture, and no single statement of size or place about two solids may cause it. A room with nothing too small has to be laid out as it would be without the rule. The clicks, the close-up and the arrow are tried in examples.
+- That the solids on the floor have their least size. A generated room may only fall short if a separate model finds that its floor's squares have to cover over 38% of the picture, and no single statement of size or place about two solids may cause it. A room with nothing too small has to be laid out as it would be without the rule. The clicks and the close-up are tried in examples.
+- That the arrow is in the picture and points at its own thing, which is read back for one thing in each of some 200 generated rooms.
 - That a sheet draws what it's handed, and words each gap rightly. Some 200 generated sheets are read back from the page. What a sheet is handed is also compared with a separate model that watches each guess come and go.
 - That every solid ends up sized beside you, that each mistaken instinct has a question, that the narration notices only what's true of the room and calls a vessel empty only if it is, and that each star has a perfect week.
 - That a played week is what a plain model gives, which keeps each room as it was that morning. The wording of the evenings, of "Overnight" and of the hoses is read back in examples, as are the thanks for a deduced filling.

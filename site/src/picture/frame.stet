@@ -1,5 +1,8 @@
 // A rectangle in the picture, measured from its top left corner.
 
+// An edge may be off by this much, since it's worked out in floating point.
+const rounding = 0.001
+
 pub data Frame { x: F64, y: F64, width: F64, height: F64 }
 
 // Returns a frame that stands on `bottom`, with its middle at `middle`.
@@ -27,10 +30,15 @@ pub fn Frame.part(self, percents: Frame) -> Frame {
   }
 }
 
-// Frames that only touch don't overlap, even if they're out by a rounding error.
+// Frames that only touch don't overlap.
 pub fn Frame.overlaps(self, other: Frame) -> Bool {
-  min(@right(), other.right()) - max(@x, other.x) > 0.001
-    and min(@bottom(), other.bottom()) - max(@y, other.y) > 0.001
+  min(@right(), other.right()) - max(@x, other.x) > rounding
+    and min(@bottom(), other.bottom()) - max(@y, other.y) > rounding
+}
+
+pub fn Frame.surrounds(self, inner: Frame) -> Bool {
+  min(inner.x - @x, @right() - inner.right()) > -rounding
+    and min(inner.y - @y, @bottom() - inner.bottom()) > -rounding
 }
 
 // Returns one of `count` equal columns.

@@ -2,14 +2,15 @@
 import ../rules/room { Room }
 import ../rules/words { Thing }
 import ../story/peoples { People }
+import ./arrows { Arrow, aim }
 import ./fittings { Cage, Hose, Thermometer }
 import ./frame { Frame, standing }
-import ./hoses { run_hoses }
+import ./hoses { Run, run_hoses }
 import ./layout { Piece, lay_out, whole }
 import ./solids { Body, Front }
-import ./spots { bare_part, covered_top, has_film, motif_in }
+import ./spots { bare_part, covered_top, has_film, landmarks, motif_in }
 import ./stuff { Patterns, globe, motif_side, paint, settled }
-import ./tags { place_tags }
+import ./tags { Tag, place_tags, tag_frame }
 import ./walls { Walls }
 
 // A finger would miss a narrower drawing than this, so on the floor its whole square takes a click.
@@ -27,6 +28,10 @@ pub view Scene(
   on.choose: Thing,
 ) {
   live stage = Stage { room, pieces: lay_out(room), people, is_dismayed }
+  live runs = run_hoses(room, @stage.pieces, people)
+  live sights = landmarks(@stage.pieces, people) + @runs.flat_map(run => [run.from, run.to])
+  live tags = place_tags(room, @stage.pieces, people, @sights)
+  live sights_and_tags = @sights + @tags.map(tag => tag_frame(tag.x, tag.y))
   live atmosphere = room.furnishings.get(:room)?.contents else []
 
   <svg
@@ -54,9 +59,11 @@ pub view Scene(
           />
         }
       }
-      <Fittings stage={@stage}/>
+      <Fittings stage={@stage} runs={@runs} tags={@tags}/>
       for position, piece in @stage.pieces key position {
-        if piece.thing == spotlit { <Pointer thing={piece.thing} frame={piece.frame}/> }
+        if piece.thing == spotlit {
+          <Pointer thing={piece.thing} arrow={aim(@stage.pieces, position, @sights_and_tags)}/>
+        }
       }
     </g>
   </svg>
@@ -221,30 +228,27 @@ view OnGrid(frame: Frame, children: view(), ...g) {
   </g>
 }
 
-view Fittings(stage: Stage) {
-  live runs = run_hoses(stage.room, stage.pieces, stage.people)
-  live tags = place_tags(stage.room, stage.pieces, stage.people)
-
+view Fittings(stage: Stage, runs: [Run], tags: [Tag]) {
   <g class="fittings">
     for position, piece in stage.pieces key position {
       furnishing = stage.room.furnishings.get(piece.thing) else continue
       if not furnishing.feared_by.is_empty() { <Cage thing={piece.thing} frame={piece.frame}/> }
     }
-    for index, run in @runs key index { <Hose run={run}/> }
-    for tag in @tags {
+    for index, run in runs key index { <Hose run={run}/> }
+    for tag in tags {
       if tag.tied_to is some((x, y)) { <path class="string" d="M{tag.x} {tag.y} L{x} {y}"/> }
     }
-    for tag in @tags {
+    for tag in tags {
       <Thermometer thing={tag.thing} warmth={tag.warmth} x={tag.x} y={tag.y}/>
     }
   </g>
 }
 
-view Pointer(thing: Thing, frame: Frame) {
+view Pointer(thing: Thing, arrow: Arrow) {
   <g
     class="pointer"
     data-pointer={thing.name}
-    transform="translate({frame.middle_x()} {frame.y - 8.0})"
+    transform="translate({arrow.x} {arrow.y}) rotate({arrow.angle})"
   >
     <path d="M0 0 L-13 -16 H-5 V-28 H5 V-16 H13 Z"/>
   </g>

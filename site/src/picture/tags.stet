@@ -3,9 +3,8 @@ import ../rules/room { Room }
 import ../rules/words { Thing }
 import ../story/peoples { People }
 import ./frame { Frame, standing }
-import ./hoses { run_hoses, socket }
+import ./hoses { socket }
 import ./layout { Piece, whole }
-import ./spots { landmarks }
 
 pub const tag_width = 48.0
 pub const tag_height = 22.0
@@ -29,9 +28,8 @@ fn nearest_shifts(most_steps: Int) -> List<(F64, F64)> {
   found
 }
 
-pub fn place_tags(room: Room, pieces: [Piece], people: People) -> List<Tag> {
-  nozzles = run_hoses(room, pieces, people).flat_map(run => [run.from, run.to])
-  sights = landmarks(pieces, people) + nozzles
+// Each keeps off the `sights` if it can.
+pub fn place_tags(room: Room, pieces: [Piece], people: People, sights: [Frame]) -> List<Tag> {
   var tags = List<Tag>()
   for thing, furnishing in room.furnishings {
     if not furnishing.has_thermometer { continue }
