@@ -257,7 +257,7 @@ fn add(
 
   // Stuff is added first, so that solids are drawn over it.
   places = places_in(thing, frame, room, plan)
-  held = contents(room, thing).sorted_by(it => it.kind == :solid)
+  held = contents(room, thing).filter(it => it != :room).sorted_by(it => it.kind == :solid)
   for index, inner in held {
     invariant (old pieces).is_prefix_of(pieces)
       and pieces.size > position
