@@ -83,8 +83,16 @@ Where two statements would each have done it, only the responsible one is named 
 - A damaged save is replaced by a new game without a word, and the best weeks go with it, though its text is kept under "guest-room.unread". Nothing in the page can cause that.
 - Saves are in the browser's local storage, so a browser that's killed can lose the last minute of moves.
 - Their questions are worded the same in person as by radio, so one may ask about a supper that you've already had.
-- The whole room has to fit the picture. So where vessels are crowded or nested deeply, the smallest things inside them need the zoom, and at worst are only specks. Each still has its button under the picture.
-- About 3% of generated ten-statement rooms are too crowded for the least size on the floor. Space is looked for in steps of 0.5% of the picture's width, with small gaps and at most one row in front of another, so a room that could only just have fitted may fall a little short.
+- The whole room has to fit the picture. So in a crowded or deep nest, something tiny may need the zoom, or its button under the picture. A speck can be too small even for the zoom, and its close-up is a blot of ink. Two statements are enough: the cat is under 1% of the picture's width in `varrow.host-inside-fire.host-inside-lamp`.
+- That goes for hoses too. A nozzle is 1% of the picture's width, so on something tiny, or a thin strip of stuff, only its middle is on its own thing. It may hide that thing and touch the neighbors, and a click there may need the zoom, or miss. The sheet still says what the hose joins.
+- In a squeeze, one of you, the cat and the host may stand in front of the face of another that holds it, as in `varrow.host-inside-cat`.
+- About 3% of generated ten-statement rooms are too crowded for the least size on the floor. Space is looked for in steps of 0.5% of the picture's width, with small gaps and at most one row in front of another, so a room that could only just have fitted may fall a little short. Others fall a long way short, to a quarter of that size at the worst that's been seen. Two statements can be enough to miss it, as in `ollo.host-bigger-bed.cup-inside-soup`.
+- A cage or a thermometer can seem to be another thing's. In `ollo.cat-fears-soup`, the soup's cage goes round your legs. A click on a thermometer opens whatever is behind it.
+- A statement that only stops their second choice isn't on the sheet, since the silent guest doesn't get that guess either. In `ollo.you-fears-water.monday-you-fears-soup`, the bare room's sheet lists only statement 1.
+- They can volunteer a filling, and then conclude from a later guess that you fear it, as with the snow in `thrum.bed-inside-you.host-fears-snow`.
+- "Overnight" can say that no guess changed when one was taken out of the room, if they still deduce it. That's Tuesday in `ollo.soup-inside-you.monday-feathers-inside-bed`.
+- A statement that they "had already worked out" can still change the room. The last of `thrum.cat-inside-cup.cup-inside-bed.monday-cat-inside-bed` makes a second cat.
+- On a phone, a long argument can push a sheet's marks off the screen, until you scroll sideways.
 
 ## What's proved
 
@@ -153,9 +161,9 @@ It's all in site/src.
 |-|-|
 | rules/ | The picture language, the reasoning and the room, with their proofs |
 | story/ | The peoples, their replies, the narration, the game's progress and each day's room |
-| picture/ | The room's layout, and the drawings |
+| picture/ | The room's layout, where its hoses, thermometers and arrow go, and the drawings |
 | screens/ | The views of the signal, the radio, the visit and its evenings |
 
-To add a people, give it a row in story/peoples.stet and a file in story/natures/. The compiler then lists the drawings and words that it needs, and its colors go in picture/drawing.css.
+To add a people, give it a row in story/peoples.stet and a file in story/natures/. The compiler then lists the drawings and words that it needs, and its colors go in picture/drawing.css. Its host also needs rows for its face in picture/spots.stet and its hoses in picture/hoses.stet, which the compiler won't ask for.
 
 The page uses Stet's look, icons, dialogs, tabs, toasts, tooltips and extra/zoomable. It leaves extra/tree_view, which could have shown a furnishing's argument, because conclusions share their sources, and a tree would repeat them. Numbered and lettered marks show each one once.
