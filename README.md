@@ -83,7 +83,7 @@ Where two statements would each have done it, only the responsible one is named 
 - A damaged save is replaced by a new game without a word, and the best weeks go with it, though its text is kept under "guest-room.unread". Nothing in the page can cause that.
 - Saves are in the browser's local storage, so a browser that's killed can lose the last minute of moves.
 - Their questions are worded the same in person as by radio, so one may ask about a supper that you've already had.
-- The whole room has to fit the picture. So in a crowded or deep nest, something tiny may need the zoom, or its button under the picture. A speck can be too small even for the zoom, and its close-up is a blot of ink. Two statements are enough: the cat is under 1% of the picture's width in `varrow.host-inside-fire.host-inside-lamp`.
+- The whole room has to fit the picture. So in a crowded or deep nest, something tiny may need the zoom, or its button under the picture, and its cage may hide most of it. A speck can be too small even for the zoom, and its close-up is a blot of ink. Two statements are enough: the cat is under 1% of the picture's width in `varrow.host-inside-fire.host-inside-lamp`.
 - That goes for hoses too. A nozzle is 1% of the picture's width, so on something tiny, or a thin strip of stuff, only its middle is on its own thing. It may hide that thing and touch the neighbors, and a click there may need the zoom, or miss. The sheet still says what the hose joins.
 - In a squeeze, one of you, the cat and the host may stand in front of the face of another that holds it, as in `varrow.host-inside-cat`.
 - About 3% of generated ten-statement rooms are too crowded for the least size on the floor. Space is looked for in steps of 0.5% of the picture's width, with small gaps and at most one row in front of another, so a room that could only just have fitted may fall a little short. Others fall a long way short, to a quarter of that size at the worst that's been seen. Two statements can be enough to miss it, as in `ollo.host-bigger-bed.cup-inside-soup`.

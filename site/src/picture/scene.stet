@@ -183,7 +183,7 @@ fn outline(pieces: [Piece], position: Size) -> Text {
 
 // Its pattern is moved and scaled, so that the part that's bare has a whole motif.
 view Stuff(pieces: [Piece], position: Size) {
-  piece = pieces.get(position) else return
+  piece = pieces[position]
   motif = motif_in(bare_part(pieces, position))
   course = outline(pieces, position)
 
@@ -198,7 +198,7 @@ view Stuff(pieces: [Piece], position: Size) {
 
 // It stops short of the part that's bare, where it would only dim the motifs.
 view Film(pieces: [Piece], position: Size) {
-  piece = pieces.get(position) else return
+  piece = pieces[position]
 
   <Cropped frame={Frame { ..piece.frame, height: bare_part(pieces, position).y - piece.frame.y }}>
     <path class="film" fill={paint(piece.thing).color} d={outline(pieces, position)}/>

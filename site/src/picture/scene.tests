@@ -622,3 +622,15 @@ test "every copy of a thing has a whole arrow, which points at it and at nothing
     expect surrounds(whole, sweep) and top_piece_at(pieces, target) == piece
   }
 }
+
+test "a room that loses pieces overnight is drawn whole each day, in either order" {
+  tab = open_tab("/?room=ollo.cat-inside-feathers.feathers-inside-you.monday-soup-inside-cup")
+  for page in ["Tuesday", "Monday", "Tuesday"] {
+    turn_to(tab, page)
+    copies = if page == "Monday" { 2 } else { 1 }
+    expect tab.count(css("{drawn(:feathers)} > {drawn(:cat)} > .body")) == copies
+
+    // One is a globe.
+    expect tab.count(css("pattern[id^=stuff]")) == tab.count(css(".filling")) + 1
+  }
+}
