@@ -1,4 +1,4 @@
-import ../rules/helpers { Length, conversation, say }
+import ../rules/helpers { Length, conversation, say, say_all }
 import ../rules/words { Fact, Relation, Statement, statement }
 import ../story/peoples { People }
 import ./ruler { chin_of, clearing, share_under, surrounds, walls_of }
@@ -116,7 +116,7 @@ test "spares within spares are all between their walls" (people: People) {
     "you inside bath", "bed inside host", "bath inside host", "host inside air",
     "host inside water",
   ]
-  check_picture(people, said.map(text => say(text)))
+  check_picture(people, say_all(said))
 }
 
 test "things in one row never overlap" (people: People, seed: u32) {

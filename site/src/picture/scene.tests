@@ -1,6 +1,6 @@
 // These read the finished drawing back, to check that it shows what was said.
 import test_tabs { BrowserTab, css, open_blank_tab, open_tab, wait }
-import ../rules/helpers { Length, conversation, say, without_repeats }
+import ../rules/helpers { Length, conversation, say, say_all, without_repeats }
 import ../rules/words { Fact, Statement, capitalized }
 import ../screens/player { arrive, arrive_having_said, numbers_in, turn_to }
 import ../story/week { Day }
@@ -219,7 +219,7 @@ test "the drawing shows all that was said or assumed, on every copy, and nothing
 test "a silent guest's room is drawn as it was assumed" { check_drawing(each(People.all), []) }
 
 test "a face shows through stuff that a crowded room has squeezed over it" {
-  check_drawing(:thrum, ["bed inside snow", "snow inside cat"].map(text => say(text)))
+  check_drawing(:thrum, say_all(["bed inside snow", "snow inside cat"]))
 }
 
 test "a spare has its own contents, hose and cage" {
@@ -354,7 +354,7 @@ test "the close-up and the arrow find the Varrow's larger bed, and the week is n
 
 test "a larger lamp has its cage, hose and thermometer" {
   said = ["lamp needs fire", "lamp warmer cat", "cat fears lamp"]
-  check_drawing(:thrum, said.map(text => say(text)))
+  check_drawing(:thrum, say_all(said))
 
   tab = open_tab("/?room=thrum.lamp-needs-fire.lamp-warmer-cat.cat-fears-lamp")
   lamp = frame_of(tab, :lamp)

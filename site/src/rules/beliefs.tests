@@ -1,16 +1,7 @@
-import ./helpers { say }
-
-fn believing(texts: [Str]) -> Beliefs {
-  var beliefs = Beliefs()
-  for index, text in texts {
-    expect beliefs.adopt(Step { fact: say(text), reason: :told(index) }) is none
-  }
-
-  beliefs
-}
+import ./helpers { believing, say, say_all }
 
 test "a premise that joins two chains brings every consequence with it" {
-  beliefs = believing(["cat inside cup", "bath inside bed", "cup inside bath"])
+  beliefs = believing(say_all(["cat inside cup", "bath inside bed", "cup inside bath"]))
   for text in ["cat inside bath", "cat inside bed", "cup inside bed", "bed bigger cat"] {
     expect knows(beliefs.steps, say(text))
   }
@@ -20,7 +11,7 @@ test "a premise that joins two chains brings every consequence with it" {
 }
 
 test "a premise that leads to a clash is refused, and changes nothing" {
-  var beliefs = believing(["you inside bed", "cup bigger bed"])
+  var beliefs = believing(say_all(["you inside bed", "cup bigger bed"]))
   before = beliefs
   expect beliefs.adopt(Step { fact: say("cup inside you"), reason: :told(2) }) is not none
   expect beliefs == before

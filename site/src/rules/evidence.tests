@@ -1,5 +1,4 @@
-import ./beliefs { Beliefs }
-import ./helpers { conversation, say }
+import ./helpers { believing, conversation, say, say_all }
 import ./home { Home }
 import ./instincts { Instinct }
 import ./room { furnish }
@@ -18,7 +17,7 @@ fn sleeping_in_soup() -> List<Instinct> {
 
 test "a furnishing's sources include what cued an assumption, and nothing about other things" {
   said = ["you needs cat", "fire inside cup", "cat needs soup", "bath bigger lamp"]
-  home = Home(said.map(text => say(text)), sleeping_in_soup())
+  home = Home(say_all(said), sleeping_in_soup())
   expect sources_of(:bed, home).map(step => step.fact.clause()) == [
     "you need the cat",
     "the cat needs soup",
@@ -32,11 +31,7 @@ test "a furnishing's sources include what cued an assumption, and nothing about 
 test "a furnishing's sources are enough to build it again" (seed: u32) {
   home = Home(conversation(seed), sleeping_in_soup())
   for thing, furnishing in home.room.furnishings {
-    var again = Beliefs()
-    for source in sources_of(thing, home) {
-      expect again.adopt(Step { fact: source.fact, reason: :told(0) }) is none
-    }
-
+    again = believing(sources_of(thing, home).map(step => step.fact))
     expect furnish(thing, again.steps) == furnishing
   }
 }

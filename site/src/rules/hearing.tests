@@ -1,8 +1,8 @@
-import ./helpers { conversation, say }
+import ./helpers { conversation, say_all }
 import ./paths { is_possible }
 
 fn reported(texts: [Str]) -> List<Bool> {
-  hear_all(texts.map(text => say(text))).reports.map(report => report is not none)
+  hear_all(say_all(texts)).reports.map(report => report is not none)
 }
 
 test "the later of two opposite statements is set aside, and has no effect on the next" {

@@ -1,5 +1,6 @@
 import random
-import ./words { Relation, Statement, Thing, statement }
+import ./beliefs { Beliefs, Step }
+import ./words { Fact, Relation, Statement, Thing, statement }
 
 // Reads a statement that's written by its names, as in "soup inside bed".
 pub fn say(text: Str) -> Statement {
@@ -7,6 +8,8 @@ pub fn say(text: Str) -> Statement {
   verb = Relation.from_name(relation) else panic("{relation} isn't a relation")
   statement(thing(subject), verb, thing(object)) else panic("{text} can't be said")
 }
+
+pub fn say_all(texts: [Str]) -> List<Statement> { texts.map(text => say(text)) }
 
 fn thing(name: Str) -> Thing { Thing.from_name(name) else panic("{name} isn't a thing") }
 
@@ -29,3 +32,13 @@ pub type Length = Int where 0 <= it <= 10
 
 // A conversation may say a thing twice, which the rules can cope with but a game refuses.
 pub fn without_repeats(statements: [Statement]) -> List<Statement> { Set.of(statements).keys() }
+
+// Returns what's believed by someone who's told only these facts, which mustn't clash.
+pub fn believing(facts: [Fact]) -> Beliefs {
+  var beliefs = Beliefs()
+  for index, fact in facts {
+    expect beliefs.adopt(Step { fact, reason: :told(index) }) is none
+  }
+
+  beliefs
+}

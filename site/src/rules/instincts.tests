@@ -1,10 +1,10 @@
 import ./hearing { hear_all }
-import ./helpers { say }
+import ./helpers { say, say_all }
 
 fn always(guess: Str) -> Instinct { Instinct { guess: say(guess), nature: "" } }
 
 fn assumed(said: [Str], instincts: [Instinct]) -> List<Text> {
-  beliefs = fill_gaps(hear_all(said.map(text => say(text))), instincts)
+  beliefs = fill_gaps(hear_all(say_all(said)), instincts)
   beliefs.steps.filter(step => step.reason is :assumed(_, _)).map(step => step.fact.clause())
 }
 

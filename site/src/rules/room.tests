@@ -1,7 +1,7 @@
 import ./hearing { hear_all }
-import ./helpers { conversation, say }
+import ./helpers { conversation, say, say_all }
 
-fn room_from(said: [Str]) -> Room { build(hear_all(said.map(text => say(text))).beliefs) }
+fn room_from(said: [Str]) -> Room { build(hear_all(say_all(said)).beliefs) }
 
 test "sizes are ranked by everything that's known about them" {
   room = room_from(["you inside bed", "you bigger cat", "you bigger cup"])

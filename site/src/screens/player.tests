@@ -1,7 +1,7 @@
 // The steps that a player takes, for the page tests to share.
 import json
 import test_tabs { BrowserTab, css, open_tab }
-import ../rules/helpers { say }
+import ../rules/helpers { say, say_all }
 import ../rules/words { Statement }
 import ../story/game { arrived }
 import ../story/peoples { People }
@@ -42,7 +42,7 @@ pub fn arrive(people: People, statements: [Statement]) -> BrowserTab {
 }
 
 pub fn arrive_having_said(people: People, texts: [Str]) -> BrowserTab {
-  arrive(people, texts.map(text => say(text)))
+  arrive(people, say_all(texts))
 }
 
 pub fn open_page(tab: BrowserTab) -> Text { tab.texts(css("[role=tab][aria-selected=true]"))[0] }

@@ -1,6 +1,5 @@
 import ../picture/layout { lay_out }
-import ../rules/beliefs { Beliefs }
-import ../rules/helpers { Length, conversation, say, without_repeats }
+import ../rules/helpers { Length, believing, conversation, say, say_all, without_repeats }
 import ../rules/paths { follows }
 import ../rules/room { Room, build, furnish }
 import ../rules/words { Statement }
@@ -28,16 +27,6 @@ test "every source is used by a conclusion, a spare or a changed guess, and ever
     expect Set.of(used) == Set.of(marks)
     expect marks.all(it => it[0] is '1'..='9' | 'A'..='Z')
   }
-}
-
-// Returns what's believed by someone who's given only these facts.
-fn believing(facts: [Fact]) -> Beliefs {
-  var beliefs = Beliefs()
-  for fact in facts {
-    expect beliefs.adopt(Step { fact, reason: :told(0) }) is none
-  }
-
-  beliefs
 }
 
 test "with each people, the sources on a sheet are enough to build its furnishing again" (
@@ -202,7 +191,7 @@ test "each given-up and new guess is on the sheets of the things it mentions, an
 }
 
 fn given_up_on(thing: Thing, people: People, said: [Str]) -> List<Text> {
-  home = people.build_home(said.map(text => say(text)))
+  home = people.build_home(say_all(said))
   account_for(thing, home).given_up.map(it => "{it.fact.clause()} ({it.responsible})")
 }
 

@@ -1,11 +1,11 @@
-import ../rules/helpers { Length, conversation, say }
+import ../rules/helpers { Length, conversation, say_all }
 import ../rules/no_bearing { guesses_chain }
 import ../rules/paths { follows, is_possible }
 import ../rules/words { Fact, Relation, Thing }
 import ./comfort { is_welcome }
 
 fn bed_filling(people: People, said: [Str]) -> List<Thing> {
-  bed = people.build_home(said.map(text => say(text))).room.furnishings.get(:bed) else return []
+  bed = people.build_home(say_all(said)).room.furnishings.get(:bed) else return []
   bed.contents.filter(thing => thing.kind == :stuff)
 }
 

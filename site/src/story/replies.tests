@@ -1,7 +1,7 @@
 import ../rules/hearing { hear_all }
-import ../rules/helpers { conversation, say }
+import ../rules/helpers { conversation, say, say_all }
 
-fn with_ollo(said: [Str]) -> Conversation { converse(:ollo, said.map(text => say(text))) }
+fn with_ollo(said: [Str]) -> Conversation { converse(:ollo, say_all(said)) }
 
 fn texts(questions: [Question]) -> List<Text> { questions.map(question => question.text) }
 

@@ -1,8 +1,8 @@
-import ../rules/helpers { Length, conversation, say }
+import ../rules/helpers { Length, conversation, say, say_all }
 import ../rules/words { statement }
 import ./peoples { People }
 
-fn home_of(people: People, said: [Str]) -> Home { people.build_home(said.map(text => say(text))) }
+fn home_of(people: People, said: [Str]) -> Home { people.build_home(say_all(said)) }
 
 fn narrate_week(home: Home) -> List<Entry> { Day.all.map(day => narrate(day, home)) }
 
@@ -145,7 +145,7 @@ test "the flame of a lamp isn't in the air that the lamp is in" {
 test "wherever the air is, stuff in it is a mishap on each day that mentions it" (people: People) {
   day = each(Day.all)
   stuff = each(Thing.all.filter(it => it.kind == :stuff and it != :air))
-  said = ["air inside {day.thing.name}", "{stuff.name} inside air"].map(text => say(text))
+  said = say_all(["air inside {day.thing.name}", "{stuff.name} inside air"])
   mentions = narrate_week(people.build_home(said))
     .flat_map(entry => entry.happenings)
     .filter(it => it.text == lines.describe(said[1]))
