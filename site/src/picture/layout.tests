@@ -1,6 +1,7 @@
 import ../rules/helpers { Length, conversation, say, say_all }
 import ../rules/words { Fact, Relation, Statement, statement }
 import ../story/peoples { People }
+import ../story/visits { room_of, week_of }
 import ./ruler { chin_of, clearing, share_under, surrounds, walls_of }
 
 // This looks only at the rectangles, as someone with a ruler would.
@@ -128,8 +129,7 @@ test "things in one row never overlap" (people: People, seed: u32) {
 }
 
 test "a guest who has to be in two places is built twice" {
-  home = People.ollo.build_home([say("you inside bed"), say("you inside bath")])
-  pieces = lay_out(home.room)
+  pieces = lay_out(room_of("ollo.you-inside-bed.you-inside-bath"))
   expect pieces
       .filter(it => it.thing == :you)
       .map(it => (pieces[it.holder else 0].thing, it.is_spare))
@@ -137,14 +137,14 @@ test "a guest who has to be in two places is built twice" {
 }
 
 test "a cat in the soup isn't hidden behind the guest who shares the bed" {
-  pieces = lay_out(People.ollo.build_home([say("you bigger cat"), say("cat inside soup")]).room)
+  pieces = lay_out(room_of("ollo.you-bigger-cat.cat-inside-soup"))
   [you, cat] = pieces.filter(it => it.thing is :you | :cat).sorted_by(it => Int(it.thing))
     else panic("each is drawn once")
   expect cat.frame.right() <= you.frame.x or you.frame.right() <= cat.frame.x
 }
 
 test "a room whose floor has nothing small on it keeps its places and sizes" {
-  pieces = lay_out(People.ollo.build_home([say("lamp bigger you")]).room)
+  pieces = lay_out(room_of("ollo.lamp-bigger-you"))
   free = pieces.filter(it => it.holder is none).map(it => {
     "{it.thing.name} {it.frame.x.to_fixed(2)} {it.frame.y.to_fixed(2)} {it.frame.width.to_fixed(2)}"
   })
@@ -156,19 +156,11 @@ test "a room whose floor has nothing small on it keeps its places and sizes" {
   ]
 }
 
-// Reads a link's people and statements, as in "thrum.cup-inside-lamp".
-fn read_code(code: Str) -> (People, List<Statement>) {
-  parts = code.split('.').list()
-  people = People.from_name(parts[0]) else panic("{parts[0]} isn't a people")
-  (people, parts[1..].map(part => say(part.replace("-", " "))))
-}
-
 // Checks a room's picture, and returns how wide each solid on its floor is.
 fn floor_of(code: Str) -> Map<Thing, F64> {
-  (people, statements) = read_code(code)
-  check_picture(people, statements)
-  pieces = lay_out(people.build_home(statements).room)
-  on_floor = pieces.filter(it => it.holder is none and it.thing.kind == :solid)
+  game = week_of(code)
+  check_picture(game.people, game.statements)
+  on_floor = lay_out(room_of(code)).filter(it => it.holder is none and it.thing.kind == :solid)
   Map.of(on_floor, it => (it.thing, it.frame.width))
 }
 
@@ -276,8 +268,7 @@ fn share_of_holder(pieces: [Piece], thing: Thing) -> F64 {
 }
 
 test "a solid in a small vessel grows with it" {
-  (people, statements) = read_code("thrum.host-inside-bath.cup-inside-cat")
-  room = people.build_home(statements).room
+  room = room_of("thrum.host-inside-bath.cup-inside-cat")
   (usual, drawn) = (usual_pieces(room), lay_out(room))
   expect usual.any(it => it.thing == :bath and it.holder is none and it.frame.width < 90.0)
   expect narrowest_on_floor(drawn) >= 100.0

@@ -2,7 +2,7 @@
 import test_tabs { BrowserTab, css, open_blank_tab, open_tab, wait }
 import ../rules/helpers { Length, conversation, say, say_all, without_repeats }
 import ../rules/words { Fact, Statement, capitalized }
-import ../screens/player { arrive, arrive_having_said, numbers_in, turn_to }
+import ../screens/player { arrive, arrive_having_said, days_marked_good, numbers_in, turn_to }
 import ../story/week { Day }
 import ./ruler { chin_of, share_under, surrounds, walls_of }
 
@@ -372,7 +372,7 @@ test "a lamp that's refilled overnight is large enough on every page" {
     expect tab.attribute(css("[data-thing=lamp] > [data-thing]"), "data-thing") == filling
   }
 
-  expect tab.texts(css("[role=tab]:has(.outcome:not(.poor))")) == ["Saturday"]
+  expect days_marked_good(tab) == ["Saturday"]
 }
 
 test "the close-up and the arrow find a lamp that's nearly as tall as the room" {

@@ -1,5 +1,7 @@
 import test_tabs { css, open_tab, role }
-import ./player { arrive_having_said, contact_ollo, go_on_to, have_a_word, send_all }
+import ./player {
+  arrive_having_said, contact_ollo, days_marked_good, go_on_to, have_a_word, send_all,
+}
 
 with test_tabs
 
@@ -7,7 +9,7 @@ test "the guest book adds up the week, and says what became of each statement" {
   tab = arrive_having_said(:ollo, ["air inside room", "you fears air", "fire inside lamp"])
   go_on_to(tab, "Guest book")
   expect tab.is_visible("2 good days out of 7")
-  expect tab.texts(css("[role=tab]:has(.outcome:not(.poor))")) == ["Monday", "Saturday"]
+  expect days_marked_good(tab) == ["Monday", "Saturday"]
   expect tab.texts(css(".guest-book .words"))
     == ["Air is inside the room.", "You fear air.", "Fire is inside the lamp."]
   expect tab.texts(css(".guest-book small")) == ["honored", "set aside", "honored"]

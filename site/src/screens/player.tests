@@ -49,6 +49,12 @@ pub fn open_page(tab: BrowserTab) -> Text { tab.texts(css("[role=tab][aria-selec
 
 pub fn turn_to(tab: BrowserTab, page: Str) { tab.click(css("[role=tab]", text: page)) }
 
+// Opens the guest book, and returns the days whose tabs say that they went well.
+pub fn days_marked_good(tab: BrowserTab) -> List<Text> {
+  turn_to(tab, "Guest book")
+  tab.texts(css("[role=tab]:has(.outcome:not(.poor))"))
+}
+
 // Goes on a day at a time, until a day's page or the guest book is open.
 pub fn go_on_to(tab: BrowserTab, page: Str) {
   for _ in Day.all {

@@ -1,6 +1,6 @@
 import test_tabs { BrowserTab, css, open_blank_tab, open_tab, role }
 import ../rules/words { Thing }
-import ./player { arrive_having_said, go_on_to, numbers_in, open_page, turn_to }
+import ./player { arrive_having_said, days_marked_good, go_on_to, numbers_in, open_page, turn_to }
 
 with test_tabs
 
@@ -22,7 +22,7 @@ test "each day tells what's in the room, and points at it" {
 
 test "in a friend's week, a day's tab shows how it went only once it has been read" {
   tab = open_tab("/?room=ollo.air-inside-room")
-  tab.click(css("[role=tab]", text: "Friday"))
+  turn_to(tab, "Friday")
   expect tab.texts(css("[role=tab]:has(.outcome)")) == ["Monday", "Friday"]
   expect tab.texts(css("[role=tab]:has(.poor)")) == ["Friday"]
 }
@@ -49,13 +49,8 @@ test "the diary's close-up is of the day's furnishing" {
 }
 
 fn mishaps_on(tab: BrowserTab, day: Str) -> List<Text> {
-  tab.click(css("[role=tab]", text: day))
+  turn_to(tab, day)
   tab.texts(css(".diary .mishap"))
-}
-
-fn days_enjoyed(tab: BrowserTab) -> List<Text> {
-  tab.click("Guest book")
-  tab.texts(css("[role=tab]:has(.outcome:not(.poor))"))
 }
 
 // Returns the names of what's drawn straight inside a thing.
@@ -90,13 +85,13 @@ test "the soup that's inside you can fill your bed too" {
 test "a bed that you filled gets no soup, though there's soup inside you" {
   tab = open_tab("/?room=ollo.you-inside-bed.soup-inside-you.feathers-inside-bed")
   expect drawn_in(tab, "bed") == ["you", "feathers"]
-  expect days_enjoyed(tab).has("Tuesday")
+  expect days_marked_good(tab).has("Tuesday")
 }
 
 test "the Varrow run your bath with the water that you need, though it's inside you too" {
   tab = open_tab("/?room=varrow.you-inside-bath.water-inside-you.you-needs-water")
   expect drawn_in(tab, "bath") == ["you", "water"]
-  expect days_enjoyed(tab) == ["Thursday", "Sunday"] and tab.is_visible("2 good days out of 7")
+  expect days_marked_good(tab) == ["Thursday", "Sunday"] and tab.is_visible("2 good days out of 7")
 }
 
 test "water that fears the cat may fill the room, since the cat is caged" {
@@ -175,7 +170,7 @@ test "flying home early counts the good days up to and including today" {
 
 test "each page of a link has its own day's room, in any order, and the guest book has Sunday's" {
   tab = open_tab("/?room=ollo.air-inside-room.tuesday-feathers-inside-bed.saturday-cat-inside-bed")
-  expect days_enjoyed(tab) == ["Monday"] and tab.is_visible("1 good day out of 7")
+  expect days_marked_good(tab) == ["Monday"] and tab.is_visible("1 good day out of 7")
   expect drawn_in(tab, "bed") == ["you", "cat", "feathers"]
   turn_to(tab, "Wednesday")
   expect drawn_in(tab, "bed") == ["you", "feathers"]
@@ -191,11 +186,11 @@ test "Sunday's hose to the host has the same words, however long it has been the
   expect tab.texts(css(".diary li:not(.mishap)")).has(
     "You said that you need them, so they have joined themselves to you by a hose. They have never been so happy."
   )
-  expect days_enjoyed(tab) == ["Sunday"]
+  expect days_marked_good(tab) == ["Sunday"]
 }
 
 test "being inside the host on Sunday has the same words, however long it has been so" {
   tab = open_tab("/?room={each("ollo.saturday-you-inside-host", "varrow")}")
   expect mishaps_on(tab, "Sunday").has("You are inside your host, so goodbye takes some climbing.")
-  expect days_enjoyed(tab) == []
+  expect days_marked_good(tab) == []
 }

@@ -1,12 +1,13 @@
 import ../picture/layout { lay_out }
-import ../rules/helpers { Length, believing, conversation, say, say_all, without_repeats }
+import ../rules/helpers { Length, believing, conversation, say, without_repeats }
 import ../rules/paths { follows }
 import ../rules/room { Room, build, furnish }
 import ../rules/words { Statement }
 import ./peoples { People }
+import ./visits { home_of }
 
 test "a fact that was deduced and then said is one conclusion, with both sources" {
-  home = People.ollo.build_home([say("lamp inside you"), say("you bigger lamp")])
+  home = home_of(:ollo, ["lamp inside you", "you bigger lamp"])
   conclusions = account_for(:lamp, home).conclusions.filter(it => it.fact == say("you bigger lamp"))
   expect conclusions.map(it => it.marks.join(" ")) == ["1 2"]
 }
@@ -191,8 +192,8 @@ test "each given-up and new guess is on the sheets of the things it mentions, an
 }
 
 fn given_up_on(thing: Thing, people: People, said: [Str]) -> List<Text> {
-  home = people.build_home(say_all(said))
-  account_for(thing, home).given_up.map(it => "{it.fact.clause()} ({it.responsible})")
+  account_for(thing, home_of(people, said)).given_up
+    .map(it => "{it.fact.clause()} ({it.responsible})")
 }
 
 test "a guess that went, came back and went again is put down to the last change" {

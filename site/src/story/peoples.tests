@@ -1,11 +1,12 @@
-import ../rules/helpers { Length, conversation, say_all }
+import ../rules/helpers { Length, conversation }
 import ../rules/no_bearing { guesses_chain }
 import ../rules/paths { follows, is_possible }
 import ../rules/words { Fact, Relation, Thing }
 import ./comfort { is_welcome }
+import ./visits { home_of }
 
 fn bed_filling(people: People, said: [Str]) -> List<Thing> {
-  bed = people.build_home(say_all(said)).room.furnishings.get(:bed) else return []
+  bed = home_of(people, said).room.furnishings.get(:bed) else return []
   bed.contents.filter(thing => thing.kind == :stuff)
 }
 

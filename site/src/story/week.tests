@@ -1,23 +1,18 @@
 import ../rules/helpers { Length, conversation, say, say_all }
 import ../rules/words { statement }
 import ./peoples { People }
-
-fn home_of(people: People, said: [Str]) -> Home { people.build_home(say_all(said)) }
+import ./visits { days_enjoyed, home_of, week_having_said }
 
 fn narrate_week(home: Home) -> List<Entry> { Day.all.map(day => narrate(day, home)) }
-
-fn days_enjoyed(people: People, said: [Str]) -> List<Day> {
-  narrate_week(home_of(people, said)).filter(entry => entry.went_well()).map(entry => entry.day)
-}
 
 fn mishaps(day: Day, people: People, said: [Str]) -> List<Text> {
   narrate(day, home_of(people, said)).happenings.filter(it => it.is_mishap).map(it => it.text)
 }
 
 test "a guest who says nothing has hardly a good day" {
-  expect days_enjoyed(:ollo, []) == []
-  expect days_enjoyed(:varrow, []) == []
-  expect days_enjoyed(:thrum, []) == []
+  expect days_enjoyed(week_having_said(:ollo, [])) == []
+  expect days_enjoyed(week_having_said(:varrow, [])) == []
+  expect days_enjoyed(week_having_said(:thrum, [])) == []
 }
 
 const perfect_messages: List<(People, List<Text>)> = [
@@ -67,7 +62,8 @@ const perfect_messages: List<(People, List<Text>)> = [
 test "ten statements are enough for a perfect week with each people" {
   expect perfect_messages.map(it => it.0) == People.all
   for (people, said) in perfect_messages {
-    expect said.size <= 10 and days_enjoyed(people, said.map(it => it[..])) == Day.all
+    expect said.size <= 10
+      and days_enjoyed(week_having_said(people, said.map(it => it[..]))) == Day.all
   }
 }
 
@@ -128,7 +124,7 @@ test "fire in the air spoils Monday" {
   said = ["air inside room", "fire inside air", "you warmer room"]
   expect mishaps(:monday, :thrum, said)
     == ["Fire is kept inside air. It was clearly a lot of work."]
-  expect days_enjoyed(:thrum, said) == []
+  expect days_enjoyed(week_having_said(:thrum, said)) == []
 }
 
 test "bees in the air spoil an air bed" {
@@ -139,7 +135,7 @@ test "bees in the air spoil an air bed" {
 
 test "the flame of a lamp isn't in the air that the lamp is in" {
   said = ["air inside room", "you warmer room", "lamp inside air", "fire inside lamp"]
-  expect days_enjoyed(:thrum, said) == [Day.monday, Day.saturday]
+  expect days_enjoyed(week_having_said(:thrum, said)) == [Day.monday, Day.saturday]
 }
 
 test "wherever the air is, stuff in it is a mishap on each day that mentions it" (people: People) {
@@ -167,7 +163,7 @@ test "several hoses to one thing are one sentence" {
   said = ["air inside room", "you needs air", "you needs water", "you needs soup"]
   expect hose_lines(:monday, said)
     == ["Hoses run from air, water and soup to you, so that there's never a shortage."]
-  expect days_enjoyed(:ollo, said).has(:monday)
+  expect days_enjoyed(week_having_said(:ollo, said)).has(:monday)
 }
 
 test "hoses to different things stay apart, and the host's hose to you has its own line" {
