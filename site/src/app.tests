@@ -1,6 +1,7 @@
 import test_tabs { css, open_tab }
 import ./rules/words { Thing }
 import ./screens/player { arrive_having_said, contact_ollo, send_all }
+import ./screens/saves { open_save, save_by_hand }
 
 with test_tabs
 
@@ -44,15 +45,8 @@ test "a whole game on a phone, from the primes to a perfect week" {
 
 // Saves a game by hand, with a statement about each thing, and counts those that the page shows.
 fn sent_after_loading(things: [Thing]) -> Int {
-  statements = things.map(it => `{"subject":"you","relation":"warmer","object":"` + it.name + `"}`)
-  tab = open_tab("/")
-  tab.store(
-    :local,
-    "guest-room",
-    `{"game":{"stage":"writing","statements":[` + statements.join(",") + "]}}",
-  )
-  tab.reload()
-  tab.count(css(".sent"))
+  said = things.map(it => "you warmer {it.name}")
+  open_save(save_by_hand(said.map(it => it[..]), `"stage":"writing"`)).count(css(".sent"))
 }
 
 test "a saved game with eleven statements isn't loaded" {
@@ -65,6 +59,13 @@ test "a saved game that repeats a statement isn't loaded" {
   expect sent_after_loading([:air, :cat, :air]) == 0
 }
 
+test "a save that's cut short is kept aside, and a new game starts without a word" {
+  tab = open_save(`{"game":`)
+  expect tab.is_visible("Pulses from Tau Ceti") and tab.count(css(".toast")) == 0
+  tab.click("Send 11 pulses")
+  expect tab.is_visible("10 left") and tab.stored(:local, "guest-room.unread") == `{"game":`
+}
+
 test "clicking about at random breaks nothing" {
   set_time_limit(240s)
   contact_ollo().run_random_steps(60)
@@ -72,16 +73,8 @@ test "clicking about at random breaks nothing" {
 }
 
 // Saves a visit by hand, with two statements, and says whether the page opens it.
-fn loads_visit(rest: Str) -> Bool {
-  statements =
-    ["air", "snow"].map(it => `{"subject":"you","relation":"needs","object":"` + it + `"}`)
-  tab = open_tab("/")
-  tab.store(
-    :local,
-    "guest-room",
-    `{"game":{"statements":[` + statements.join(",") + "]," + rest + "}}",
-  )
-  tab.reload()
+fn loads_visit(fields: Str) -> Bool {
+  tab = open_save(save_by_hand(["you needs air", "you needs snow"], fields))
   not tab.is_visible("Pulses from Tau Ceti")
 }
 

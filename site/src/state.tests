@@ -1,6 +1,7 @@
 import test_tabs { BrowserTab, css, open_tab }
 import ./rules/helpers { say }
 import ./screens/player { arrive_having_said, compose, go_on_to, open_page, send_all, turn_to }
+import ./screens/saves { open_save, save_by_hand, save_elsewhere, save_key }
 import ./story/game { Stage }
 
 with test_tabs
@@ -36,7 +37,7 @@ fn game_at(stage: Stage, people: People, said: [Str]) -> Game {
 }
 
 fn saved_in(tab: BrowserTab) -> Saved {
-  json.try_decode<Saved>(tab.stored(:local, "guest-room") else "") else panic("nothing is saved")
+  json.try_decode<Saved>(tab.stored(:local, save_key) else "") else panic("nothing is saved")
 }
 
 test "a yes acts on the game that was asked about, and never on any other" {
@@ -44,7 +45,7 @@ test "a yes acts on the game that was asked about, and never on any other" {
   move = each(Move.all)
   asked = game_at(move.from, :ollo, ["you needs soup"])
   tab = open_tab("/")
-  tab.store(:local, "guest-room", json.encode(Saved { game: asked }))
+  save_elsewhere(tab, json.encode(Saved { game: asked }))
   tab.click(move.opener)
 
   // Another tab saves one of these meanwhile, and the news may not have arrived yet.
@@ -59,7 +60,7 @@ test "a yes acts on the game that was asked about, and never on any other" {
     ),
   }
 
-  tab.store(:local, "guest-room", json.encode(meanwhile), is_heard: each(true, false))
+  save_elsewhere(tab, json.encode(meanwhile), is_heard: each(true, false))
   tab.click(move.yes)
 
   if meanwhile.game == asked {
@@ -72,19 +73,9 @@ test "a yes acts on the game that was asked about, and never on any other" {
 }
 
 test "a saved game is scored by today's rules, and a better week that's saved with it is kept" {
-  statements = [
-    `{"subject":"air","relation":"inside","object":"room"}`,
-    `{"subject":"fire","relation":"inside","object":"air"}`,
-    `{"subject":"you","relation":"warmer","object":"room"}`,
-  ]
-  visit = `{"stage":"visiting","people":"thrum","statements":[` + statements.join(",") + "]}"
-  tab = open_tab("/")
-  tab.store(
-    :local,
-    "guest-room",
-    `{"game":` + visit + `,"best_weeks":[{"people":"thrum","good_days":1}]}`,
-  )
-  tab.reload()
+  said = ["air inside room", "fire inside air", "you warmer room"]
+  best = `[{"people":"thrum","good_days":1}]`
+  tab = open_save(save_by_hand(said, `"stage":"visiting","people":"thrum"`, best_weeks: best))
   tab.click("Guest book")
   expect tab.is_visible("0 good days out of 7")
   tab.click("Answer another star")
@@ -93,11 +84,9 @@ test "a saved game is scored by today's rules, and a better week that's saved wi
 }
 
 test "a visit that was saved before there were evenings opens as a finished week" {
-  visit = `{"people":"ollo","stage":"visiting","statements":[{"subject":"air","relation":"inside","object":"room"}]}`
+  visit = `"people":"ollo","stage":"visiting"`
   best = `[{"people":"ollo","good_days":4},{"people":"thrum","good_days":2}]`
-  tab = open_tab("/")
-  tab.store(:local, "guest-room", `{"game":` + visit + `,"best_weeks":` + best + "}")
-  tab.reload()
+  tab = open_save(save_by_hand(["air inside room"], visit, best_weeks: best))
   expect tab.is_visible("1 good day out of 7")
   for day in ["Sunday", "Monday", "Thursday"] {
     turn_to(tab, day)
@@ -113,7 +102,7 @@ test "a tab that hasn't caught up can't end a day that it hasn't shown" {
   tab = arrive_having_said(:ollo, [])
   var meanwhile = saved_in(tab)
   meanwhile.game.end_day()
-  tab.store(:local, "guest-room", json.encode(meanwhile), is_heard: false)
+  save_elsewhere(tab, json.encode(meanwhile), is_heard: false)
   tab.click("On to Tuesday")
   expect saved_in(tab) == meanwhile and open_page(tab) == "Tuesday"
   expect tab.count(css(".toast")) == 1
@@ -122,7 +111,7 @@ test "a tab that hasn't caught up can't end a day that it hasn't shown" {
 test "a page that was open in the last week isn't shown early in the next" {
   tab = arrive_having_said(:ollo, [])
   go_on_to(tab, "Thursday")
-  tab.store(:local, "guest-room", json.encode(Saved { game: game_at(:visiting, :thrum, []) }))
+  save_elsewhere(tab, json.encode(Saved { game: game_at(:visiting, :thrum, []) }))
   expect open_page(tab) == "Monday"
 }
 
@@ -137,7 +126,7 @@ test "a word from a tab that hasn't caught up isn't a second that evening, or sa
     meanwhile.game.end_day()
   }
 
-  tab.store(:local, "guest-room", json.encode(meanwhile), is_heard: false)
+  save_elsewhere(tab, json.encode(meanwhile), is_heard: false)
   tab.click("Say it")
   expect saved_in(tab) == meanwhile and tab.count(css(".toast")) == 1
 }

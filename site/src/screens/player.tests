@@ -6,6 +6,7 @@ import ../rules/words { Statement }
 import ../story/game { arrived }
 import ../story/peoples { People }
 import ../story/week { Day }
+import ./saves { save_elsewhere }
 
 pub fn contact_ollo() -> BrowserTab {
   tab = open_tab("/")
@@ -37,7 +38,7 @@ pub fn have_a_word(tab: BrowserTab, text: Str) {
 pub fn arrive(people: People, statements: [Statement]) -> BrowserTab {
   tab = open_tab("/")
   game = arrived(people, statements) else panic("those statements can't be sent")
-  tab.store(:local, "guest-room", "\{\"game\":{json.encode(game)}}")
+  save_elsewhere(tab, "\{\"game\":{json.encode(game)}}")
   tab
 }
 
