@@ -156,6 +156,54 @@ test "a room whose floor has nothing small on it keeps its places and sizes" {
   ]
 }
 
+fn frames_of(thing: Thing, pieces: [Piece]) -> List<Frame> {
+  pieces.filter(it => it.thing == thing).map(it => it.frame)
+}
+
+fn widths_of(thing: Thing, pieces: [Piece]) -> List<Text> {
+  frames_of(thing, pieces).map(it => it.width.to_fixed(1))
+}
+
+fn holders_of(thing: Thing, pieces: [Piece]) -> List<Thing?> {
+  pieces.filter(it => it.thing == thing).map(it => it.holder.map(at => pieces[at].thing))
+}
+
+test "a room that's enlarged within the usual rows keeps its places and sizes" {
+  pieces = lay_out(room_of("thrum"))
+  floor = pieces.filter(it => it.holder is none and not it.is_hanging).map(it => {
+    "{it.thing.name} {it.frame.x.to_fixed(1)} {it.frame.y.to_fixed(1)} {it.frame.width.to_fixed(1)}"
+  })
+
+  expect floor == [
+    "cat 87.2 224.9 250.1", "bed 354.5 224.9 250.1", "cup 621.8 184.0 291.0",
+    "bath 276.7 540.0 100.0", "lamp 623.3 540.0 100.0",
+  ]
+  expect holders_of(:host, pieces) == [some(Thing.bed)] and widths_of(:host, pieces) == ["76.3"]
+  expect holders_of(:you, pieces) == [some(Thing.cup)] and widths_of(:you, pieces) == ["138.1"]
+}
+
+test "a room that's squeezed into bays keeps its sizes, and its globes shrink" {
+  pieces = lay_out(room_of("thrum.bed-inside-snow.snow-inside-cat"))
+  expect [Thing.cup, :lamp, :cat, :bath, :bed].map(it => widths_of(it, pieces).join(" "))
+    == ["602.1", "361.2", "237.4", "100.0", "178.0 178.0 178.0"]
+  globes = pieces.filter(it => it.is_hanging).map(it => it.frame)
+  expect globes.map(it => "{it.width.to_fixed(1)} at {it.y.to_fixed(1)}")
+    == ["28.8 at 8.0", "28.8 at 8.0", "28.8 at 8.0"]
+}
+
+test "stuff that holds only stuff hangs from the ceiling" {
+  pieces = lay_out(room_of("ollo.bees-inside-water"))
+  expect pieces.filter(it => it.is_hanging).map(it => it.thing) == [Thing.water]
+  expect widths_of(:water, pieces) == ["70.0"] and holders_of(:bees, pieces).has(Thing.water)
+}
+
+test "stuff that holds a solid stands on the floor" {
+  pieces = lay_out(room_of("ollo.cat-inside-water"))
+  expect not pieces.any(it => it.is_hanging) and holders_of(:cat, pieces) == [some(Thing.water)]
+  expect frames_of(:water, pieces).map(it => "{it.width.to_fixed(1)} by {it.height.to_fixed(1)}")
+    == ["252.9 by 234.2"]
+}
+
 // Checks a room's picture, and returns how wide each solid on its floor is.
 fn floor_of(code: Str) -> Map<Thing, F64> {
   game = week_of(code)
