@@ -3,7 +3,7 @@ import ../rules/room { Room }
 import ../rules/words { Thing }
 import ./bays { rows_in_bays }
 import ./layout {
-  Girths, Plan, Squeezes, contents, girth_to_hold, heights_for, is_plainly_filled, whole,
+  Girths, Plan, Squeezes, girth_to_hold, heights_for, is_plainly_filled, whole,
 }
 import ./rows { are_in_rows, usual_rows }
 
@@ -48,7 +48,7 @@ pub fn enlarged(usual: Plan, room: Room, free: [Thing]) -> Plan {
   // Next, stuff gets enough space to be seen, and windows and borders leave no solid as a speck.
   bordered = Thing.all.filter(it => it != :room and not is_plainly_filled(it, room))
   draft.ease(bordered.filter(it => is_or_holds_stuff(it, room)), step_count / 2)
-  if bordered.any(it => contents(room, it).any(held => held.kind == :solid)) {
+  if bordered.any(it => room.contents(it).any(held => held.kind == :solid)) {
     draft.grow_toward(Map.of(solids, it => (it, legible)))
   }
 
@@ -66,7 +66,7 @@ pub fn enlarged(usual: Plan, room: Room, free: [Thing]) -> Plan {
 }
 
 fn is_or_holds_stuff(thing: Thing, room: Room) -> Bool {
-  thing.kind == :stuff or contents(room, thing).any(it => it.kind == :stuff)
+  thing.kind == :stuff or room.contents(thing).any(it => it.kind == :stuff)
 }
 
 // If the goals don't all fit, the solids take turns to grow, so that none takes all of the space.
@@ -87,7 +87,7 @@ fn Draft.ease(edit self, holders: [Thing], last_step: Int) {
   claim @free == old @free
 
   if @grant(Wishes(), squeezes_at(last_step, holders)) { return }
-  var easing = holders.filter(it => not contents(@room, it).is_empty())
+  var easing = holders.filter(it => not @room.contents(it).is_empty())
   for step in reverse last_step..step_count {
     var eased = List<Thing>()
     for holder in easing {
@@ -139,7 +139,7 @@ fn measure_wished(
 ) {
   if girths.has(thing) { return }
   smaller = room.furnishings.get(thing)?.bigger_than else []
-  for other in contents(room, thing) + smaller {
+  for other in room.contents(thing) + smaller {
     measure_wished(edit girths, room, other, wishes, squeezes)
   }
 
@@ -163,6 +163,6 @@ fn in_proportion(usual: Plan, grown: Plan, room: Room, free: [Thing]) -> Wishes 
 
 // Returns the thing, if it's a solid, and the solids in it, however deeply.
 fn solids_of(thing: Thing, room: Room) -> List<Thing> {
-  inner = contents(room, thing).flat_map(held => solids_of(held, room))
+  inner = room.contents(thing).flat_map(held => solids_of(held, room))
   if thing.kind == :solid { [thing] + inner } else { inner }
 }

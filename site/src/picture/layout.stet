@@ -107,16 +107,12 @@ fn is_free_standing(furnishing: Furnishing) -> Bool {
   furnishing.thing != :room and (furnishing.holders.is_empty() or furnishing.holders.has(:room))
 }
 
-pub fn contents(room: Room, thing: Thing) -> List<Thing> {
-  room.furnishings.get(thing)?.contents else []
-}
-
 fn size(room: Room, thing: Thing) -> Int { room.furnishings.get(thing)?.size else 0 }
 
 // Adds the girth of a thing, and of all that it has to be larger than.
 fn measure(edit girths: Girths, room: Room, thing: Thing, squeezes: Squeezes) {
   if girths.has(thing) { return }
-  for held in contents(room, thing) { measure(edit girths, room, held, squeezes) }
+  for held in room.contents(thing) { measure(edit girths, room, held, squeezes) }
   var girth = girth_to_hold(thing, room, girths, squeezes)
   if thing.kind == :solid {
     girth = max(girth, growth.pow(F64(size(room, thing))))
@@ -140,7 +136,7 @@ pub fn girth_to_hold(thing: Thing, room: Room, girths: Girths, squeezes: Squeeze
   if thing.kind == :stuff { return across }
 
   // A solid may stick out of the top of a vessel.
-  held = contents(room, thing).filter(it => it.kind == :stuff or not is_vessel(thing))
+  held = room.contents(thing).filter(it => it.kind == :stuff or not is_vessel(thing))
   max(across, tallest(held, room, girths, squeezes) * 100.0 / space.height)
 }
 
@@ -155,20 +151,20 @@ fn tallest(things: [Thing], room: Room, girths: Girths, squeezes: Squeezes) -> F
 fn height_of(thing: Thing, room: Room, girths: Girths, squeezes: Squeezes) -> F64 {
   if thing.kind == :solid { return girths[thing] }
   share = lane_space(thing, squeezes[thing]).height / 100.0
-  tallest(contents(room, thing), room, girths, squeezes) / share
+  tallest(room.contents(thing), room, girths, squeezes) / share
 }
 
 // Whether it's a vessel whose fillings have no contents of their own, so that any solids in it can
 // float in them.
 pub fn is_plainly_filled(holder: Thing, room: Room) -> Bool {
   is_vessel(holder)
-    and contents(room, holder).all(it => it.kind == :solid or contents(room, it).is_empty())
+    and room.contents(holder).all(it => it.kind == :solid or room.contents(it).is_empty())
 }
 
 // A holder's contents stand side by side, so that none hides another. Plain fillings need no lanes,
 // since they show under the solids that float in them.
 fn lanes_in(holder: Thing, room: Room, girths: Girths, squeeze: F64) -> List<Lane> {
-  held = contents(room, holder)
+  held = room.contents(holder)
   are_plain = is_plainly_filled(holder, room)
   elbow_room = if is_vessel(holder) { 0.17 } else { 0.07 }
   narrowest = (0.7 - 0.65 * squeeze) * (held.map(it => girths[it]).max() else 0.0)
@@ -184,7 +180,7 @@ fn lanes_in(holder: Thing, room: Room, girths: Girths, squeeze: F64) -> List<Lan
 // Returns where each of a holder's contents goes. They start in its hollow, and spread and sink as
 // far into its lane space as they need to, which it's measured to allow.
 fn places_in(holder: Thing, frame: Frame, room: Room, plan: Plan) -> Map<Thing, Frame> {
-  (held, squeeze) = (contents(room, holder), plan.squeezes[holder])
+  (held, squeeze) = (room.contents(holder), plan.squeezes[holder])
   (usual, space) = (frame.part(hollow(holder)), frame.part(lane_space(holder, squeeze)))
   depth = held.map(it => plan.height(it)).max() else 0.0
   floor = min(space.bottom(), max(usual.bottom(), usual.y + depth))
@@ -257,7 +253,7 @@ fn add(
 
   // Stuff is added first, so that solids are drawn over it.
   places = places_in(thing, frame, room, plan)
-  held = contents(room, thing).filter(it => it != :room).sorted_by(it => it.kind == :solid)
+  held = room.contents(thing).filter(it => it != :room).sorted_by(it => it.kind == :solid)
   for index, inner in held {
     invariant (old pieces).is_prefix_of(pieces)
       and pieces.size > position

@@ -32,7 +32,7 @@ pub view Scene(
   live sights = landmarks(@stage.pieces, people) + @runs.flat_map(run => [run.from, run.to])
   live tags = place_tags(room, @stage.pieces, people, @sights)
   live sights_and_tags = @sights + @tags.map(tag => tag_frame(tag.x, tag.y))
-  live atmosphere = room.furnishings.get(:room)?.contents else []
+  live atmosphere = room.contents(:room)
 
   <svg
     class="room-picture"

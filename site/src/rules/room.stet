@@ -21,6 +21,12 @@ pub data Furnishing {
 // The room has a furnishing for each thing that the aliens believe anything about.
 pub data Room { furnishings: Map<Thing, Furnishing> }
 
+// Returns what's straight inside a thing.
+pub fn Room.contents(self, thing: Thing) -> [Thing] {
+  furnishing = @furnishings.get(thing) else return []
+  furnishing.contents
+}
+
 // Ranks have to be two apart, since the picture relies on that to draw a difference that shows.
 pub fn Room.honors(self, fact: Fact) -> Bool {
   subject = @furnishings.get(fact.subject) else return false

@@ -2,6 +2,7 @@
 import json { Json }
 import ../rules/beliefs { knows }
 import ../rules/home { Home }
+import ../rules/room { is_fitting }
 import ../rules/words { Fact, Relation, Thing }
 import ./comfort { is_welcome }
 import ./lines
@@ -62,7 +63,7 @@ fn describe(facts: [Fact]) -> Text {
 
 // Returns the line for a thing that should have a filling, if it has none.
 fn lack(thing: Thing, home: Home) -> Str? {
-  if contents(thing, home).is_empty() { return lines.when_empty(thing) }
+  if home.room.contents(thing).is_empty() { return lines.when_empty(thing) }
   if fillings(thing, home).is_empty() { lines.when_unfilled(thing) } else { none }
 }
 
@@ -102,7 +103,7 @@ fn is_personal(fact: Fact) -> Bool {
 // Returns the containers, hoses and cages that pass a test.
 fn built(home: Home, is_wanted: fn(Fact) -> Bool) -> List<Fact> {
   facts = home.beliefs.steps.filter(step => step.is_premise()).map(step => step.fact)
-  facts.filter(fact => fact.relation is :inside | :needs | :fears and is_wanted(fact))
+  facts.filter(fact => is_fitting(fact) and is_wanted(fact))
 }
 
 fn beside_you(thing: Thing, relation: Relation, home: Home) -> List<Fact> {
@@ -114,10 +115,6 @@ fn beside_you(thing: Thing, relation: Relation, home: Home) -> List<Fact> {
   both_ways.filter(fact => knows(home.beliefs.steps, fact))
 }
 
-fn contents(thing: Thing, home: Home) -> List<Thing> {
-  home.room.furnishings.get(thing)?.contents else []
-}
-
 fn fillings(thing: Thing, home: Home) -> List<Thing> {
-  contents(thing, home).filter(content => content.kind == :stuff)
+  home.room.contents(thing).filter(content => content.kind == :stuff)
 }
