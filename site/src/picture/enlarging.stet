@@ -2,15 +2,11 @@
 import ../rules/room { Room }
 import ../rules/words { Thing }
 import ./bays { rows_in_bays }
-import ./layout {
-  Girths, Plan, Squeezes, girth_to_hold, heights_for, is_plainly_filled, whole,
-}
+import ./extents { Squeezes, Wishes, is_plainly_filled, measure }
+import ./layout { Plan, whole }
 import ./rows { are_in_rows, usual_rows }
 
 const least_side = whole.width / 10.0
-
-// A bigger thing stays this far ahead, which is just over the third that it's promised.
-const lead = 1.334
 
 // What's inside something may shrink to this to make space, but it mustn't vanish.
 const speck = 8.0
@@ -21,9 +17,6 @@ const legible = 60.0
 
 // Whatever doesn't fit all at once is tried in this many steps.
 const step_count = 20
-
-// How wide each solid should be. One that has to hold or outdo another may come out wider.
-type Wishes = Map<Thing, F64>
 
 // The wishes and squeezes that have been granted so far, and the last plan that fitted.
 type Draft { room: Room, free: List<Thing>, wishes: Wishes, squeezes: Squeezes, plan: Plan }
@@ -111,41 +104,20 @@ fn Draft.grant(edit self, more: Wishes, easier: Squeezes) -> Bool {
 
   wishes = Map.of(@wishes.keys(), it => (it, max(@wishes[it], more.get(it) else 0.0)))
   squeezes = Map.of(Thing.all, it => (it, min(@squeezes[it], easier.get(it) else 1.0)))
-  var girths = Girths()
-  for thing in Thing.all { measure_wished(edit girths, @room, thing, wishes, squeezes) }
-  heights = heights_for(@room, girths, squeezes)
+  extents = measure(@room, :as_wished(wishes), squeezes)
 
   // A thing that filled its row exactly may now be over by a rounding error.
-  (usual, scale) = usual_rows(girths, heights, @free)
+  (usual, scale) = usual_rows(extents, @free)
   rows = if scale > 0.999999 {
     usual
   } else {
-    rows_in_bays(girths, heights, @free) else return false
+    rows_in_bays(extents, @free) else return false
   }
 
-  @plan = Plan { girths, heights, scale: 1.0, squeezes, rows }
+  @plan = Plan { extents, scale: 1.0, squeezes, rows }
   @wishes = wishes
   @squeezes = squeezes
   true
-}
-
-// Adds the least girth that gives a thing its wish, holds its contents and honors its size.
-fn measure_wished(
-  edit girths: Girths,
-  room: Room,
-  thing: Thing,
-  wishes: Wishes,
-  squeezes: Squeezes,
-) {
-  if girths.has(thing) { return }
-  smaller = room.furnishings.get(thing)?.bigger_than else []
-  for other in room.contents(thing) + smaller {
-    measure_wished(edit girths, room, other, wishes, squeezes)
-  }
-
-  var girth = max(wishes.get(thing) else 0.0, girth_to_hold(thing, room, girths, squeezes))
-  for other in smaller { girth = max(girth, girths[other] * lead) }
-  girths[thing] = girth
 }
 
 // Wishes each solid its usual size, or more if it's in something that has grown.

@@ -3,37 +3,21 @@ import ../rules/home { Home }
 import ../rules/room { Furnishing, Room, depth, holder_is_shallower }
 import ../rules/words { Fact, Thing }
 import ./enlarging { enlarged }
+import ./extents { Extents, Squeezes, lanes_in, measure }
 import ./frame { Frame, standing }
-import ./hollows { hollow, is_vessel, lane_space }
+import ./hollows { hollow, lane_space }
 import ./rows { Row, are_in_rows, usual_rows }
 
 pub const whole = Frame { x: 0.0, y: 0.0, width: 1000.0, height: 660.0 }
 
-// A solid is drawn this much larger for each point of its size, unless it needs more space. The
-// ranks of a bigger and a smaller thing are at least two apart, which makes a third.
-const growth = 1.16
-
 // Solids float this share of a vessel's height above the bottom of its filling.
 const lift = 0.13
 
-// How wide each thing has to be, before scaling.
-pub type Girths = Map<Thing, F64>
-
-// How tall each thing has to be. A solid is square, but stuff is only as tall as its contents need.
-pub type Heights = Map<Thing, F64>
-
-// How tightly each holder is packed. As its squeeze goes from 0 to 1, its contents give up nearly
-// all of the space between and around them.
-pub type Squeezes = Map<Thing, F64>
-
 // How large everything is drawn, and which row each free-standing thing is in.
-pub data Plan { girths: Girths, heights: Heights, scale: F64, squeezes: Squeezes, rows: List<Row> }
+pub data Plan { extents: Extents, scale: F64, squeezes: Squeezes, rows: List<Row> }
 
-pub fn Plan.side(self, thing: Thing) -> F64 { @girths[thing] * @scale }
-pub fn Plan.height(self, thing: Thing) -> F64 { @heights[thing] * @scale }
-
-// A stretch of a holder's width that one of its contents has to itself.
-data Lane { thing: Thing, width: F64 }
+pub fn Plan.side(self, thing: Thing) -> F64 { @extents[thing].width * @scale }
+pub fn Plan.height(self, thing: Thing) -> F64 { @extents[thing].height * @scale }
 
 // One drawing of a thing. `holder` is the position of the piece that it's in. A thing that has to
 // be in several places is built several times, and all but the first are spares.
@@ -84,11 +68,9 @@ fn usual_plan(room: Room, free: [Thing]) -> Plan {
   claim are_in_rows(free, result.rows)
 
   squeezes = Map.of(Thing.all, it => (it, 0.0))
-  var girths = Girths()
-  for thing in Thing.all { measure(edit girths, room, thing, squeezes) }
-  heights = heights_for(room, girths, squeezes)
-  (rows, scale) = usual_rows(girths, heights, free)
-  Plan { girths, heights, scale, squeezes, rows }
+  extents = measure(room, :in_proportion, squeezes)
+  (rows, scale) = usual_rows(extents, free)
+  Plan { extents, scale, squeezes, rows }
 }
 
 fn follow(plan: Plan, room: Room) -> List<Piece> {
@@ -107,76 +89,6 @@ fn is_free_standing(furnishing: Furnishing) -> Bool {
   furnishing.thing != :room and (furnishing.holders.is_empty() or furnishing.holders.has(:room))
 }
 
-fn size(room: Room, thing: Thing) -> Int { room.furnishings.get(thing)?.size else 0 }
-
-// Adds the girth of a thing, and of all that it has to be larger than.
-fn measure(edit girths: Girths, room: Room, thing: Thing, squeezes: Squeezes) {
-  if girths.has(thing) { return }
-  for held in room.contents(thing) { measure(edit girths, room, held, squeezes) }
-  var girth = girth_to_hold(thing, room, girths, squeezes)
-  if thing.kind == :solid {
-    girth = max(girth, growth.pow(F64(size(room, thing))))
-
-    // A smaller solid may have grown to fit its contents, and this one has to stay ahead of it.
-    for other in Thing.all.filter(it => it.kind == :solid) {
-      if size(room, other) + 2 > size(room, thing) { continue }
-      measure(edit girths, room, other, squeezes)
-      girth = max(girth, girths[other] * growth * growth)
-    }
-  }
-
-  girths[thing] = girth
-}
-
-// How large a thing has to be for its contents, which are already measured.
-pub fn girth_to_hold(thing: Thing, room: Room, girths: Girths, squeezes: Squeezes) -> F64 {
-  space = lane_space(thing, squeezes[thing])
-  width = lanes_in(thing, room, girths, squeezes[thing]).sum(lane => lane.width)
-  across = width * 100.0 / space.width
-  if thing.kind == :stuff { return across }
-
-  // A solid may stick out of the top of a vessel.
-  held = room.contents(thing).filter(it => it.kind == :stuff or not is_vessel(thing))
-  max(across, tallest(held, room, girths, squeezes) * 100.0 / space.height)
-}
-
-pub fn heights_for(room: Room, girths: Girths, squeezes: Squeezes) -> Heights {
-  Map.of(Thing.all, it => (it, height_of(it, room, girths, squeezes)))
-}
-
-fn tallest(things: [Thing], room: Room, girths: Girths, squeezes: Squeezes) -> F64 {
-  things.map(it => height_of(it, room, girths, squeezes)).max() else 0.0
-}
-
-fn height_of(thing: Thing, room: Room, girths: Girths, squeezes: Squeezes) -> F64 {
-  if thing.kind == :solid { return girths[thing] }
-  share = lane_space(thing, squeezes[thing]).height / 100.0
-  tallest(room.contents(thing), room, girths, squeezes) / share
-}
-
-// Whether it's a vessel whose fillings have no contents of their own, so that any solids in it can
-// float in them.
-pub fn is_plainly_filled(holder: Thing, room: Room) -> Bool {
-  is_vessel(holder)
-    and room.contents(holder).all(it => it.kind == :solid or room.contents(it).is_empty())
-}
-
-// A holder's contents stand side by side, so that none hides another. Plain fillings need no lanes,
-// since they show under the solids that float in them.
-fn lanes_in(holder: Thing, room: Room, girths: Girths, squeeze: F64) -> List<Lane> {
-  held = room.contents(holder)
-  are_plain = is_plainly_filled(holder, room)
-  elbow_room = if is_vessel(holder) { 0.17 } else { 0.07 }
-  narrowest = (0.7 - 0.65 * squeeze) * (held.map(it => girths[it]).max() else 0.0)
-  held.filter(it => it.kind == :solid or not are_plain).map(thing => {
-    if thing.kind == :solid {
-      return Lane { thing, width: girths[thing] * (1.01 + elbow_room * (1.0 - squeeze)) }
-    }
-
-    Lane { thing, width: max(girths[thing] * 1.02, narrowest) }
-  })
-}
-
 // Returns where each of a holder's contents goes. They start in its hollow, and spread and sink as
 // far into its lane space as they need to, which it's measured to allow.
 fn places_in(holder: Thing, frame: Frame, room: Room, plan: Plan) -> Map<Thing, Frame> {
@@ -185,7 +97,7 @@ fn places_in(holder: Thing, frame: Frame, room: Room, plan: Plan) -> Map<Thing, 
   depth = held.map(it => plan.height(it)).max() else 0.0
   floor = min(space.bottom(), max(usual.bottom(), usual.y + depth))
 
-  lanes = lanes_in(holder, room, plan.girths, squeeze)
+  lanes = lanes_in(holder, room, plan.extents, squeeze)
   fillings = held.filter(it => not lanes.any(lane => lane.thing == it))
   var places = Map<Thing, Frame>()
   for index, stuff in fillings { places[stuff] = usual.column(index, fillings.size) }
@@ -216,12 +128,12 @@ fn add_row(edit pieces: List<Piece>, room: Room, plan: Plan, things: [Thing], ro
   claim (old pieces).is_prefix_of(pieces) and every it in things { has_piece(pieces, it, none) }
 
   // Stuff with no solid in it hangs from the ceiling, in a globe as tall as its row.
-  sides = things.map(it => if plan.girths[it] == 0.0 { row.height } else { plan.side(it) })
+  sides = things.map(it => if plan.extents[it].hangs() { row.height } else { plan.side(it) })
   gap = (row.width - sides.sum()) / F64(sides.size + 1)
   var left = row.x + gap
   for index, thing in things {
     side = sides[index]
-    height = if plan.girths[thing] == 0.0 { side } else { plan.height(thing) }
+    height = if plan.extents[thing].hangs() { side } else { plan.height(thing) }
     frame = standing(left + side / 2.0, row.bottom(), side, height)
     add(edit pieces, room, plan, thing, frame, none)
     left += side + gap
@@ -242,7 +154,7 @@ fn add(
   claim are_filled(pieces, old pieces.size, room) and are_in_place(pieces, room)
 
   position = pieces.size
-  is_hanging = holder is none and plan.girths[thing] == 0.0
+  is_hanging = holder is none and plan.extents[thing].hangs()
   pieces.push(Piece {
     thing,
     frame,

@@ -1,7 +1,8 @@
 // Shares out the free-standing things among the ceiling and two rows on the floor.
 import ../rules/words { Thing }
+import ./extents { Extents }
 import ./frame { Frame }
-import ./layout { Girths, Heights, whole }
+import ./layout { whole }
 
 // A row's things are spread evenly along the bottom of its frame.
 pub data Row { things: List<Thing>, frame: Frame }
@@ -20,11 +21,11 @@ pub spec fn are_in_rows(things: [Thing], rows: [Row]) -> Bool {
 }
 
 // Returns the three rows, and the largest scale at which their things fit.
-pub fn usual_rows(girths: Girths, heights: Heights, things: [Thing]) -> (List<Row>, F64) {
+pub fn usual_rows(extents: Extents, things: [Thing]) -> (List<Row>, F64) {
   claim are_in_rows(things, result.0)
 
-  hanging = things.filter(thing => girths[thing] == 0.0)
-  (back, front, scale) = split_rows(girths, heights, things.filter(thing => not hanging.has(thing)))
+  hanging = things.filter(thing => extents[thing].hangs())
+  (back, front, scale) = split_rows(extents, things.filter(thing => not hanging.has(thing)))
   rows: List<Row> = [
     Row { things: hanging, frame: ceiling_row },
     Row { things: back, frame: back_row },
@@ -35,19 +36,18 @@ pub fn usual_rows(girths: Girths, heights: Heights, things: [Thing]) -> (List<Ro
 
 // Puts the largest things at the back, and as many of them as lets everything be drawn largest.
 fn split_rows(
-  girths: Girths,
-  heights: Heights,
+  extents: Extents,
   things: [Thing],
 ) -> (List<Thing>, List<Thing>, F64) {
   claim every thing in things { result.0.has(thing) or result.1.has(thing) }
 
   var largest_first = things.map(thing => thing)
-  largest_first.sort_with((a, b) => girths[a] > girths[b])
+  largest_first.sort_with((a, b) => extents[a].width > extents[b].width)
   var best_count = 0, best_scale = 0.0
   for count in 1..=things.size {
     scale = min(
-      largest_scale(girths, heights, largest_first[..count], back_row),
-      largest_scale(girths, heights, largest_first[count..], front_row),
+      largest_scale(extents, largest_first[..count], back_row),
+      largest_scale(extents, largest_first[count..], front_row),
     )
     if scale >= best_scale { (best_count, best_scale) = (count, scale) }
   }
@@ -56,11 +56,11 @@ fn split_rows(
   (things.filter(it => back.has(it)), things.filter(it => not back.has(it)), best_scale)
 }
 
-fn largest_scale(girths: Girths, heights: Heights, things: [Thing], row: Frame) -> F64 {
+fn largest_scale(extents: Extents, things: [Thing], row: Frame) -> F64 {
   var scale = whole.width, total = 0.0
   for thing in things {
-    total += girths[thing]
-    scale = min(scale, min(row.height / heights[thing], row.width * most_filled / total))
+    total += extents[thing].width
+    scale = min(scale, min(row.height / extents[thing].height, row.width * most_filled / total))
   }
 
   scale
