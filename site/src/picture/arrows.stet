@@ -1,6 +1,6 @@
 // Works out which side of a piece the arrow points from.
-import ./frame { Frame, around }
-import ./layout { Piece, whole }
+import ./frame { Frame, around, whole }
+import ./layout { Piece }
 import ./spots { floating_in, held_by }
 
 // The arrow's tip stops this far short of its piece.

@@ -2,8 +2,7 @@
 // side, each of which can use the picture's whole height.
 import ../rules/words { Thing }
 import ./extents { Extents }
-import ./frame { Frame }
-import ./layout { whole }
+import ./frame { Frame, whole }
 import ./rows { Row, are_in_rows, back_row, ceiling_row, front_row, has_row }
 
 // The pointing arrow needs the space above this.

@@ -3,7 +3,8 @@ import ../rules/room { Room }
 import ../rules/words { Thing }
 import ./bays { rows_in_bays }
 import ./extents { Squeezes, Wishes, is_plainly_filled, measure }
-import ./layout { Plan, whole }
+import ./frame { whole }
+import ./plan { Plan }
 import ./rows { are_in_rows, usual_rows }
 
 const least_side = whole.width / 10.0
@@ -28,12 +29,12 @@ pub fn enlarged(usual: Plan, room: Room, free: [Thing]) -> Plan {
   claim are_in_rows(free, result.rows)
 
   on_floor = free.filter(it => it.kind == :solid)
-  if on_floor.all(it => usual.side(it) >= least_side) { return usual }
+  if on_floor.all(it => usual.width(it) >= least_side) { return usual }
 
   // Everything starts tiny and tightly packed, so that the floor's solids have first call on the
   // space.
   solids = Thing.all.filter(it => it.kind == :solid)
-  wishes = Map.of(solids, it => (it, min(usual.side(it), speck)))
+  wishes = Map.of(solids, it => (it, min(usual.width(it), speck)))
   squeezes = Map.of(Thing.all, it => (it, 1.0))
   var draft = Draft { room, free, wishes, squeezes, plan: usual }
   draft.grow_toward(Map.of(on_floor, it => (it, least_side)))
@@ -125,7 +126,7 @@ fn in_proportion(usual: Plan, grown: Plan, room: Room, free: [Thing]) -> Wishes 
   var wishes = Wishes()
   for outer in free {
     for solid in solids_of(outer, room) {
-      side = usual.side(solid) * max(1.0, grown.side(outer) / usual.side(outer))
+      side = usual.width(solid) * max(1.0, grown.width(outer) / usual.width(outer))
       wishes[solid] = max(side, wishes.get(solid) else 0.0)
     }
   }

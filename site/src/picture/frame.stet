@@ -5,6 +5,8 @@ const rounding = 0.001
 
 pub data Frame { x: F64, y: F64, width: F64, height: F64 }
 
+pub const whole = Frame { x: 0.0, y: 0.0, width: 1000.0, height: 660.0 }
+
 // Returns a frame that stands on `bottom`, with its middle at `middle`.
 pub fn standing(middle: F64, bottom: F64, width: F64, height: F64) -> Frame {
   Frame { x: middle - width / 2.0, y: bottom - height, width, height }

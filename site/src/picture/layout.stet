@@ -1,23 +1,20 @@
-// Works out where each furnishing goes in the picture of the room.
+// Lays out the picture of the room, as a list of pieces. Each stage has a file of its own:
+//
+// 1. extents.stet measures each thing, with all that it holds.
+// 2. plan.stet draws them in proportion, in the usual rows of rows.stet.
+// 3. enlarging.stet plans again if a solid on the floor is too small, and turns to bays.stet when
+//    the usual rows can't take it.
+// 4. places.stet gives each thing its frame, along its row or in its holder.
+//
+// This file follows the plan, and proves that every piece is there and in the right holder.
 import ../rules/home { Home }
 import ../rules/room { Furnishing, Room, depth, holder_is_shallower }
 import ../rules/words { Fact, Thing }
 import ./enlarging { enlarged }
-import ./extents { Extents, Squeezes, lanes_in, measure }
-import ./frame { Frame, standing }
-import ./hollows { hollow, lane_space }
-import ./rows { Row, are_in_rows, usual_rows }
-
-pub const whole = Frame { x: 0.0, y: 0.0, width: 1000.0, height: 660.0 }
-
-// Solids float this share of a vessel's height above the bottom of its filling.
-const lift = 0.13
-
-// How large everything is drawn, and which row each free-standing thing is in.
-pub data Plan { extents: Extents, scale: F64, squeezes: Squeezes, rows: List<Row> }
-
-pub fn Plan.side(self, thing: Thing) -> F64 { @extents[thing].width * @scale }
-pub fn Plan.height(self, thing: Thing) -> F64 { @extents[thing].height * @scale }
+import ./frame { Frame }
+import ./places { places_along, places_in }
+import ./plan { Plan, usual_plan }
+import ./rows { Row }
 
 // One drawing of a thing. `holder` is the position of the piece that it's in. A thing that has to
 // be in several places is built several times, and all but the first are spares.
@@ -59,18 +56,8 @@ pub fn lay_out(room: Room) -> List<Piece> {
     not is_free_standing(it) or has_piece(result, it.thing, none)
   }
 
-  free = room.furnishings.values().filter(is_free_standing).map(furnishing => furnishing.thing)
+  free = free_things(room)
   follow(enlarged(usual_plan(room, free), room, free), room)
-}
-
-// Draws everything in proportion, as large as the usual rows allow.
-fn usual_plan(room: Room, free: [Thing]) -> Plan {
-  claim are_in_rows(free, result.rows)
-
-  squeezes = Map.of(Thing.all, it => (it, 0.0))
-  extents = measure(room, :in_proportion, squeezes)
-  (rows, scale) = usual_rows(extents, free)
-  Plan { extents, scale, squeezes, rows }
 }
 
 fn follow(plan: Plan, room: Room) -> List<Piece> {
@@ -80,64 +67,27 @@ fn follow(plan: Plan, room: Room) -> List<Piece> {
   }
 
   var pieces = List<Piece>()
-  for row in plan.rows { add_row(edit pieces, room, plan, row.things, row.frame) }
+  for row in plan.rows { add_row(edit pieces, room, plan, row) }
   pieces
 }
 
-// Stuff that fills the room also gets a globe of its own, to take its hoses, cage and contents.
+// Returns the things that stand on the floor or hang from the ceiling.
+fn free_things(room: Room) -> List<Thing> {
+  room.furnishings.values().filter(is_free_standing).map(furnishing => furnishing.thing)
+}
+
+// Stuff that fills the room also gets a piece of its own, to take its hoses, cage and contents.
 fn is_free_standing(furnishing: Furnishing) -> Bool {
   furnishing.thing != :room and (furnishing.holders.is_empty() or furnishing.holders.has(:room))
 }
 
-// Returns where each of a holder's contents goes. They start in its hollow, and spread and sink as
-// far into its lane space as they need to, which it's measured to allow.
-fn places_in(holder: Thing, frame: Frame, room: Room, plan: Plan) -> Map<Thing, Frame> {
-  (held, squeeze) = (room.contents(holder), plan.squeezes[holder])
-  (usual, space) = (frame.part(hollow(holder)), frame.part(lane_space(holder, squeeze)))
-  depth = held.map(it => plan.height(it)).max() else 0.0
-  floor = min(space.bottom(), max(usual.bottom(), usual.y + depth))
-
-  lanes = lanes_in(holder, room, plan.extents, squeeze)
-  fillings = held.filter(it => not lanes.any(lane => lane.thing == it))
-  var places = Map<Thing, Frame>()
-  for index, stuff in fillings { places[stuff] = usual.column(index, fillings.size) }
-  keel = if fillings.is_empty() { floor } else { usual.bottom() - frame.height * lift }
-
-  needed = lanes.sum(lane => lane.width) * plan.scale
-  span = max(needed, min(space.width, usual.width * F64(lanes.size)))
-  var left = space.middle_x() - span / 2.0
-  for lane in lanes {
-    width = lane.width * plan.scale + (span - needed) / F64(lanes.size)
-    height = plan.height(lane.thing)
-    place = if lane.thing.kind == :solid {
-      standing(left + width / 2.0, keel, height, height)
-    } else {
-      standing(left + width / 2.0, floor, width, max(height, min(usual.height, floor - usual.y)))
-    }
-
-    places[lane.thing] = place.within(frame)
-    left += width
-  }
-
-  places
-}
-
-fn add_row(edit pieces: List<Piece>, room: Room, plan: Plan, things: [Thing], row: Frame) {
+fn add_row(edit pieces: List<Piece>, room: Room, plan: Plan, row: Row) {
   proved require are_filled(pieces, 0, room) and are_in_place(pieces, room)
   claim are_filled(pieces, 0, room) and are_in_place(pieces, room)
-  claim (old pieces).is_prefix_of(pieces) and every it in things { has_piece(pieces, it, none) }
+  claim (old pieces).is_prefix_of(pieces) and every it in row.things { has_piece(pieces, it, none) }
 
-  // Stuff with no solid in it hangs from the ceiling, in a globe as tall as its row.
-  sides = things.map(it => if plan.extents[it].hangs() { row.height } else { plan.side(it) })
-  gap = (row.width - sides.sum()) / F64(sides.size + 1)
-  var left = row.x + gap
-  for index, thing in things {
-    side = sides[index]
-    height = if plan.extents[thing].hangs() { side } else { plan.height(thing) }
-    frame = standing(left + side / 2.0, row.bottom(), side, height)
-    add(edit pieces, room, plan, thing, frame, none)
-    left += side + gap
-  }
+  places = places_along(row, plan)
+  for index, thing in row.things { add(edit pieces, room, plan, thing, places[index], none) }
 }
 
 // Adds a piece, and then all that's inside it.
@@ -154,7 +104,7 @@ fn add(
   claim are_filled(pieces, old pieces.size, room) and are_in_place(pieces, room)
 
   position = pieces.size
-  is_hanging = holder is none and plan.extents[thing].hangs()
+  is_hanging = holder is none and plan.hangs(thing)
   pieces.push(Piece {
     thing,
     frame,

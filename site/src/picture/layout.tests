@@ -2,6 +2,7 @@ import ../rules/helpers { Length, conversation, say, say_all }
 import ../rules/words { Fact, Relation, Statement, statement }
 import ../story/peoples { People }
 import ../story/visits { room_of, week_of }
+import ./frame { whole }
 import ./ruler { chin_of, clearing, share_under, surrounds, walls_of }
 
 // This looks only at the rectangles, as someone with a ruler would.
@@ -285,10 +286,7 @@ test "a solid on the floor is only too small in a room that's bound to be crowde
 }
 
 // The room as it would be with no least size.
-fn usual_pieces(room: Room) -> List<Piece> {
-  free = room.furnishings.values().filter(is_free_standing).map(it => it.thing)
-  follow(usual_plan(room, free), room)
-}
+fn usual_pieces(room: Room) -> List<Piece> { follow(usual_plan(room, free_things(room)), room) }
 
 test "a room is only rearranged to make its smallest solid larger" (people: People, seed: u32) {
   room = people.build_home(conversation(seed)).room

@@ -1,8 +1,7 @@
 // Shares out the free-standing things among the ceiling and two rows on the floor.
 import ../rules/words { Thing }
 import ./extents { Extents }
-import ./frame { Frame }
-import ./layout { whole }
+import ./frame { Frame, whole }
 
 // A row's things are spread evenly along the bottom of its frame.
 pub data Row { things: List<Thing>, frame: Frame }

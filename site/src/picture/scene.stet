@@ -4,9 +4,9 @@ import ../rules/words { Thing }
 import ../story/peoples { People }
 import ./arrows { Arrow, aim }
 import ./fittings { Cage, Hose, Thermometer }
-import ./frame { Frame, standing }
+import ./frame { Frame, standing, whole }
 import ./hoses { Run, run_hoses }
-import ./layout { Piece, lay_out, whole }
+import ./layout { Piece, lay_out }
 import ./solids { Body, Front }
 import ./spots { bare_part, covered_top, has_film, landmarks, motif_in }
 import ./stuff { Patterns, globe, motif_side, paint, settled }

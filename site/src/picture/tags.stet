@@ -2,9 +2,9 @@
 import ../rules/room { Room }
 import ../rules/words { Thing }
 import ../story/peoples { People }
-import ./frame { Frame, standing }
+import ./frame { Frame, standing, whole }
 import ./hoses { socket }
-import ./layout { Piece, whole }
+import ./layout { Piece }
 
 pub const tag_width = 48.0
 pub const tag_height = 22.0
