@@ -1,5 +1,5 @@
 // Works out which side of a piece the arrow points from.
-import ./frame { Frame, around, whole }
+import ./frame { Frame, Point, around, whole }
 import ./layout { Piece }
 import ./spots { floating_in, held_by }
 
@@ -19,8 +19,7 @@ table Side | angle: Int | across: F64 | down: F64 {
   below    | 180        | 0.0         | -1.0
 }
 
-// `x` and `y` are its tip.
-pub data Arrow { x: F64, y: F64, angle: Int }
+pub data Arrow { tip: Point, angle: Int }
 
 // Above all, the arrow has to be in the picture. Then it has to point at the piece, and not at what
 // sticks out of it or floats in it. Last, it keeps off the `sights`.
@@ -32,28 +31,27 @@ pub fn aim(pieces: [Piece], position: Size, sights: [Frame]) -> Arrow {
     (edge, sweep) = (side.point(frame, 0.0), side.sweep(frame))
     (
       not whole.surrounds(sweep),
-      covers.any(it => it.frame.overlaps(around(edge.0, edge.1, 0.1)))
+      covers.any(it => it.frame.overlaps(around(edge, 0.1)))
         or (side == :above and not floating.is_empty()),
       sights.any(it => it.overlaps(sweep)),
       Int(side),
     )
   }) else panic("there are four sides")
 
-  (x, y) = best.point(frame, gap)
-  Arrow { x, y, angle: best.angle }
+  Arrow { tip: best.point(frame, gap), angle: best.angle }
 }
 
 // Returns the point that's `distance` out from the middle of this side of a frame.
-fn Side.point(self, frame: Frame, distance: F64) -> (F64, F64) {
-  (
-    frame.middle_x() - @across * (frame.width / 2.0 + distance),
-    frame.middle_y() - @down * (frame.height / 2.0 + distance),
-  )
+fn Side.point(self, frame: Frame, distance: F64) -> Point {
+  Point {
+    x: frame.middle_x() - @across * (frame.width / 2.0 + distance),
+    y: frame.middle_y() - @down * (frame.height / 2.0 + distance),
+  }
 }
 
 // Returns all that the arrow passes over when it's on this side.
 fn Side.sweep(self, frame: Frame) -> Frame {
-  (x, y) = @point(frame, gap + length / 2.0)
+  Point { x, y } = @point(frame, gap + length / 2.0)
   (width, height) = if @down == 0.0 {
     (length, 2.0 * half_width)
   } else {

@@ -2,20 +2,19 @@
 import ../rules/words { Thing }
 import ./frame { Frame }
 import ./hoses { Run, nozzle_radius }
-import ./tags { tag_height, tag_width }
+import ./thermometers { PlacedThermometer, thermometer_height, thermometer_width }
 
 pub view Hose(run: Run) {
-  (start_x, start_y) = (run.from.middle_x(), run.from.middle_y())
-  (end_x, end_y) = (run.to.middle_x(), run.to.middle_y())
-  sag = min(max(start_y, end_y) + 70.0, 655.0)
-  course = "M{start_x} {start_y} C{start_x - 30.0} {sag} {end_x + 60.0} {sag} {end_x} {end_y}"
+  (start, end) = (run.from.middle(), run.to.middle())
+  sag = min(max(start.y, end.y) + 70.0, 655.0)
+  course = "M{start.x} {start.y} C{start.x - 30.0} {sag} {end.x + 60.0} {sag} {end.x} {end.y}"
 
   <g class="hose" data-hose="{run.supplier.name} to {run.needy.name}">
     <path class="casing" d={course}/>
     <path class="bore" d={course}/>
     <path class="flow" d={course}/>
-    <circle cx={start_x} cy={start_y} r={nozzle_radius}/>
-    <circle cx={end_x} cy={end_y} r={nozzle_radius}/>
+    <circle cx={start.x} cy={start.y} r={nozzle_radius}/>
+    <circle cx={end.x} cy={end.y} r={nozzle_radius}/>
   </g>
 }
 
@@ -36,14 +35,16 @@ pub view Cage(thing: Thing, frame: Frame) {
 }
 
 // The aliens have no degrees in common with you, so a thermometer shows a rank.
-pub view Thermometer(thing: Thing, warmth: Int, x: F64, y: F64) {
+pub view Thermometer(placed: PlacedThermometer) {
+  PlacedThermometer { thing, warmth, middle, .. } = placed
+
   <g
     class="thermometer"
     class.hot={warmth > 0}
     class.cold={warmth < 0}
-    transform="translate({x} {y})"
+    transform="translate({middle.x} {middle.y})"
   >
-    <rect x={-tag_width / 2.0} y={-tag_height / 2.0} width={tag_width} height={tag_height} rx="11"/>
+    <rect x={-thermometer_width / 2.0} y={-thermometer_height / 2.0} width={thermometer_width} height={thermometer_height} rx="11"/>
     <path d="M-14 3 v{-5.0 - F64(warmth.clamp(-3, 3))}"/>
     <circle cx="-14" cy="4" r="3.6"/>
     <text x="6" y="4.5" data-thermometer={thing.name}>

@@ -1,11 +1,14 @@
-// A rectangle in the picture, measured from its top left corner.
+// Points and rectangles in the picture, measured from its top left corner.
 
 // An edge may be off by this much, since it's worked out in floating point.
 const rounding = 0.001
 
+pub data Point { x: F64, y: F64 }
 pub data Frame { x: F64, y: F64, width: F64, height: F64 }
 
 pub const whole = Frame { x: 0.0, y: 0.0, width: 1000.0, height: 660.0 }
+
+pub fn Point.plus(self, shift: Point) -> Point { Point { x: @x + shift.x, y: @y + shift.y } }
 
 // Returns a frame that stands on `bottom`, with its middle at `middle`.
 pub fn standing(middle: F64, bottom: F64, width: F64, height: F64) -> Frame {
@@ -13,14 +16,20 @@ pub fn standing(middle: F64, bottom: F64, width: F64, height: F64) -> Frame {
 }
 
 // Returns a square that reaches `radius` from a point in each direction.
-pub fn around(x: F64, y: F64, radius: F64) -> Frame {
-  Frame { x: x - radius, y: y - radius, width: 2.0 * radius, height: 2.0 * radius }
+pub fn around(point: Point, radius: F64) -> Frame {
+  Frame { x: point.x - radius, y: point.y - radius, width: 2.0 * radius, height: 2.0 * radius }
 }
 
 pub fn Frame.right(self) -> F64 { @x + @width }
 pub fn Frame.bottom(self) -> F64 { @y + @height }
 pub fn Frame.middle_x(self) -> F64 { @x + @width / 2.0 }
 pub fn Frame.middle_y(self) -> F64 { @y + @height / 2.0 }
+pub fn Frame.middle(self) -> Point { Point { x: @middle_x(), y: @middle_y() } }
+
+// Returns the point of this frame that `percents` marks on a grid of 100 by 100.
+pub fn Frame.point(self, percents: Point) -> Point {
+  Point { x: @x + @width * percents.x / 100.0, y: @y + @height * percents.y / 100.0 }
+}
 
 // Returns the part of this frame that `percents` marks on a grid of 100 by 100.
 pub fn Frame.part(self, percents: Frame) -> Frame {

@@ -2,7 +2,7 @@
 import ../rules/room { Room }
 import ../rules/words { Thing }
 import ../story/peoples { People }
-import ./frame { Frame, around }
+import ./frame { Frame, Point, around }
 import ./layout { Piece }
 import ./spots { bare_part, held_by }
 
@@ -30,30 +30,27 @@ pub fn socket(pieces: [Piece], position: Size, people: People) -> Frame {
   Piece { thing, frame, .. } = pieces[position]
 
   // This is to the right of its motif, and clear of its ripples and round corners.
-  if thing.kind == :stuff { return nozzle_at(bare_part(pieces, position), (70.0, 60.0)) }
+  if thing.kind == :stuff { return nozzle_at(bare_part(pieces, position), Point { x: 70.0, y: 60.0 }) }
   held = held_by(pieces, position)
   nozzles = sockets_on(thing, people).map(spot => nozzle_at(frame, spot))
   nozzles.first_where(nozzle => not held.any(it => it.frame.overlaps(nozzle)))
     else nozzles[nozzles.size - 1]
 }
 
-fn nozzle_at(frame: Frame, percents: (F64, F64)) -> Frame {
-  point = frame.part(Frame { x: percents.0, y: percents.1, width: 0.0, height: 0.0 })
-  around(point.x, point.y, nozzle_radius)
-}
+fn nozzle_at(frame: Frame, percents: Point) -> Frame { around(frame.point(percents), nozzle_radius) }
 
 // Points on a solid's drawing, in percents of its frame, with the best first. Contents never reach
 // the last. A vessel's is on its foot, and a living thing's go from its belly to the top of its
 // head.
-table sockets_on(solid: Thing, people: People) -> List<(F64, F64)> {
-  :you  | _       => [(50.0, 66.0), (82.0, 28.0), (50.0, 7.0)]
-  :cat  | _       => [(50.0, 76.0), (93.0, 72.0), (28.0, 11.0)]
-  :host | :ollo   => [(85.0, 38.0), (50.0, 8.0)]
-  :host | :varrow => [(50.0, 82.0), (93.5, 60.0), (52.0, 11.0)]
-  :host | :thrum  => [(50.0, 70.0), (85.0, 44.0), (32.0, 10.0)]
-  :bed  | _       => [(4.5, 89.0)]
-  :bath | _       => [(25.0, 93.5)]
-  :cup  | _       => [(30.0, 94.0)]
-  :lamp | _       => [(32.0, 92.0)]
+table sockets_on(solid: Thing, people: People) -> List<Point> {
+  :you  | _       => [Point { x: 50.0, y: 66.0 }, Point { x: 82.0, y: 28.0 }, Point { x: 50.0, y: 7.0 }]
+  :cat  | _       => [Point { x: 50.0, y: 76.0 }, Point { x: 93.0, y: 72.0 }, Point { x: 28.0, y: 11.0 }]
+  :host | :ollo   => [Point { x: 85.0, y: 38.0 }, Point { x: 50.0, y: 8.0 }]
+  :host | :varrow => [Point { x: 50.0, y: 82.0 }, Point { x: 93.5, y: 60.0 }, Point { x: 52.0, y: 11.0 }]
+  :host | :thrum  => [Point { x: 50.0, y: 70.0 }, Point { x: 85.0, y: 44.0 }, Point { x: 32.0, y: 10.0 }]
+  :bed  | _       => [Point { x: 4.5, y: 89.0 }]
+  :bath | _       => [Point { x: 25.0, y: 93.5 }]
+  :cup  | _       => [Point { x: 30.0, y: 94.0 }]
+  :lamp | _       => [Point { x: 32.0, y: 92.0 }]
   _     | _       => panic("only a solid has a drawing")
 }

@@ -10,7 +10,7 @@ import ./layout { Piece, lay_out }
 import ./solids { Body, Front }
 import ./spots { bare_part, covered_top, has_film, landmarks, motif_in }
 import ./stuff { Patterns, globe, motif_side, paint, settled }
-import ./tags { Tag, place_tags, tag_frame }
+import ./thermometers { PlacedThermometer, place_thermometers }
 import ./walls { Walls }
 
 // A finger would miss a narrower drawing than this, so on the floor its whole square takes a click.
@@ -30,8 +30,8 @@ pub view Scene(
   live stage = Stage { room, pieces: lay_out(room), people, is_dismayed }
   live runs = run_hoses(room, @stage.pieces, people)
   live sights = landmarks(@stage.pieces, people) + @runs.flat_map(run => [run.from, run.to])
-  live tags = place_tags(room, @stage.pieces, people, @sights)
-  live sights_and_tags = @sights + @tags.map(tag => tag_frame(tag.x, tag.y))
+  live thermometers = place_thermometers(room, @stage.pieces, people, @sights)
+  live all_sights = @sights + @thermometers.map(it => it.frame())
   live atmosphere = room.contents(:room)
 
   <svg
@@ -59,10 +59,10 @@ pub view Scene(
           />
         }
       }
-      <Fittings stage={@stage} runs={@runs} tags={@tags}/>
+      <Fittings stage={@stage} runs={@runs} thermometers={@thermometers}/>
       for position, piece in @stage.pieces key position {
         if piece.thing == spotlit {
-          <Pointer thing={piece.thing} arrow={aim(@stage.pieces, position, @sights_and_tags)}/>
+          <Pointer thing={piece.thing} arrow={aim(@stage.pieces, position, @all_sights)}/>
         }
       }
     </g>
@@ -228,19 +228,19 @@ view OnGrid(frame: Frame, children: view(), ...g) {
   </g>
 }
 
-view Fittings(stage: Stage, runs: [Run], tags: [Tag]) {
+view Fittings(stage: Stage, runs: [Run], thermometers: [PlacedThermometer]) {
   <g class="fittings">
     for position, piece in stage.pieces key position {
       furnishing = stage.room.furnishings.get(piece.thing) else continue
       if not furnishing.feared_by.is_empty() { <Cage thing={piece.thing} frame={piece.frame}/> }
     }
     for index, run in runs key index { <Hose run={run}/> }
-    for tag in tags {
-      if tag.tied_to is some((x, y)) { <path class="string" d="M{tag.x} {tag.y} L{x} {y}"/> }
+    for placed in thermometers {
+      if placed.tied_to is some(knot) {
+        <path class="string" d="M{placed.middle.x} {placed.middle.y} L{knot.x} {knot.y}"/>
+      }
     }
-    for tag in tags {
-      <Thermometer thing={tag.thing} warmth={tag.warmth} x={tag.x} y={tag.y}/>
-    }
+    for placed in thermometers { <Thermometer placed={placed}/> }
   </g>
 }
 
@@ -248,7 +248,7 @@ view Pointer(thing: Thing, arrow: Arrow) {
   <g
     class="pointer"
     data-pointer={thing.name}
-    transform="translate({arrow.x} {arrow.y}) rotate({arrow.angle})"
+    transform="translate({arrow.tip.x} {arrow.tip.y}) rotate({arrow.angle})"
   >
     <path d="M0 0 L-13 -16 H-5 V-28 H5 V-16 H13 Z"/>
   </g>
