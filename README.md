@@ -164,6 +164,6 @@ It's all in site/src.
 | picture/ | The room's layout, where its hoses, thermometers and arrow go, and the drawings |
 | screens/ | The views of the signal, the radio, the visit and its evenings |
 
-To add a people, give it a row in story/peoples.stet and a file in story/natures/. The compiler then lists the drawings and words that it needs, and its colors go in picture/drawing.css. Its host also needs rows for its face in picture/spots.stet and its hoses in picture/hoses.stet, which the compiler won't ask for.
+To add a people, give it a row in story/peoples.stet and a file in story/natures/. The compiler then lists the drawings, measurements and words that it needs, and its colors go in picture/drawing.css.
 
 The page uses Stet's look, icons, dialogs, tabs, toasts, tooltips and extra/zoomable. It leaves extra/tree_view, which could have shown a furnishing's argument, because conclusions share their sources, and a tree would repeat them. Numbered and lettered marks show each one once.

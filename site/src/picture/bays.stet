@@ -29,8 +29,9 @@ pub fn rows_in_bays(extents: Extents, things: [Thing]) -> List<Row>? {
   claim if result is some(rows) { are_in_rows(things, rows) }
 
   // Things keep their usual order, except that the tallest go on the left, out of the globes' way.
-  bays = narrowest_bays(extents, things.filter(it => not extents[it].hangs()))
-    .sorted_by(bay => (bay.back_line(extents) - extents[bay.back].height >= back_row.y, Int(bay.back)))
+  bays = narrowest_bays(extents, things.filter(it => not extents[it].hangs())).sorted_by(
+    bay => (bay.back_line(extents) - extents[bay.back].height >= back_row.y, Int(bay.back))
+  )
   leftover = whole.width - 2.0 * margin - width_of(bays, extents)
   if leftover < 0.0 or not bays.all(bay => bay.fits(extents)) { return none }
 
@@ -100,7 +101,9 @@ fn Bay.width(self, extents: Extents) -> F64 {
 }
 
 // How much of the floor its front row takes up.
-fn Bay.depth(self, extents: Extents) -> F64 { @front.map(it => extents[it].height + gap).max() else 0.0 }
+fn Bay.depth(self, extents: Extents) -> F64 {
+  @front.map(it => extents[it].height + gap).max() else 0.0
+}
 
 // A bay comes up to the usual front row's line, or past it if it has to.
 fn Bay.back_line(self, extents: Extents) -> F64 {

@@ -122,7 +122,10 @@ fn Draft.try_easing(edit self, holders: [Thing], step: Int) -> Bool {
   claim @free == old @free
 
   var squeezes = @squeezes
-  for holder in holders { squeezes[holder] = min(squeezes[holder], squeeze_at(step, holder)) }
+  for holder in holders {
+    squeezes[holder] = min(squeezes[holder], squeeze_at(step, holder))
+  }
+
   @plan = fitting_plan(@room, @free, @wishes, squeezes) else return false
   @squeezes = squeezes
   true

@@ -1,7 +1,7 @@
 // Measures how much space each thing takes, with all that it holds.
 import ../rules/room { Room }
 import ../rules/words { Thing }
-import ./hollows { is_vessel, lane_space }
+import ./shapes { interior_of, is_vessel }
 
 // In proportion, a solid is this much larger for each point of its size. The ranks of a bigger and
 // a smaller thing are at least two apart, so the bigger comes out 1.3456 times as large.
@@ -41,7 +41,8 @@ fn Sizing.least_side(self, solid: Thing, room: Room) -> F64 {
 // Returns the solids that this one has to stay ahead of, even if they grow to fit their contents.
 fn Sizing.outdone_by(self, solid: Thing, room: Room) -> List<Thing> {
   match self {
-    :in_proportion => Thing.all.filter(it => it.kind == :solid and rank(it, room) + 2 <= rank(solid, room))
+    :in_proportion =>
+      Thing.all.filter(it => it.kind == :solid and rank(it, room) + 2 <= rank(solid, room))
     :as_wished(_) => room.furnishings.get(solid)?.bigger_than else []
   }
 }
@@ -83,7 +84,7 @@ fn add_extent(edit extents: Extents, thing: Thing, room: Room, sizing: Sizing, s
 
 // How large a holder has to be for its contents, which are already measured.
 fn extent_to_hold(holder: Thing, room: Room, extents: Extents, squeeze: F64) -> Extent {
-  (held, space) = (room.contents(holder), lane_space(holder, squeeze))
+  (held, space) = (room.contents(holder), interior_of(holder).lane_space(squeeze))
   width = lanes_in(holder, room, extents, squeeze).sum(lane => lane.width) * 100.0 / space.width
   if holder.kind != :solid {
     return Extent { width, height: tallest(held, extents) / (space.height / 100.0) }

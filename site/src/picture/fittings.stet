@@ -44,7 +44,13 @@ pub view Thermometer(placed: PlacedThermometer) {
     class.cold={warmth < 0}
     transform="translate({middle.x} {middle.y})"
   >
-    <rect x={-thermometer_width / 2.0} y={-thermometer_height / 2.0} width={thermometer_width} height={thermometer_height} rx="11"/>
+    <rect
+      x={-thermometer_width / 2.0}
+      y={-thermometer_height / 2.0}
+      width={thermometer_width}
+      height={thermometer_height}
+      rx="11"
+    />
     <path d="M-14 3 v{-5.0 - F64(warmth.clamp(-3, 3))}"/>
     <circle cx="-14" cy="4" r="3.6"/>
     <text x="6" y="4.5" data-thermometer={thing.name}>

@@ -3,9 +3,9 @@ import ../rules/room { Room }
 import ../rules/words { Thing }
 import ./extents { Extent, lanes_in }
 import ./frame { Frame, standing }
-import ./hollows { hollow, lane_space }
 import ./plan { Plan }
 import ./rows { Row }
+import ./shapes { interior_of }
 
 // Solids float this share of a vessel's height above the bottom of its filling.
 const lift = 0.13
@@ -16,7 +16,9 @@ pub fn places_along(row: Row, plan: Plan) -> List<Frame> {
   gap = (row.frame.width - extents.sum(it => it.width)) / F64(extents.size + 1)
   var places = List<Frame>(), left = row.frame.x + gap
   for extent in extents {
-    places.push(standing(left + extent.width / 2.0, row.frame.bottom(), extent.width, extent.height))
+    places.push(
+      standing(left + extent.width / 2.0, row.frame.bottom(), extent.width, extent.height)
+    )
     left += extent.width + gap
   }
 
@@ -25,15 +27,18 @@ pub fn places_along(row: Row, plan: Plan) -> List<Frame> {
 
 // Whatever hangs is in a globe that's as tall as its row.
 fn extent_in(row: Row, thing: Thing, plan: Plan) -> Extent {
-  if plan.hangs(thing) { return Extent { width: row.frame.height, height: row.frame.height } }
+  if plan.hangs(thing) {
+    return Extent { width: row.frame.height, height: row.frame.height }
+  }
+
   Extent { width: plan.width(thing), height: plan.height(thing) }
 }
 
 // Returns where each of a holder's contents goes. They start in its hollow, and spread and sink as
 // far into its lane space as they need to, which it's measured to allow.
 pub fn places_in(holder: Thing, frame: Frame, room: Room, plan: Plan) -> Map<Thing, Frame> {
-  (held, squeeze) = (room.contents(holder), plan.squeezes[holder])
-  (usual, space) = (frame.part(hollow(holder)), frame.part(lane_space(holder, squeeze)))
+  (held, squeeze, interior) = (room.contents(holder), plan.squeezes[holder], interior_of(holder))
+  (usual, space) = (frame.part(interior.hollow), frame.part(interior.lane_space(squeeze)))
   depth = held.map(it => plan.height(it)).max() else 0.0
   floor = min(space.bottom(), max(usual.bottom(), usual.y + depth))
 

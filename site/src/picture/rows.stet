@@ -34,10 +34,7 @@ pub fn usual_rows(extents: Extents, things: [Thing]) -> (List<Row>, F64) {
 }
 
 // Puts the largest things at the back, and as many of them as lets everything be drawn largest.
-fn split_rows(
-  extents: Extents,
-  things: [Thing],
-) -> (List<Thing>, List<Thing>, F64) {
+fn split_rows(extents: Extents, things: [Thing]) -> (List<Thing>, List<Thing>, F64) {
   claim every thing in things { result.0.has(thing) or result.1.has(thing) }
 
   var largest_first = things.map(thing => thing)

@@ -48,12 +48,13 @@ pub fn Walls.enclose(self, vessel: Frame, inner: Frame) -> Bool {
 
 // How far down its square a living thing's face goes, in percents, as read off its drawing.
 pub table chin_of(thing: Thing, people: People) -> F64? {
-  :you  | _       => 38.0
-  :cat  | _       => 47.0
-  :host | :ollo   => 49.5
-  :host | :varrow => 61.5
-  :host | :thrum  => 50.5
-  _     | _       => none
+  :you                           | _       => 38.0
+  :cat                           | _       => 47.0
+  :host                          | :ollo   => 49.5
+  :host                          | :varrow => 61.5
+  :host                          | :thrum  => 50.5
+  :bed or :bath or :cup or :lamp | _       => none
+  :room or :air or :water or :soup or :fire or :snow or :feathers or :bees | _ => none
 }
 
 // Returns the side of the largest square in `frame` that none of `covers` lies over.

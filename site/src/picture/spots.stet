@@ -1,9 +1,8 @@
 // Finds the parts of each piece that show, with its contents and its neighbors in place.
-import ../rules/words { Thing }
 import ../story/peoples { People }
 import ./frame { Frame, standing }
-import ./hollows { roomy_space }
 import ./layout { Piece }
+import ./shapes { shape_of }
 import ./stuff { motif_side }
 
 // A motif grows to this where there's space, so that it can be made out on a phone.
@@ -49,16 +48,6 @@ pub fn motif_in(bare: Frame) -> Frame {
   standing(bare.x + bare.width * 0.3, bare.middle_y() + side / 2.0, side, side).within(bare)
 }
 
-// Where a living thing has its eyes and mouth, in percents of its frame.
-table face(thing: Thing, people: People) -> Frame? {
-  :you  | _       => Frame { x: 36.0, y: 20.0, width: 28.0, height: 20.0 }
-  :cat  | _       => Frame { x: 34.0, y: 28.0, width: 32.0, height: 20.0 }
-  :host | :ollo   => Frame { x: 23.0, y: 16.0, width: 54.0, height: 35.0 }
-  :host | :varrow => Frame { x: 30.0, y: 39.0, width: 40.0, height: 23.0 }
-  :host | :thrum  => Frame { x: 31.0, y: 27.0, width: 38.0, height: 25.0 }
-  _     | _       => none
-}
-
 // Returns the parts that things are recognized by, which a fitting shouldn't cover. Those are the
 // faces, a motif of each piece of stuff, and the middle of any solid that's small.
 pub fn landmarks(pieces: [Piece], people: People) -> List<Frame> {
@@ -69,7 +58,7 @@ pub fn landmarks(pieces: [Piece], people: People) -> List<Frame> {
       found.push(motif_in(bare_part(pieces, position)).part(middle))
     } else if piece.frame.width < small {
       found.push(piece.frame.part(middle))
-    } else if face(piece.thing, people) is some(percents) {
+    } else if shape_of(piece.thing, people).face is some(percents) {
       found.push(piece.frame.part(percents))
     }
   }
@@ -83,7 +72,8 @@ pub fn landmarks(pieces: [Piece], people: People) -> List<Frame> {
 pub fn covered_top(pieces: [Piece], position: Size, people: People) -> Frame? {
   Piece { thing, frame, .. } = pieces[position]
   if thing.kind != :solid { return none }
-  height = face(thing, people)?.bottom() else roomy_space(thing).y
+  shape = shape_of(thing, people)
+  height = shape.face?.bottom() else shape.interior.roomy.y
   top = frame.part(Frame { x: 0.0, y: 0.0, width: 100.0, height })
   held = held_by(pieces, position).filter(it => {
     it.thing.kind == :stuff or (thing.is_alive() and not it.thing.is_alive())

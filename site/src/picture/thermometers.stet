@@ -37,7 +37,12 @@ fn nearest_shifts(most_steps: Int) -> List<Point> {
 }
 
 // Each keeps off the `sights` if it can.
-pub fn place_thermometers(room: Room, pieces: [Piece], people: People, sights: [Frame]) -> List<PlacedThermometer> {
+pub fn place_thermometers(
+  room: Room,
+  pieces: [Piece],
+  people: People,
+  sights: [Frame],
+) -> List<PlacedThermometer> {
   var placed = List<PlacedThermometer>()
   for thing, furnishing in room.furnishings {
     if not furnishing.has_thermometer { continue }
@@ -57,7 +62,10 @@ pub fn place_thermometers(room: Room, pieces: [Piece], people: People, sights: [
 
 fn usual_point(piece: Piece) -> Point {
   frame = piece.frame
-  if piece.thing.kind == :stuff { return Point { x: frame.x + frame.width * 0.8, y: frame.bottom() + 7.0 } }
+  if piece.thing.kind == :stuff {
+    return Point { x: frame.x + frame.width * 0.8, y: frame.bottom() + 7.0 }
+  }
+
   Point { x: frame.x + frame.width * 0.3 - thermometer_width / 2.0, y: frame.y - 2.0 }
 }
 
@@ -73,5 +81,6 @@ fn is_clear(middle: Point, others: [PlacedThermometer], sights: [Frame]) -> Bool
 }
 
 fn are_apart(one: Point, other: Point) -> Bool {
-  (one.x - other.x).abs() > thermometer_width + 1.0 or (one.y - other.y).abs() > thermometer_height + 1.0
+  (one.x - other.x).abs() > thermometer_width + 1.0
+    or (one.y - other.y).abs() > thermometer_height + 1.0
 }

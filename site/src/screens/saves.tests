@@ -25,5 +25,9 @@ pub fn save_by_hand(said: [Str], fields: Str, best_weeks: Str? = none) -> Text {
   })
 
   game = `"game":{"statements":[` + statements.join(",") + "]," + fields + "}"
-  if best_weeks is some(weeks) { `{` + game + `,"best_weeks":` + weeks + `}` } else { `{` + game + `}` }
+  if best_weeks is some(weeks) {
+    `{` + game + `,"best_weeks":` + weeks + `}`
+  } else {
+    `{` + game + `}`
+  }
 }
