@@ -54,7 +54,7 @@ pub fn describe(fact: Fact) -> Text {
     :inside => filling(object, subject) else placement(subject, object) else stowed(fact)
     :bigger => size(subject, object) else fact.sentence()
     :warmer => warmth(subject, object) else fact.sentence()
-    :needs => hose(subject, object)
+    :needs => special_hose(subject, object) else plain_hoses(subject, [object])
     :fears => "{capitalized(object.with_be())} behind bars, for the sake of {reassured(subject)}."
   }
 }
@@ -67,17 +67,15 @@ fn reassured(thing: Thing) -> Text {
   }
 }
 
-fn hose(needy: Thing, supplier: Thing) -> Text {
-  if (needy, supplier) == (Thing.you, Thing.host) {
-    return "You said that you need them, so they have joined themselves to you by a hose. They have never been so happy."
-  }
-
-  "A hose runs from {supplier.noun} to {needy.noun}, so that there's never a shortage."
+// Whether it's a hose with no line of its own, which can share a sentence with others.
+pub fn is_plain_hose(fact: Fact) -> Bool {
+  fact.relation == :needs and special_hose(fact.subject, fact.object) is none
 }
 
-pub fn hoses(needy: Thing, suppliers: [Thing]) -> Text {
-  sources = listed(suppliers.map(supplier => "{supplier.noun}"))
-  "Hoses run from {sources} to {needy.noun}, so that there's never a shortage."
+pub fn plain_hoses(needy: Thing, suppliers: [Thing]) -> Text {
+  lead = if suppliers.size == 1 { "A hose runs" } else { "Hoses run" }
+  nouns = listed(suppliers.map(supplier => "{supplier.noun}"))
+  "{lead} from {nouns} to {needy.noun}, so that there's never a shortage."
 }
 
 fn stowed(fact: Fact) -> Text {
@@ -166,6 +164,11 @@ table warmth(warmer: Thing, cooler: Thing) -> Str? {
   :soup  | :you   => "The soup is piping hot."
   :you   | :soup  => "The soup is stone cold."
   _      | _      => none
+}
+
+table special_hose(needy: Thing, supplier: Thing) -> Str? {
+  :you | :host => "You said that you need them, so they have joined themselves to you by a hose. They have never been so happy."
+  _    | _     => none
 }
 
 pub table farewell(good_days: Int) -> Str {

@@ -5,7 +5,7 @@ import ../rules/home { Home }
 import ../rules/room { is_fitting }
 import ../rules/words { Fact, Relation, Thing }
 import ./comfort { is_welcome }
-import ./lines
+import ./lines { is_plain_hose }
 
 pub table Day | label: Str  | thing: Thing | plan: Str {
   monday      | "Monday"    | :room        | "Settle in"
@@ -38,7 +38,7 @@ pub fn narrate(day: Day, home: Home) -> Entry {
   Entry { day, happenings }
 }
 
-// Each fact has a sentence of its own, except that the hoses to one thing share the first one's.
+// Each fact has a sentence of its own, except that plain hoses to one thing share the first one's.
 fn in_sentences(facts: [Fact]) -> List<List<Fact>> {
   var sentences = List<List<Fact>>()
   for fact in facts {
@@ -52,13 +52,9 @@ fn in_sentences(facts: [Fact]) -> List<List<Fact>> {
   sentences
 }
 
-fn is_plain_hose(fact: Fact) -> Bool {
-  fact.relation == :needs and (fact.subject, fact.object) != (Thing.you, Thing.host)
-}
-
 fn describe(facts: [Fact]) -> Text {
   if facts is [only] { return lines.describe(only) }
-  lines.hoses(facts[0].subject, facts.map(fact => fact.object))
+  lines.plain_hoses(facts[0].subject, facts.map(fact => fact.object))
 }
 
 // Returns the line for a thing that should have a filling, if it has none.

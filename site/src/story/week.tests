@@ -100,6 +100,22 @@ test "a cup with the cat in it isn't called empty" {
   expect supper.contains("The cat has been arranged in the cup") and not supper.contains("empty")
 }
 
+test "a cup that has the cat but no stuff ends its day with that" {
+  supper = narrate(:wednesday, home_of(:ollo, ["you fears feathers", "you bigger cat"]))
+  expect supper.happenings.last()?.text
+    == "Nothing has been poured into the cup. Everyone leans in to see how you'll like it."
+}
+
+test "a cage is put down to the nerves of each thing that fears it, in order" {
+  said = ["bees fears cat", "feathers fears cat", "you fears cat", "bed fears cat"]
+  expect mishaps(:friday, :ollo, said).filter(it => it.contains("behind bars")) == [
+    "The cat is behind bars, for the sake of the bees' nerves.",
+    "The cat is behind bars, for the sake of the feathers' nerves.",
+    "The cat is behind bars, for the sake of your nerves.",
+    "The cat is behind bars, for the sake of the bed's nerves.",
+  ]
+}
+
 test "air that's shared with the cat isn't said to be all yours" {
   arrival = told(:monday, :ollo, ["you inside air", "cat inside air"])
   expect arrival.contains("bubble of air") and not arrival.contains("all to yourself")
