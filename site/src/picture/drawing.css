@@ -44,8 +44,8 @@
   .shadow { fill: var(--ink); stroke: none; opacity: 0.2 }
   .filling { stroke-opacity: 0.45; stroke-width: 1.5 }
   .film { stroke: none; opacity: 0.38 }
-  .porthole { fill: #ffffff9e; stroke-dasharray: 4 4; stroke-width: 1.5 }
-  .porthole + * > .filling { stroke-opacity: 1; stroke-dasharray: 4 4 }
+  .dashed-window { fill: #ffffff9e; stroke-dasharray: 4 4; stroke-width: 1.5 }
+  .dashed-window + * > .filling { stroke-opacity: 1; stroke-dasharray: 4 4 }
   .through { opacity: 0.5 }
   .spare[data-thing="you"] > .body, .spare[data-thing="you"] > .front .through { filter: sepia(0.75); stroke-dasharray: 2.5 3 }
   .film, .through, .glass, .shine, .shadow, .fittings, .atmosphere, .pointer { pointer-events: none }

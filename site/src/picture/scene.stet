@@ -9,7 +9,7 @@ import ./hoses { Run, run_hoses }
 import ./layout { Piece, lay_out }
 import ./solids { Body, Front }
 import ./spots { bare_part, covered_top, has_film, landmarks, motif_in }
-import ./stuff { Patterns, globe, motif_side, paint, settled }
+import ./stuff { Patterns, globe, motif_side, paint, rounded_box, settled }
 import ./thermometers { PlacedThermometer, place_thermometers }
 import ./walls { Walls }
 
@@ -152,7 +152,7 @@ view Furnishing(stage: Stage, position: Size, piece: Piece, on.choose: Thing) {
     for index, held in stage.pieces key (index, held.thing) {
       if held.holder == position {
         if piece.thing.is_alive() {
-          <path class="porthole" d={globe(held.frame, false)}/>
+          <path class="dashed-window" d={rounded_box(held.frame)}/>
         }
         <Furnishing stage={stage} position={index} piece={held} on.choose={on.choose(value)}/>
       }
@@ -171,14 +171,14 @@ view Furnishing(stage: Stage, position: Size, piece: Piece, on.choose: Thing) {
   </g>
 }
 
-// Stuff fills a globe or a window, and settles in anything else.
+// Stuff fills a dashed window, and settles in any other holder. Without one, it hangs or stands.
 fn outline(pieces: [Piece], position: Size) -> Text {
   piece = pieces[position]
   if piece.holder is some(holder) and not pieces[holder].thing.is_alive() {
     return settled(piece.frame, bare_part(pieces, position).height)
   }
 
-  globe(piece.frame, piece.is_hanging)
+  if piece.is_hanging { globe(piece.frame) } else { rounded_box(piece.frame) }
 }
 
 // Its pattern is moved and scaled, so that the part that's bare has a whole motif.

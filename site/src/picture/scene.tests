@@ -318,7 +318,7 @@ test "the host, with you inside, and the cat stand side by side within the lamp'
   (lamp, host, cat) = (frame_of(tab, :lamp), frame_of(tab, :host), frame_of(tab, :cat))
   expect stand_side_by_side(host, cat, lamp.x + lamp.width * 0.24, lamp.x + lamp.width * 0.76)
   expect surrounds(host, frame_of(tab, :you))
-  expect exists(tab, "[data-thing=host] > .porthole + [data-thing=you]")
+  expect exists(tab, "[data-thing=host] > .dashed-window + [data-thing=you]")
 }
 
 test "the Thrum's bath and lamp are a tenth of the picture, and keep their fillings" {
@@ -514,7 +514,7 @@ test "the host's face and body show round the water and the cat in it" {
     (31.0, 35.0), (50.0, 26.0), (69.0, 35.0), (50.0, 49.5), (16.0, 70.0), (80.0, 70.0),
   ])
   check_can_be_seen(tab, :host, :water)
-  cat = box_of(tab, "{drawn(:host)} > .porthole + {drawn(:water)} > {drawn(:cat)}")
+  cat = box_of(tab, "{drawn(:host)} > .dashed-window + {drawn(:water)} > {drawn(:cat)}")
   expect sheet_at_point(tab, cat.middle_x(), cat.middle_y()) == "The cat"
   expect exists(tab, "[data-cage=host]")
 }

@@ -5,17 +5,17 @@ import ./frame { Frame }
 // How wide a motif is in the fine patterns.
 pub const motif_side = 25.0
 
-// `fine` and `coarse` name the stuff's patterns, for a vessel and for the whole room.
-pub data Paint { color: Literal, fine: Literal, coarse: Literal }
+// `coarse` names the pattern that the stuff has where it fills the whole room.
+pub data Paint { color: Literal, coarse: Literal }
 
 pub table paint(stuff: Thing) -> Paint {
-  :water    => Paint { color: "#4fa8e0", fine: "url(#fine-water)", coarse: "url(#coarse-water)" }
-  :soup     => Paint { color: "#e8823a", fine: "url(#fine-soup)", coarse: "url(#coarse-soup)" }
-  :fire     => Paint { color: "#e4483a", fine: "url(#fine-fire)", coarse: "url(#coarse-fire)" }
-  :snow     => Paint { color: "#b9cdf2", fine: "url(#fine-snow)", coarse: "url(#coarse-snow)" }
-  :feathers => Paint { color: "#f0c9dc", fine: "url(#fine-feathers)", coarse: "url(#coarse-feathers)" }
-  :bees     => Paint { color: "#f3c33c", fine: "url(#fine-bees)", coarse: "url(#coarse-bees)" }
-  _         => Paint { color: "#d3f1ee", fine: "url(#fine-air)", coarse: "url(#coarse-air)" }
+  :water    => Paint { color: "#4fa8e0", coarse: "url(#coarse-water)" }
+  :soup     => Paint { color: "#e8823a", coarse: "url(#coarse-soup)" }
+  :fire     => Paint { color: "#e4483a", coarse: "url(#coarse-fire)" }
+  :snow     => Paint { color: "#b9cdf2", coarse: "url(#coarse-snow)" }
+  :feathers => Paint { color: "#f0c9dc", coarse: "url(#coarse-feathers)" }
+  :bees     => Paint { color: "#f3c33c", coarse: "url(#coarse-bees)" }
+  _         => Paint { color: "#d3f1ee", coarse: "url(#coarse-air)" }
 }
 
 // A motif is drawn on a grid of 100 by 100.
@@ -110,9 +110,15 @@ pub fn settled(frame: Frame, headroom: F64) -> Text {
     + " H{frame.x + corner} q{-corner} 0 {-corner} {-corner} Z"
 }
 
-// Returns the outline of a globe, which is round or has round corners.
-pub fn globe(frame: Frame, is_round: Bool) -> Text {
-  radius = min(frame.width, frame.height) * if is_round { 0.5 } else { 0.26 }
+// Returns the outline of a globe that hangs from the ceiling.
+pub fn globe(frame: Frame) -> Text { with_corners(frame, 0.5) }
+
+// Returns the outline of a dashed window, or of stuff that stands on the floor.
+pub fn rounded_box(frame: Frame) -> Text { with_corners(frame, 0.26) }
+
+// The corners' radius is `share` of the frame's shorter side.
+fn with_corners(frame: Frame, share: F64) -> Text {
+  radius = min(frame.width, frame.height) * share
   (across, down) = (frame.width - 2.0 * radius, frame.height - 2.0 * radius)
   arc = "a{radius} {radius} 0 0 1"
   "M{frame.x + radius} {frame.y} h{across} {arc} {radius} {radius} v{down} {arc} {-radius} {radius}"

@@ -42,10 +42,10 @@ pub fn days_lived(game: Game) -> List<Entry> {
 pub fn good_days(game: Game) -> Int { days_lived(game).count(entry => entry.went_well()) }
 
 // What came of an evening's statement, whose position is `index`.
-pub data Rebuilding { index: Size, is_set_aside: Bool, dropped: List<Fact>, taken_up: List<Fact> }
+pub data News { index: Size, is_set_aside: Bool, dropped: List<Fact>, taken_up: List<Fact> }
 
 // Returns the morning's news, unless nothing was said the evening before.
-pub fn overnight(morning: Day, game: Game) -> Rebuilding? {
+pub fn overnight(morning: Day, game: Game) -> News? {
   claim (result is none) == not game.evenings.any(day => Int(day) + 1 == Int(morning))
   claim if result is some(news) {
     game.evening_of(news.index) is some(yesterday)
@@ -61,7 +61,7 @@ pub fn overnight(morning: Day, game: Game) -> Rebuilding? {
   evening = try morning.previous()
   index = try game.said_on(evening)
   (before, after) = (home_on(evening, game), home_on(morning, game))
-  Rebuilding {
+  News {
     index,
     is_set_aside: after.hearing.reports[index] is not none,
     dropped: guesses_only_in(before.beliefs, after.beliefs),
