@@ -1,6 +1,6 @@
 import test_tabs { BrowserTab, css, open_blank_tab, open_tab, role, wait }
 import ../rules/helpers { Length, conversation, without_repeats }
-import ./player { arrive, arrive_having_said, go_on_to }
+import ./player { arrive, arrive_having_said, go_on_to, turn_to }
 
 with test_tabs
 
@@ -279,4 +279,31 @@ test "a spare's marks include what prompted an assumption, and not what was set 
   code = "ollo.cat-inside-snow.snow-inside-cat.you-needs-snow.snow-inside-bath.bath-bigger-cup"
   tab = open_sheet(code, "the cat")
   expect behind_spares(tab) == ["1", "3", "4", "Snow is inside the bed."]
+}
+
+test "a cat in three places has two spares, and an arrow for each copy" {
+  tab = open_sheet("ollo.cat-inside-bed.cat-inside-bath.cat-inside-cup", "the cat")
+  expect tab.has_text(
+    css(".spares"),
+    "That takes being in 3 places at once, so they made 2 spares.",
+  )
+  expect behind_spares(tab) == ["1", "2", "3"] and tab.count(css(".pointer")) == 3
+}
+
+test "stuff in three places has an arrow for each, but no spares" {
+  tab = open_sheet("ollo.soup-inside-cup.soup-inside-bath", "soup")
+  expect tab.count(css("[data-thing=soup]")) == 3 and tab.count(css(".pointer")) == 3
+  expect tab.count(css(".spares")) == 0
+}
+
+test "an evening's statement can make a spare without changing a guess" {
+  tab = open_sheet("thrum.cat-inside-cup.cup-inside-bed.monday-cat-inside-bed", "the cat")
+  expect tab.count(css("[data-thing=cat]")) == 1 and tab.count(css(".spares")) == 0
+  tab.click("Close")
+  turn_to(tab, "Tuesday")
+  expect tab.is_visible("No guess changed.") and tab.count(css("[data-thing=cat]")) == 2
+
+  tab.click("Why the cat?")
+  expect tab.has_text(css(".spares"), "1 spare.") and behind_spares(tab) == ["1", "2", "3"]
+  expect tab.texts(css(".said li:last-child :is(.disc, small)")) == ["3", "Said on Monday evening."]
 }
