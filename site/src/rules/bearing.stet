@@ -1,7 +1,7 @@
 // What bearing your statements had on a furnishing. A statement can change one without being cited
 // by any belief, by stopping a guess. So this compares you with a guest who said nothing.
 import ./beliefs { Beliefs, Step, knows }
-import ./evidence { findings, sources }
+import ./evidence { findings, premises_behind }
 import ./hearing { hear_all, set_aside_is_ignored }
 import ./home { Home }
 import ./instincts { fill_gaps }
@@ -64,8 +64,9 @@ pub spec fn is_only_in(beliefs: Beliefs, others: Beliefs, guess: Fact) -> Bool {
 
 // Returns the premises behind the beliefs about a thing, and then any others behind its spares.
 pub fn grounds_for(thing: Thing, steps: [Step]) -> List<Step> {
-  argued_from = sources(steps, findings(steps, thing))
-  argued_from + sources(steps, placings(steps, thing)).filter(step => not argued_from.has(step))
+  argued_from = premises_behind(steps, findings(steps, thing))
+  argued_from
+    + premises_behind(steps, placings(steps, thing)).filter(step => not argued_from.has(step))
 }
 
 pub fn bearing_on(thing: Thing, home: Home) -> Bearing {
@@ -99,7 +100,8 @@ pub fn bearing_on(thing: Thing, home: Home) -> Bearing {
     }
   }
 
-  // The statements are those argued from and those responsible, each once and in the order sent.
+  // The statements are those argued from, those behind its spares and those responsible, each once
+  // and in the order sent.
   claim every index: Size {
     result.statements.has(index)
       == (grounds_for(thing, home.beliefs.steps).any(step => step.reason == :told(index))

@@ -43,7 +43,7 @@ pub fn trace(steps: [Step], goals: [Size]) -> List<Size> {
 }
 
 // Returns the statements and assumptions that the goals rest on, in the order they were adopted.
-pub fn sources(steps: [Step], goals: [Size]) -> List<Step> {
+pub fn premises_behind(steps: [Step], goals: [Size]) -> List<Step> {
   claim every step in result { step.is_premise() }
   claim every position in trace(steps, goals) {
     not steps[position].is_premise() or result.has(steps[position])
@@ -73,9 +73,9 @@ pub fn findings(steps: [Step], thing: Thing) -> List<Size> {
 }
 
 // Fewer goals rest on no more than all of them do.
-pub proof fn sources_within(steps: [Step], some_goals: [Size], goals: [Size]) {
+pub proof fn premises_within(steps: [Step], some_goals: [Size], goals: [Size]) {
   require is_argument(steps) and every goal in some_goals { goals.has(goal) }
-  claim every step in sources(steps, some_goals) { sources(steps, goals).has(step) }
+  claim every step in premises_behind(steps, some_goals) { premises_behind(steps, goals).has(step) }
 
   prove every position in trace(steps, some_goals) { trace(steps, goals).has(position) } by {
     traces_within(steps, some_goals, goals, position)

@@ -1,6 +1,6 @@
 // Proves that a sheet can be trusted when it says that nothing you said had any bearing.
 import ./bearing { bearing_on, beliefs_after, is_only_in }
-import ./evidence { findings, sources, trace }
+import ./evidence { findings, premises_behind, trace }
 import ./home { Home }
 import ./instincts { Instinct }
 import ./room { fitted_out_alike, is_fitted_out_alike, is_fitting, furnish }
@@ -35,7 +35,7 @@ pub proof fn is_as_for_silent_guest(thing: Thing, home: Home, silent: Home) {
   }
 
   prove (bearing.given_up + bearing.new).is_empty()
-  prove every step in sources(home.beliefs.steps, findings(home.beliefs.steps, thing)) {
+  prove every step in premises_behind(home.beliefs.steps, findings(home.beliefs.steps, thing)) {
     if step.reason is :told(index) { bearing.statements.has(index) }
   }
 
@@ -54,7 +54,7 @@ pub proof fn is_as_for_silent_guest(thing: Thing, home: Home, silent: Home) {
 spec fn is_guess(home: Home, fact: Fact) -> Bool { home.instincts.any(it => it.guess == fact) }
 
 spec fn cites_no_statement(thing: Thing, home: Home) -> Bool {
-  every step in sources(home.beliefs.steps, findings(home.beliefs.steps, thing)) {
+  every step in premises_behind(home.beliefs.steps, findings(home.beliefs.steps, thing)) {
     step.reason is not :told(_)
   }
 }

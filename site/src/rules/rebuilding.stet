@@ -1,6 +1,6 @@
-// Proves that the sources which a furnishing shows are enough to produce it.
+// Proves that the premises which a furnishing shows are enough to produce it.
 import ./beliefs { Beliefs, Step, knows }
-import ./evidence { findings, sources, trace }
+import ./evidence { findings, premises_behind, trace }
 import ./room { depends_only_on_findings, furnish }
 import ./words { Fact, Thing }
 
@@ -8,13 +8,14 @@ spec fn has_premise(steps: [Step], fact: Fact) -> Bool {
   steps.any(step => step.is_premise() and step.fact == fact)
 }
 
-// Anyone who's given just those sources, in any order, builds the same furnishing again.
-pub proof fn sources_are_enough(thing: Thing, beliefs: Beliefs, again: Beliefs) {
+// Anyone who's given just those premises, in any order, builds the same furnishing again.
+pub proof fn premises_are_enough(thing: Thing, beliefs: Beliefs, again: Beliefs) {
   spec steps = beliefs.steps
 
-  require sources(steps, findings(steps, thing)) returns _
+  require premises_behind(steps, findings(steps, thing)) returns _
   require every fact: Fact {
-    has_premise(again.steps, fact) == has_premise(sources(steps, findings(steps, thing)), fact)
+    has_premise(again.steps, fact)
+      == has_premise(premises_behind(steps, findings(steps, thing)), fact)
   }
 
   claim furnish(thing, again.steps) == furnish(thing, steps)
@@ -32,7 +33,7 @@ pub proof fn sources_are_enough(thing: Thing, beliefs: Beliefs, again: Beliefs) 
 
 proof fn traced_is_known(beliefs: Beliefs, goals: [Size], other: Beliefs, position: Size) {
   require trace(beliefs.steps, goals).has(position)
-  require every step in sources(beliefs.steps, goals) { knows(other.steps, step.fact) }
+  require every step in premises_behind(beliefs.steps, goals) { knows(other.steps, step.fact) }
   decreases position
   claim knows(other.steps, beliefs.steps[position].fact)
 

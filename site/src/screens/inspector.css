@@ -27,7 +27,7 @@ li { margin: 0 }
   .disc { background: var(--paper); color: var(--ink) }
 }
 
-.source { display: grid; gap: 0.15rem; padding: 0.5rem 0.7rem; border-radius: 0.7rem; --picture: 1.8rem }
+.sheet-card { display: grid; gap: 0.15rem; padding: 0.5rem 0.7rem; border-radius: 0.7rem; --picture: 1.8rem }
 .claim { display: flex; align-items: center; gap: 0.5rem; font-weight: 600 }
 q { font: italic 1.05rem/1.25 var(--font-heading) }
 small { font-size: 0.8rem; color: #5d5478 }
@@ -35,7 +35,7 @@ small { font-size: 0.8rem; color: #5d5478 }
 
 /* What wasn't built is only an outline, where everything else is on paper. */
 .given-up {
-  .source { border: 1px dashed var(--muted-foreground) }
+  .sheet-card { border: 1px dashed var(--muted-foreground) }
   .words { color: var(--muted-foreground) }
   .disc { background: var(--paper); color: var(--ink) }
 }

@@ -5,7 +5,7 @@ import ../picture/layout { lay_out }
 import ../picture/pictograms { Pictogram, Pictured }
 import ../rules/home { Home }
 import ../rules/words { Thing, capitalized }
-import ../story/account { GivenUp, Source, account_for }
+import ../story/account { GivenUp, Card, account_for }
 import ../story/game { Game }
 import ../story/peoples { People }
 import ../story/week { Day }
@@ -14,8 +14,8 @@ import ../story/week { Day }
 pub view Inspector(thing: Thing, home: Home, game: Game, on.close) {
   live account = account_for(thing, home)
   live copies = lay_out(home.room).count(piece => piece.thing == thing)
-  live said = @account.sources.filter(source => source.assumption is none)
-  live assumed = @account.sources.filter(source => source.assumption is not none)
+  live said = @account.cards.filter(card => card.assumption is none)
+  live assumed = @account.cards.filter(card => card.assumption is not none)
 
   <dialog.Sheet
     side={:right}
@@ -57,37 +57,37 @@ pub view Inspector(thing: Thing, home: Home, game: Game, on.close) {
     }
     <h3 class="eyebrow">"From your statements"</h3>
     <ul class="said">
-      for source in @said {
-        <Card source={source} people={game.people} evening={evening_of(source, game)}/>
+      for card in @said {
+        <PremiseCard card={card} people={game.people} evening={evening_of(card, game)}/>
       }
     </ul>
     if @said.is_empty() { <p>"None. Nothing that you said had any bearing on it."</p> }
     <h3 class="eyebrow">"From their own nature"</h3>
     <ul class="assumed">
-      for source in @assumed { <Card source={source} people={game.people}/> }
+      for card in @assumed { <PremiseCard card={card} people={game.people}/> }
     </ul>
     if @assumed.is_empty() { <p>"Nothing. They assumed nothing about it."</p> }
   </dialog.Sheet>
 }
 
 // A game never repeats a statement, so a card's words say which one it is.
-fn evening_of(source: Source, game: Game) -> Day? {
-  game.evening_of(try game.statements.find_where(said => said == source.fact))
+fn evening_of(card: Card, game: Game) -> Day? {
+  game.evening_of(try game.statements.find_where(said => said == card.fact))
 }
 
 view Mark(mark: Str) {
   <span class="disc" class.lettered={mark.to_int() is none}>{mark}</span>
 }
 
-view Card(source: Source, people: People, evening: Day? = none) {
-  <li class="source paper">
+view PremiseCard(card: Card, people: People, evening: Day? = none) {
+  <li class="sheet-card paper">
     <div class="claim">
-      <Mark mark={source.mark}/>
-      <span class="words">{source.fact.sentence()}</span>
-      <Pictured fact={source.fact} people={people}/>
+      <Mark mark={card.mark}/>
+      <span class="words">{card.fact.sentence()}</span>
+      <Pictured fact={card.fact} people={people}/>
     </div>
     if evening is some(day) { <small>"Said on {day.label} evening."</small> }
-    if source.assumption is some(assumption) {
+    if card.assumption is some(assumption) {
       <q>{assumption.nature}</q>
       <small>
         "They didn't know {assumption.gap}"
@@ -102,7 +102,7 @@ view Card(source: Source, people: People, evening: Day? = none) {
 }
 
 view GivenUpCard(guess: GivenUp, people: People) {
-  <li class="source">
+  <li class="sheet-card">
     <div class="claim">
       <s class="words">{guess.fact.sentence()}</s>
       <Pictured fact={guess.fact} people={people}/>

@@ -198,8 +198,8 @@ test "a sheet draws the whole of its account" (people: People, seed: u32, length
   tab.click("Why {thing.noun}?")
 
   account = account_for(thing, home)
-  numbered = account.sources.filter(it => it.mark.to_int() is not none)
-  lettered = account.sources.filter(it => it.mark.to_int() is none)
+  numbered = account.cards.filter(it => it.mark.to_int() is not none)
+  lettered = account.cards.filter(it => it.mark.to_int() is none)
   check_rows(tab, ".conclusions", account.conclusions.map(it => (it.fact.sentence(), it.marks)))
   check_rows(tab, ".given-up", account.given_up.map(it => (it.fact.sentence(), [it.responsible])))
   check_rows(tab, ".said", numbered.map(it => (it.fact.sentence(), [it.mark])))

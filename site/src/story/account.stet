@@ -1,7 +1,7 @@
 // A furnishing's account of itself: what the aliens concluded about it, and from what.
 import ../rules/bearing { Bearing, bearing_on, grounds_for }
 import ../rules/beliefs { Step, knows }
-import ../rules/evidence { findings, sources, sources_within }
+import ../rules/evidence { findings, premises_behind, premises_within }
 import ../rules/home { Home }
 import ../rules/spares { placings }
 import ../rules/words { Fact, Thing }
@@ -9,7 +9,7 @@ import ../rules/words { Fact, Thing }
 part account_proofs
 
 // `mark` is a statement's number, or a letter for an assumption.
-pub data Source { key mark: Text, fact: Fact, assumption: Assumption? }
+pub data Card { key mark: Text, fact: Fact, assumption: Assumption? }
 
 // If the guess is a new one about this furnishing, `responsible` marks the statement behind it.
 pub data Assumption { gap: Text, nature: Text, cue: Fact?, responsible: Text? }
@@ -17,20 +17,20 @@ pub data Assumption { gap: Text, nature: Text, cue: Fact?, responsible: Text? }
 // A guess that they'd have built for a silent guest, and the mark of the statement that stopped it.
 pub data GivenUp { key fact: Fact, responsible: Text }
 
-// `marks` names the sources that this one conclusion rests on.
+// `marks` names the cards that this one conclusion rests on.
 pub data Conclusion { key fact: Fact, marks: List<Text> }
 
-// `spare_marks` names the sources that put a solid's copies where they are, if it has spares.
+// `spare_marks` names the cards that put a solid's copies where they are, if it has spares.
 pub data Account {
   conclusions: List<Conclusion>,
   spare_marks: List<Text>,
   given_up: List<GivenUp>,
-  sources: List<Source>,
+  cards: List<Card>,
 }
 
 // Whether a card shows a premise. A statement has its number, counting from one. An assumption has
 // its instinct's reason and cue, and names the responsible statement just if it's a new guess.
-spec fn shows(card: Source, premise: Step, home: Home, bearing: Bearing) -> Bool {
+spec fn shows(card: Card, premise: Step, home: Home, bearing: Bearing) -> Bool {
   card.fact == premise.fact and match (premise.reason, card.assumption) {
     (:told(index), none) => card.mark == "{index + 1}"
     (:assumed(index, _), some(shown)) => index < home.instincts.size
@@ -44,7 +44,7 @@ spec fn shows(card: Source, premise: Step, home: Home, bearing: Bearing) -> Bool
   }
 }
 
-spec fn has_distinct_marks(cards: [Source]) -> Bool {
+spec fn has_distinct_marks(cards: [Card]) -> Bool {
   every later in 0..cards.size {
     every earlier in 0..later { cards[earlier].mark != cards[later].mark }
   }
@@ -54,12 +54,12 @@ spec fn has_distinct_marks(cards: [Source]) -> Bool {
 spec fn is_marked(
   conclusion: Conclusion,
   thing: Thing,
-  cards: [Source],
+  cards: [Card],
   home: Home,
   bearing: Bearing,
 ) -> Bool {
   steps = home.beliefs.steps
-  grounds = sources(steps, positions_of(conclusion.fact, thing, steps))
+  grounds = premises_behind(steps, positions_of(conclusion.fact, thing, steps))
   conclusion.marks.size == grounds.size and every i, premise in grounds {
     cards.any(card => card.mark == conclusion.marks[i] and shows(card, premise, home, bearing))
   }
@@ -69,7 +69,7 @@ spec fn is_marked(
 spec fn mark_just(
   marks: [Text],
   premises: [Step],
-  cards: [Source],
+  cards: [Card],
   home: Home,
   bearing: Bearing,
 ) -> Bool {
@@ -87,20 +87,20 @@ pub fn account_for(thing: Thing, home: Home) -> Account {
   spec believed = home.beliefs.steps
   spec found = bearing_on(thing, home)
   spec guesses = grounds_for(thing, believed).filter(it => it.reason is :assumed(_, _))
-  spec behind_spares = sources(believed, placings(believed, thing))
+  spec behind_spares = premises_behind(believed, placings(believed, thing))
 
   // The cards are the statements that had a bearing, in order, and then the traced assumptions.
-  claim result.sources.size == found.statements.size + guesses.size
+  claim result.cards.size == found.statements.size + guesses.size
   claim every i, index in found.statements {
-    result.sources[i]
-      == Source { mark: "{index + 1}", fact: home.hearing.statements[index], assumption: none }
+    result.cards[i]
+      == Card { mark: "{index + 1}", fact: home.hearing.statements[index], assumption: none }
   }
 
   claim every i, guess in guesses {
-    shows(result.sources[found.statements.size + i], guess, home, found)
+    shows(result.cards[found.statements.size + i], guess, home, found)
   }
 
-  claim has_distinct_marks(result.sources)
+  claim has_distinct_marks(result.cards)
 
   // Each given-up guess has the number of the responsible statement.
   claim result.given_up.size == found.given_up.size
@@ -108,7 +108,7 @@ pub fn account_for(thing: Thing, home: Home) -> Account {
     result.given_up[i] == GivenUp { fact: it.guess, responsible: "{it.statement + 1}" }
   }
 
-  // The conclusions are all that's believed about the thing, once each, marked with their sources.
+  // The conclusions are all that's believed about the thing, once each, marked with their premises.
   claim every fact: Fact {
     result.conclusions.any(it => it.fact == fact)
       == (fact.mentions(thing) and knows(believed, fact))
@@ -120,10 +120,10 @@ pub fn account_for(thing: Thing, home: Home) -> Account {
     }
   }
 
-  claim every it in result.conclusions { is_marked(it, thing, result.sources, home, found) }
+  claim every it in result.conclusions { is_marked(it, thing, result.cards, home, found) }
 
   // The spares have the mark of a card for each premise that they rest on, and no other mark.
-  claim mark_just(result.spare_marks, behind_spares, result.sources, home, found)
+  claim mark_just(result.spare_marks, behind_spares, result.cards, home, found)
 
   steps = home.beliefs.steps
   assumed = grounds_for(thing, steps).filter(premise => premise.reason is :assumed(_, _))
@@ -143,11 +143,11 @@ pub fn account_for(thing: Thing, home: Home) -> Account {
       fact: it.guess,
       responsible: number(it.statement),
     }),
-    sources: cards,
+    cards,
   }
 }
 
-fn cards_for(bearing: Bearing, assumed: [Step], home: Home) -> List<Source> {
+fn cards_for(bearing: Bearing, assumed: [Step], home: Home) -> List<Card> {
   proved require every step in assumed { step.reason is :assumed(_, _) }
   proved require every one in bearing.new {
     every other in bearing.new { one.guess != other.guess or one == other }
@@ -156,13 +156,13 @@ fn cards_for(bearing: Bearing, assumed: [Step], home: Home) -> List<Source> {
   claim are_cards_for(result, bearing, assumed, home)
 
   var cards = bearing.statements.map(index => {
-    Source { mark: number(index), fact: home.hearing.statements[index], assumption: none }
+    Card { mark: number(index), fact: home.hearing.statements[index], assumption: none }
   })
 
   for rank, guess in assumed {
     invariant are_cards_for(cards, bearing, assumed[..rank], home)
 
-    cards.push(Source {
+    cards.push(Card {
       mark: letter(rank),
       fact: guess.fact,
       assumption: assumption(guess, home, bearing),
@@ -175,12 +175,12 @@ fn cards_for(bearing: Bearing, assumed: [Step], home: Home) -> List<Source> {
 // The marks are in the same order as the cards.
 fn spare_marks_for(
   thing: Thing,
-  cards: [Source],
+  cards: [Card],
   bearing: Bearing,
   assumed: [Step],
   home: Home,
 ) -> List<Text> {
-  spec behind = sources(home.beliefs.steps, placings(home.beliefs.steps, thing))
+  spec behind = premises_behind(home.beliefs.steps, placings(home.beliefs.steps, thing))
 
   proved require are_cards_for(cards, bearing, assumed, home)
   proved require every premise in behind {
@@ -194,7 +194,7 @@ fn spare_marks_for(
   claim mark_just(result, behind, cards, home, bearing)
 
   steps = home.beliefs.steps
-  marks = marks_of(sources(steps, placings(steps, thing)), assumed)
+  marks = marks_of(premises_behind(steps, placings(steps, thing)), assumed)
   prove every i, premise in behind {
     cards.any(card => card.mark == marks[i] and shows(card, premise, home, bearing))
   } by {
@@ -234,12 +234,12 @@ fn conclusions_about(thing: Thing, steps: [Step], assumed: [Step]) -> List<Concl
   }
 
   claim every it in result {
-    are_marks_of(sources(steps, positions_of(it.fact, thing, steps)), it.marks, assumed)
+    are_marks_of(premises_behind(steps, positions_of(it.fact, thing, steps)), it.marks, assumed)
   }
 
   var conclusions = List<Conclusion>()
   for fact in facts_about(thing, steps) {
-    behind = sources(steps, positions_of(fact, thing, steps))
+    behind = premises_behind(steps, positions_of(fact, thing, steps))
     conclusions.push(Conclusion { fact, marks: marks_of(behind, assumed) })
   }
 
@@ -258,7 +258,7 @@ fn letter(rank: Size) -> Text { "{Char('A' + u8(rank))}" }
 
 fn mark(premise: Step, assumed: [Step]) -> Text {
   if premise.reason is :told(index) { return number(index) }
-  letter(assumed.find(premise) else panic("whatever is marked is among the furnishing's sources"))
+  letter(assumed.find(premise) else panic("whatever is marked has a card"))
 }
 
 fn assumption(premise: Step, home: Home, bearing: Bearing) -> Assumption? {

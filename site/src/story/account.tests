@@ -6,31 +6,31 @@ import ../rules/words { Statement }
 import ./peoples { People }
 import ./visits { home_of }
 
-test "a fact that was deduced and then said is one conclusion, with both sources" {
+test "a fact that was deduced and then said is one conclusion, with both marks" {
   home = home_of(:ollo, ["lamp inside you", "you bigger lamp"])
   conclusions = account_for(:lamp, home).conclusions.filter(it => it.fact == say("you bigger lamp"))
   expect conclusions.map(it => it.marks.join(" ")) == ["1 2"]
 }
 
-test "every source is used by a conclusion, a spare or a changed guess, and every mark names one" (
+test "every card is used by a conclusion, a spare or a changed guess, and every mark names one" (
   people: People,
   seed: u32,
 ) {
   home = people.build_home(conversation(seed))
   for thing, _ in home.room.furnishings {
     account = account_for(thing, home)
-    marks = account.sources.map(source => source.mark)
+    marks = account.cards.map(card => card.mark)
     expect not marks.is_empty() and Set.of(marks).size == marks.size
     used = account.conclusions.flat_map(it => it.marks)
       + account.spare_marks
       + account.given_up.map(it => it.responsible)
-      + account.sources.filter_map(it => it.assumption?.responsible)
+      + account.cards.filter_map(it => it.assumption?.responsible)
     expect Set.of(used) == Set.of(marks)
     expect marks.all(it => it[0] is '1'..='9' | 'A'..='Z')
   }
 }
 
-test "with each people, the sources on a sheet are enough to build its furnishing again" (
+test "with each people, the cards on a sheet are enough to build its furnishing again" (
   people: People,
   seed: u32,
   length: Length,
@@ -39,13 +39,13 @@ test "with each people, the sources on a sheet are enough to build its furnishin
   for thing, furnishing in home.room.furnishings {
     account = account_for(thing, home)
     traced = account.conclusions.flat_map(it => it.marks)
-    for cards in [account.sources, account.sources.filter(it => traced.has(it.mark))] {
+    for cards in [account.cards, account.cards.filter(it => traced.has(it.mark))] {
       expect furnish(thing, believing(cards.map(it => it.fact)).steps) == furnishing
     }
 
-    // Each conclusion also follows from just the sources that it's marked with.
+    // Each conclusion also follows from just the cards that it's marked with.
     for conclusion in account.conclusions {
-      cards = account.sources.filter(it => conclusion.marks.has(it.mark))
+      cards = account.cards.filter(it => conclusion.marks.has(it.mark))
       expect follows(conclusion.fact, cards.filter_map(it => Statement.of(it.fact)))
     }
   }
@@ -53,14 +53,14 @@ test "with each people, the sources on a sheet are enough to build its furnishin
 
 fn copies_of(thing: Thing, room: Room) -> Int { lay_out(room).count(it => it.thing == thing) }
 
-test "the sources on a solid's sheet are enough to build each of its spares again" (
+test "the cards on a solid's sheet are enough to build each of its spares again" (
   people: People,
   seed: u32,
   length: Length,
 ) {
   home = people.build_home(conversation(seed)[..length])
   for thing in home.room.furnishings.keys().filter(it => it.kind == :solid) {
-    again = build(believing(account_for(thing, home).sources.map(it => it.fact)))
+    again = build(believing(account_for(thing, home).cards.map(it => it.fact)))
     expect copies_of(thing, again) == copies_of(thing, home.room)
   }
 }
@@ -88,14 +88,14 @@ test "spares are marked with just what puts the copies where they are, and what 
       if it.reason is :assumed(_, cue) { cue } else { none }
     })
 
-    expected = placed + sources(steps, cues).map(it => it.fact)
-    expect expected.all(fact => account.sources.count(it => it.fact == fact) == 1)
+    expected = placed + premises_behind(steps, cues).map(it => it.fact)
+    expect expected.all(fact => account.cards.count(it => it.fact == fact) == 1)
     expect account.spare_marks
-      == account.sources.filter(it => expected.has(it.fact)).map(it => it.mark)
+      == account.cards.filter(it => expected.has(it.fact)).map(it => it.mark)
   }
 }
 
-fn numbers_on(account: Account) -> List<Int> { account.sources.filter_map(it => it.mark.to_int()) }
+fn numbers_on(account: Account) -> List<Int> { account.cards.filter_map(it => it.mark.to_int()) }
 
 test "a furnishing that lists no statement is fitted out as for a silent guest" (
   people: People,
@@ -167,8 +167,8 @@ test "the statements listed are those argued from and those responsible, once ea
     argued_from = marks.filter_map(it => it.to_int())
     responsible = turns.filter(it => it.guess.mentions(thing)).map(it => it.number)
     expect numbers_on(account) == Set.of(argued_from + responsible).keys().sorted()
-    for source in account.sources {
-      if source.mark.to_int() is some(number) { expect source.fact == said[number - 1] }
+    for card in account.cards {
+      if card.mark.to_int() is some(number) { expect card.fact == said[number - 1] }
     }
   }
 }
@@ -184,7 +184,7 @@ test "each given-up and new guess is on the sheets of the things it mentions, an
   for thing in Thing.all {
     account = account_for(thing, home)
     given_up = account.given_up.map(it => (it.fact, it.responsible, false))
-    new = account.sources.filter_map(it => (it.fact, try it.assumption?.responsible, true))
+    new = account.cards.filter_map(it => (it.fact, try it.assumption?.responsible, true))
     expected =
       turns.filter(it => it.guess.mentions(thing)).map(it => (it.guess, "{it.number}", it.is_new))
     expect (given_up + new).size == expected.size and Set.of(given_up + new) == Set.of(expected)

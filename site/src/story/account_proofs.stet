@@ -15,13 +15,13 @@ spec fn are_marks_of(premises: [Step], marks: [Text], assumed: [Step]) -> Bool {
     and every i, premise in premises { is_mark_of(premise, marks[i], assumed) }
 }
 
-spec fn are_cards_for(cards: [Source], bearing: Bearing, assumed: [Step], home: Home) -> Bool {
+spec fn are_cards_for(cards: [Card], bearing: Bearing, assumed: [Step], home: Home) -> Bool {
   said = bearing.statements
   cards.size == said.size + assumed.size
     and (every i, index in said {
       index < home.hearing.statements.size
         and cards[i]
-          == Source { mark: "{index + 1}", fact: home.hearing.statements[index], assumption: none }
+          == Card { mark: "{index + 1}", fact: home.hearing.statements[index], assumption: none }
     })
     and (every i, guess in assumed {
       is_letter(cards[said.size + i].mark, i) and shows(cards[said.size + i], guess, home, bearing)
@@ -31,7 +31,7 @@ spec fn are_cards_for(cards: [Source], bearing: Bearing, assumed: [Step], home: 
 proof fn marks_name_cards(
   conclusion: Conclusion,
   thing: Thing,
-  cards: [Source],
+  cards: [Card],
   bearing: Bearing,
   assumed: [Step],
   home: Home,
@@ -40,8 +40,8 @@ proof fn marks_name_cards(
   spec goals = positions_of(conclusion.fact, thing, steps)
 
   require are_cards_for(cards, bearing, assumed, home)
-  require are_marks_of(sources(steps, goals), conclusion.marks, assumed)
-  require every premise in sources(steps, findings(steps, thing)) {
+  require are_marks_of(premises_behind(steps, goals), conclusion.marks, assumed)
+  require every premise in premises_behind(steps, findings(steps, thing)) {
     if premise.reason is :told(index) {
       bearing.statements.has(index)
     } else {
@@ -51,8 +51,8 @@ proof fn marks_name_cards(
 
   claim is_marked(conclusion, thing, cards, home, bearing)
 
-  sources_within(steps, goals, findings(steps, thing))
-  prove every i, premise in sources(steps, goals) {
+  premises_within(steps, goals, findings(steps, thing))
+  prove every i, premise in premises_behind(steps, goals) {
     cards.any(card => card.mark == conclusion.marks[i] and shows(card, premise, home, bearing))
   } by {
     has_card(premise, conclusion.marks[i], cards, bearing, assumed, home)
@@ -62,7 +62,7 @@ proof fn marks_name_cards(
 proof fn has_card(
   premise: Step,
   text: Str,
-  cards: [Source],
+  cards: [Card],
   bearing: Bearing,
   assumed: [Step],
   home: Home,
@@ -78,7 +78,7 @@ proof fn has_card(
   claim cards.any(card => card.mark == text and shows(card, premise, home, bearing))
 }
 
-proof fn marks_differ(cards: [Source], bearing: Bearing, assumed: [Step], home: Home) {
+proof fn marks_differ(cards: [Card], bearing: Bearing, assumed: [Step], home: Home) {
   spec said = bearing.statements
 
   require are_cards_for(cards, bearing, assumed, home)

@@ -1,6 +1,6 @@
 // What the aliens send back: what they made of each statement, and questions that hint at mistakes.
 import ../rules/beliefs { Contradiction, Step }
-import ../rules/evidence { sources }
+import ../rules/evidence { premises_behind }
 import ../rules/hearing { hear_all, report_is_final }
 import ../rules/home { Home }
 import ../rules/words { Fact, Statement }
@@ -103,7 +103,7 @@ fn is_old_news(said: Fact, known: [Step]) -> Bool {
 }
 
 fn explain(found: Contradiction, index: Size) -> Verdict {
-  against = sources(found.steps, [found.first, found.second]).filter_map(step => {
+  against = premises_behind(found.steps, [found.first, found.second]).filter_map(step => {
     :told(position) = step.reason else return none
     if position == index { none } else { position }
   })
