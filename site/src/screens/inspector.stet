@@ -1,7 +1,6 @@
 // The sheet that shows why a furnishing is the way it is.
 import icons { Icon }
 import widgets/dialog
-import ../picture/layout { lay_out }
 import ../picture/pictograms { Pictogram, Pictured }
 import ../rules/home { Home }
 import ../rules/words { Thing, capitalized }
@@ -13,7 +12,6 @@ import ../story/week { Day }
 // `home` is one of the game's days' rooms.
 pub view Inspector(thing: Thing, home: Home, game: Game, on.close) {
   live account = account_for(thing, home)
-  live copies = lay_out(home.room).count(piece => piece.thing == thing)
   live said = @account.cards.filter(card => card.assumption is none)
   live assumed = @account.cards.filter(card => card.assumption is not none)
 
@@ -41,12 +39,12 @@ pub view Inspector(thing: Thing, home: Home, game: Game, on.close) {
       }
     </ul>
     if @account.conclusions.is_empty() { <p>"Nothing at all, so they left it bare."</p> }
-    if thing.kind == :solid and @copies > 1 {
+    if @account.spares is some(spares) {
       <p class="spares">
-        "That takes being in {@copies} places at once, so they made {(@copies - 1).with_noun("spare", "spares")}"
+        "That takes being in {spares.copies} places at once, so they made {(spares.copies - 1).with_noun("spare", "spares")}"
         if thing == :you { ", out of wool." } else { "." }
         <span class="sr-only">" From "</span>
-        for mark in @account.spare_marks { <Mark mark={mark}/> }
+        for mark in spares.marks { <Mark mark={mark}/> }
       </p>
     }
     if not @account.given_up.is_empty() {

@@ -207,7 +207,7 @@ test "a sheet draws the whole of its account" (people: People, seed: u32, length
     (it.fact.sentence(), [some(it.mark), it.assumption?.responsible].filter_map(mark => mark))
   }))
 
-  expect tab.texts(css(".spares .disc")) == account.spare_marks
+  expect tab.texts(css(".spares .disc")) == (account.spares?.marks else [])
   expect tab.texts(css(".assumed q")) == lettered.filter_map(it => it.assumption?.nature)
   expect tab.is_visible(no_bearing) == numbered.is_empty()
   expect tab.is_visible("Nothing. They assumed nothing about it.") == lettered.is_empty()

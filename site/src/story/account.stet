@@ -3,7 +3,7 @@ import ../rules/bearing { Bearing, bearing_on, grounds_for }
 import ../rules/beliefs { Step, knows }
 import ../rules/evidence { findings, premises_behind, premises_within }
 import ../rules/home { Home }
-import ../rules/spares { placings }
+import ../rules/spares { copy_count, has_spares, placings }
 import ../rules/words { Fact, Thing }
 
 part account_proofs
@@ -20,10 +20,12 @@ pub data GivenUp { key fact: Fact, responsible: Text }
 // `marks` names the cards that this one conclusion rests on.
 pub data Conclusion { key fact: Fact, marks: List<Text> }
 
-// `spare_marks` names the cards that put a solid's copies where they are, if it has spares.
+// `copies` counts the original too, and `marks` names the cards that put them where they are.
+pub data Spares { copies: Int, marks: List<Text> }
+
 pub data Account {
   conclusions: List<Conclusion>,
-  spare_marks: List<Text>,
+  spares: Spares?,
   given_up: List<GivenUp>,
   cards: List<Card>,
 }
@@ -122,15 +124,25 @@ pub fn account_for(thing: Thing, home: Home) -> Account {
 
   claim every it in result.conclusions { is_marked(it, thing, result.cards, home, found) }
 
-  // The spares have the mark of a card for each premise that they rest on, and no other mark.
-  claim mark_just(result.spare_marks, behind_spares, result.cards, home, found)
+  // It tells of spares just if there are some. They have the mark of a card for each premise that
+  // they rest on, and no other mark.
+  claim (result.spares is not none) == has_spares(thing, believed)
+  claim if result.spares is some(it) {
+    mark_just(it.marks, behind_spares, result.cards, home, found)
+  }
 
   steps = home.beliefs.steps
   assumed = grounds_for(thing, steps).filter(premise => premise.reason is :assumed(_, _))
   bearing = bearing_on(thing, home)
   cards = cards_for(bearing, assumed, home)
   conclusions = conclusions_about(thing, steps, assumed)
-  spare_marks = spare_marks_for(thing, cards, bearing, assumed, home)
+  spares = if has_spares(thing, steps) {
+    marks = spare_marks_for(thing, cards, bearing, assumed, home)
+    some(Spares { copies: copy_count(thing, home.room), marks })
+  } else {
+    none
+  }
+
   proof marks_differ(cards, bearing, assumed, home)
   prove every it in conclusions { is_marked(it, thing, cards, home, bearing) } by {
     marks_name_cards(it, thing, cards, bearing, assumed, home)
@@ -138,7 +150,7 @@ pub fn account_for(thing: Thing, home: Home) -> Account {
 
   Account {
     conclusions,
-    spare_marks,
+    spares,
     given_up: bearing.given_up.map(it => GivenUp {
       fact: it.guess,
       responsible: number(it.statement),

@@ -12,6 +12,8 @@ test "a fact that was deduced and then said is one conclusion, with both marks" 
   expect conclusions.map(it => it.marks.join(" ")) == ["1 2"]
 }
 
+fn spare_marks_on(account: Account) -> List<Text> { account.spares?.marks else [] }
+
 test "every card is used by a conclusion, a spare or a changed guess, and every mark names one" (
   people: People,
   seed: u32,
@@ -22,7 +24,7 @@ test "every card is used by a conclusion, a spare or a changed guess, and every 
     marks = account.cards.map(card => card.mark)
     expect not marks.is_empty() and Set.of(marks).size == marks.size
     used = account.conclusions.flat_map(it => it.marks)
-      + account.spare_marks
+      + spare_marks_on(account)
       + account.given_up.map(it => it.responsible)
       + account.cards.filter_map(it => it.assumption?.responsible)
     expect Set.of(used) == Set.of(marks)
@@ -65,6 +67,28 @@ test "the cards on a solid's sheet are enough to build each of its spares again"
   }
 }
 
+test "a sheet tells of spares just when a solid is drawn more than once, and counts every copy" (
+  people: People,
+  seed: u32,
+  length: Length,
+) {
+  home = people.build_home(conversation(seed)[..length])
+  for thing in Thing.all {
+    drawn = copies_of(thing, home.room)
+    expected = if thing.kind == :solid and drawn > 1 { some(drawn) } else { none }
+    expect account_for(thing, home).spares?.copies == expected
+  }
+}
+
+test "the spares of a solid's holders multiply its own" {
+  said = [
+    "cat inside cup", "cat inside lamp", "cup inside bed", "cup inside bath", "bed inside water",
+    "water inside room", "water inside bath",
+  ]
+  home = home_of(:ollo, said)
+  expect account_for(:cat, home).spares?.copies == 4 and copies_of(:cat, home.room) == 4
+}
+
 // This model walks outward through the built room, and owes nothing to what was deduced.
 fn ways_out(thing: Thing, room: Room) -> List<Fact> {
   holders = room.furnishings.get(thing)?.holders else []
@@ -90,7 +114,7 @@ test "spares are marked with just what puts the copies where they are, and what 
 
     expected = placed + premises_behind(steps, cues).map(it => it.fact)
     expect expected.all(fact => account.cards.count(it => it.fact == fact) == 1)
-    expect account.spare_marks
+    expect spare_marks_on(account)
       == account.cards.filter(it => expected.has(it.fact)).map(it => it.mark)
   }
 }
@@ -163,7 +187,7 @@ test "the statements listed are those argued from and those responsible, once ea
   turns = turns_in(people, said)
   for thing in Thing.all {
     account = account_for(thing, home)
-    marks = account.conclusions.flat_map(it => it.marks) + account.spare_marks
+    marks = account.conclusions.flat_map(it => it.marks) + spare_marks_on(account)
     argued_from = marks.filter_map(it => it.to_int())
     responsible = turns.filter(it => it.guess.mentions(thing)).map(it => it.number)
     expect numbers_on(account) == Set.of(argued_from + responsible).keys().sorted()
