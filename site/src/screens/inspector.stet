@@ -4,7 +4,8 @@ import widgets/dialog
 import ../picture/pictograms { Pictogram, Pictured }
 import ../rules/home { Home }
 import ../rules/words { Thing, capitalized }
-import ../story/account { GivenUp, Card, account_for }
+import ../story/account { GivenUp, account_for }
+import ../story/cards { Card }
 import ../story/game { Game }
 import ../story/peoples { People }
 import ../story/week { Day }

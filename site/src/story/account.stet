@@ -5,14 +5,7 @@ import ../rules/evidence { findings, premises_behind, premises_within }
 import ../rules/home { Home }
 import ../rules/spares { copy_count, has_spares, placings }
 import ../rules/words { Fact, Thing }
-
-part account_proofs
-
-// `mark` is a statement's number, or a letter for an assumption.
-pub data Card { key mark: Text, fact: Fact, assumption: Assumption? }
-
-// If the guess is a new one about this furnishing, `responsible` marks the statement behind it.
-pub data Assumption { gap: Text, nature: Text, cue: Fact?, responsible: Text? }
+import ./cards { Card, Deck, has_distinct_marks, number, shows }
 
 // A guess that they'd have built for a silent guest, and the mark of the statement that stopped it.
 pub data GivenUp { key fact: Fact, responsible: Text }
@@ -28,28 +21,6 @@ pub data Account {
   spares: Spares?,
   given_up: List<GivenUp>,
   cards: List<Card>,
-}
-
-// Whether a card shows a premise. A statement has its number, counting from one. An assumption has
-// its instinct's reason and cue, and names the responsible statement just if it's a new guess.
-spec fn shows(card: Card, premise: Step, home: Home, bearing: Bearing) -> Bool {
-  card.fact == premise.fact and match (premise.reason, card.assumption) {
-    (:told(index), none) => card.mark == "{index + 1}"
-    (:assumed(index, _), some(shown)) => index < home.instincts.size
-      and shown.nature == home.instincts[index].nature
-      and shown.cue == home.instincts[index].cue
-      and (shown.responsible is none) == not bearing.new.any(it => it.guess == card.fact)
-      and every it in bearing.new {
-        it.guess != card.fact or shown.responsible == "{it.statement + 1}"
-      }
-    else => false
-  }
-}
-
-spec fn has_distinct_marks(cards: [Card]) -> Bool {
-  every later in 0..cards.size {
-    every earlier in 0..later { cards[earlier].mark != cards[later].mark }
-  }
 }
 
 // Whether a conclusion has the mark of a card for each premise that it rests on, and no other mark.
@@ -131,89 +102,35 @@ pub fn account_for(thing: Thing, home: Home) -> Account {
     mark_just(it.marks, behind_spares, result.cards, home, found)
   }
 
-  steps = home.beliefs.steps
-  assumed = grounds_for(thing, steps).filter(premise => premise.reason is :assumed(_, _))
   bearing = bearing_on(thing, home)
-  cards = cards_for(bearing, assumed, home)
-  conclusions = conclusions_about(thing, steps, assumed)
-  spares = if has_spares(thing, steps) {
-    marks = spare_marks_for(thing, cards, bearing, assumed, home)
-    some(Spares { copies: copy_count(thing, home.room), marks })
-  } else {
-    none
-  }
-
-  proof marks_differ(cards, bearing, assumed, home)
-  prove every it in conclusions { is_marked(it, thing, cards, home, bearing) } by {
-    marks_name_cards(it, thing, cards, bearing, assumed, home)
-  }
-
+  assumed = grounds_for(thing, home.beliefs.steps).filter(it => it.reason is :assumed(_, _))
+  deck = Deck(home, bearing, assumed)
   Account {
-    conclusions,
-    spares,
+    conclusions: conclusions_about(thing, deck),
+    spares: spares_of(thing, deck),
     given_up: bearing.given_up.map(it => GivenUp {
       fact: it.guess,
       responsible: number(it.statement),
     }),
-    cards,
+    cards: deck.cards,
   }
 }
 
-fn cards_for(bearing: Bearing, assumed: [Step], home: Home) -> List<Card> {
-  proved require every step in assumed { step.reason is :assumed(_, _) }
-  proved require every one in bearing.new {
-    every other in bearing.new { one.guess != other.guess or one == other }
+fn spares_of(thing: Thing, deck: Deck) -> Spares? {
+  spec believed = deck.home.beliefs.steps
+  spec behind = premises_behind(believed, placings(believed, thing))
+
+  proved require every premise in behind { deck.has_card_for(premise) }
+  claim (result is not none) == has_spares(thing, believed)
+  claim if result is some(it) {
+    mark_just(it.marks, behind, deck.cards, deck.home, deck.bearing)
   }
 
-  claim are_cards_for(result, bearing, assumed, home)
-
-  var cards = bearing.statements.map(index => {
-    Card { mark: number(index), fact: home.hearing.statements[index], assumption: none }
-  })
-
-  for rank, guess in assumed {
-    invariant are_cards_for(cards, bearing, assumed[..rank], home)
-
-    cards.push(Card {
-      mark: letter(rank),
-      fact: guess.fact,
-      assumption: assumption(guess, home, bearing),
-    })
-  }
-
-  cards
-}
-
-// The marks are in the same order as the cards.
-fn spare_marks_for(
-  thing: Thing,
-  cards: [Card],
-  bearing: Bearing,
-  assumed: [Step],
-  home: Home,
-) -> List<Text> {
-  spec behind = premises_behind(home.beliefs.steps, placings(home.beliefs.steps, thing))
-
-  proved require are_cards_for(cards, bearing, assumed, home)
-  proved require every premise in behind {
-    if premise.reason is :told(index) {
-      bearing.statements.has(index)
-    } else {
-      assumed.has(premise)
-    }
-  }
-
-  claim mark_just(result, behind, cards, home, bearing)
-
-  steps = home.beliefs.steps
-  marks = marks_of(premises_behind(steps, placings(steps, thing)), assumed)
-  prove every i, premise in behind {
-    cards.any(card => card.mark == marks[i] and shows(card, premise, home, bearing))
-  } by {
-    has_card(premise, marks[i], cards, bearing, assumed, home)
-  }
-
-  cards.map(card => card.mark).filter(text => marks.has(text))
+  steps = deck.home.beliefs.steps
+  if not has_spares(thing, steps) { return none }
+  marks = deck.marks_of(premises_behind(steps, placings(steps, thing)))
+  in_order_of_cards = deck.cards.map(card => card.mark).filter(mark => marks.has(mark))
+  Spares { copies: copy_count(thing, deck.home.room), marks: in_order_of_cards }
 }
 
 // Returns each fact once. What was built outright comes before what only follows from it.
@@ -239,56 +156,27 @@ fn positions_of(fact: Fact, thing: Thing, steps: [Step]) -> List<Size> {
   findings(steps, thing).filter(at => steps[at].fact == fact)
 }
 
-fn conclusions_about(thing: Thing, steps: [Step], assumed: [Step]) -> List<Conclusion> {
-  claim result.map(it => it.fact) == facts_about(thing, steps)
+fn conclusions_about(thing: Thing, deck: Deck) -> List<Conclusion> {
+  spec believed = deck.home.beliefs.steps
+
+  proved require every premise in premises_behind(believed, findings(believed, thing)) {
+    deck.has_card_for(premise)
+  }
+
+  claim result.map(it => it.fact) == facts_about(thing, believed)
   claim every fact: Fact {
-    result.any(it => it.fact == fact) == (fact.mentions(thing) and knows(steps, fact))
+    result.any(it => it.fact == fact) == (fact.mentions(thing) and knows(believed, fact))
   }
 
-  claim every it in result {
-    are_marks_of(premises_behind(steps, positions_of(it.fact, thing, steps)), it.marks, assumed)
-  }
+  claim every it in result { is_marked(it, thing, deck.cards, deck.home, deck.bearing) }
 
+  steps = deck.home.beliefs.steps
   var conclusions = List<Conclusion>()
   for fact in facts_about(thing, steps) {
-    behind = premises_behind(steps, positions_of(fact, thing, steps))
-    conclusions.push(Conclusion { fact, marks: marks_of(behind, assumed) })
+    positions = positions_of(fact, thing, steps)
+    proof premises_within(steps, positions, findings(steps, thing))
+    conclusions.push(Conclusion { fact, marks: deck.marks_of(premises_behind(steps, positions)) })
   }
 
   conclusions
-}
-
-fn marks_of(premises: [Step], assumed: [Step]) -> List<Text> {
-  claim are_marks_of(premises, result, assumed)
-
-  premises.map(premise => mark(premise, assumed))
-}
-
-fn number(statement: Size) -> Text { "{statement + 1}" }
-
-fn letter(rank: Size) -> Text { "{Char('A' + u8(rank))}" }
-
-fn mark(premise: Step, assumed: [Step]) -> Text {
-  if premise.reason is :told(index) { return number(index) }
-  letter(assumed.find(premise) else panic("whatever is marked has a card"))
-}
-
-fn assumption(premise: Step, home: Home, bearing: Bearing) -> Assumption? {
-  :assumed(index, _) = premise.reason else return none
-  instinct = home.instincts[index]
-  responsible =
-    bearing.new.first_where(it => it.guess == premise.fact).map(it => number(it.statement))
-  Assumption { gap: gap(premise.fact), nature: instinct.nature, cue: instinct.cue, responsible }
-}
-
-// Returns the question that a guess answers.
-fn gap(guess: Fact) -> Text {
-  (subject, object) = (guess.subject.noun, guess.object.noun)
-  match guess.relation {
-    :inside if guess.subject.kind == :stuff => "what fills {object}"
-    :inside => "where to keep {subject}"
-    :bigger => "which is bigger, {subject} or {object}"
-    :warmer => "which is warmer, {subject} or {object}"
-    :needs | :fears => "what {object} means to {subject}"
-  }
 }

@@ -234,11 +234,3 @@ test "of two statements that would each have stopped a guess, the one that did i
   expect given_up_on(:room, :ollo, said) == ["water is inside the room (1)"]
   expect given_up_on(:room, :ollo, said.reversed()) == ["water is inside the room (1)"]
 }
-
-test gap {
-  say("soup inside bed") => "what fills the bed"
-  say("cat inside cup")  => "where to keep the cat"
-  say("cup bigger you")  => "which is bigger, the cup or you"
-  say("room warmer you") => "which is warmer, the room or you"
-  say("you fears host")  => "what the host means to you"
-}
