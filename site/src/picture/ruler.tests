@@ -1,6 +1,7 @@
 import ../rules/words { Thing }
 import ../story/peoples { People }
-import ./frame { Frame }
+import ./frame { Frame, Point }
+import ./layout { Piece }
 
 // Frames are worked out in floating point, so an edge may be off by a rounding error.
 const slack = 0.001
@@ -10,6 +11,16 @@ pub fn surrounds(outer: Frame, inner: Frame) -> Bool {
     and inner.right() <= outer.right() + slack
     and inner.y >= outer.y - slack
     and inner.bottom() <= outer.bottom() + slack
+}
+
+pub fn contains(frame: Frame, point: Point) -> Bool {
+  frame.x - slack <= point.x <= frame.right() + slack
+    and frame.y - slack <= point.y <= frame.bottom() + slack
+}
+
+// Returns the last piece to be drawn whose frame has a point in it.
+pub fn top_piece_at(pieces: [Piece], point: Point) -> Piece? {
+  pieces.last_where(it => contains(it.frame, point))
 }
 
 // Returns the share of `frame` that `other` lies over.

@@ -4,20 +4,14 @@ import ../rules/helpers { Length, conversation, say, say_all, without_repeats }
 import ../rules/words { Fact, Statement, capitalized }
 import ../screens/player { arrive, arrive_having_said, days_marked_good, numbers_in, turn_to }
 import ../story/week { Day }
-import ./ruler { chin_of, share_under, surrounds, walls_of }
-
-with test_tabs
-
-fn drawn(thing: Thing) -> Text { "[data-thing={thing.name}]" }
-
-fn exists(tab: BrowserTab, selector: Str) -> Bool { tab.count(css(selector)) > 0 }
-
-fn frame_at(tab: BrowserTab, selector: Str) -> Frame {
-  placing = numbers_in(tab, "{selector} > .body", "transform")
-  Frame { x: placing[0], y: placing[1], width: placing[2] * 100.0, height: placing[2] * 100.0 }
+import ./frame { Point }
+import ./ruler { chin_of, contains, share_under, surrounds, top_piece_at, walls_of }
+import ./viewer {
+  DrawnArrow, arrow_at, box_of, cage_at, close_up_of, drawn, ends_of, exists, fittings_with,
+  frame_at, frame_of, open_on_desktop, open_on_phone, point_on, sheet_at, thermometer_of, thing_at,
 }
 
-fn frame_of(tab: BrowserTab, thing: Thing) -> Frame { frame_at(tab, "{drawn(thing)}:not(.spare)") }
+with test_tabs
 
 fn reading_of(tab: BrowserTab, thing: Thing) -> Int {
   tab.texts(css("[data-thermometer={thing.name}]"))[0].replace("−", "-").to_int()
@@ -35,7 +29,7 @@ fn places_of(thing: Thing, premises: [Fact]) -> List<Text> {
 }
 
 // Every container, hose and cage has to be there for every copy, with none left over.
-fn check_fittings(tab: BrowserTab, premises: [Fact]) {
+fn check_counts(tab: BrowserTab, premises: [Fact]) {
   things = Set.of(premises.flat_map(it => [it.subject, it.object]) + [Thing.room]).keys()
   places = things.flat_map(thing => places_of(thing, premises))
   for place in places { expect tab.count(css(place)) == 1 }
@@ -91,79 +85,43 @@ fn check_sizes(tab: BrowserTab, premises: [Fact], believed: [Fact]) {
   }
 }
 
-fn nozzle(tab: BrowserTab, hose: Str, end: Str) -> Frame {
-  circle = "{hose} > circle:{end}-of-type"
-  Frame {
-    x: numbers_in(tab, circle, "cx")[0],
-    y: numbers_in(tab, circle, "cy")[0],
-    width: 0.0,
-    height: 0.0,
-  }
-}
-
-fn cage_at(tab: BrowserTab, cage: Str) -> Frame {
-  [x, y, width] = ["x", "y", "width"].map(
-    name => numbers_in(tab, "{cage} > rect:first-of-type", name)[0]
-  ) else panic("there are three numbers")
-  Frame { x, y, width, height: numbers_in(tab, "{cage} > rect:last-of-type", "y")[0] + 7.0 - y }
-}
-
-// Returns the last piece to be drawn whose frame has a point in it.
-fn top_piece_at(pieces: [Piece], point: Frame) -> Piece? {
-  pieces.last_where(it => surrounds(it.frame, point))
-}
-
-// It isn't enough to count hoses and cages, since they might all be on one copy.
-fn check_attachments(tab: BrowserTab, premises: [Fact], pieces: [Piece]) {
-  var hoses: List<(Text, Frame, Frame)> = [], cages: List<(Text, Frame)> = []
-  for nth in 1..=tab.count(css(".fittings > *")) {
-    fitting = ".fittings > :nth-child({nth})"
-    if tab.attribute(css(fitting), "data-hose") is some(name) {
-      hoses.push((name, nozzle(tab, fitting, "first"), nozzle(tab, fitting, "last")))
-    } else if tab.attribute(css(fitting), "data-cage") is some(name) {
-      cages.push((name, cage_at(tab, fitting)))
-    }
-  }
-
-  tags = Thing.all
+// It isn't enough to count the hoses, since they might all be on one copy. Each end has to be on
+// its own thing, with no other thing or thermometer over it.
+fn check_hoses(tab: BrowserTab, premises: [Fact], pieces: [Piece]) {
+  hoses = fittings_with(tab, "data-hose").map(((name, hose)) => (name, ends_of(tab, hose)))
+  thermometers = Thing.all
     .filter(it => exists(tab, "[data-thermometer={it.name}]"))
     .map(it => thermometer_of(tab, it))
-  for (_, start, end) in hoses {
-    expect not tags.any(tag => surrounds(tag, start) or surrounds(tag, end))
+  for (_, (start, end)) in hoses {
+    expect not thermometers.any(it => contains(it, start) or contains(it, end))
   }
 
-  for fact in premises {
-    objects = pieces.filter(it => it.thing == fact.object).map(it => it.frame)
-    if fact.relation == :fears {
-      for frame in objects {
-        expect cages.any(
-          ((name, cage)) => name == fact.object.name
-            and surrounds(cage, frame)
-            and cage.width < frame.width + 20.0
-        )
-      }
-    } else if fact.relation == :needs {
-      for needy in pieces.filter(it => it.thing == fact.subject) {
-        expect hoses.any(((name, start, end)) => {
-          name == "{fact.object.name} to {fact.subject.name}"
-            and top_piece_at(pieces, start)?.thing == fact.object
-            and top_piece_at(pieces, end) == needy
-        })
-      }
+  for fact in premises.filter(it => it.relation == :needs) {
+    for needy in pieces.filter(it => it.thing == fact.subject) {
+      expect hoses.any(((name, (start, end))) => {
+        name == "{fact.object.name} to {fact.subject.name}"
+          and top_piece_at(pieces, start)?.thing == fact.object
+          and top_piece_at(pieces, end) == needy
+      })
     }
   }
 }
 
-fn thermometer_of(tab: BrowserTab, thing: Thing) -> Frame {
-  tag = ".thermometer:has([data-thermometer={thing.name}])"
-  middle = numbers_in(tab, tag, "transform")
-  [x, y, width, height] = ["x", "y", "width", "height"].map(
-    name => numbers_in(tab, "{tag} > rect", name)[0]
-  ) else panic("there are four numbers")
-  Frame { x: middle[0] + x, y: middle[1] + y, width, height }
+// It isn't enough to count the cages, since they might all be on one copy.
+fn check_cages(tab: BrowserTab, premises: [Fact], pieces: [Piece]) {
+  cages = fittings_with(tab, "data-cage").map(((name, cage)) => (name, cage_at(tab, cage)))
+  for fact in premises.filter(it => it.relation == :fears) {
+    for feared in pieces.filter(it => it.thing == fact.object) {
+      expect cages.any(((name, cage)) => {
+        name == fact.object.name
+          and surrounds(cage, feared.frame)
+          and cage.width < feared.frame.width + 20.0
+      })
+    }
+  }
 }
 
-fn check_warmth(tab: BrowserTab, believed: [Fact]) {
+fn check_thermometers(tab: BrowserTab, believed: [Fact]) {
   compared = believed.filter(it => it.relation == :warmer)
   things = Set.of(compared.flat_map(it => [it.subject, it.object])).keys()
   readings = Map.of(things, thing => (thing, reading_of(tab, thing)))
@@ -171,10 +129,10 @@ fn check_warmth(tab: BrowserTab, believed: [Fact]) {
   expect tab.count(css(".thermometer")) == things.size
 
   // Every reading is in the picture, and clear of the others.
-  tags = things.map(thing => thermometer_of(tab, thing))
-  for index, tag in tags {
-    expect surrounds(whole, tag)
-    for earlier in tags[..index] { expect share_under(earlier, tag) == 0.0 }
+  frames = things.map(thing => thermometer_of(tab, thing))
+  for index, frame in frames {
+    expect surrounds(whole, frame)
+    for earlier in frames[..index] { expect share_under(earlier, frame) == 0.0 }
   }
 }
 
@@ -200,11 +158,13 @@ fn check_drawing(people: People, statements: [Statement]) {
   home = people.build_home(statements)
   steps = home.beliefs.steps
   premises = steps.filter(step => step.is_premise()).map(step => step.fact)
-  check_fittings(tab, premises)
-  check_attachments(tab, premises, lay_out(home.room))
-  check_faces(tab, lay_out(home.room), people)
-  check_sizes(tab, premises, steps.map(step => step.fact))
-  check_warmth(tab, steps.map(step => step.fact))
+  (believed, pieces) = (steps.map(step => step.fact), lay_out(home.room))
+  check_counts(tab, premises)
+  check_hoses(tab, premises, pieces)
+  check_cages(tab, premises, pieces)
+  check_faces(tab, pieces, people)
+  check_sizes(tab, premises, believed)
+  check_thermometers(tab, believed)
 }
 
 test "the drawing shows all that was said or assumed, on every copy, and nothing else" (
@@ -239,21 +199,19 @@ test "the drawing has no hose, cage or filling that nobody thought of" {
   expect tab.texts(css("[data-thermometer]")) == ["−2", "+2", "0"]
 }
 
-test "a hose ends on the two things that it joins, and a cage stands round what's feared" {
+test "a hose ends on the two things that it joins" {
   tab = arrive_having_said(:ollo, ["lamp needs cat", "you needs host", "cup fears bath"])
-  for (end, thing) in [("first", Thing.cat), ("last", Thing.lamp)] {
-    nozzle = "[data-hose='cat to lamp'] circle:{end}-of-type"
-    frame = frame_of(tab, thing)
-    expect frame.x < numbers_in(tab, nozzle, "cx")[0] < frame.right()
-    expect frame.y < numbers_in(tab, nozzle, "cy")[0] < frame.bottom()
+  (start, end) = ends_of(tab, "[data-hose='cat to lamp']")
+  for (point, frame) in [(start, frame_of(tab, :cat)), (end, frame_of(tab, :lamp))] {
+    expect frame.x < point.x < frame.right() and frame.y < point.y < frame.bottom()
   }
+}
 
-  bath = frame_of(tab, :bath)
-  lid = ["x", "y", "width"].map(
-    name => numbers_in(tab, "[data-cage=bath] > rect:first-of-type", name)[0]
-  )
-  expect bath.x - 10.0 < lid[0] < bath.x and bath.y - 10.0 < lid[1] < bath.y
-  expect bath.width < lid[2] < bath.width + 20.0
+test "a cage stands round what's feared" {
+  tab = arrive_having_said(:ollo, ["lamp needs cat", "you needs host", "cup fears bath"])
+  (bath, cage) = (frame_of(tab, :bath), cage_at(tab, "[data-cage=bath]"))
+  expect bath.x - 10.0 < cage.x < bath.x and bath.y - 10.0 < cage.y < bath.y
+  expect bath.width < cage.width < bath.width + 20.0
 }
 
 test "two fillings of one small cup both have thermometers that can be read" {
@@ -330,18 +288,21 @@ test "the Thrum's bath and lamp are a tenth of the picture, and keep their filli
   expect exists(tab, "[data-thing=bed] > [data-thing=host]") and frame_of(tab, :host).width < 100.0
 }
 
+fn points_from_above(arrow: DrawnArrow, frame: Frame) -> Bool {
+  (arrow.tip.x - frame.middle_x()).abs() < 0.01
+    and frame.y - 10.0 < arrow.tip.y < frame.y
+    and contains(frame, arrow.target)
+}
+
 // The day's close-up has to show all of its furnishing, and the arrow has to be just over it.
 fn check_spotlight(tab: BrowserTab, day: Day) {
   turn_to(tab, day.label)
-  frame = frame_of(tab, day.thing)
-  [x, y, width, height] = numbers_in(tab, ".close-up", "viewBox") else panic("not a rectangle")
-  crop = Frame { x, y, width, height }
-  expect surrounds(crop, frame) and surrounds(whole, crop) and width < frame.width * 1.5
+  (frame, close_up) = (frame_of(tab, day.thing), close_up_of(tab))
+  expect surrounds(close_up, frame) and surrounds(whole, close_up)
+  expect close_up.width < frame.width * 1.5
 
-  // The arrow is 28 tall, and bobs up by 7.
-  tip = numbers_in(tab, "[data-pointer={day.thing.name}]", "transform")
-  expect (tip[0] - frame.middle_x()).abs() < 0.01 and frame.y - 10.0 < tip[1] < frame.y
-  expect tip[1] >= 35.0
+  arrow = arrow_at(tab, "[data-pointer={day.thing.name}]")
+  expect points_from_above(arrow, frame) and surrounds(whole, arrow.sweep)
 }
 
 test "the close-up and the arrow find the Varrow's larger bed, and the week is no better" {
@@ -359,7 +320,7 @@ test "a larger lamp has its cage, hose and thermometer" {
   tab = open_tab("/?room=thrum.lamp-needs-fire.lamp-warmer-cat.cat-fears-lamp")
   lamp = frame_of(tab, :lamp)
   expect lamp.width >= 100.0 and surrounds(cage_at(tab, "[data-cage=lamp]"), lamp)
-  expect surrounds(lamp, nozzle(tab, "[data-hose='fire to lamp']", "last"))
+  expect contains(lamp, ends_of(tab, "[data-hose='fire to lamp']").1)
   expect share_under(thermometer_of(tab, :lamp), lamp) > 0.0
 }
 
@@ -381,26 +342,6 @@ test "the close-up and the arrow find a lamp that's nearly as tall as the room" 
   for day in Day.all.filter(it => it.thing != :room) { check_spotlight(tab, day) }
 }
 
-// Touches a point of a solid's square, in percents, and returns the title of the sheet that opens.
-fn sheet_at(tab: BrowserTab, thing: Thing, across: F64, down: F64) -> Text {
-  point = frame_of(tab, thing).part(Frame { x: across, y: down, width: 0.0, height: 0.0 })
-  tab.finger_down(css(".room-picture"), point.x, point.y)
-  tab.finger_up()
-  title = tab.texts(css(".inspector h2")).first() else return "nothing"
-  tab.click("Close")
-  wait(1s)
-  title
-}
-
-fn open_on_phone(code: Str) -> BrowserTab {
-  tab = open_blank_tab()
-  tab.add_touch_screen()
-  tab.set_reduced_motion(true)
-  tab.resize(390, 800)
-  tab.visit("/?room={code}")
-  tab
-}
-
 test "on a phone, the cup is a tenth of the picture, and a tap on its handle opens its sheet" {
   set_time_limit(120s)
   tab = open_on_phone("varrow.soup-inside-cup")
@@ -414,72 +355,33 @@ test "on a phone, the cup is a tenth of the picture, and a tap on its handle ope
   expect not tab.overflows_horizontally(css("html"))
 
   // These are the handle, the hole in it, an empty corner and the soup.
-  expect sheet_at(tab, :cup, 95.0, 50.0) == "The cup"
-  expect sheet_at(tab, :cup, 83.0, 52.0) == "The cup"
-  expect sheet_at(tab, :cup, 5.0, 5.0) == "The cup"
-  expect sheet_at(tab, :cup, 43.0, 60.0) == "Soup"
+  expect sheet_at(tab, point_on(tab, :cup, 95.0, 50.0), press: :tap) == "The cup"
+  expect sheet_at(tab, point_on(tab, :cup, 83.0, 52.0), press: :tap) == "The cup"
+  expect sheet_at(tab, point_on(tab, :cup, 5.0, 5.0), press: :tap) == "The cup"
+  expect sheet_at(tab, point_on(tab, :cup, 43.0, 60.0), press: :tap) == "Soup"
 }
 
 test "a large lamp's base opens its sheet, and the wall beside it opens the room's" {
   set_time_limit(120s)
   tab = open_on_phone("varrow.host-inside-lamp")
-  expect sheet_at(tab, :lamp, 50.0, 93.0) == "The lamp"
-  expect sheet_at(tab, :lamp, 8.0, 8.0) == "The room"
-}
-
-fn open_on_desktop(code: Str) -> BrowserTab {
-  tab = open_blank_tab()
-  tab.set_reduced_motion(true)
-  tab.resize(1280, 900)
-  tab.visit("/?room={code}")
-  tab
-}
-
-// Returns the name of the thing that a click at a point of the picture would go to.
-fn thing_at(tab: BrowserTab, x: F64, y: F64) -> Text {
-  tab.point_at(css(".room-picture"), x, y)
-  tab.attribute(css("[data-thing]:hover:not(:has([data-thing]:hover))"), "data-thing") else ""
-}
-
-// Clicks a point of the picture, and returns the title of the sheet that opens.
-fn sheet_at_point(tab: BrowserTab, x: F64, y: F64) -> Text {
-  tab.point_at(css(".room-picture"), x, y)
-  tab.pointer_down()
-  tab.pointer_up()
-  title = tab.texts(css(".inspector h2")).first() else return "nothing"
-  tab.click("Close")
-  wait(1s)
-  title
-}
-
-// Returns where the browser draws an element, in the picture's own units.
-fn box_of(tab: BrowserTab, selector: Str) -> Frame {
-  (picture, box) = (tab.bounding_box(css(".room-picture")), tab.bounding_box(css(selector)))
-  zoom = picture.width / whole.width
-  (x, y) = ((box.x - picture.x) / zoom, (box.y - picture.y) / zoom)
-  Frame { x, y, width: box.width / zoom, height: box.height / zoom }
+  expect sheet_at(tab, point_on(tab, :lamp, 50.0, 93.0), press: :tap) == "The lamp"
+  expect sheet_at(tab, point_on(tab, :lamp, 8.0, 8.0), press: :tap) == "The room"
 }
 
 // Tries a grid of points over one copy of a thing, which has to show over a fifth of its box and
 // over a patch of 30 by 30. That's 10 pixels square on a phone.
 fn check_can_be_seen(tab: BrowserTab, holder: Thing, thing: Thing) {
   box = box_of(tab, "{drawn(holder)} > {drawn(thing)}")
-  var hits = List<Frame>()
+  var hits = List<Point>()
   for down in 0..5 {
     for across in 0..5 {
-      point = box.part(Frame {
-        x: F64(across * 20 + 10),
-        y: F64(down * 20 + 10),
-        width: 0.0,
-        height: 0.0,
-      })
-
-      if thing_at(tab, point.x, point.y) == thing.name { hits.push(point) }
+      point = box.point(Point { x: F64(across * 20 + 10), y: F64(down * 20 + 10) })
+      if thing_at(tab, point) == thing.name { hits.push(point) }
     }
   }
 
   expect hits.size >= 5 and F64(hits.size) / 25.0 * box.width * box.height >= 900.0
-  expect sheet_at_point(tab, hits[2].x, hits[2].y) == capitalized(thing.noun)
+  expect sheet_at(tab, hits[2]) == capitalized(thing.noun)
 }
 
 test "stuff and a solid that share a space can both be seen and clicked" {
@@ -494,14 +396,10 @@ test "stuff and a solid that share a space can both be seen and clicked" {
   check_can_be_seen(tab, holder, solid)
 }
 
-// The points are in percents of the thing's square, and have to be in the close-up too.
-fn check_uncovered(tab: BrowserTab, thing: Thing, points: [(F64, F64)]) {
-  [left, top, width, height] = numbers_in(tab, ".close-up", "viewBox") else panic("not a rectangle")
-  for (x, y) in points {
-    point = frame_of(tab, thing).part(Frame { x, y, width: 0.0, height: 0.0 })
-    expect sheet_at_point(tab, point.x, point.y) == capitalized(thing.noun)
-    expect surrounds(Frame { x: left, y: top, width, height }, point)
-  }
+// The point is in percents of the solid's square, and has to be in the close-up too.
+fn check_uncovered(tab: BrowserTab, solid: Thing, x: F64, y: F64) {
+  point = point_on(tab, solid, x, y)
+  expect sheet_at(tab, point) == capitalized(solid.noun) and contains(close_up_of(tab), point)
 }
 
 test "the host's face and body show round the water and the cat in it" {
@@ -509,13 +407,13 @@ test "the host's face and body show round the water and the cat in it" {
   tab = open_on_desktop("ollo.cat-inside-water.water-inside-host")
   turn_to(tab, "Sunday")
 
-  // These are the three eyes, the mouth and two tentacles.
-  check_uncovered(tab, :host, [
-    (31.0, 35.0), (50.0, 26.0), (69.0, 35.0), (50.0, 49.5), (16.0, 70.0), (80.0, 70.0),
-  ])
+  // These are the outer eyes, the middle eye and the mouth, and two tentacles.
+  for x in [31.0, 69.0] { check_uncovered(tab, :host, x, 35.0) }
+  for y in [26.0, 49.5] { check_uncovered(tab, :host, 50.0, y) }
+  for x in [16.0, 80.0] { check_uncovered(tab, :host, x, 70.0) }
   check_can_be_seen(tab, :host, :water)
   cat = box_of(tab, "{drawn(:host)} > .dashed-window + {drawn(:water)} > {drawn(:cat)}")
-  expect sheet_at_point(tab, cat.middle_x(), cat.middle_y()) == "The cat"
+  expect sheet_at(tab, cat.middle()) == "The cat"
   expect exists(tab, "[data-cage=host]")
 }
 
@@ -523,7 +421,10 @@ test "the cat's face shows over the water that you're in" {
   set_time_limit(120s)
   tab = open_on_desktop("varrow.you-inside-water.water-inside-cat")
   turn_to(tab, "Friday")
-  check_uncovered(tab, :cat, [(38.0, 33.0), (62.0, 33.0), (50.0, 41.0)])
+
+  // These are the eyes and the nose.
+  for x in [38.0, 62.0] { check_uncovered(tab, :cat, x, 33.0) }
+  check_uncovered(tab, :cat, 50.0, 41.0)
 }
 
 test "bees show round the air that's in them" {
@@ -531,13 +432,7 @@ test "bees show round the air that's in them" {
   tab = open_on_desktop("varrow.bath-inside-air.air-inside-bees")
   (bees, air) = (box_of(tab, drawn(:bees)), box_of(tab, drawn(:air)))
   expect air.x - bees.x > 25.0 and bees.right() - air.right() > 25.0 and air.y - bees.y > 40.0
-  expect sheet_at_point(tab, bees.middle_x(), bees.y + 20.0) == "Bees"
-}
-
-// Returns the titles of the sheets that a click opens at a hose's start and at its end.
-fn sheets_at_ends(tab: BrowserTab, hose: Str) -> List<Text> {
-  ends = ["first", "last"].map(end => nozzle(tab, hose, end))
-  ends.map(end => sheet_at_point(tab, end.x, end.y))
+  expect sheet_at(tab, Point { x: bees.middle_x(), y: bees.y + 20.0 }) == "Bees"
 }
 
 test "each end of a hose opens its own thing's sheet, and not that of what's in it" {
@@ -549,7 +444,9 @@ test "each end of a hose opens its own thing's sheet, and not that of what's in 
     ("varrow.host-needs-you", "You", "The host"),
   )
   tab = open_on_desktop(code)
-  expect tab.count(css(".hose")) == 1 and sheets_at_ends(tab, ".hose") == [supplier, needy]
+  expect tab.count(css(".hose")) == 1
+  (start, end) = ends_of(tab, ".hose")
+  expect sheet_at(tab, start) == supplier and sheet_at(tab, end) == needy
 }
 
 // A drawing doesn't fill its frame, so only the browser can say that an end is really on it.
@@ -566,25 +463,10 @@ test "every kind of thing has its hoses on its own drawing, however full it is" 
   )
   tab = open_on_desktop("{people.name}.{said}")
   expect exists(tab, ".hose")
-  for nth in 1..=tab.count(css(".fittings > *")) {
-    hose = ".fittings > :nth-child({nth})"
-    name = tab.attribute(css(hose), "data-hose") else continue
-    (start, end) = (nozzle(tab, hose, "first"), nozzle(tab, hose, "last"))
-    expect "{thing_at(tab, start.x, start.y)} to {thing_at(tab, end.x, end.y)}" == name
+  for (name, hose) in fittings_with(tab, "data-hose") {
+    (start, end) = ends_of(tab, hose)
+    expect "{thing_at(tab, start)} to {thing_at(tab, end)}" == name
   }
-}
-
-// Returns the point just beyond an arrow's tip, and the frame that it sweeps as it bobs. It's 28
-// long and 26 wide, bobs back by 7, and has an outline of 1.
-fn arrow_at(tab: BrowserTab, selector: Str) -> (Frame, Frame) {
-  placing = numbers_in(tab, selector, "transform")
-  angle = (placing.get(2) else 0.0) * 3.141592653589793 / 180.0
-  (x, y, across, down) = (placing[0], placing[1], -angle.sin(), angle.cos())
-  (width, height) = if down.abs() > 0.5 { (28.0, 37.0) } else { (37.0, 28.0) }
-  (
-    Frame { x: x + across * 8.01, y: y + down * 8.01, width: 0.0, height: 0.0 },
-    standing(x - across * 17.5, y - down * 17.5 + height / 2.0, width, height),
-  )
 }
 
 test "the whole arrow is in the picture, and points at a globe however high it hangs" {
@@ -597,10 +479,9 @@ test "the whole arrow is in the picture, and points at a globe however high it h
   tab.click("Why {stuff.noun}?")
 
   // The globes are drawn first, so theirs is the first arrow.
-  arrow = ".fittings + .pointer"
-  (target, sweep) = arrow_at(tab, arrow)
-  expect surrounds(whole, sweep) and surrounds(sweep, box_of(tab, arrow))
-  expect surrounds(globe, target) and share_under(box_of(tab, arrow), globe) < 0.01
+  (arrow, box) = (arrow_at(tab, ".fittings + .pointer"), box_of(tab, ".fittings + .pointer"))
+  expect surrounds(whole, arrow.sweep) and surrounds(arrow.sweep, box)
+  expect contains(globe, arrow.target) and share_under(box, globe) < 0.01
 }
 
 test "every copy of a thing has a whole arrow, which points at it and at nothing over it" (
@@ -618,8 +499,8 @@ test "every copy of a thing has a whole arrow, which points at it and at nothing
   copies = pieces.filter(it => it.thing == thing)
   expect tab.count(css(".pointer")) == copies.size
   for index, piece in copies {
-    (target, sweep) = arrow_at(tab, ".fittings" + " + .pointer".repeat(index + 1))
-    expect surrounds(whole, sweep) and top_piece_at(pieces, target) == piece
+    arrow = arrow_at(tab, ".fittings" + " + .pointer".repeat(index + 1))
+    expect surrounds(whole, arrow.sweep) and top_piece_at(pieces, arrow.target) == piece
   }
 }
 
