@@ -25,6 +25,9 @@ pub fn drawn(thing: Thing) -> Text { "[data-thing={thing.name}]" }
 
 pub fn exists(tab: BrowserTab, selector: Str) -> Bool { tab.count(css(selector)) > 0 }
 
+// One copy of a solid. `place` is its selector, which begins with those of its holders.
+pub data DrawnSolid { thing: Thing, frame: Frame, place: Text }
+
 // Returns the square of one copy of a solid.
 pub fn frame_at(tab: BrowserTab, selector: Str) -> Frame {
   placing = numbers_in(tab, "{selector} > .body", "transform")
