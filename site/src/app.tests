@@ -5,6 +5,23 @@ import ./screens/saves { open_save, save_by_hand }
 
 with test_tabs
 
+test "the short game in README.md runs as it's told" {
+  tab = contact_ollo()
+  expect tab.texts(css(".question")).has("Do you sleep better with noodles, or without?")
+  for label in ["Feathers", "inside", "Bed", "Send", "Set out early", "Go anyway"] {
+    tab.click(label)
+  }
+
+  expect tab.has_text(css(".diary"), "The room is full of water.")
+  tab.click("On to Tuesday")
+  expect tab.has_text(css(".diary"), "It's filled with feathers, each one put in by hand.")
+  tab.click("Why is it like this?")
+  expect tab.texts(css(".conclusions li"))[..2]
+    == ["Feathers are inside the bed. From 1", "You are inside the bed. From A"]
+  expect tab.is_visible("What they didn't build")
+  expect tab.texts(css(".given-up .words")) == ["Soup is inside the bed."]
+}
+
 test "left to themselves, the Ollo put you to bed in soup" {
   tab = contact_ollo()
   tab.click("Set out early")
